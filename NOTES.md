@@ -1,0 +1,16 @@
+# Notes
+
+## Open questions
+- SPEC.md doesn't say whether a puzzle has to have only one solution. It doesn't here: any clues
+  that agree with a correct solution are packed, and the password says which solution was meant.
+- SPEC.md doesn't say how rare a checksum coincidence has to be. One check word is spent on it, which
+  lets through at most about 1 in 27,000 of the passwords that have several mistakes.
+
+## Rules that must always hold
+1. A password gives back exactly the clues and the solution that I packed, however hard the puzzle.
+2. A solution that breaks the rules or contradicts its clues is refused, and a correct one never is.
+3. If I mishear a password, I'm told so, apart from rare coincidences. One wrong word is always caught.
+4. Nothing that I type as a password crashes or hangs the decoder, or gets me a grid that breaks the rules.
+5. A password spends nothing on a cell that deduction can fill.
+6. Every sample puzzle has exactly one solution.
+7. Several thousand puzzles are packed and unpacked in seconds.
