@@ -1,0 +1,19 @@
+// Puzzles that several modules' tests share.
+import ./puzzle { Puzzle }
+
+// Singles alone solve this one.
+pub const easy_clues =
+  "53..7....6..195....98....6.8...6...34..8.3..17...2...6.6....28....419..5....8..79"
+
+pub const easy_solution =
+  "534678912672195348198342567859761423426853791713924856961537284287419635345286179"
+
+// Arto Inkala published this in 2012 as the hardest Sudoku in the world.
+pub const hard_clues =
+  "8..........36......7..9.2...5...7.......457.....1...3...1....68..85...1..9....4.."
+
+pub const hard_solution =
+  "812753649943682175675491283154237896369845721287169534521974368438526917796318452"
+
+pub fn easy() -> Puzzle { puzzle.parse("{easy_clues} {easy_solution}") }
+pub fn hard() -> Puzzle { puzzle.parse("{hard_clues} {hard_solution}") }

@@ -1,0 +1,129 @@
+// The rules of the grid, which are Sudoku's, and how a puzzle is written as a line of text.
+
+pub const cell_count = 81
+
+// Cells are numbered in reading order.
+pub type Cell = Int where 0 <= it < cell_count
+
+// A digit from 1 to 9, or 0 for a blank.
+pub type Entry = u8 where it <= 9
+pub type Grid = [Entry; cell_count]
+
+// Only `Puzzle.new` makes one, so whatever is packed, unpacked or printed follows the rules.
+pub type Puzzle { pub readonly clues: Grid, pub readonly solution: Grid }
+  claim is_solution(@solution, @clues)
+
+pub Puzzle is Equal
+
+// Whether the grid is full, keeps each clue, and has no digit twice in a row, a column or a box.
+pub spec fn is_solution(grid: Grid, clues: Grid) -> Bool {
+  every cell in 0..81 {
+    grid[cell] != 0 and (clues[cell] == 0 or clues[cell] == grid[cell]) and every other in 0..cell {
+      if are_peers(cell, other) { grid[cell] != grid[other] }
+    }
+  }
+}
+
+pub spec fn are_peers(a: Int, b: Int) -> Bool {
+  a / 9 == b / 9 or a % 9 == b % 9 or (a / 27 == b / 27 and a % 9 / 3 == b % 9 / 3)
+}
+
+pub type Refusal =
+  | not_two_grids
+  | wrong_size(Size)
+  | bad_character
+  | unfilled(Cell)
+  | contradicts_clue(Cell)
+  | repeats(Cell, Cell)
+
+pub Refusal is Shown {
+  fn text(self) -> Text {
+    match self {
+      :not_two_grids => "expected the clues and the solution, with a space between them"
+      :wrong_size(size) => "a grid has 81 cells, but this one has {size}"
+      :bad_character => "a cell has to be a digit, or a dot for a blank"
+      :unfilled(cell) => "the solution has a blank at {position(cell)}"
+      :contradicts_clue(cell) => "the solution contradicts the clue at {position(cell)}"
+      :repeats(a, b) => "the solution has the same digit at {position(a)} and {position(b)}"
+    }
+  }
+}
+
+fn position(cell: Cell) -> Text { "row {cell / 9 + 1} column {cell % 9 + 1}" }
+
+pub fn Puzzle.new(clues: Grid, solution: Grid) -> Puzzle fails Refusal {
+  claim succeeds == is_solution(solution, clues)
+  claim if succeeds { result.clues == clues and result.solution == solution }
+
+  // For each of the 27 rows, columns and boxes, this has the cell where each digit was seen.
+  var seen: [[u8; 10]; 27] = [[nowhere; 10]; 27]
+  for cell, digit in solution {
+    invariant every done in 0..cell {
+      (row, column, box) = units_of(done)
+      seen[row][solution[done]] == done
+        and seen[column][solution[done]] == done
+        and seen[box][solution[done]] == done
+    }
+
+    invariant every unit in 0..27, entry in 0..10 {
+      holder = Int(seen[unit][entry])
+      holder == nowhere or (holder < cell and solution[holder] == entry and is_in(unit, holder))
+    }
+
+    if digit == 0 { fail :unfilled(cell) }
+    if clues[cell] != 0 and clues[cell] != digit { fail :contradicts_clue(cell) }
+
+    (row, column, box) = units_of(cell)
+    earlier = min(seen[row][digit], min(seen[column][digit], seen[box][digit]))
+    if earlier < nowhere { fail :repeats(earlier, cell) }
+    seen[row][digit] = u8(cell)
+    seen[column][digit] = u8(cell)
+    seen[box][digit] = u8(cell)
+  }
+
+  Puzzle { clues, solution }
+}
+
+const nowhere: u8 = cell_count
+
+// Numbers the rows from 0, the columns from 9 and the boxes from 18.
+fn units_of(cell: Cell) -> (Int, Int, Int) {
+  (cell / 9, 9 + cell % 9, 18 + cell / 27 * 3 + cell % 9 / 3)
+}
+
+spec fn is_in(unit: Int, cell: Cell) -> Bool {
+  (row, column, box) = units_of(cell)
+  unit == row or unit == column or unit == box
+}
+
+// Reads the clues and then the solution, each as 81 characters. A blank is a dot or a 0.
+pub fn parse(line: [u8]) -> Puzzle fails Refusal {
+  var fields = line.words()
+  (some(clues), some(solution), none) =
+    (fields.next(), fields.next(), fields.next()) else fail :not_two_grids
+  Puzzle.new(parse_grid(clues), parse_grid(solution))
+}
+
+pub fn parse_grid(text: [u8]) -> Grid fails Refusal {
+  if not text.all(byte => byte is '.' | '0'..='9') { fail :bad_character }
+  if text.size != cell_count { fail :wrong_size(text.size) }
+
+  var grid: Grid = [0; cell_count]
+  for cell, byte in text {
+    if byte != '.' { grid[cell] = byte - '0' }
+  }
+
+  grid
+}
+
+pub fn Puzzle.line(self) -> Text {
+  var line = ""
+  for entry in @clues { line.push(symbol(entry)) }
+  line.push(' ')
+  for entry in @solution { line.push(symbol(entry)) }
+  line
+}
+
+fn symbol(entry: Entry) -> u8 {
+  if entry == 0 { '.' } else { '0' + entry }
+}
