@@ -9,7 +9,7 @@
 // The rules are part of the password format: with one more or one fewer, old passwords would read
 // differently. The order in which they're applied isn't, since every order ends at the same place.
 import ./bands
-import ./puzzle { Cell }
+import ./puzzle { Cell, Grid, cell_count }
 
 // A set of cells, as a vector with a lane for each band. The fourth lane is always empty.
 pub type Cells = [u32; 4]
@@ -25,6 +25,22 @@ pub type Candidates { bits: u32 }
 // For each digit, from 1, this has the cells where it can still go.
 pub type Board { places: [Cells; 9] }
 
+// A cell that deduction can't fill.
+pub data Choice { cell: Cell, candidates: Candidates }
+
+// Fills a grid from nothing. Each time that deduction stalls, it asks `choose` for a digit, and it
+// asks about the cells in `first` before any others. Returns none if the answers lead to a dead
+// end.
+pub inline fn fill<E>(first: Cells, choose: fn(Choice) -> Digit fails E) -> Grid? fails E {
+  var board = Board.new()
+  while board.next_choice(first) is some(choice) {
+    board.place(choice.cell, choose(choice))
+    if not board.deduce() { return none }
+  }
+
+  board.grid()
+}
+
 pub fn Board.new() -> Board { Board { places: [all_cells; 9] } }
 
 pub fn Board.candidates(self, cell: Cell) -> Candidates {
@@ -34,6 +50,95 @@ pub fn Board.candidates(self, cell: Cell) -> Candidates {
 }
 
 pub fn Candidates.has(self, digit: Digit) -> Bool { (@bits >> (digit - 1)) & 1 == 1 }
+
+pub fn Candidates.size(self) -> Int { @bits.count_ones() }
+
+// Returns how many of the candidates are smaller than the digit.
+pub fn Candidates.rank(self, digit: Digit) -> Int {
+  (@bits & ((u32(1) << (digit - 1)) - 1)).count_ones()
+}
+
+// Returns the candidate that has this rank.
+pub fn Candidates.at(self, rank: Int) -> Digit {
+  require 0 <= rank < @size()
+
+  var left = @bits
+  for _ in 0..rank { left &= left - 1 }
+  u8(left.trailing_zeros() + 1)
+}
+
+pub fn cells_of(is_member: [Bool; cell_count]) -> Cells {
+  var cells = no_cells
+  for band in 0..3 {
+    for bit in 0..27 { cells[band] |= u32(Int(is_member[band * 27 + bit])) << bit }
+  }
+
+  cells
+}
+
+// Returns the cell to ask about next, or none if no cell has several candidates. Of the undecided
+// cells in `first`, or else of them all, it's the earliest of those with the fewest candidates.
+pub simd fn Board.next_choice(self, first: Cells) -> Choice? {
+  // This counts every cell's candidates at once. `counts[n]` has bit n of each count.
+  var counts = [no_cells; 4]
+  for index in 0..9 {
+    var carry = @places[index]
+    for bit in 0..4 {
+      for lane in 0..4 {
+        sum = counts[bit][lane] ^ carry[lane]
+        carry[lane] &= counts[bit][lane]
+        counts[bit][lane] = sum
+      }
+    }
+  }
+
+  var best = no_cells
+  for lane in 0..4 {
+    best[lane] = counts[1][lane] | counts[2][lane] | counts[3][lane]
+  }
+
+  best = preferring(best, first)
+  for bit in reverse 0..4 {
+    var lower = no_cells
+    for lane in 0..4 { lower[lane] = ~counts[bit][lane] }
+    best = preferring(best, lower)
+  }
+
+  cell = try earliest(best)
+  Choice { cell, candidates: @candidates(cell) }
+}
+
+// Returns those of the cells that are preferred, or all of them if none is.
+inline fn preferring(cells: Cells, preferred: Cells) -> Cells {
+  var both = no_cells
+  for lane in 0..4 { both[lane] = cells[lane] & preferred[lane] }
+  if is_empty(both) { cells } else { both }
+}
+
+inline fn earliest(cells: Cells) -> Cell? {
+  for band in 0..3 {
+    bit = cells[band].trailing_zeros()
+    if bit < 27 { return band * 27 + bit }
+  }
+
+  none
+}
+
+// Returns the digits of a board whose cells have one candidate each.
+fn Board.grid(self) -> Grid {
+  var grid: Grid = [0; cell_count]
+  for index, places in @places {
+    for band in 0..3 {
+      var left = places[band] & bands.full
+      while left != 0 {
+        grid[band * 27 + left.trailing_zeros()] = u8(index + 1)
+        left &= left - 1
+      }
+    }
+  }
+
+  grid
+}
 
 // Removes the cell's other candidates. What follows from that is left to `deduce`.
 pub inline fn Board.place(edit self, cell: Cell, digit: Digit) {

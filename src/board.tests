@@ -1,11 +1,13 @@
+import arrays
 import random
 import ./examples { easy, hard }
 import ./plain
-import ./puzzle { Grid }
 
-fn Board.digits_at(self, cell: Cell) -> List<u8> {
-  List.filled_by(9, i => u8(i + 1)).filter(digit => @candidates(cell).has(digit))
+fn Candidates.list(self) -> List<u8> {
+  List.filled_by(9, i => u8(i + 1)).filter(digit => @has(digit))
 }
+
+fn Board.digits_at(self, cell: Cell) -> List<u8> { @candidates(cell).list() }
 
 fn board_with(clues: Grid) -> Board {
   var board = Board.new()
@@ -49,4 +51,41 @@ test "the engine leaves the same candidates as the plain version" {
     notes.deduce()
     for cell in 0..81 { expect board.digits_at(cell) == notes.candidates(cell) }
   }
+}
+
+test "candidates are ranked from the smallest, in every set of them" {
+  for bits in u32(1)..512 {
+    candidates = Candidates { bits }
+    expect candidates.size() == candidates.list().size
+    for rank, digit in candidates.list() {
+      expect candidates.rank(digit) == rank and candidates.at(rank) == digit
+    }
+  }
+}
+
+test "fill asks only about cells that the plain version can't deduce, and in the same order" {
+  solution = each(easy(), hard()).solution
+  clues: Grid = each(easy().clues, hard().clues, solution, [0; cell_count])
+
+  var asked = List<(Int, List<u8>)>()
+  filled = fill(cells_of(arrays.map(clues, clue => clue != 0)), choice => {
+    asked.push((choice.cell, choice.candidates.list()))
+    solution[choice.cell]
+  })
+
+  expect filled == solution
+  expect asked == plain.choices(clues, solution)
+}
+
+test "whatever is chosen, fill ends with a correct grid or with none" {
+  var rng = random.new(1), dead_ends = 0
+  for _ in 0..200 {
+    first = cells_of(arrays.map(hard().clues, _ => rng.chance(0.4)))
+    match fill(first, choice => choice.candidates.at(rng.below(choice.candidates.size()))) {
+      some(grid) => _ = puzzle.Puzzle.new(grid, grid)
+      none => dead_ends += 1
+    }
+  }
+
+  expect 0 < dead_ends < 200
 }

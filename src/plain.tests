@@ -52,3 +52,16 @@ fn Notes.remove(edit self, digit: u8, unit: Int, except: [Int]) {
     if not except.has(cell) { @can[cell][digit] = false }
   }
 }
+
+// Returns each cell that has to be asked about on the way to the solution, with its candidates.
+pub fn choices(clues: [u8], solution: [u8]) -> List<(Int, List<u8>)> {
+  var notes = Notes.new(), asked = List<(Int, List<u8>)>()
+  loop {
+    undecided = List.filled_by(81, cell => cell).filter(cell => notes.candidates(cell).size > 1)
+    cell = undecided.min_by(cell => (clues[cell] == 0, notes.candidates(cell).size, cell))
+      else return asked
+    asked.push((cell, notes.candidates(cell)))
+    notes.place(cell, solution[cell])
+    notes.deduce()
+  }
+}
