@@ -149,6 +149,19 @@ pub inline fn Board.place(edit self, cell: Cell, digit: Digit) {
   }
 }
 
+pub inline fn Board.exclude(edit self, cell: Cell, digit: Digit) {
+  excluded = only(cell)
+  for lane in 0..4 { @places[digit - 1][lane] &= ~excluded[lane] }
+}
+
+// Gives the cell all nine candidates again. It doesn't undo what was deduced from the cell.
+pub inline fn Board.clear(edit self, cell: Cell) {
+  cleared = only(cell)
+  for index in 0..9 {
+    for lane in 0..4 { @places[index][lane] |= cleared[lane] }
+  }
+}
+
 // Whole vectors are written and read, since reading one just after writing a lane of it stalls.
 inline fn only(cell: Cell) -> Cells {
   var cells = no_cells

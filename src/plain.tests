@@ -1,4 +1,6 @@
-// A slow and obvious version of the deductions, which shares no code with the engine.
+// A slow and obvious version of the deductions and of a solver. It shares no code with the engine.
+
+const all_digits: List<u8> = [1, 2, 3, 4, 5, 6, 7, 8, 9]
 
 // `can[cell][digit]` says whether the cell can still take the digit.
 pub data Notes { can: [[Bool; 10]; 81] }
@@ -6,8 +8,7 @@ pub data Notes { can: [[Bool; 10]; 81] }
 pub fn Notes.new() -> Notes { Notes { can: [[true; 10]; 81] } }
 
 pub fn Notes.candidates(self, cell: Int) -> List<u8> {
-  digits: List<u8> = [1, 2, 3, 4, 5, 6, 7, 8, 9]
-  digits.filter(digit => @can[cell][digit])
+  all_digits.filter(digit => @can[cell][digit])
 }
 
 pub fn Notes.place(edit self, cell: Int, digit: u8) {
@@ -64,4 +65,35 @@ pub fn choices(clues: [u8], solution: [u8]) -> List<(Int, List<u8>)> {
     notes.place(cell, solution[cell])
     notes.deduce()
   }
+}
+
+// Counts a puzzle's solutions as far as 2, by trying each digit in a cell that has the fewest.
+pub fn count_solutions(take grid: List<u8>) -> Int {
+  var best = -1, fitting = List<u8>()
+  for cell in 0..81 {
+    if grid[cell] != 0 { continue }
+    digits = digits_that_fit(grid, cell)
+    if best < 0 or digits.size < fitting.size { (best, fitting) = (cell, digits) }
+    if fitting.size <= 1 { break }
+  }
+
+  if best < 0 { return 1 }
+
+  var count = 0
+  for digit in fitting {
+    grid[best] = digit
+    count += count_solutions(grid)
+    if count >= 2 { return 2 }
+  }
+
+  count
+}
+
+fn digits_that_fit(grid: [u8], cell: Int) -> List<u8> {
+  var is_used = [false; 10]
+  for unit in units[cell] {
+    for peer in members[unit] { is_used[grid[peer]] = true }
+  }
+
+  all_digits.filter(digit => not is_used[digit])
 }
