@@ -18,8 +18,8 @@ pub type Word = Int where 0 <= it < word_count
 pub data NotAWord { position: Int }
 
 // The least significant word is first, and the last is never 0.
-pub fn from_number(take left: Number) -> List<Word> {
-  var words = List<Word>()
+pub fn from_number(whole: Number) -> List<Word> {
+  var words = List<Word>(), left = copy whole
   while not left.is_zero() { words.push(left.pop(word_count)) }
   words
 }

@@ -1,0 +1,62 @@
+// The check word that ends a password.
+//
+// The words are the coefficients of a polynomial, modulo the prime number of words, and the check
+// word makes its value 0. Each position has a different weight, and none has the weight 0, so the
+// value changes if one word is wrong or two change places.
+import ./words { Word, word_count }
+
+// A primitive root of word_count, so that its powers don't repeat within any password.
+const multiplier = 1000
+
+pub spec fn value_of(words: [Word]) -> Int {
+  claim 0 <= result < word_count
+
+  // Starting from 1 makes the number of words count too.
+  last = words.last() else return 1
+  (value_of(words[..words.size - 1]) * multiplier + last) % word_count
+}
+
+fn evaluate(words: [Word]) -> Word {
+  claim result == value_of(words)
+
+  var value: Word = 1
+  for word in words { value = (value * multiplier + word) % word_count }
+  value
+}
+
+pub fn append(edit words: List<Word>) {
+  claim value_of(words) == 0
+  claim words[..words.size - 1] == old words
+
+  words.push((-evaluate(words) * multiplier).floor_mod(word_count))
+}
+
+// Returns the words before the check word, or none if it doesn't match them.
+pub fn strip(words: [Word]) -> [Word]? {
+  claim (result is not none) == (value_of(words) == 0)
+  claim if result is some(rest) { rest == words[..words.size - 1] }
+
+  if evaluate(words) != 0 { return none }
+  words[..words.size - 1]
+}
+
+pub spec fn differ_in_one_word(a: [Word], b: [Word], at: Int) -> Bool {
+  a.size == b.size
+    and 0 <= at < a.size
+    and a[at] != b[at]
+    and every i in 0..a.size { i == at or a[i] == b[i] }
+}
+
+pub spec fn differ_by_swapping_neighbors(a: [Word], b: [Word], at: Int) -> Bool {
+  a.size == b.size
+    and 0 <= at < a.size - 1
+    and a[at] != a[at + 1]
+    and a[at] == b[at + 1]
+    and a[at + 1] == b[at]
+    and every i in 0..a.size { i == at or i == at + 1 or a[i] == b[i] }
+}
+
+pub proof fn one_slip_changes_the_value(a: [Word], b: [Word], at: Int) {
+  require differ_in_one_word(a, b, at) or differ_by_swapping_neighbors(a, b, at)
+  claim value_of(a) != value_of(b)
+}
