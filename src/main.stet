@@ -5,20 +5,44 @@ import io
 import system
 import ./password
 import ./puzzle
+import ./samples { Series }
 
 // Turns a Sudoku and its solution into words that you can read over the phone, and back again.
 type Command =
   | pack(grids: List<Text>)    // print the password for CLUES SOLUTION, or for each line of input
   | unpack(words: List<Text>)  // print the puzzle for these words, or for each line of input
+  | sample(Sampling)           // make up puzzles, and print each as CLUES SOLUTION
+
+type Count = Size where it >= 1
+
+data Sampling {
+  count: Count?,    // how many puzzles to make
+  seed: u64?,       // make the same puzzles each time
+  symmetric: Bool,  // place the clues so that they look the same after a half turn
+}
 
 Command is cli.Cli
+Sampling is cli.Cli { count as "-n --count" }
+
+fn Sampling.series(self) -> Series {
+  Series { seed: @seed else u64(Random.below(1 << 48)), is_symmetric: @symmetric }
+}
 
 fn main() -> u8 {
   command = cli.read<Command>("sudospeak") catch e { return cli.report(e) }
   match command {
     :pack(grids) => convert(grids, line => password.pack(puzzle.parse(line)))
     :unpack(words) => convert(words, line => password.unpack(line).line())
+    :sample(sampling) => print_samples(sampling.series(), sampling.count else 1)
   }
+}
+
+fn print_samples(series: Series, count: Count) -> u8 {
+  series.each_batch(count, batch => {
+    for sample in batch { Console.print(sample.line()) }
+  })
+
+  0
 }
 
 // Converts the operands, or each line of standard input if there are none, and returns the exit

@@ -51,8 +51,28 @@ test "a misheard password is refused" with scenarios {
   })
 }
 
+test "samples go through pack and unpack unchanged" with scenarios {
+  with_tool(() => {
+    lines = run_command("sample -n 3 --seed 5 --symmetric").stdout
+    series = Series { seed: 5, is_symmetric: true }
+    expect lines == [0, 1, 2].map(index => "{series.at(index).line()}\n").join("")
+
+    packed = run_command("pack", input: lines).stdout
+    expect run_command("unpack", input: packed) == CommandResult { stdout: lines }
+  })
+}
+
+test "without options, sample makes one new puzzle" with scenarios {
+  with_tool(() => {
+    first = run_command("sample").stdout
+    expect first.lines().size == 1 and first != run_command("sample").stdout
+  })
+}
+
 test "a wrong command line exits with 2" with scenarios {
   with_tool(() => {
-    expect run_command(each("", "solve", "pack --fast")).exit_code == 2
+    expect run_command(
+      each("", "solve", "pack --fast", "sample -n 0", "sample --seed -1")
+    ).exit_code == 2
   })
 }

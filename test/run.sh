@@ -12,3 +12,12 @@ code=0
 test "$code" = 1
 grep -q "line 1: word 1 isn't" err
 grep -q 'line 2: the checksum is wrong' err
+
+# Several batches of samples are all different, and all come back exactly.
+for shape in '' --symmetric; do
+  "$PROGRAM" sample -n 10000 --seed 1 $shape > puzzles
+  test "$(sort -u puzzles | wc -l)" -eq 10000
+  "$PROGRAM" pack < puzzles > passwords
+  "$PROGRAM" unpack < passwords > unpacked
+  cmp puzzles unpacked
+done
