@@ -3,6 +3,7 @@
 import cli
 import io
 import system
+import ./measure
 import ./password
 import ./puzzle
 import ./samples { Series }
@@ -12,11 +13,12 @@ type Command =
   | pack(grids: List<Text>)    // print the password for CLUES SOLUTION, or for each line of input
   | unpack(words: List<Text>)  // print the puzzle for these words, or for each line of input
   | sample(Sampling)           // make up puzzles, and print each as CLUES SOLUTION
+  | measure(Sampling)          // pack and unpack samples, and report how long the passwords are
 
-type Count = Size where it >= 1
+type Count = Int where it >= 1
 
 data Sampling {
-  count: Count?,    // how many puzzles to make
+  count: Count?,    // sample makes 1 puzzle and measure 5000, or else this many
   seed: u64?,       // make the same puzzles each time
   symmetric: Bool,  // place the clues so that they look the same after a half turn
 }
@@ -34,6 +36,7 @@ fn main() -> u8 {
     :pack(grids) => convert(grids, line => password.pack(puzzle.parse(line)))
     :unpack(words) => convert(words, line => password.unpack(line).line())
     :sample(sampling) => print_samples(sampling.series(), sampling.count else 1)
+    :measure(sampling) => print_report(sampling.series(), sampling.count else 5000)
   }
 }
 
@@ -42,6 +45,11 @@ fn print_samples(series: Series, count: Count) -> u8 {
     for sample in batch { Console.print(sample.line()) }
   })
 
+  0
+}
+
+fn print_report(series: Series, count: Count) -> u8 {
+  for line in measure.run(series, count).lines() { Console.print(line) }
   0
 }
 

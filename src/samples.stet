@@ -12,7 +12,7 @@ pub data Series { seed: u64, is_symmetric: Bool = false }
 const batch_size = 4096
 
 // Passes on the first `count` puzzles in order, a batch at a time.
-pub fn Series.each_batch<E>(self, count: Size, visit: fn([Puzzle]) fails E) {
+pub fn Series.each_batch<E>(self, count: Int, visit: fn([Puzzle]) fails E) {
   for start in 0..count by batch_size {
     visit(parallel.filled_by(min(batch_size, count - start), i => @at(start + i)))
   }

@@ -21,3 +21,8 @@ for shape in '' --symmetric; do
   "$PROGRAM" unpack < passwords > unpacked
   cmp puzzles unpacked
 done
+
+# Several thousand are made, packed and unpacked in seconds, and their passwords stay short.
+timeout 10 "$PROGRAM" measure --seed 1 > report
+grep -q '^Samples  *5,000 from seed 1, and all came back exactly$' report
+awk '$1 == "Passwords" && $2 < 11.5 { is_short = 1 } END { exit !is_short }' report
