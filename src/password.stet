@@ -55,6 +55,9 @@ fn digits_of(original: Puzzle) -> List<Digit> {
 }
 
 pub fn unpack(password: [u8]) -> Puzzle fails Misheard {
+  claim never panics
+  claim terminates
+
   heard = words.parse(password) catch e { fail :not_a_word(e.position) }
   if heard.is_empty() { fail :empty }
   spoken = checksum.strip(heard) else fail :wrong_checksum
