@@ -225,7 +225,6 @@ pub simd fn Board.deduce(edit self) -> Bool {
   claim weight(@places) <= weight(old @places)
 
   loop {
-    invariant weight(@places) <= weight(old @places)
     decreases weight(@places)
 
     before = @places
