@@ -10,10 +10,14 @@ import ./samples { Series }
 
 // Turns a Sudoku and its solution into words that you can read over the phone, and back again.
 type Command =
-  | pack(grids: List<Text>)    // print the password for CLUES SOLUTION, or for each line of input
-  | unpack(words: List<Text>)  // print the puzzle for these words, or for each line of input
-  | sample(Sampling)           // make up puzzles, and print each as CLUES SOLUTION
-  | measure(Sampling)          // pack and unpack samples, and report how long the passwords are
+  | pack(grids: List<Text>)  // print the password for CLUES SOLUTION, or for each line of input
+  | unpack(words: List<Text>, View)  // print the puzzle for these words, or for each line of input
+  | sample(Sampling)  // make up puzzles, and print each as CLUES SOLUTION
+  | measure(Sampling)  // pack and unpack samples, and report how long the passwords are
+
+data View {
+  grid: Bool,  // draw the clues and the solution side by side
+}
 
 type Count = Int where it >= 1
 
@@ -24,6 +28,7 @@ data Sampling {
 }
 
 Command is cli.Cli
+View is cli.Cli
 Sampling is cli.Cli { count as "-n --count" }
 
 fn Sampling.series(self) -> Series {
@@ -34,7 +39,10 @@ fn main() -> u8 {
   command = cli.read<Command>("sudospeak") catch e { return cli.report(e) }
   match command {
     :pack(grids) => convert(grids, line => password.pack(puzzle.parse(line)))
-    :unpack(words) => convert(words, line => password.unpack(line).line())
+    :unpack(words, view) => convert(words, line => {
+      found = password.unpack(line)
+      if view.grid { found.drawing() } else { found.line() }
+    })
     :sample(sampling) => print_samples(sampling.series(), sampling.count else 1)
     :measure(sampling) => print_report(sampling.series(), sampling.count else 5000)
   }

@@ -16,6 +16,25 @@ test "one puzzle or password is taken from the command line" with scenarios {
   })
 }
 
+test "unpack can draw the grids" with scenarios {
+  drawing = """
+    5 3 . | . 7 . | . . .     5 3 4 | 6 7 8 | 9 1 2
+    6 . . | 1 9 5 | . . .     6 7 2 | 1 9 5 | 3 4 8
+    . 9 8 | . . . | . 6 .     1 9 8 | 3 4 2 | 5 6 7
+    ------+-------+------     ------+-------+------
+    8 . . | . 6 . | . . 3     8 5 9 | 7 6 1 | 4 2 3
+    4 . . | 8 . 3 | . . 1     4 2 6 | 8 5 3 | 7 9 1
+    7 . . | . 2 . | . . 6     7 1 3 | 9 2 4 | 8 5 6
+    ------+-------+------     ------+-------+------
+    . 6 . | . . . | 2 8 .     9 6 1 | 5 3 7 | 2 8 4
+    . . . | 4 1 9 | . . 5     2 8 7 | 4 1 9 | 6 3 5
+    . . . | . 8 . | . 7 9     3 4 5 | 2 8 6 | 1 7 9
+    """
+  with_tool(() => {
+    expect run_command("unpack --grid {easy_words}") == CommandResult { stdout: "{drawing}\n\n" }
+  })
+}
+
 test "each line of input gets a line of output" with scenarios {
   with_tool(() => {
     expect run_command("pack", input: "{easy_line}\r\n \n{hard_line}")

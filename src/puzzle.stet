@@ -1,4 +1,4 @@
-// The rules of the grid, which are Sudoku's, and how a puzzle is written as a line of text.
+// The rules of the grid, which are Sudoku's, and how a puzzle is written as text.
 
 pub const cell_count = 81
 
@@ -122,6 +122,31 @@ pub fn Puzzle.line(self) -> Text {
   line.push(' ')
   for entry in @solution { line.push(symbol(entry)) }
   line
+}
+
+// Draws the clues, with the solution beside them. The last line ends with a newline too.
+pub fn Puzzle.drawing(self) -> Text {
+  rule = "------+-------+------"
+  var drawing = ""
+  for row in 0..9 {
+    if row is 3 | 6 { drawing.add("{rule}     {rule}\n") }
+    drawing.add("{draw_row(@clues, row)}     {draw_row(@solution, row)}\n")
+  }
+
+  drawing
+}
+
+fn draw_row(grid: Grid, row: Int) -> Text {
+  var text = ""
+  for column, entry in grid[row * 9..row * 9 + 9] {
+    if column > 0 {
+      text.add(if column % 3 == 0 { " | " } else { " " })
+    }
+
+    text.push(symbol(entry))
+  }
+
+  text
 }
 
 fn symbol(entry: Entry) -> u8 {
