@@ -1,6 +1,5 @@
-import arrays
 import random
-import ./examples { easy, hard }
+import ./examples { cells_where, easy, hard }
 import ./plain
 
 fn Candidates.list(self) -> List<u8> {
@@ -68,7 +67,7 @@ test "fill asks only about cells that the plain version can't deduce, and in the
   clues: Grid = each(easy().clues, hard().clues, solution, [0; cell_count])
 
   var asked = List<(Int, List<u8>)>()
-  filled = fill(cells_of(arrays.map(clues, clue => clue != 0)), choice => {
+  filled = fill(cells_of(cells_where(cell => clues[cell] != 0)), choice => {
     asked.push((choice.cell, choice.candidates.list()))
     solution[choice.cell]
   })
@@ -80,7 +79,7 @@ test "fill asks only about cells that the plain version can't deduce, and in the
 test "whatever is chosen, fill ends with a correct grid or with none" {
   var rng = random.new(1), dead_ends = 0
   for _ in 0..200 {
-    first = cells_of(arrays.map(hard().clues, _ => rng.chance(0.4)))
+    first = cells_of(cells_where(_ => rng.chance(0.4)))
     match fill(first, choice => choice.candidates.at(rng.below(choice.candidates.size()))) {
       some(grid) => _ = puzzle.Puzzle.new(grid, grid)
       none => dead_ends += 1

@@ -1,4 +1,4 @@
-// Puzzles that several modules' tests share.
+// Puzzles and helpers that several modules' tests share.
 import ./puzzle { Puzzle }
 
 // Singles alone solve this one.
@@ -14,6 +14,13 @@ pub const hard_clues =
 
 pub const hard_solution =
   "812753649943682175675491283154237896369845721287169534521974368438526917796318452"
+
+// Marks the cells that pass a test.
+pub fn cells_where(passes: fn(Int) -> Bool) -> [Bool; 81] {
+  var marks = [false; 81]
+  for cell in 0..81 { marks[cell] = passes(cell) }
+  marks
+}
 
 pub fn easy() -> Puzzle { puzzle.parse("{easy_clues} {easy_solution}") }
 pub fn hard() -> Puzzle { puzzle.parse("{hard_clues} {hard_solution}") }

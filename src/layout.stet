@@ -10,7 +10,7 @@
 // Going by pairs also keeps every base within one machine word, which ranking all 81 cells
 // wouldn't.
 import ./number { Digit, Number }
-import ./puzzle { cell_count }
+import ./puzzle { Grid, cell_count }
 
 // Whether each cell is a clue.
 pub type Layout = [Bool; cell_count]
@@ -21,6 +21,22 @@ const last_cell = 80
 
 // The most items that a subset is taken from, or that it has.
 type Count = Int where 0 <= it <= pair_count
+
+pub fn of(clues: Grid) -> Layout {
+  var layout = [false; cell_count]
+  for cell, clue in clues { layout[cell] = clue != 0 }
+  layout
+}
+
+// Returns the solution with a blank in each cell that isn't a clue.
+pub fn clues_from(layout: Layout, solution: Grid) -> Grid {
+  var clues: Grid = [0; cell_count]
+  for cell, digit in solution {
+    clues[cell] = if layout[cell] { digit } else { 0 }
+  }
+
+  clues
+}
 
 pub fn write(layout: Layout, edit digits: List<Digit>) {
   var has_one = [false; pair_count], has_two = [false; pair_count], sides = 0, singles = 0

@@ -1,5 +1,5 @@
-import arrays
 import random
+import ./examples { cells_where }
 
 fn digits_of(layout: Layout) -> List<Digit> {
   var digits = List<Digit>()
@@ -22,7 +22,7 @@ test "any layout reads back" (layout: Layout) { expect_round_trip(layout) }
 
 test "layouts of every number of clues read back" {
   count = each(0..=cell_count)
-  var layout: Layout = arrays.filled_by(cell => cell < count), rng = random.new(count)
+  var layout: Layout = cells_where(cell => cell < count), rng = random.new(count)
   expect_round_trip(layout)
   layout.reverse()
   expect_round_trip(layout)
@@ -37,8 +37,8 @@ test "any number gives a layout that's written as that number" (before: Number) 
 }
 
 test "a symmetric layout takes little more than half as many bits" {
-  expect bits_for(arrays.filled_by(cell => cell < 26)) > 70.0
-  expect bits_for(arrays.filled_by(cell => cell < 13 or cell > 67)) < 46.0
+  expect bits_for(cells_where(cell => cell < 26)) > 70.0
+  expect bits_for(cells_where(cell => cell < 13 or cell > 67)) < 46.0
 }
 
 expect binomials[40][20] == 137_846_528_820 and binomials[3][4] == 0

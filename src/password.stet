@@ -6,12 +6,11 @@
 //
 // Both sides start from an empty grid, and choose among the clues first. So the clues' digits are
 // choices like any others, and once they're in, the rest of an easy puzzle costs nothing.
-import arrays
 import ./board
 import ./checksum
 import ./layout
 import ./number { Digit, Number }
-import ./puzzle { Grid, Puzzle }
+import ./puzzle { Puzzle }
 import ./words
 
 pub type Misheard = empty | not_a_word(position: Int) | wrong_checksum | not_a_puzzle
@@ -42,7 +41,7 @@ pub fn pack(original: Puzzle) -> Text {
 }
 
 fn digits_of(original: Puzzle) -> List<Digit> {
-  is_clue = arrays.map(original.clues, clue => clue != 0)
+  is_clue = layout.of(original.clues)
   var digits = List<Digit>()
   layout.write(is_clue, edit digits)
   _ = board.fill(board.cells_of(is_clue), choice => {
@@ -74,8 +73,7 @@ fn puzzle_of(whole: Number) -> Puzzle? {
   })
 
   if not left.is_zero() { return none }
-  clues: Grid = arrays.filled_by(cell => if is_clue[cell] { solution[cell] } else { 0 })
-  Puzzle.new(clues, solution) catch _ { return none }
+  Puzzle.new(layout.clues_from(is_clue, solution), solution) catch _ { return none }
 }
 
 // If a password is good, then it's refused with any one word changed, or two neighbors swapped.

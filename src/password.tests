@@ -1,12 +1,16 @@
 import random
-import ./examples { easy, hard }
+import ./examples { cells_where, easy, hard }
 import ./layout { Layout }
 import ./plain
 import ./samples { Series }
 import ./words { Word, word_count }
 
 fn with_clues(solved: Puzzle, is_clue: Layout) -> Puzzle {
-  clues: Grid = arrays.filled_by(cell => if is_clue[cell] { solved.solution[cell] } else { 0 })
+  var clues = copy solved.solution
+  for cell, is_kept in is_clue {
+    if not is_kept { clues[cell] = 0 }
+  }
+
   Puzzle.new(clues, solved.solution)
 }
 
@@ -36,7 +40,7 @@ test "any clues come back exactly, even if they allow other solutions" (
 
 test "every number of clues comes back exactly, from none to all" {
   count = each(0..=81)
-  var is_clue: Layout = arrays.filled_by(cell => cell < count), rng = random.new(count)
+  var is_clue: Layout = cells_where(cell => cell < count), rng = random.new(count)
   rng.shuffle(edit is_clue)
   original = with_clues(hard(), is_clue)
   expect unpack(pack(original)) == original
@@ -45,7 +49,7 @@ test "every number of clues comes back exactly, from none to all" {
 test "after the layout, there's a digit only where the plain version stalls" {
   original = each(easy(), hard())
   var expected = List<Digit>()
-  layout.write(arrays.map(original.clues, clue => clue != 0), edit expected)
+  layout.write(cells_where(cell => original.clues[cell] != 0), edit expected)
   for (cell, candidates) in plain.choices(original.clues, original.solution) {
     value = candidates.find(original.solution[cell]) else panic("the solution was ruled out")
     expected.push(Digit { value, base: candidates.size })

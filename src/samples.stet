@@ -1,5 +1,4 @@
 // Makes up puzzles that have exactly one solution.
-import arrays
 import parallel
 import random { Rng }
 import ./board { Board, Digit }
@@ -24,7 +23,8 @@ pub fn Series.at(self, index: Int) -> Puzzle {
   var rng = random.stream(@seed, index)
   solution = random_solution(edit rng)
 
-  var order: [Cell; cell_count] = arrays.filled_by(cell => cell)
+  var order: [Cell; cell_count] = [0; cell_count]
+  for cell in 0..cell_count { order[cell] = cell }
   tried = if @is_symmetric { cell_count / 2 + 1 } else { cell_count }
   rng.shuffle(edit order[..tried])
 
