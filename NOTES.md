@@ -4,7 +4,7 @@
 - SPEC.md doesn't say whether a puzzle has to have only one solution. It doesn't here: any clues
   that agree with a correct solution are packed, and the password says which solution was meant.
 - SPEC.md doesn't say how rare a checksum coincidence has to be. One check word is spent on it, which
-  lets through at most about 1 in 27,000 of the passwords that have several mistakes.
+  lets through about 1 in 27,000 of the passwords that have several mistakes.
 
 ## Rules that must always hold
 1. A password gives back exactly the clues and the solution that I packed, however hard the puzzle.
@@ -14,3 +14,12 @@
 5. A password spends nothing on a cell that deduction can fill.
 6. Every sample puzzle has exactly one solution.
 7. Several thousand puzzles are packed and unpacked in seconds.
+
+## Other rules
+- A password has no version in it. The deductions, the order of choices, the layout's digits, the
+  letters and the checksum are all part of the format, and changing any of them loses old passwords.
+- A puzzle has only one password. Case, and the whitespace between words, don't matter.
+- On standard input, a line that's blank or refused gets a blank line of output, and the lines after
+  it are still converted. The reason for a refusal goes to standard error, with the line's number.
+- A sample has no clue to spare, or with `--symmetric` no facing pair of clues.
+- Without `--seed`, `sample` and `measure` make new puzzles each time.
