@@ -23,6 +23,7 @@ for shape in '' --symmetric; do
 done
 
 # Several thousand are made, packed and unpacked in seconds, and their passwords stay short.
-timeout 10 "$PROGRAM" measure --seed 1 > report
+# An optimized build takes a quarter of a second. The limit allows for a test build on one slow core.
+timeout 30 "$PROGRAM" measure --seed 1 > report
 grep -q '^Samples  *5,000 from seed 1, and all came back exactly$' report
 awk '$1 == "Passwords" && $2 < 11.5 { is_short = 1 } END { exit !is_short }' report
