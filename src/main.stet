@@ -3,6 +3,7 @@
 import cli
 import io
 import system
+import ./lines
 import ./measure
 import ./password
 import ./puzzle
@@ -61,33 +62,25 @@ fn print_report(series: Series, count: Count) -> u8 {
   0
 }
 
+const batch_size = 512
+
 // Converts the operands, or each line of standard input if there are none, and returns the exit
-// code. A line that's blank or refused gets a blank line, so that the output lines up with the
-// input.
-fn convert<E: Shown>(operands: [Text], answer_for: fn([u8]) -> Text fails E) -> u8 {
+// code.
+fn convert<E: Shown>(operands: [Text], answer_for: concurrent fn([u8]) -> Text fails E) -> u8 {
   if not operands.is_empty() {
     Console.print(answer_for(operands.join(" ")) catch e { return report(1, "{e}") })
     return 0
   }
 
-  var exit_code = u8(0), line_number = 0
-  io.each_stdin_line(line => {
-    line_number += 1
-    answer = if line.trim().is_empty() {
-      ""
-    } else {
-      answer_for(line) catch e {
-        exit_code = report(1, "line {line_number}: {e}")
-        ""
-      }
-    }
-
-    Console.print(answer)
-  }) catch e {
+  all_accepted = lines.convert(
+    batch_size,
+    batch => lines.answer_each(batch, answer_for),
+    (number, reason) => { _ = report(1, "line {number}: {reason}") },
+  ) catch e {
     return report(2, "{e}")
   }
 
-  exit_code
+  if all_accepted { 0 } else { 1 }
 }
 
 fn report(exit_code: u8, message: Str) -> u8 {

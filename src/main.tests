@@ -95,3 +95,27 @@ test "a wrong command line exits with 2" with scenarios {
     ).exit_code == 2
   })
 }
+
+test "a byte-order mark is dropped, but only at the start of the input" with scenarios {
+  with_tool(() => {
+    expect run_command("unpack", input: "\u{feff}{easy_words}\n\u{feff}{easy_words}\n")
+      == CommandResult {
+        exit_code: 1,
+        stdout: "{easy_line}\n\n",
+        stderr: "sudospeak: line 2: word 1 isn't one that a password can have\n",
+      }
+
+    expect run_command("unpack", input: "\u{feff}\n") == CommandResult { stdout: "\n" }
+  })
+}
+
+test "lines keep their order and their numbers from one batch to the next" with scenarios {
+  gap = "\n".repeat(each(510, 511, 512, 1500))
+  with_tool(() => {
+    expect run_command("unpack", input: "{hard_words}\n{gap}x\n{easy_words}") == CommandResult {
+      exit_code: 1,
+      stdout: "{hard_line}\n{gap}\n{easy_line}\n",
+      stderr: "sudospeak: line {gap.size + 2}: word 1 isn't one that a password can have\n",
+    }
+  })
+}

@@ -13,6 +13,30 @@ test "$code" = 1
 grep -q "line 1: word 1 isn't" err
 grep -q 'line 2: the checksum is wrong' err
 
+# Lines are answered while the input is still open, whether one comes at a time or many do.
+mkfifo questions answers
+timeout 30 "$PROGRAM" pack < questions > answers &
+exec 3> questions 4< answers
+for count in 1 1 100 1; do
+  printf '%s\n' "$(yes "$puzzle" | head -n $count)" >&3
+  for _ in $(seq $count); do
+    read -r answer <&4
+    test "$answer" = 'bolud kakoj lafuk tufub mitur mifoj jozut rumim sulor fabab kizol'
+  done
+done
+exec 3>&- 4<&-
+wait $!
+
+# A refusal comes between the answers before it and its own blank line.
+printf '%s\nx\n%s\n' "$puzzle" "$puzzle" | "$PROGRAM" pack 2>&1 | cut -c 1-17 > mixed
+printf 'bolud kakoj lafuk\nsudospeak: line 2\n\nbolud kakoj lafuk\n' | cmp - mixed
+
+# Input that can't be read isn't taken for an empty one.
+code=0
+"$PROGRAM" pack < . 2> err || code=$?
+test "$code" = 2
+grep -q "standard input.*it's a folder" err
+
 # Several batches of samples are all different, and all come back exactly.
 for shape in '' --symmetric; do
   "$PROGRAM" sample -n 10000 --seed 1 $shape > puzzles

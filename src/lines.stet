@@ -1,0 +1,161 @@
+// Converts standard input a batch of lines at a time, on all cores, and prints the answers in
+// order.
+import cores
+import io
+import system { FsError, Stdin, Stdout }
+import tasks
+
+// What to print for a batch: an answer or a blank line for each of its lines, and why any were
+// refused.
+pub data Answers { text: List<u8> = [], refusals: List<Refusal> = [] }
+
+// `index` counts the batch's lines from 0, and `at` is where this one's blank line is in the text.
+pub data Refusal { index: Int, at: Size, reason: Text }
+
+// Adds the answer to one line. A line that's blank or refused gets a blank line, so that the output
+// lines up with the input.
+pub fn Answers.add<E: Shown>(
+  edit self,
+  index: Int,
+  line: [u8],
+  answer_for: fn([u8]) -> Text fails E,
+) {
+  if not line.trim().is_empty() {
+    @text.extend(answer_for(line) catch e {
+      @refusals.push(Refusal { index, at: @text.size, reason: "{e}" })
+      ""
+    })
+  }
+
+  @text.push('\n')
+}
+
+pub fn answer_each<E: Shown>(lines: [[u8]], answer_for: fn([u8]) -> Text fails E) -> Answers {
+  var answers = Answers {}
+  for index, line in lines { answers.add(index, line, answer_for) }
+  answers
+}
+
+// Returns whether every line was accepted. `refuse` gets a refused line's number, from 1, and the
+// reason, once the answers before it have been printed.
+pub fn convert(
+  batch_size: Int,
+  answers_for: concurrent fn([[u8]]) -> Answers,
+  refuse: concurrent fn(Int, Str),
+) -> Bool {
+  (all_accepted, _) = cores.fold_stream(
+    Input { batch_size },
+    Input.next,
+    :in_order,
+    true,
+    batch => (batch.first_number, answers_for(batch.lines())),
+    (edit all_accepted, take answered) => {
+      (first_number, answers) = answered
+      var printed = 0
+      for refusal in answers.refusals {
+        Stdout.write(answers.text[printed..refusal.at])
+        refuse(first_number + refusal.index, refusal.reason)
+        printed = refusal.at
+        all_accepted = false
+      }
+
+      // Another core may already be waiting for input that only comes once this has been read.
+      Stdout.write(answers.text[printed..])
+      _ = Stdout.flush()
+    },
+  )
+
+  all_accepted
+}
+
+// Each of `ends` is just past a line's line feed, if it has one.
+type Batch { first_number: Int, text: List<u8>, ends: List<Size> }
+
+const byte_order_mark: [u8; 3] = [0xef, 0xbb, 0xbf]
+
+// The lines come without their line feeds.
+fn Batch.lines(self) -> List<[u8]> {
+  var start = if @first_number == 1 and @text.starts_with(byte_order_mark) { 3 } else { 0 }
+  var lines = List<[u8]>()
+  lines.reserve_exact(@ends.size)
+  for end in @ends {
+    lines.push(@text[start..end - Int(@text[end - 1] == '\n')])
+    start = end
+  }
+
+  lines
+}
+
+// `rest` has what has been read beyond the last batch.
+type Input {
+  batch_size: Int,
+  lines_read: Int = 0,
+  rest: List<u8> = [],
+  has_ended: Bool = false,
+  failure: FsError? = none,
+}
+
+// A batch ends early once it's this large, so that very long lines aren't all held at once.
+const enough_bytes = 128 * 1024
+
+// Reads are small, so that little is left over to copy into the next batch.
+const read_bytes = 32 * 1024
+
+// Someone who sends less than this at a time is probably waiting for the answer.
+const stream_bytes = 4096
+
+// How long a batch that has some lines waits for more.
+const patience = 2ms
+
+fn Input.next(edit self) -> Batch? fails io.Error {
+  var text = List<u8>(), ends = List<Size>(), searched: Size = 0
+  text.reserve_exact(enough_bytes)
+  text.extend(@rest)
+  ends.reserve_exact(@batch_size)
+  while ends.size < @batch_size and (ends.is_empty() or searched < enough_bytes) {
+    if text[searched..].find('\n') is some(offset) {
+      searched += offset + 1
+      ends.push(searched)
+      continue
+    }
+
+    searched = text.size
+    if not ends.is_empty() {
+      if searched < stream_bytes { break }
+      if not tasks.limit_waits(patience, () => @read_more(edit text)) { break }
+    } else if not @read_more(edit text) {
+      // The lines before a failure have all been passed on by now.
+      if not @has_ended {
+        fail io.Error { path: "standard input", reason: @failure else :canceled }
+      }
+
+      if text.is_empty() { return none }
+      ends.push(text.size)
+      break
+    }
+  }
+
+  @rest = text.split_off(ends[ends.size - 1])
+  first_number = @lines_read + 1
+  @lines_read += ends.size
+  Batch { first_number, text, ends }
+}
+
+// Returns false if the input has ended or failed, or nothing came in time.
+fn Input.read_more(edit self, edit text: List<u8>) -> Bool {
+  if @has_ended or @failure is not none { return false }
+
+  had = text.size
+  var added = 0
+  text.grow_by(read_bytes, 0)
+  match Stdin.read_into(edit text[had..]) {
+    :ok(size) => added = size
+    :closed => @has_ended = true
+    :failed(reason) => @failure = reason
+    :malformed => @failure = :other
+    :timed_out | :canceled => {}
+  }
+
+  text.truncate(had + added)
+  added > 0
+}
