@@ -1,0 +1,147 @@
+// A puzzle in the form that's quickest to read, to print and to slice, and the grid's rules for a
+// whole batch of them.
+import ../puzzle { Cell, Puzzle, cell_count }
+import ./lanes { Lanes, Nibbles, all_lanes, any_of, both, either, equal_to, lane_count, no_lanes }
+
+// Each cell's byte has the solution's digit, plus `clue_flag` if that's a clue. The bytes after the
+// cells are 0, and fill the last word. Unlike a Puzzle, a sheet may break the rules.
+pub type Sheet = [u8; 8 * sheet_words]
+
+const sheet_words = 11
+const clue_bit = 4
+
+pub const clue_flag: u8 = 1 << clue_bit
+pub const blank: Sheet = [0; 8 * sheet_words]
+
+// The size of a puzzle as it's printed, without the line feed.
+pub const line_size = 2 * cell_count + 1
+
+pub inline fn digit_at(sheet: Sheet, cell: Cell) -> u8 { sheet[cell] & 15 }
+
+pub fn of(original: Puzzle) -> Sheet {
+  var sheet = blank
+  for cell, digit in original.solution {
+    sheet[cell] = if original.clues[cell] == 0 { digit } else { digit | clue_flag }
+  }
+
+  sheet
+}
+
+// Reads the clues and the solution, with any whitespace around them. Returns false unless the
+// solution is full and keeps its clues, but leaves repeated digits to `following_rules`.
+pub simd fn read(line: [u8], edit sheet: Sheet) -> Bool {
+  text = line.trim()
+  if text.size < line_size { return false }
+
+  (clues, solution) = (text[..cell_count], text[text.size - cell_count..])
+  if not text[cell_count..text.size - cell_count].all(byte => byte.is_space()) { return false }
+
+  var faults = [u8(0); 32]
+  for part in 0..3 {
+    // The last part overlaps the one before it.
+    start = min(32 * part, cell_count - 32)
+    var cells = [u8(0); 32]
+    for k in 0..32 {
+      (clue, symbol) = (clues[start + k], solution[start + k])
+      faults[k] |= if symbol -% '1' < 9 { 0 } else { 1 }
+      faults[k] |= if (clue == symbol) | (clue == '.') | (clue == '0') { 0 } else { 1 }
+      cells[k] = (symbol & 15) | (if clue == symbol { clue_flag } else { 0 })
+    }
+
+    for k in 0..32 { sheet[start + k] = cells[k] }
+  }
+
+  var fault = u8(0)
+  for k in 0..32 { fault |= faults[k] }
+  fault == 0
+}
+
+// Writes what `Puzzle.line` would.
+pub simd fn write(sheet: Sheet, edit line: [u8]) {
+  require line.size == line_size
+
+  for part in 0..3 {
+    start = min(32 * part, cell_count - 32)
+    var clues = [u8(0); 32], solution = [u8(0); 32]
+    for k in 0..32 {
+      solution[k] = '0' | (sheet[start + k] & 15)
+      clues[k] = if sheet[start + k] >= clue_flag { solution[k] } else { '.' }
+    }
+
+    for k in 0..32 { line[start + k] = clues[k] }
+    for k in 0..32 { line[cell_count + 1 + start + k] = solution[k] }
+  }
+
+  line[cell_count] = ' '
+}
+
+// A digit in each cell of each lane's grid, and a set of cells for each lane.
+pub type Grids = [Nibbles; cell_count]
+pub type Cells = [Lanes; cell_count]
+
+// A batch of sheets, with one in each lane.
+pub data Sliced { solutions: Grids, clues: Cells }
+
+pub fn Sliced.new() -> Sliced {
+  Sliced { solutions: [[no_lanes; 4]; cell_count], clues: [no_lanes; cell_count] }
+}
+
+// The lanes that get no sheet are left blank.
+pub simd fn Sliced.load(edit self, sheets: [Sheet]) {
+  require sheets.size <= lane_count
+
+  for word in 0..sheet_words {
+    bits = lanes.slice(sheets.size, lane => sheets[lane].load_le64(8 * word))
+    for byte in 0..min(8, cell_count - 8 * word) {
+      for bit in 0..4 { @solutions[8 * word + byte][bit] = bits[8 * byte + bit] }
+      @clues[8 * word + byte] = bits[8 * byte + clue_bit]
+    }
+  }
+}
+
+pub simd fn Sliced.store(self, edit sheets: [Sheet]) {
+  require sheets.size <= lane_count
+
+  for word in 0..sheet_words {
+    var bits = [no_lanes; 64]
+    for byte in 0..min(8, cell_count - 8 * word) {
+      for bit in 0..4 { bits[8 * byte + bit] = @solutions[8 * word + byte][bit] }
+      bits[8 * byte + clue_bit] = @clues[8 * word + byte]
+    }
+
+    lanes.unslice(edit bits, sheets.size, (lane, bytes) => sheets[lane].store_le64(8 * word, bytes))
+  }
+}
+
+// Returns the lanes whose grids have all nine digits in every row, column and box.
+pub simd fn following_rules(grids: Grids) -> Lanes {
+  var following = all_lanes, in_column = [[no_lanes; 9]; 9]
+  for band in 0..3 {
+    for digit in 0..9 {
+      var in_box = [no_lanes; 3]
+      for row in 0..3 {
+        var found = [no_lanes; 9], in_row = no_lanes
+        for column in 0..9 {
+          found[column] = equal_to(grids[27 * band + 9 * row + column], digit + 1)
+          in_column[digit][column] = either(in_column[digit][column], found[column])
+        }
+
+        for box in 0..3 {
+          in_third = any_of(found[3 * box], found[3 * box + 1], found[3 * box + 2])
+          in_box[box] = either(in_box[box], in_third)
+          in_row = either(in_row, in_third)
+        }
+
+        following = both(following, in_row)
+      }
+
+      for box in 0..3 { following = both(following, in_box[box]) }
+    }
+  }
+
+  for digit in 0..9 {
+    for column in 0..9 { following = both(following, in_column[digit][column]) }
+  }
+
+  following
+}
