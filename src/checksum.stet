@@ -6,7 +6,7 @@
 import ./words { Word, word_count }
 
 // A primitive root of word_count, so that its powers don't repeat within any password.
-const multiplier = 1000
+pub const multiplier = 1000
 
 pub spec fn value_of(words: [Word]) -> Int {
   claim 0 <= result < word_count

@@ -1,5 +1,7 @@
 // Puzzles and helpers that several modules' tests share.
-import ./puzzle { Puzzle }
+import random
+import ./puzzle { Puzzle, cell_count }
+import ./samples { Series }
 
 // Singles alone solve this one.
 pub const easy_clues =
@@ -24,3 +26,23 @@ pub fn cells_where(passes: fn(Int) -> Bool) -> [Bool; 81] {
 
 pub fn easy() -> Puzzle { puzzle.parse("{easy_clues} {easy_solution}") }
 pub fn hard() -> Puzzle { puzzle.parse("{hard_clues} {hard_solution}") }
+
+// Real puzzles, and then their solutions with any number of clues.
+pub fn mixed_puzzles(seed: u64) -> List<Puzzle> {
+  var originals: List<Puzzle> = [easy(), hard()], rng = random.new(seed)
+  for index in 0..10 {
+    originals.push(Series { seed, is_symmetric: index % 2 == 0 }.at(index))
+  }
+
+  for count in 0..=cell_count {
+    var is_clue = cells_where(cell => cell < count), clues = copy originals[count % 12].solution
+    rng.shuffle(edit is_clue)
+    for cell in 0..cell_count {
+      if not is_clue[cell] { clues[cell] = 0 }
+    }
+
+    originals.push(Puzzle.new(clues, originals[count % 12].solution))
+  }
+
+  originals
+}

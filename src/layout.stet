@@ -15,8 +15,8 @@ import ./puzzle { Grid, cell_count }
 // Whether each cell is a clue.
 pub type Layout = [Bool; cell_count]
 
-const pair_count = 40
-const center = 40
+pub const pair_count = 40
+pub const center = 40
 const last_cell = 80
 
 // The most items that a subset is taken from, or that it has.
@@ -114,7 +114,7 @@ fn read_subset(edit from: Number, edit is_member: [Bool]) -> Count {
 }
 
 // `binomials[n][k]` is the number of ways to choose k items from n, which is 0 if k is larger.
-const binomials = pascals_triangle()
+pub const binomials = pascals_triangle()
 
 fn pascals_triangle() -> [[Size; pair_count + 1]; pair_count + 1] {
   var rows: [[Size; pair_count + 1]; pair_count + 1] = [[0; pair_count + 1]; pair_count + 1]

@@ -3,10 +3,9 @@
 import cli
 import io
 import system
-import ./lines
+import ./answers
+import ./lines { Answers }
 import ./measure
-import ./password
-import ./puzzle
 import ./samples { Series }
 
 // Turns a Sudoku and its solution into words that you can read over the phone, and back again.
@@ -39,11 +38,12 @@ fn Sampling.series(self) -> Series {
 fn main() -> u8 {
   command = cli.read<Command>("sudospeak") catch e { return cli.report(e) }
   match command {
-    :pack(grids) => convert(grids, line => password.pack(puzzle.parse(line)))
-    :unpack(words, view) => convert(words, line => {
-      found = password.unpack(line)
-      if view.grid { found.drawing() } else { found.line() }
-    })
+    :pack(grids) => convert(grids, line => answers.pack_one(line), batch => answers.pack(batch))
+    :unpack(words, view) => convert(
+      words,
+      line => answers.unpack_one(line, view.grid),
+      batch => lines.answer_each(batch, line => answers.unpack_one(line, view.grid)),
+    )
     :sample(sampling) => print_samples(sampling.series(), sampling.count else 1)
     :measure(sampling) => print_report(sampling.series(), sampling.count else 5000)
   }
@@ -62,21 +62,21 @@ fn print_report(series: Series, count: Count) -> u8 {
   0
 }
 
-const batch_size = 512
-
 // Converts the operands, or each line of standard input if there are none, and returns the exit
 // code.
-fn convert<E: Shown>(operands: [Text], answer_for: concurrent fn([u8]) -> Text fails E) -> u8 {
+fn convert<E: Shown>(
+  operands: [Text],
+  answer_for: fn([u8]) -> Text fails E,
+  answers_for: concurrent fn([[u8]]) -> Answers,
+) -> u8 {
   if not operands.is_empty() {
     Console.print(answer_for(operands.join(" ")) catch e { return report(1, "{e}") })
     return 0
   }
 
-  all_accepted = lines.convert(
-    batch_size,
-    batch => lines.answer_each(batch, answer_for),
-    (number, reason) => { _ = report(1, "line {number}: {reason}") },
-  ) catch e {
+  all_accepted = lines.convert(answers.batch_size, answers_for, (number, reason) => {
+    _ = report(1, "line {number}: {reason}")
+  }) catch e {
     return report(2, "{e}")
   }
 

@@ -14,6 +14,8 @@ pub Number is Equal
 
 pub fn Number.new() -> Number { Number { limbs: [0; limb_count] } }
 
+pub fn Number.of(low: u64, high: u64) -> Number { Number { limbs: [low, high, 0, 0, 0, 0] } }
+
 pub fn Number.is_zero(self) -> Bool { @limbs.all(limb => limb == 0) }
 
 // Returns the number from which `pop` gives these digits in order, or none if it's too large.
@@ -27,7 +29,7 @@ pub fn fold(digits: [Digit]) -> Number? {
 }
 
 // Multiplies by the digit's base and adds its value. Returns false if that overflowed.
-fn Number.push(edit self, digit: Digit) -> Bool {
+pub fn Number.push(edit self, digit: Digit) -> Bool {
   base = u64(digit.base)
   var carry = u64(digit.value)
   for edit limb in @limbs {

@@ -6,7 +6,7 @@ import ./number { Digit, Number }
 
 const consonants = "bdfjklmprstz"
 const vowels = "aiou"
-const pattern = [consonants, vowels, consonants, vowels, consonants]
+pub const pattern = [consonants, vowels, consonants, vowels, consonants]
 
 // The checksum needs a prime, so this is one fewer than the letters can spell. "zuzuz" isn't a
 // word.

@@ -1,8 +1,7 @@
 import random
 import ../board
-import ../examples { cells_where, easy, hard }
+import ../examples { cells_where, mixed_puzzles }
 import ../puzzle { Grid, Puzzle }
-import ../samples { Series }
 import ./lanes { Lane, each_lane, has, lane_count }
 import ./sheets { Sheet, Sliced }
 
@@ -36,26 +35,6 @@ fn sliced(originals: [Puzzle]) -> Sliced {
   var batch = Sliced.new()
   batch.load(originals.map(original => sheets.of(original)))
   batch
-}
-
-// Real puzzles, and then their solutions with any number of clues.
-fn mixed_puzzles(seed: u64) -> List<Puzzle> {
-  var originals: List<Puzzle> = [easy(), hard()], rng = random.new(seed)
-  for index in 0..10 {
-    originals.push(Series { seed, is_symmetric: index % 2 == 0 }.at(index))
-  }
-
-  for count in 0..=cell_count {
-    var is_clue = cells_where(cell => cell < count), clues = copy originals[count % 12].solution
-    rng.shuffle(edit is_clue)
-    for cell in 0..cell_count {
-      if not is_clue[cell] { clues[cell] = 0 }
-    }
-
-    originals.push(Puzzle.new(clues, originals[count % 12].solution))
-  }
-
-  originals
 }
 
 test "each lane is asked what the plain engine asks, and ends at its solution" {

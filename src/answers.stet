@@ -1,0 +1,53 @@
+// What `pack` and `unpack` print, for one line and for a batch of them.
+//
+// A batch goes through the modules in bulk/, which only say yes. Any line that they don't take is
+// converted by itself, so the plain version gives every refusal and its reason.
+import ./bulk/lanes { lane_count }
+import ./bulk/passwords
+import ./bulk/sheets
+import ./bulk/spelling
+import ./lines { Answers }
+import ./password
+import ./puzzle
+
+pub const batch_size = lane_count
+
+// A batch takes about as long however few of its lanes are in use, so fewer lines than this are
+// quicker one at a time.
+const smallest_batch = 8
+
+pub fn pack_one(line: [u8]) -> Text { password.pack(puzzle.parse(line)) }
+
+pub fn unpack_one(line: [u8], is_drawn: Bool) -> Text {
+  found = password.unpack(line)
+  if is_drawn { found.drawing() } else { found.line() }
+}
+
+fn pack_singly(batch: [[u8]]) -> Answers { lines.answer_each(batch, line => pack_one(line)) }
+
+pub fn pack(batch: [[u8]]) -> Answers {
+  require batch.size <= batch_size
+  tested claim same as pack_singly
+
+  if batch.size < smallest_batch { return pack_singly(batch) }
+
+  var originals = List.filled(batch.size, sheets.blank), answers = Answers {}
+  for index, line in batch {
+    if not sheets.read(line, edit originals[index]) { originals[index] = sheets.blank }
+  }
+
+  answers.text.reserve_exact(batch.size * usual_password_size)
+  passwords.pack(originals, (index, packed) => {
+    if packed is some(whole) {
+      _ = spelling.write(whole, edit answers.text)
+      answers.text.push('\n')
+    } else {
+      answers.add(index, batch[index], line => pack_one(line))
+    }
+  })
+
+  answers
+}
+
+// Twelve words, which few passwords exceed.
+const usual_password_size = 72

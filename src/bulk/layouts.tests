@@ -1,0 +1,27 @@
+import random
+import ../examples { cells_where }
+import ../layout { Layout }
+
+fn expect_plain_digits(is_clue: Layout) {
+  var sheet = sheets.blank, expected = List<Digit>()
+  for cell in 0..cell_count {
+    sheet[cell] = if is_clue[cell] { clue_flag | 1 } else { 9 }
+  }
+
+  layout.write(is_clue, edit expected)
+  (first, second) = digits_of(sheet)
+  rest = Digit { value: 1234, base: 10_000 }
+  expect number.fold([first, second, rest]) == number.fold(expected + [rest])
+}
+
+test "any layout has the plain version's digits" (is_clue: Layout) { expect_plain_digits(is_clue) }
+
+test "layouts of every number of clues have the plain version's digits" {
+  count = each(0..=cell_count)
+  var is_clue: Layout = cells_where(cell => cell < count), rng = random.new(count)
+  expect_plain_digits(is_clue)
+  is_clue.reverse()
+  expect_plain_digits(is_clue)
+  rng.shuffle(edit is_clue)
+  expect_plain_digits(is_clue)
+}

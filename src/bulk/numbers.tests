@@ -1,0 +1,46 @@
+import random
+import ../number { Digit, Number }
+import ./lanes { has }
+
+const count = 70
+
+fn sliced(digits: [Digit]) -> Digits {
+  var all = Digits { values: [no_lanes; 4], bases: [no_lanes; 4] }
+  for lane, digit in digits {
+    var one = no_lanes
+    lanes.toggle(edit one, lane)
+    lanes.write(edit all.values, one, digit.value)
+    lanes.write(edit all.bases, one, digit.base)
+  }
+
+  all
+}
+
+fn random_digit(edit rng: random.Rng) -> Digit {
+  base = 1 + rng.below(9)
+  Digit { value: rng.below(base), base }
+}
+
+fn Numbers.list(self) -> List<Number> {
+  var all = List<Number>()
+  @each(count, (_, low, high) => all.push(Number.of(low, high)))
+  all
+}
+
+test "pushing gives each lane the plain version's number" {
+  var rng = random.new(each(0..3)), all = Numbers.new(), expected = List.filled(count, Number.new())
+  for _ in 0..40 {
+    digits = List.filled_by(count, _ => random_digit(edit rng))
+    expect is_empty(all.push(sliced(digits)))
+    for lane, digit in digits { expect expected[lane].push(digit) }
+    expect all.list() == expected
+  }
+}
+
+test "a lane overflows at its 129th bit, and the others don't" {
+  digits = sliced([Digit { value: 1, base: 2 }, Digit { value: 0, base: 1 }])
+  var all = Numbers.new()
+  for _ in 0..128 { expect is_empty(all.push(digits)) }
+  overflowed = all.push(digits)
+  expect has(overflowed, 0) and not has(overflowed, 1)
+}
