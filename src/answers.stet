@@ -51,3 +51,30 @@ pub fn pack(batch: [[u8]]) -> Answers {
 
 // Twelve words, which few passwords exceed.
 const usual_password_size = 72
+
+fn unpack_singly(batch: [[u8]], is_drawn: Bool) -> Answers {
+  lines.answer_each(batch, line => unpack_one(line, is_drawn))
+}
+
+pub fn unpack(batch: [[u8]], is_drawn: Bool) -> Answers {
+  require batch.size <= batch_size
+  tested claim same as unpack_singly
+
+  if batch.size < smallest_batch { return unpack_singly(batch, is_drawn) }
+
+  var found = List.filled(batch.size, sheets.blank), answers = Answers {}
+  unpacked = passwords.unpack(batch, edit found)
+  answers.text.reserve_exact(batch.size * (sheets.line_size + 1))
+  for index, sheet in found {
+    if not lanes.has(unpacked, index) {
+      answers.add(index, batch[index], line => unpack_one(line, is_drawn))
+    } else if is_drawn {
+      answers.text.extend(sheets.puzzle_of(sheet).drawing())
+      answers.text.push('\n')
+    } else {
+      sheets.write(sheet, edit answers.text)
+    }
+  }
+
+  answers
+}

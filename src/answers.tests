@@ -1,5 +1,7 @@
 import random
 import ./examples { easy_clues, easy_solution, hard_clues, hard_solution, mixed_puzzles }
+import ./checksum
+import ./words { Word, word_count }
 
 fn batch_of(texts: [Text]) -> List<[u8]> { texts.map(text => text.bytes) }
 
@@ -24,4 +26,35 @@ test "a full batch is packed as its lines are singly" {
   originals = mixed_puzzles(1)
   texts = List.filled_by(batch_size, index => originals[index % originals.size].line())
   expect pack(batch_of(texts)) == pack_singly(batch_of(texts))
+}
+
+test "a batch is unpacked as its lines are singly" (seed: u64, is_drawn: Bool) {
+  var texts = mixed_puzzles(seed).map(original => password.pack(original)), rng = random.new(seed)
+  said = copy texts[0]
+  texts.extend([
+    "",
+    " \r",
+    " {said.upper_ascii().replace(" ", " \t")}\r",
+    said[6..],
+    said.replace("a", "e"),
+    said.replace("a", "o"),
+  ])
+
+  rng.shuffle(edit texts)
+  expect unpack(batch_of(texts), is_drawn) == unpack_singly(batch_of(texts), is_drawn)
+}
+
+// These get past the checksum, as a coincidence would, and so reach the rest of the decoder.
+test "a full batch of random words is unpacked as its lines are singly" {
+  var rng = random.new(each(0..3))
+  texts = List.filled_by(batch_size, index => {
+    var spoken: List<Word> =
+      List.filled_by(if index % 2 == 0 { 10 } else { rng.below(30) }, _ => rng.below(word_count))
+    checksum.append(edit spoken)
+    words.spell(spoken)
+  })
+
+  answers = unpack(batch_of(texts), false)
+  expect answers == unpack_singly(batch_of(texts), false)
+  expect 0 < answers.refusals.size < batch_size
 }

@@ -42,7 +42,7 @@ fn main() -> u8 {
     :unpack(words, view) => convert(
       words,
       line => answers.unpack_one(line, view.grid),
-      batch => lines.answer_each(batch, line => answers.unpack_one(line, view.grid)),
+      batch => answers.unpack(batch, view.grid),
     )
     :sample(sampling) => print_samples(sampling.series(), sampling.count else 1)
     :measure(sampling) => print_report(sampling.series(), sampling.count else 5000)

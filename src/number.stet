@@ -16,6 +16,11 @@ pub fn Number.new() -> Number { Number { limbs: [0; limb_count] } }
 
 pub fn Number.of(low: u64, high: u64) -> Number { Number { limbs: [low, high, 0, 0, 0, 0] } }
 
+// Returns the low and high words, or none if the number needs more than two.
+pub fn Number.two_words(self) -> (u64, u64)? {
+  if @limbs[2..].all(limb => limb == 0) { (@limbs[0], @limbs[1]) } else { none }
+}
+
 pub fn Number.is_zero(self) -> Bool { @limbs.all(limb => limb == 0) }
 
 // Returns the number from which `pop` gives these digits in order, or none if it's too large.

@@ -25,3 +25,25 @@ test "layouts of every number of clues have the plain version's digits" {
   rng.shuffle(edit is_clue)
   expect_plain_digits(is_clue)
 }
+
+fn expect_plain_layouts(wholes: [Number]) {
+  var left = copy wholes, clues = [lanes.no_lanes; cell_count]
+  read(edit left, edit clues)
+  for lane, whole in wholes {
+    var expected = copy whole
+    expect layout.read(edit expected) == cells_where(cell => lanes.has(clues[cell], lane))
+    expect left[lane] == expected
+  }
+}
+
+test "any numbers are read as the plain version reads them" (wholes: List<Number>) {
+  expect_plain_layouts(wholes.first_items(lane_count))
+}
+
+test "a full batch of numbers is read as the plain version reads them" {
+  var rng = random.new(1)
+  expect_plain_layouts(
+    List.filled_by(lane_count, lane => Number.of(rng.next(), rng.next() >> (lane % 64)))
+  )
+  expect_plain_layouts(List.filled_by(lane_count, lane => Number.of(u64(lane), 0)))
+}

@@ -1,11 +1,12 @@
-// Turns a batch of puzzles into the numbers that their passwords spell, as ../password.stet does
-// for one.
+// Turns a batch of puzzles into the numbers that their passwords spell, and back, as
+// ../password.stet does for one.
 import ../number { Number }
 import ./boards { Choices }
-import ./lanes { Lanes, Nibbles, differing, either, has, others, without }
+import ./lanes { Lanes, Nibbles, both, differing, either, has, others, without }
 import ./layouts
 import ./numbers { Digits, Numbers }
-import ./sheets { Sheet, Sliced }
+import ./sheets { Cells, Sheet, Sliced }
+import ./spelling
 import ../puzzle
 
 // Passes on each sheet's number in order, or none if the sheet breaks the rules.
@@ -42,6 +43,43 @@ simd fn fold_choices(batch: [Sheet], edit chosen: Numbers) -> Lanes {
 
   for digit in reverse digits { packed = without(packed, chosen.push(digit)) }
   packed
+}
+
+// Fills in a sheet for each password, and returns the lanes of those that were good.
+pub simd fn unpack(heard: [[u8]], edit batch: [Sheet]) -> Lanes {
+  require batch.size == heard.size
+
+  var found = Sliced.new(), chosen = Numbers.new()
+  filling = read_numbers(heard, edit found.clues, edit chosen)
+  boards.fill(filling, found.clues, edit found.solutions, choices => {
+    choices.at(chosen.pop(bases_of(choices)))
+  })
+
+  found.store(edit batch)
+  without(both(filling, sheets.following_rules(found.solutions)), chosen.nonzero())
+}
+
+// Splits each password's number into its layout and its choices. Returns the lanes that have those.
+simd fn read_numbers(heard: [[u8]], edit clues: Cells, edit chosen: Numbers) -> Lanes {
+  var wholes = List.filled(heard.size, Number.new()), readable = lanes.no_lanes
+  for lane, password in heard {
+    wholes[lane] = spelling.read(password) else continue
+    lanes.toggle(edit readable, lane)
+  }
+
+  layouts.read(edit wholes, edit clues)
+
+  // A number that's too large isn't 0, so its lane was readable until now.
+  var choices = List.filled(heard.size, (u64(0), u64(0)))
+  for lane, whole in wholes {
+    match whole.two_words() {
+      some(words) => choices[lane] = words
+      none => lanes.toggle(edit readable, lane)
+    }
+  }
+
+  chosen.load(choices)
+  readable
 }
 
 // A lane that isn't asked has the base 1, which leaves its number as it is.

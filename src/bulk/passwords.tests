@@ -1,4 +1,5 @@
 import ../examples { mixed_puzzles }
+import ../password
 
 // The answers would be right even if every puzzle were left to the plain version.
 test "every correct puzzle is packed in bulk, and a blank sheet isn't" {
@@ -6,4 +7,16 @@ test "every correct puzzle is packed in bulk, and a blank sheet isn't" {
   var packed = List<Bool>()
   pack(batch, (_, whole) => packed.push(whole is not none))
   expect packed == List.filled(batch.size - 1, true) + [false]
+}
+
+test "every good password is unpacked in bulk, and a misheard one isn't" {
+  originals = mixed_puzzles(5)
+  heard = originals.map(original => password.pack(original)) + ["babab babab"]
+  var found = List.filled(heard.size, sheets.blank)
+  unpacked = unpack(heard.map(text => text.bytes), edit found)
+  for lane, original in originals {
+    expect has(unpacked, lane) and found[lane] == sheets.of(original)
+  }
+
+  expect not has(unpacked, originals.size)
 }

@@ -1,6 +1,6 @@
 // A puzzle in the form that's quickest to read, to print and to slice, and the grid's rules for a
 // whole batch of them.
-import ../puzzle { Cell, Puzzle, cell_count }
+import ../puzzle { Cell, Grid, Puzzle, cell_count }
 import ./lanes { Lanes, Nibbles, all_lanes, any_of, both, either, equal_to, lane_count, no_lanes }
 
 // Each cell's byte has the solution's digit, plus `clue_flag` if that's a clue. The bytes after the
@@ -25,6 +25,17 @@ pub fn of(original: Puzzle) -> Sheet {
   }
 
   sheet
+}
+
+// Requires a sheet that follows the rules.
+pub fn puzzle_of(sheet: Sheet) -> Puzzle {
+  var clues: Grid = [0; cell_count], solution: Grid = [0; cell_count]
+  for cell in 0..cell_count {
+    solution[cell] = digit_at(sheet, cell)
+    if sheet[cell] >= clue_flag { clues[cell] = solution[cell] }
+  }
+
+  Puzzle.new(clues, solution) catch _ { panic("a sheet that breaks the rules was accepted") }
 }
 
 // Reads the clues and the solution, with any whitespace around them. Returns false unless the
@@ -56,10 +67,10 @@ pub simd fn read(line: [u8], edit sheet: Sheet) -> Bool {
   fault == 0
 }
 
-// Writes what `Puzzle.line` would.
-pub simd fn write(sheet: Sheet, edit line: [u8]) {
-  require line.size == line_size
-
+// Adds what `Puzzle.line` would return, and a line feed.
+pub simd fn write(sheet: Sheet, edit text: List<u8>) {
+  text.grow_by(line_size + 1, '\n')
+  edit line = text.last_items(line_size + 1)
   for part in 0..3 {
     start = min(32 * part, cell_count - 32)
     var clues = [u8(0); 32], solution = [u8(0); 32]

@@ -23,9 +23,10 @@ fn expect_plain_reading(lines: [List<u8>]) {
 
 test "a sheet is written as its puzzle is" {
   original = each(easy(), hard())
-  var line = [u8(0); line_size]
-  write(of(original), edit line)
-  expect line[..] == original.line().bytes
+  var text = List<u8>()
+  write(of(original), edit text)
+  expect text == "{original.line()}\n".bytes
+  expect puzzle_of(of(original)) == original
 }
 
 test "blanks and whitespace are read as the plain version reads them" {

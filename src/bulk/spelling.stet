@@ -1,6 +1,6 @@
 // The words of ../words.stet and the check word of ../checksum.stet, without a list in between.
 import ../checksum { multiplier }
-import ../number { Number }
+import ../number { Digit, Number }
 import ../words { Word, pattern, word_count }
 
 // The number is divided by four words at a time, which is as many as fit in a machine word.
@@ -36,6 +36,80 @@ pub fn write(whole: Number, edit text: List<u8>) -> Int {
   letters.store_le64(word_size * count, spelling_of(u32((-value).floor_mod(word_count))))
   text.extend(letters[..word_size * (count + 1) - 1])
   count + 1
+}
+
+// Returns the number that a password spells, or none if the plain version wouldn't get that far.
+pub fn read(password: [u8]) -> Number? {
+  var heard = [u32(0); most_words]
+  text = password.trim()
+  count = try (read_evenly_spaced(text, edit heard) else read_any_spacing(text, edit heard))
+
+  var value = weights[count]
+  for at, word in heard[..count] { value += Int(word) * weights[count - 1 - at] }
+  if value % word_count != 0 or (count > 1 and heard[count - 2] == 0) { return none }
+
+  // The check word isn't part of the number.
+  heard[count - 1] = 0
+  var whole = Number.new()
+  for group in reverse 0..(count - 1).ceil_div(group_size) {
+    var part = 0
+    for at in reverse 0..group_size { part = part * word_count + heard[group_size * group + at] }
+    if not whole.push(Digit { value: part, base: group_base }) { return none }
+  }
+
+  whole
+}
+
+// Returns how many words there are, if there's one space between each and the next.
+inline fn read_evenly_spaced(text: [u8], edit heard: [u32; most_words]) -> Int? {
+  count = (text.size + 1) / word_size
+  if text.size != word_size * count - 1 or count > most_words { return none }
+
+  var is_wrong = false
+  for at in 0..count {
+    heard[at] = word_of(text[word_size * at..][..pattern.size])
+    is_wrong |= heard[at] >= word_count
+  }
+
+  for at in 1..count { is_wrong |= text[word_size * at - 1] != ' ' }
+  if is_wrong { none } else { count }
+}
+
+fn read_any_spacing(text: [u8], edit heard: [u32; most_words]) -> Int? {
+  var count = 0
+  heard.fill(0)
+  for letters in text.words() {
+    if count == most_words or letters.size != pattern.size { return none }
+    heard[count] = word_of(letters)
+    if heard[count] >= word_count { return none }
+    count += 1
+  }
+
+  count
+}
+
+// Returns at least `word_count` if the letters aren't a word.
+inline fn word_of(letters: [u8]) -> u32 {
+  var word = u32(0)
+  for at in 0..pattern.size { word += letter_values[at][letters[at]] }
+  word
+}
+
+// What each byte adds to a word, at each position.
+const letter_values = values_of_letters()
+
+fn values_of_letters() -> [[u16; 256]; 5] {
+  var values = [[u16(word_count); 256]; 5], weight = 1
+  for at, letters in pattern {
+    for index, letter in letters.bytes {
+      values[at][letter] = u16(index * weight)
+      values[at][letter.upper_ascii()] = u16(index * weight)
+    }
+
+    weight *= letters.size
+  }
+
+  values
 }
 
 // The weight in the checksum of a word that has this many after it.
