@@ -91,6 +91,7 @@ type Input {
   batch_size: Int,
   lines_read: Int = 0,
   rest: List<u8> = [],
+  last_read_size: Int = 0,
   has_ended: Bool = false,
   failure: FsError? = none,
 }
@@ -121,7 +122,7 @@ fn Input.next(edit self) -> Batch? fails io.Error {
 
     searched = text.size
     if not ends.is_empty() {
-      if searched < stream_bytes { break }
+      if @last_read_size < stream_bytes { break }
       if not tasks.limit_waits(patience, () => @read_more(edit text)) { break }
     } else if not @read_more(edit text) {
       // The lines before a failure have all been passed on by now.
@@ -146,16 +147,16 @@ fn Input.read_more(edit self, edit text: List<u8>) -> Bool {
   if @has_ended or @failure is not none { return false }
 
   had = text.size
-  var added = 0
+  @last_read_size = 0
   text.grow_by(read_bytes, 0)
   match Stdin.read_into(edit text[had..]) {
-    :ok(size) => added = size
+    :ok(size) => @last_read_size = size
     :closed => @has_ended = true
     :failed(reason) => @failure = reason
     :malformed => @failure = :other
     :timed_out | :canceled => {}
   }
 
-  text.truncate(had + added)
-  added > 0
+  text.truncate(had + @last_read_size)
+  @last_read_size > 0
 }
