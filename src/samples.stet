@@ -54,6 +54,17 @@ fn random_solution(edit rng: Rng) -> Grid {
   }
 }
 
+// Whether the clues have a solution with another digit in this cell.
+pub fn has_other_solution(clues: Grid, cell: Cell, digit: Digit) -> Bool {
+  var other = Board.new()
+  for given, clue in clues {
+    if clue != 0 { other.place(given, clue) }
+  }
+
+  other.exclude(cell, digit)
+  is_solvable(edit other)
+}
+
 // Takes a clue off a board that has one solution, and returns whether it still has only one. Any
 // new solution would have another digit in that cell.
 fn take_clue(edit given: Board, cell: Cell, clue: Digit) -> Bool {

@@ -8,8 +8,8 @@
 // Digits count from 0 here, and a box's nine places are in reading order.
 import ../puzzle { Cell, cell_count }
 import ./lanes {
-  Lanes, Nibbles, all_lanes, any_of, both, differing, either, is_empty, most_of, no_lanes, odd_of,
-  others, select, without,
+  Lanes, Nibbles, all_lanes, any_of, both, differing, either, increment, is_empty, most_of,
+  no_lanes, odd_of, others, select, without,
 }
 import ./sheets { Cells, Grids }
 
@@ -97,6 +97,10 @@ pub inline fn tally(open: Nine, covering: fn(Int) -> Lanes) -> Tally {
 }
 
 pub inline fn Tally.has_several(self) -> Lanes { any_of(@pairs[0], @pairs[1], @four) }
+
+pub inline fn Tally.has_two(self) -> Lanes {
+  without(differing(@pairs[0], @pairs[1]), either(@odd, @four))
+}
 
 // Returns the lanes where one of a digit's places is a naked single.
 pub inline fn has_single(places: Nine, several: Nine) -> Lanes {
@@ -364,11 +368,4 @@ pub inline fn Choices.digits_in(self, grids: Grids) -> Nine {
 
   for digit in 0..9 { digits[digit] = lanes.equal_to(found, digit + 1) }
   digits
-}
-
-inline fn increment(edit numbers: Nibbles, selected: Lanes) {
-  var carry = selected
-  for bit in 0..4 {
-    (numbers[bit], carry) = (differing(numbers[bit], carry), both(numbers[bit], carry))
-  }
 }

@@ -66,6 +66,14 @@ pub inline fn write(edit numbers: Nibbles, selected: Lanes, number: Int) {
   }
 }
 
+// Adds 1 in the selected lanes, where 15 goes round to 0.
+pub inline fn increment(edit numbers: Nibbles, selected: Lanes) {
+  var carry = selected
+  for bit in 0..4 {
+    (numbers[bit], carry) = (differing(numbers[bit], carry), both(numbers[bit], carry))
+  }
+}
+
 pub inline fn has(set: Lanes, lane: Lane) -> Bool { (set[lane >> 6] >> (lane & 63)) & 1 == 1 }
 
 pub inline fn toggle(edit set: Lanes, lane: Lane) { set[lane >> 6] ^= u64(1) << (lane & 63) }
