@@ -1,9 +1,12 @@
 // The command line. It exits with 1 if a puzzle or a password was refused, and with 2 if the
 // command line is wrong or the input can't be read.
 import cli
+import cores
 import io
-import system
+import system { Stdout }
 import ./answers
+import ./bulk/sampling
+import ./bulk/sheets
 import ./lines { Answers }
 import ./measure
 import ./samples { Series }
@@ -44,15 +47,37 @@ fn main() -> u8 {
       line => answers.unpack_one(line, view.grid),
       batch => answers.unpack(batch, view.grid),
     )
-    :sample(sampling) => print_samples(sampling.series(), sampling.count else 1)
-    :measure(sampling) => print_report(sampling.series(), sampling.count else 5000)
+    :sample(options) => print_samples(options.series(), options.count else 1)
+    :measure(options) => print_report(options.series(), options.count else 5000)
   }
 }
 
+// A core makes up to this many samples at a time. Its lanes run dry at the end of each run, so
+// shorter runs are slower.
+const run_size = 8192
+
 fn print_samples(series: Series, count: Count) -> u8 {
-  series.each_batch(count, batch => {
-    for sample in batch { Console.print(sample.line()) }
-  })
+  size = min(count.ceil_div(cores.count()), run_size)
+  _ = cores.fold_stream(
+    0,
+    (edit made) => {
+      if made == count { return none }
+      (start, run) = (made, min(size, count - made))
+      made += run
+      (start, run)
+    },
+    :in_order,
+    (),
+    ((start, run)) => sampling.in_order(series, start, run),
+    (edit _, take run) => {
+      var text = List<u8>()
+      for part in run.chunks(answers.batch_size) {
+        text.clear()
+        for sheet in part { sheets.write(sheet, edit text) }
+        Stdout.write(text)
+      }
+    },
+  )
 
   0
 }

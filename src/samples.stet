@@ -44,7 +44,7 @@ pub fn Series.at(self, index: Int) -> Puzzle {
 }
 
 // Few tries reach a dead end, so starting again is simpler than backtracking and as quick.
-fn random_solution(edit rng: Rng) -> Grid {
+pub fn random_solution(edit rng: Rng) -> Grid {
   loop {
     filled = board.fill(board.no_cells, choice => {
       choice.candidates.at(rng.below(choice.candidates.size()))

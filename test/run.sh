@@ -46,6 +46,12 @@ for shape in '' --symmetric; do
   cmp puzzles unpacked
 done
 
+# A seed makes the puzzles that it always has, and they have the passwords that they always had.
+"$PROGRAM" sample -n 10000 --seed 1 > puzzles
+"$PROGRAM" sample -n 10000 --seed 1 --symmetric >> puzzles
+test "$(cksum < puzzles)" = '3900613716 3280000'
+test "$("$PROGRAM" pack < puzzles | cksum)" = '3829289280 1205196'
+
 # Several thousand are made, packed and unpacked in seconds, and their passwords stay short.
 # An optimized build takes a quarter of a second. The limit allows for a test build on one slow core.
 timeout 30 "$PROGRAM" measure --seed 1 > report

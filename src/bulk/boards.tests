@@ -14,12 +14,6 @@ fn members(sets: [Lanes], lane: Lane) -> List<Int> {
 
 fn number_in(numbers: Nibbles, lane: Lane) -> Int { members(numbers, lane).sum(bit => 1 << bit) }
 
-fn first_lanes(count: Int) -> Lanes {
-  var set = no_lanes
-  for lane in 0..count { lanes.toggle(edit set, lane) }
-  set
-}
-
 fn plain_question(choice: board.Choice, rank: Int) -> Question {
   (
     choice.cell,
@@ -41,7 +35,7 @@ test "each lane is asked what the plain engine asks, and ends at its solution" {
   originals = mixed_puzzles(each(u64(1), 2))
   batch = sliced(originals)
   var questions = List.filled(originals.size, List<Question>()), filled = Sliced.new()
-  fill(first_lanes(originals.size), batch.clues, edit filled.solutions, choices => {
+  fill(lanes.first(originals.size), batch.clues, edit filled.solutions, choices => {
     digits = choices.digits_in(batch.solutions)
     (sizes, ranks) = (choices.sizes(), choices.ranks(digits))
     expect choices.at(ranks) == digits
@@ -70,7 +64,7 @@ test "each lane is asked what the plain engine asks, and ends at its solution" {
 test "random choices end at the plain engine's grid, or at a dead end if it does" {
   originals = mixed_puzzles(3)
   var batch = sliced(originals), rngs = List.filled_by(originals.size, lane => random.new(lane))
-  fill(first_lanes(originals.size), batch.clues, edit batch.solutions, choices => {
+  fill(lanes.first(originals.size), batch.clues, edit batch.solutions, choices => {
     var ranks = [no_lanes; 4]
     each_lane(choices.asked, lane => {
       var one = no_lanes

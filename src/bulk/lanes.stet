@@ -78,13 +78,24 @@ pub inline fn has(set: Lanes, lane: Lane) -> Bool { (set[lane >> 6] >> (lane & 6
 
 pub inline fn toggle(edit set: Lanes, lane: Lane) { set[lane >> 6] ^= u64(1) << (lane & 63) }
 
+pub fn first(count: Int) -> Lanes {
+  require 0 <= count <= lane_count
+
+  var set = no_lanes
+  for k in 0..count / 64 { set[k] = u64.max_value() }
+  if count % 64 > 0 { set[count / 64] = (u64(1) << (count % 64)) - 1 }
+  set
+}
+
 pub inline fn each_lane(set: Lanes, visit: fn(Lane)) {
-  for k, word in set {
-    var left = word
-    while left != 0 {
-      visit(k * 64 + left.trailing_zeros())
-      left &= left - 1
-    }
+  for k, word in set { each_bit(word, bit => visit(k * 64 + bit)) }
+}
+
+pub inline fn each_bit(word: u64, visit: fn(Int)) {
+  var left = word
+  while left != 0 {
+    visit(left.trailing_zeros())
+    left &= left - 1
   }
 }
 
@@ -109,22 +120,22 @@ pub inline fn unslice(edit bits: [Lanes; 64], count: Int, visit: fn(Lane, u64)) 
 // Transposes eight squares of 64 by 64 bits, which lie side by side. Eight rows at a time stay in
 // registers for three rounds of swaps.
 simd fn transpose(edit rows: [Lanes; 64]) {
-  for first in 0..8 {
+  for start in 0..8 {
     var group = [no_lanes; 8]
-    for i in 0..8 { group[i] = rows[first + 8 * i] }
+    for i in 0..8 { group[i] = rows[start + 8 * i] }
     swap_corners(edit group, 4, 32, 0x0000_0000_ffff_ffff)
     swap_corners(edit group, 2, 16, 0x0000_ffff_0000_ffff)
     swap_corners(edit group, 1, 8, 0x00ff_00ff_00ff_00ff)
-    for i in 0..8 { rows[first + 8 * i] = group[i] }
+    for i in 0..8 { rows[start + 8 * i] = group[i] }
   }
 
-  for first in 0..8 {
+  for start in 0..8 {
     var group = [no_lanes; 8]
-    for i in 0..8 { group[i] = rows[8 * first + i] }
+    for i in 0..8 { group[i] = rows[8 * start + i] }
     swap_corners(edit group, 4, 4, 0x0f0f_0f0f_0f0f_0f0f)
     swap_corners(edit group, 2, 2, 0x3333_3333_3333_3333)
     swap_corners(edit group, 1, 1, 0x5555_5555_5555_5555)
-    for i in 0..8 { rows[8 * first + i] = group[i] }
+    for i in 0..8 { rows[8 * start + i] = group[i] }
   }
 }
 
@@ -132,9 +143,9 @@ simd fn transpose(edit rows: [Lanes; 64]) {
 // low ones.
 inline fn swap_corners(edit rows: [Lanes; 8], distance: Int, shift: Int, low: u64) {
   for pair in 0..4 {
-    first = pair / distance * distance * 2 + pair % distance
-    (a, b) = (rows[first], rows[first + distance])
-    rows[first] = lanewise(k => (a[k] & low) | ((b[k] <<% shift) & ~low))
-    rows[first + distance] = lanewise(k => ((a[k] >> shift) & low) | (b[k] & ~low))
+    upper = pair / distance * distance * 2 + pair % distance
+    (a, b) = (rows[upper], rows[upper + distance])
+    rows[upper] = lanewise(k => (a[k] & low) | ((b[k] <<% shift) & ~low))
+    rows[upper + distance] = lanewise(k => ((a[k] >> shift) & low) | (b[k] & ~low))
   }
 }

@@ -1,5 +1,6 @@
 // A puzzle in the form that's quickest to read, to print and to slice, and the grid's rules for a
 // whole batch of them.
+import masks
 import ../puzzle { Cell, Grid, Puzzle, cell_count }
 import ./lanes { Lanes, Nibbles, all_lanes, any_of, both, either, equal_to, lane_count, no_lanes }
 
@@ -27,15 +28,26 @@ pub fn of(original: Puzzle) -> Sheet {
   sheet
 }
 
+pub fn clues_of(sheet: Sheet) -> Grid {
+  var clues: Grid = [0; cell_count]
+  each_clue(sheet, cell => { clues[cell] = digit_at(sheet, cell) })
+  clues
+}
+
+pub inline fn each_clue(sheet: Sheet, visit: fn(Cell)) {
+  low = masks.bitmask_x64(k => sheet[k] >= clue_flag)
+  high = u64(masks.bitmask_x32(k => sheet[cell_count - 32 + k] >= clue_flag)) >> (96 - cell_count)
+  lanes.each_bit(low, bit => visit(bit))
+  lanes.each_bit(high, bit => visit(64 + bit))
+}
+
 // Requires a sheet that follows the rules.
 pub fn puzzle_of(sheet: Sheet) -> Puzzle {
-  var clues: Grid = [0; cell_count], solution: Grid = [0; cell_count]
-  for cell in 0..cell_count {
-    solution[cell] = digit_at(sheet, cell)
-    if sheet[cell] >= clue_flag { clues[cell] = solution[cell] }
+  var solution: Grid = [0; cell_count]
+  for cell in 0..cell_count { solution[cell] = digit_at(sheet, cell) }
+  Puzzle.new(clues_of(sheet), solution) catch _ {
+    panic("a sheet that breaks the rules was accepted")
   }
-
-  Puzzle.new(clues, solution) catch _ { panic("a sheet that breaks the rules was accepted") }
 }
 
 // Reads the clues and the solution, with any whitespace around them. Returns false unless the
