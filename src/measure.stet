@@ -1,7 +1,10 @@
 // Packs and unpacks a run of samples, and reports how long the passwords came out.
-import parallel
-import ./password
-import ./puzzle { Puzzle }
+import cores
+import ./bulk/lanes { lane_count }
+import ./bulk/passwords
+import ./bulk/sampling
+import ./bulk/sheets { Sheet }
+import ./bulk/spelling
 import ./samples { Series }
 
 pub type Report {
@@ -13,23 +16,60 @@ pub type Report {
   unpacking: Duration = 0s,
 }
 
+// Each core takes an equal share of the samples, and the times are the cores' average.
 pub fn run(series: Series, count: Int) -> Report {
-  var report = Report { seed: series.seed }, mark = Clock.monotonic()
-  series.each_batch(count, batch => {
-    report.making += lap(edit mark)
-    passwords = parallel.map(batch, sample => password.pack(sample))
-    report.packing += lap(edit mark)
-    unpacked = parallel.map(passwords, spoken => password.unpack(spoken)) catch _ {
-      panic("a sample's password was refused")
+  share = count.ceil_div(cores.count())
+  starts = List.filled_by(count.ceil_div(share), core => core * share)
+  var total = Report { seed: series.seed }
+  for part in cores.map(starts, start => run_share(series, start, min(share, count - start))) {
+    total.clues += part.clues
+    for length, passwords in part.by_length { total.add_passwords(length, passwords) }
+    total.making += part.making / starts.size
+    total.packing += part.packing / starts.size
+    total.unpacking += part.unpacking / starts.size
+  }
+
+  total
+}
+
+fn run_share(series: Series, start: Int, count: Int) -> Report {
+  var report = Report { seed: series.seed }
+  var mark = Clock.monotonic()
+  var batch = List<Sheet>()
+  var left = count
+  batch.reserve_exact(min(count, lane_count))
+  sampling.each_sample(series, start, count, (_, sample) => {
+    batch.push(sample)
+    left -= 1
+    if batch.size == lane_count or left == 0 {
+      report.making += lap(edit mark)
+      report.add_batch(batch, edit mark)
+      batch.clear()
     }
-
-    report.unpacking += lap(edit mark)
-
-    if unpacked != batch { panic("a sample didn't come back exactly") }
-    for i, sample in batch { report.add(sample, passwords[i]) }
   })
 
   report
+}
+
+// Spells out each sample's password, and reads it back from the text.
+fn Report.add_batch(edit self, batch: [Sheet], edit mark: MonotonicTime) {
+  var text = List<u8>(), ends = List<Size>()
+  passwords.pack(batch, (lane, whole) => {
+    @clues += sheets.clue_count(batch[lane])
+    @add_passwords(spelling.write(whole else panic("a sample was refused"), edit text), 1)
+    ends.push(text.size)
+  })
+
+  @packing += lap(edit mark)
+
+  var unpacked = List.filled(batch.size, sheets.blank)
+  spoken = List.filled_by(ends.size, i => text[(if i == 0 { 0 } else { ends[i - 1] })..ends[i]])
+  if passwords.unpack(spoken, edit unpacked) != lanes.first(batch.size) {
+    panic("a sample's password was refused")
+  }
+
+  if unpacked != batch { panic("a sample didn't come back exactly") }
+  @unpacking += lap(edit mark)
 }
 
 // Returns the time since the mark, and moves the mark to now.
@@ -38,11 +78,9 @@ fn lap(edit mark: MonotonicTime) -> Duration {
   mark - start
 }
 
-fn Report.add(edit self, sample: Puzzle, spoken: Str) {
-  @clues += sample.clues.count(clue => clue != 0)
-  length = spoken.words().count()
+fn Report.add_passwords(edit self, length: Int, count: Int) {
   if @by_length.size <= length { @by_length.grow_to(length + 1, 0) }
-  @by_length[length] += 1
+  @by_length[length] += count
 }
 
 const bar_width = 40

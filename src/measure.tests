@@ -1,10 +1,10 @@
-import ./examples { easy, hard }
+import ./password
 
 test "a report, worked by hand" {
-  // The easy puzzle has 30 clues, and the hard one 21.
-  var report = Report { seed: 7, making: 1.5s, packing: 20ms, unpacking: 10ms }
-  for _ in 0..3 { report.add(easy(), "dabab ".repeat(9)) }
-  report.add(hard(), "dabab ".repeat(12))
+  var report = Report { seed: 7, clues: 111, making: 1.5s, packing: 20ms, unpacking: 10ms }
+  report.add_passwords(9, 2)
+  report.add_passwords(12, 1)
+  report.add_passwords(9, 1)
   expect report.lines() == [
     "Samples    4 from seed 7, and all came back exactly",
     "Clues      27.8 on average",
@@ -15,10 +15,12 @@ test "a report, worked by hand" {
   ]
 }
 
-test "a run counts each sample's password once" {
-  series = Series { seed: 2 }
-  lengths = List.filled_by(20, index => password.pack(series.at(index)).words().count())
-  report = run(series, 20)
-  expect report.by_length.sum() == 20
-  for length, count in report.by_length { expect count == lengths.count(each => each == length) }
+test "a run counts each sample's clues and password once" {
+  (series, count) = (Series { seed: 2 }, each(1, 20, 150))
+  made = List.filled_by(count, index => series.at(index))
+  lengths = made.map(sample => password.pack(sample).words().count())
+  report = run(series, count)
+  expect report.clues == made.sum(sample => sample.clues.count(clue => clue != 0))
+  expect report.by_length.sum() == count
+  for length, total in report.by_length { expect total == lengths.count(each => each == length) }
 }

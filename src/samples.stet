@@ -1,21 +1,10 @@
 // Makes up puzzles that have exactly one solution.
-import parallel
 import random { Rng }
 import ./board { Board, Digit }
 import ./puzzle { Cell, Grid, Puzzle, cell_count }
 
 // An endless series of puzzles. The clues of a symmetric one look the same after a half turn.
 pub data Series { seed: u64, is_symmetric: Bool = false }
-
-// Enough to keep every core busy, while any count fits in a few megabytes.
-const batch_size = 4096
-
-// Passes on the first `count` puzzles in order, a batch at a time.
-pub fn Series.each_batch<E>(self, count: Int, visit: fn([Puzzle]) fails E) {
-  for start in 0..count by batch_size {
-    visit(parallel.filled_by(min(batch_size, count - start), i => @at(start + i)))
-  }
-}
 
 // Takes clues away from a full grid in a random order, and keeps each one that's needed. A puzzle
 // doesn't depend on those before it, so several can be made at once.

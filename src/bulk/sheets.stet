@@ -34,11 +34,21 @@ pub fn clues_of(sheet: Sheet) -> Grid {
   clues
 }
 
+pub simd fn clue_count(sheet: Sheet) -> Int {
+  (low, high) = clue_masks(sheet)
+  low.count_ones() + high.count_ones()
+}
+
 pub inline fn each_clue(sheet: Sheet, visit: fn(Cell)) {
-  low = masks.bitmask_x64(k => sheet[k] >= clue_flag)
-  high = u64(masks.bitmask_x32(k => sheet[cell_count - 32 + k] >= clue_flag)) >> (96 - cell_count)
+  (low, high) = clue_masks(sheet)
   lanes.each_bit(low, bit => visit(bit))
   lanes.each_bit(high, bit => visit(64 + bit))
+}
+
+// Returns a bit for each of the first 64 cells, and for each of the rest.
+inline fn clue_masks(sheet: Sheet) -> (u64, u64) {
+  last = masks.bitmask_x32(k => sheet[cell_count - 32 + k] >= clue_flag)
+  (masks.bitmask_x64(k => sheet[k] >= clue_flag), u64(last) >> (96 - cell_count))
 }
 
 // Requires a sheet that follows the rules.
