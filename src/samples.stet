@@ -33,14 +33,14 @@ pub fn Series.at(self, index: Int) -> Puzzle {
 }
 
 // Few tries reach a dead end, so starting again is simpler than backtracking and as quick.
-pub fn random_solution(edit rng: Rng) -> Grid {
+fn random_solution(edit rng: Rng) -> Grid {
   loop {
-    filled = board.fill(board.no_cells, choice => {
-      choice.candidates.at(rng.below(choice.candidates.size()))
-    })
-
-    if filled is some(grid) { return grid }
+    if try_random_solution(edit rng) is some(grid) { return grid }
   }
+}
+
+pub fn try_random_solution(edit rng: Rng) -> Grid? {
+  board.fill(board.no_cells, choice => choice.candidates.at(rng.below(choice.candidates.size())))
 }
 
 // Whether the clues have a solution with another digit in this cell.

@@ -29,40 +29,53 @@ pub inline fn cell_at(box: Int, place: Int) -> Cell {
 
 pub inline fn Span.covers(self, place: Int) -> Lanes { both(@rows[place / 3], @columns[place % 3]) }
 
+pub inline fn Span.is_anywhere(self) -> Lanes {
+  both(any_of(@rows[0], @rows[1], @rows[2]), any_of(@columns[0], @columns[1], @columns[2]))
+}
+
 // Returns the lanes where the digit has several rows or columns left.
 pub inline fn Span.is_open(self) -> Lanes {
   either(most_of(@rows[0], @rows[1], @rows[2]), most_of(@columns[0], @columns[1], @columns[2]))
 }
 
-// Removes each row that wouldn't leave a row for both of the boxes beside this one, and likewise
-// each column. That covers a digit's peers, locked candidates and hidden singles. Returns where
-// each digit is still open.
-pub inline fn narrow(edit boards: Boards, box: Int) -> Nine {
+// Counts from 0 to 8 in a way that the compiler doesn't unroll, as it would `for i in 0..9`.
+// Unrolled, the sweeps outgrow the processor's cache of instructions.
+pub inline fn each_of_nine(visit: fn(Int)) { lanes.each_bit(0b1_1111_1111, visit) }
+
+// Passes on each digit's span, less each row that wouldn't leave a row for both of the boxes beside
+// this one, and likewise each column. That covers a digit's peers, locked candidates and hidden
+// singles.
+pub inline fn narrow(
+  edit boards: Boards,
+  box: Int,
+  is_given: fn(Int) -> Lanes,
+  visit: fn(Int, Span, edit Span),
+) {
   require 0 <= box < 9
 
   (right, left) = (box / 3 * 3 + (box + 1) % 3, box / 3 * 3 + (box + 2) % 3)
   (below, above) = ((box + 3) % 9, (box + 6) % 9)
-  var open = [no_lanes; 9]
-  for digit in 0..9 {
+  each_of_nine(digit => {
     var span = Span { rows: [no_lanes; 3], columns: [no_lanes; 3] }
     for i in 0..3 {
       room = leaving_room(boards[right][digit].rows, boards[left][digit].rows, i)
-      span.rows[i] = both(boards[box][digit].rows[i], room)
+      span.rows[i] = both(boards[box][digit].rows[i], either(room, is_given(digit)))
     }
 
     for i in 0..3 {
       room = leaving_room(boards[below][digit].columns, boards[above][digit].columns, i)
-      span.columns[i] = both(boards[box][digit].columns[i], room)
+      span.columns[i] = both(boards[box][digit].columns[i], either(room, is_given(digit)))
     }
 
-    open[digit] = span.is_open()
-    for i in 0..3 {
-      boards[box][digit].rows[i] = span.rows[i]
-      boards[box][digit].columns[i] = span.columns[i]
-    }
+    visit(digit, span, edit boards[box][digit])
+  })
+}
+
+pub inline fn Span.set(edit self, other: Span) {
+  for i in 0..3 {
+    @rows[i] = other.rows[i]
+    @columns[i] = other.columns[i]
   }
-
-  open
 }
 
 // Returns the lanes where two boxes can share out the two lines other than this one.
@@ -186,8 +199,17 @@ simd fn sweep(
   edit choices: Choices,
 ) -> Lanes {
   var changed = no_lanes, row_bests = [Best { found: no_lanes, key: [no_lanes; 4] }; 9]
-  for box in 0..9 {
-    open = narrow(edit boards, box)
+  var open = [no_lanes; 9]
+  each_of_nine(box => {
+    narrow(
+      edit boards,
+      box,
+      _ => no_lanes,
+      (digit, narrowed, edit span) => {
+        open[digit] = narrowed.is_open()
+        span.set(narrowed)
+      },
+    )
 
     var taken = [no_lanes; 9], several = [no_lanes; 9]
     for row in 0..3 {
@@ -202,7 +224,7 @@ simd fn sweep(
       }
     }
 
-    for digit in 0..9 {
+    each_of_nine(digit => {
       edit span = boards[box][digit]
       var places = [no_lanes; 9]
       for place in 0..9 { places[place] = without(span.covers(place), taken[place]) }
@@ -217,8 +239,8 @@ simd fn sweep(
         span.rows[i] = rows
         span.columns[i] = columns
       }
-    }
-  }
+    })
+  })
 
   keep_best_cells(row_bests, without(unfinished, changed), edit choices)
   find_candidates(boards, edit choices)
@@ -268,7 +290,7 @@ inline fn span_of_cell(cells: Cells, box: Int) -> Span {
 
 inline fn find_candidates(boards: Boards, edit choices: Choices) {
   var in_row = [no_lanes; 9], in_column = [no_lanes; 9]
-  for box in 0..9 {
+  each_of_nine(box => {
     cell = span_of_cell(choices.cells, box)
     for digit in 0..9 {
       for i in 0..3 {
@@ -277,7 +299,7 @@ inline fn find_candidates(boards: Boards, edit choices: Choices) {
           either(in_column[digit], both(boards[box][digit].columns[i], cell.columns[i]))
       }
     }
-  }
+  })
 
   for digit in 0..9 {
     choices.candidates[digit] = both(in_row[digit], in_column[digit])
@@ -286,18 +308,18 @@ inline fn find_candidates(boards: Boards, edit choices: Choices) {
 
 // Gives each chosen cell to its digit. Returns the lanes that were asked and chose no candidate.
 simd fn place(edit boards: Boards, choices: Choices, digits: Nine) -> Lanes {
-  for box in 0..9 {
+  each_of_nine(box => {
     cell = span_of_cell(choices.cells, box)
     in_box = any_of(cell.rows[0], cell.rows[1], cell.rows[2])
-    for digit in 0..9 {
+    each_of_nine(digit => {
       edit span = boards[box][digit]
       placed = both(in_box, digits[digit])
       for i in 0..3 {
         span.rows[i] = without(span.rows[i], without(placed, cell.rows[i]))
         span.columns[i] = without(span.columns[i], without(placed, cell.columns[i]))
       }
-    }
-  }
+    })
+  })
 
   var refused = choices.asked
   for digit in 0..9 {
@@ -309,7 +331,7 @@ simd fn place(edit boards: Boards, choices: Choices, digits: Nine) -> Lanes {
 
 // A cell is left blank unless exactly one digit covers it.
 simd fn read_grids(boards: Boards, edit grids: Grids) {
-  for box in 0..9 {
+  each_of_nine(box => {
     for place in 0..9 {
       var digits = [no_lanes; 4], once = no_lanes, twice = no_lanes
       for digit in 0..9 {
@@ -323,7 +345,7 @@ simd fn read_grids(boards: Boards, edit grids: Grids) {
         grids[cell_at(box, place)][bit] = without(digits[bit], twice)
       }
     }
-  }
+  })
 }
 
 // Returns how many candidates each lane has.

@@ -76,6 +76,7 @@ pub inline fn increment(edit numbers: Nibbles, selected: Lanes) {
 
 pub inline fn has(set: Lanes, lane: Lane) -> Bool { (set[lane >> 6] >> (lane & 63)) & 1 == 1 }
 
+pub inline fn remove(edit set: Lanes, lane: Lane) { set[lane >> 6] &= ~(u64(1) << (lane & 63)) }
 pub inline fn toggle(edit set: Lanes, lane: Lane) { set[lane >> 6] ^= u64(1) << (lane & 63) }
 
 pub fn first(count: Int) -> Lanes {
@@ -88,7 +89,9 @@ pub fn first(count: Int) -> Lanes {
 }
 
 pub inline fn each_lane(set: Lanes, visit: fn(Lane)) {
-  for k, word in set { each_bit(word, bit => visit(k * 64 + bit)) }
+  var nonempty = u64(0)
+  for k, word in set { nonempty |= u64(Int(word != 0)) << k }
+  each_bit(nonempty, k => each_bit(set[k], bit => visit(k * 64 + bit)))
 }
 
 pub inline fn each_bit(word: u64, visit: fn(Int)) {

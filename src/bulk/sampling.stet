@@ -1,11 +1,11 @@
 // Makes the same puzzles as ../samples.stet, 512 at a time.
-import random { Rng }
-import ../puzzle { Cell, Grid, cell_count }
+import ../puzzle { cell_count }
 import ../samples { Series }
-import ./boards { Choices }
-import ./lanes { Lane, Nibbles, each_lane, has, lane_count, no_lanes }
-import ./searches { Searches }
-import ./sheets { Sheet, Sliced, clue_flag, digit_at }
+import ../layout { center }
+import ./drafts { Draft, Supply }
+import ./lanes { Lane, Lanes, each_lane, lane_count, no_lanes, toggle }
+import ./searches { Clue, Searches }
+import ./sheets { Sheet, clue_flag }
 
 // The lanes take about as long however few are in use, so fewer samples than this are quicker one
 // at a time.
@@ -25,181 +25,99 @@ pub inline fn each_sample(series: Series, start: Int, count: Int, visit: fn(Int,
     return
   }
 
-  var supply = Supply { series, next: start, end: start + count }, trials = Searches.new()
-  var drafts = List<Draft>()
-  while drafts.size < lane_count and supply.draft() is some(draft) { drafts.push(draft) }
-  for lane, edit draft in drafts { draft.begin(lane, edit trials) }
+  var supply = Supply.new(series, start, count), trials = Trials.new(series, min(count, lane_count))
+  var verdicts = Verdicts { needed: no_lanes, finished: lanes.first(trials.drafts.size) }
+  loop {
+    trials.restart(verdicts, edit supply)
+    if trials.searches.is_idle() { return }
 
-  while not trials.is_idle() {
-    each_lane(step(edit drafts, edit trials), lane => {
-      edit draft = drafts[lane]
-      visit(draft.index, draft.sheet)
-      draft.toggle_clues(lane, edit trials)
-      if supply.draft() is some(next) {
-        draft = next
-        draft.begin(lane, edit trials)
-      }
-    })
-  }
-}
-
-// Takes every lane's trial a step further, and returns the lanes whose samples are finished.
-simd fn step(edit drafts: [Draft], edit trials: Searches) -> lanes.Lanes {
-  ended = trials.step()
-  each_lane(ended.solved, lane => drafts[lane].put_back(lane, edit trials))
-  each_lane(ended.given_up, lane => {
-    if drafts[lane].is_clue_needed() { drafts[lane].put_back(lane, edit trials) }
-  })
-
-  var finished = no_lanes
-  each_lane(lanes.any_of(ended.solved, ended.impossible, ended.given_up), lane => {
-    edit draft = drafts[lane]
-    if draft.tried == cell_count {
-      lanes.toggle(edit finished, lane)
-    } else {
-      draft.try_next(lane, edit trials)
-    }
-  })
-
-  finished
-}
-
-type SmallCell = u8 where it < cell_count
-
-// A sample whose clues are being taken away in `order`, each on trial. In a symmetric one, each
-// cell of the order but the center is followed by its opposite.
-type Draft {
-  index: Int,
-  is_symmetric: Bool,
-  tried: u8,
-  order: [SmallCell; cell_count],
-  sheet: Sheet,
-}
-
-const center = cell_count / 2
-
-inline fn Draft.on_trial(self) -> Cell { @order[@tried - 1] }
-
-inline fn Draft.toggle_clue(edit self, cell: Cell, lane: Lane, edit trials: Searches) {
-  @sheet[cell] ^= clue_flag
-  trials.toggle_given(lane, cell, digit_at(@sheet, cell) - 1)
-}
-
-// Gives an empty lane the draft's clues, or takes them off again.
-simd fn Draft.toggle_clues(self, lane: Lane, edit trials: Searches) {
-  sheets.each_clue(@sheet, cell => trials.toggle_given(lane, cell, digit_at(@sheet, cell) - 1))
-}
-
-inline fn Draft.begin(edit self, lane: Lane, edit trials: Searches) {
-  @toggle_clues(lane, edit trials)
-  @try_next(lane, edit trials)
-}
-
-// Takes away the next clue, and starts to search for a solution with another digit there.
-inline fn Draft.try_next(edit self, lane: Lane, edit trials: Searches) {
-  cell = @order[@tried]
-  @tried += 1
-  @toggle_clue(cell, lane, edit trials)
-  trials.start(lane, cell, digit_at(@sheet, cell) - 1)
-}
-
-// Keeps the clue that's on trial. Its opposite is kept with it, whether it was tried or was next.
-inline fn Draft.put_back(edit self, lane: Lane, edit trials: Searches) {
-  cell = @on_trial()
-  @toggle_clue(cell, lane, edit trials)
-  if @is_symmetric and cell < center { @tried += 1 }
-  if @is_symmetric and cell > center { @toggle_clue(cell_count - 1 - cell, lane, edit trials) }
-}
-
-// Decides the trial by the plain search.
-fn Draft.is_clue_needed(self) -> Bool {
-  samples.has_other_solution(sheets.clues_of(@sheet), @on_trial(), digit_at(@sheet, @on_trial()))
-}
-
-// Makes full grids a batch at a time. The samples from `next` up to `end` are still to be handed
-// out, and `grids[used]` is the next one's. `rngs` has each grid's generator, as it was left.
-type Supply {
-  series: Series,
-  next: Int,
-  end: Int,
-  grids: List<Sheet> = [],
-  rngs: List<Rng> = [],
-  used: Size = 0,
-}
-
-fn Supply.draft(edit self) -> Draft? {
-  if @next == @end { return none }
-  if @used == @grids.size { @fill_grids() }
-
-  var draft = Draft {
-    index: @next,
-    is_symmetric: @series.is_symmetric,
-    tried: 0,
-    order: in_reading_order,
-    sheet: @grids[@used],
-  }
-
-  if draft.is_symmetric {
-    var firsts = in_reading_order, at = 0
-    @rngs[@used].shuffle(edit firsts[..=center])
-    for cell in firsts[..=center] {
-      draft.order[at] = cell
-      at += Int(cell != center)
-      draft.order[at] = cell_count - 1 - cell
-      at += 1
-    }
-  } else {
-    @rngs[@used].shuffle(edit draft.order)
-  }
-
-  @next += 1
-  @used += 1
-  draft
-}
-
-const in_reading_order = cells_in_reading_order()
-
-fn cells_in_reading_order() -> [SmallCell; cell_count] {
-  var cells: [SmallCell; cell_count] = [0; cell_count]
-  for cell in 0..cell_count { cells[cell] = u8(cell) }
-  cells
-}
-
-simd fn Supply.fill_grids(edit self) {
-  count = min(@end - @next, lane_count)
-  @rngs = List.filled_by(count, lane => random.stream(@series.seed, @next + lane))
-  @used = 0
-
-  var full = Sliced.new()
-  boards.fill(lanes.first(count), full.clues, edit full.solutions, choices => {
-    choices.at(random_ranks(choices, edit @rngs))
-  })
-
-  full.clues.fill(lanes.all_lanes)
-  @grids.clear()
-  @grids.grow_by(count, sheets.blank)
-  full.store(edit @grids)
-
-  // The two engines may notice a dead end at different choices, and so use up different numbers of
-  // random numbers. So the plain one makes those grids again from the start.
-  each_lane(lanes.without(lanes.first(count), sheets.following_rules(full.solutions)), lane => {
-    @rngs[lane] = random.stream(@series.seed, @next + lane)
-    for cell, digit in samples.random_solution(edit @rngs[lane]) {
-      @grids[lane][cell] = digit | clue_flag
-    }
-  })
-}
-
-inline fn random_ranks(choices: Choices, edit rngs: [Rng]) -> Nibbles {
-  sizes = choices.sizes()
-  var having = [no_lanes; 9], ranks = [no_lanes; 4]
-  for size in 2..=9 {
+    verdicts = trials.step()
     each_lane(
-      lanes.equal_to(sizes, size),
-      lane => lanes.toggle(edit having[rngs[lane].below(size)], lane),
+      verdicts.finished,
+      lane => visit(trials.drafts[lane].index, trials.drafts[lane].sheet()),
     )
   }
+}
 
-  for rank in 1..9 { lanes.write(edit ranks, having[rank], rank) }
-  ranks
+// A draft in each lane. One of its clues is on trial, and is needed if there's a solution without
+// it.
+type Trials {
+  searches: Searches,
+  is_symmetric: Bool,
+  drafts: List<Draft>,
+  on_trial: [u8; lane_count],  // The clue's index in the draft.
+  also_needed: List<(Lane, Clue)>,
+}
+
+// The lanes whose clues turned out to be needed, and those that have no more to try.
+type Verdicts { needed: Lanes, finished: Lanes }
+
+fn Trials.new(series: Series, lanes_used: Int) -> Trials {
+  Trials {
+    searches: Searches.new(),
+    is_symmetric: series.is_symmetric,
+    drafts: List.filled(lanes_used, Draft.new()),
+    on_trial: [0; lane_count],
+    also_needed: [],
+  }
+}
+
+// Takes every trial a step further, and puts the next clue on trial wherever one has ended.
+simd fn Trials.step(edit self) -> Verdicts {
+  ended = @searches.step()
+  var needed = ended.solved, finished = no_lanes
+  each_lane(ended.given_up, lane => {
+    if @drafts[lane].needs(@on_trial[lane]) { toggle(edit needed, lane) }
+  })
+
+  if @is_symmetric { each_lane(needed, lane => @keep_opposite(lane)) }
+
+  each_lane(lanes.any_of(ended.solved, ended.impossible, ended.given_up), lane => {
+    edit clues = @drafts[lane].clues
+    at = @on_trial[lane]
+    clues[at].byte |= clue_flag * u8(Int(lanes.has(needed, lane)))
+    if at + 1 < cell_count {
+      @on_trial[lane] = at + 1
+      @searches.ban(lane, clues[at + 1])
+    } else {
+      toggle(edit finished, lane)
+    }
+  })
+
+  Verdicts { needed, finished }
+}
+
+// Keeps the clue that faces the one on trial. If that was to be tried next, it's skipped.
+inline fn Trials.keep_opposite(edit self, lane: Lane) {
+  edit clues = @drafts[lane].clues
+  at = @on_trial[lane]
+  if clues[at].cell() < center {
+    clues[at].byte |= clue_flag
+    @on_trial[lane] += 1
+  } else if clues[at].cell() > center {
+    clues[at - 1].byte |= clue_flag
+    if at + 1 < cell_count { @also_needed.push((lane, clues[at - 1])) }
+  }
+}
+
+// Gives each lane that has finished a new draft, and starts the searches that are due.
+simd fn Trials.restart(edit self, verdicts: Verdicts, edit supply: Supply) {
+  var begun = no_lanes
+  each_lane(verdicts.finished, lane => {
+    if supply.next(edit @drafts[lane]) {
+      @on_trial[lane] = @drafts[lane].spare_count()
+      @searches.ban(lane, @drafts[lane].clues[@on_trial[lane]])
+      toggle(edit begun, lane)
+    } else {
+      @searches.stop(lane)
+    }
+  })
+
+  @searches.restart(verdicts.needed, verdicts.finished)
+  each_lane(begun, lane => {
+    for clue in @drafts[lane].clues[@on_trial[lane] + 1..] { @searches.give(lane, clue) }
+  })
+
+  for (lane, clue) in @also_needed { @searches.give(lane, clue) }
+  @also_needed.clear()
 }

@@ -1,23 +1,35 @@
-// A search in each lane, for a solution that keeps the lane's givens and doesn't have one digit in
-// one cell.
+// A search in each lane, for a solution that keeps the lane's givens and doesn't have one clue.
 //
 // A search guesses between a cell's two candidates. Lanes can't each have a stack of boards, so at
 // a dead end it starts again from the givens, and replays its guesses up to the last one that still
 // has a second candidate. Most searches never reach a dead end after a guess.
-import ../puzzle { Cell, cell_count }
-import ./boards { Boards, Nine, Span, cell_at, has_single, narrow, span_of, tally }
+//
+// A caller repeats these in order: `ban` or `stop` in each lane that has ended, `restart`, `give`
+// in any lane that was restarted, and `step`.
+import masks
+import ../puzzle { Cell }
+import ./boards { Boards, Nine, Span, each_of_nine, has_single, narrow, span_of, tally }
 import ./lanes {
-  Lane, Lanes, Nibbles, all_lanes, any_of, both, differing, either, no_lanes, others, select,
-  toggle, without,
+  Lane, Lanes, Nibbles, all_lanes, any_of, both, differing, either, equal_to, lane_count, no_lanes,
+  others, select, without,
 }
-import ./sheets { Cells }
 
-// Digits count from 0.
-pub type Digit = Int where 0 <= it < 9
+// A cell's row in the high four bits of `position` and its column in the low four, and the byte
+// that the cell has in a sheet.
+pub data Clue { position: u8, byte: u8 }
+
+pub inline fn Clue.new(cell: Cell, byte: u8) -> Clue {
+  Clue { position: u8(cell / 9 * 16 + cell % 9), byte }
+}
+
+pub inline fn Clue.row(self) -> Int { @position >> 4 }
+pub inline fn Clue.column(self) -> Int { @position & 15 }
+pub inline fn Clue.cell(self) -> Cell { 9 * @row() + @column() }
+pub inline fn Clue.digit(self) -> u8 { @byte & 15 }
 
 // A search gives up if it gets this many guesses deep, or goes 15 sweeps without one, as when no
 // cell has just two candidates.
-const most_guesses = 32
+const most_guesses = 24
 
 // A lane guesses once this many boxes in a row have had no naked single. Waiting for deduction to
 // stall would save some wrong guesses, but takes more sweeps in all.
@@ -25,72 +37,150 @@ const quiet_boxes = 5
 
 pub type Searches {
   boards: Boards,
-  givens: Boards,  // A given has its own row and column here, and other digits have none.
-  banned_cells: Cells,
-  banned_digits: Nine,
-  running: Lanes,
+  given: [Nine; 9],  // For each box, which digits are givens. Deduction leaves their spans alone.
+  banned_positions: [u8; lane_count],
+  banned_bytes: [u8; lane_count],
+  banned: Bans,  // The same, as of the last restart.
   restarting: Lanes,
   takes_second: [Lanes; most_guesses],  // For each guess, whether it takes the larger candidate.
   guesses: [Lanes; most_guesses + 1],  // Item n has the lanes that have made n.
   busy: Nine,  // For each box, whether it had a naked single when it was last swept.
-  waited: Nibbles,  // The sweeps since the last guess or start.
+  waited: Nibbles,  // The sweeps since the last guess or restart.
+  covered: [Nine; 9],  // Scratch space, for each digit's places in the box that's being swept.
 }
+
+// The clue that each running lane's solution mustn't have.
+type Bans { running: Lanes, rows: Nine, columns: Nine, digits: Nine }
 
 // The lanes whose searches have just ended, by how.
 pub data Ended { solved: Lanes, impossible: Lanes, given_up: Lanes }
 
+const nowhere: Nine = [no_lanes; 9]
+
 pub fn Searches.new() -> Searches {
-  nothing: Boards = [[Span { rows: [no_lanes; 3], columns: [no_lanes; 3] }; 9]; 9]
   Searches {
-    boards: nothing,
-    givens: nothing,
-    banned_cells: [no_lanes; cell_count],
-    banned_digits: [no_lanes; 9],
-    running: no_lanes,
+    boards: [[Span { rows: [no_lanes; 3], columns: [no_lanes; 3] }; 9]; 9],
+    given: [nowhere; 9],
+    banned_positions: [0; lane_count],
+    banned_bytes: [0; lane_count],
+    banned: Bans { running: no_lanes, rows: nowhere, columns: nowhere, digits: nowhere },
     restarting: all_lanes,
     takes_second: [no_lanes; most_guesses],
     guesses: [no_lanes; most_guesses + 1],
-    busy: [no_lanes; 9],
+    busy: nowhere,
     waited: [no_lanes; 4],
+    covered: [nowhere; 9],
   }
 }
 
-pub fn Searches.is_idle(self) -> Bool { lanes.is_empty(@running) }
+// Whether no lane was running after the last restart.
+pub fn Searches.is_idle(self) -> Bool { lanes.is_empty(@banned.running) }
 
-// Adds a given or takes it away, in a lane that isn't running. No box may have a digit twice.
-pub inline fn Searches.toggle_given(edit self, lane: Lane, cell: Cell, digit: Digit) {
-  (box, row, column) = positions[cell]
-  edit span = @givens[box][digit]
-  toggle(edit span.rows[row], lane)
-  toggle(edit span.columns[column], lane)
+// Has the lane search for a solution without this clue, which stops being a given if it is one.
+pub inline fn Searches.ban(edit self, lane: Lane, clue: Clue) {
+  @banned_positions[lane] = clue.position
+  @banned_bytes[lane] = clue.byte
+}
+
+pub inline fn Searches.stop(edit self, lane: Lane) { @banned_bytes[lane] = 0 }
+
+// Adds a given that keeps the rules, and that isn't one already.
+pub inline fn Searches.give(edit self, lane: Lane, clue: Clue) {
+  at = placings[clue.position]
+  edit span = @boards[at.box][clue.digit() - 1]
+  for i in 0..2 {
+    lanes.remove(edit span.rows[at.other_rows[i]], lane)
+    lanes.remove(edit span.columns[at.other_columns[i]], lane)
+  }
+
+  lanes.toggle(edit @given[at.box][clue.digit() - 1], lane)
 }
 
 type Box = u8 where it < 9
 type Line = u8 where it < 3
 
-// Each cell's box, and its row and column in that.
-const positions = positions_of_cells()
+// A position's box, and the rows and columns of that which it isn't in.
+type Placing { box: Box, other_rows: [Line; 2], other_columns: [Line; 2] }
 
-fn positions_of_cells() -> [(Box, Line, Line); cell_count] {
-  var all: [(Box, Line, Line); cell_count] = [(0, 0, 0); cell_count]
-  for cell in 0..cell_count {
-    all[cell] = (u8(cell / 27 * 3 + cell % 9 / 3), u8(cell / 9 % 3), u8(cell % 3))
+const placings = List.filled_by(9 * 16, position => {
+  (row, column) = (u8(position / 16), u8(position % 16 % 9))
+  Placing {
+    box: row / 3 * 3 + column / 3,
+    other_rows: [(row + 1) % 3, (row + 2) % 3],
+    other_columns: [(column + 1) % 3, (column + 2) % 3],
   }
+})
 
-  all
+// Takes the lanes that have ended or are stuck back to their givens. In the `restored` lanes the
+// clue that was banned becomes a given again, and the `emptied` ones lose all their givens.
+pub simd fn Searches.restart(edit self, restored: Lanes, emptied: Lanes) {
+  old_bans = replace(edit @banned, @bans())
+  restarting = @restarting
+  each_of_nine(box => {
+    put_back = old_bans.span_in(box)
+    putting_back = both(without(restored, emptied), put_back.is_anywhere())
+    taking = @banned.span_in(box).is_anywhere()
+    each_of_nine(digit => {
+      edit given = @given[box][digit]
+      placed = both(putting_back, old_bans.digits[digit])
+      given = without(given, either(emptied, both(taking, @banned.digits[digit])))
+      freed = without(restarting, given)
+      given = either(given, placed)
+
+      edit span = @boards[box][digit]
+      for i in 0..3 {
+        span.rows[i] = select(placed, put_back.rows[i], either(span.rows[i], freed))
+        span.columns[i] = select(placed, put_back.columns[i], either(span.columns[i], freed))
+      }
+    })
+
+    @busy[box] = either(@busy[box], restarting)
+  })
+
+  for guess in 1..=most_guesses { @guesses[guess] = without(@guesses[guess], restarting) }
+  @guesses[0] = either(@guesses[0], restarting)
+  for bit in 0..4 { @waited[bit] = without(@waited[bit], restarting) }
 }
 
-// Starts a search for a solution without this digit in this cell, in a lane that isn't running.
-pub inline fn Searches.start(edit self, lane: Lane, cell: Cell, digit: Digit) {
-  toggle(edit @banned_cells[cell], lane)
-  toggle(edit @banned_digits[digit], lane)
-  toggle(edit @running, lane)
+inline fn Searches.bans(self) -> Bans {
+  var rows = [no_lanes; 4], columns = [no_lanes; 4], digits = [no_lanes; 4]
+  for k in 0..lane_count / 64 {
+    for bit in 0..4 {
+      rows[bit][k] = masks.bitmask_x64(i => @banned_positions[64 * k + i] & (u8(16) << bit) != 0)
+      columns[bit][k] = masks.bitmask_x64(i => @banned_positions[64 * k + i] & (u8(1) << bit) != 0)
+      digits[bit][k] = masks.bitmask_x64(i => @banned_bytes[64 * k + i] & (u8(1) << bit) != 0)
+    }
+  }
+
+  var bans = Bans {
+    running: others(equal_to(digits, 0)),
+    rows: nowhere,
+    columns: nowhere,
+    digits: nowhere,
+  }
+
+  for i in 0..9 {
+    bans.rows[i] = equal_to(rows, i)
+    bans.columns[i] = equal_to(columns, i)
+    bans.digits[i] = equal_to(digits, i + 1)
+  }
+
+  bans
+}
+
+// Returns those of the box's rows and columns that the banned cell is in.
+inline fn Bans.span_in(self, box: Int) -> Span {
+  var span = Span { rows: [no_lanes; 3], columns: [no_lanes; 3] }
+  for i in 0..3 {
+    span.rows[i] = @rows[box / 3 * 3 + i]
+    span.columns[i] = @columns[box % 3 * 3 + i]
+  }
+
+  span
 }
 
 // Takes every search one sweep further.
 pub simd fn Searches.step(edit self) -> Ended {
-  @restart()
-
   var takes_second = no_lanes
   for guess in 0..most_guesses {
     takes_second = either(takes_second, both(@takes_second[guess], @guesses[guess]))
@@ -105,48 +195,19 @@ pub simd fn Searches.step(edit self) -> Ended {
   for bit in 0..4 { @waited[bit] = without(@waited[bit], swept.guessed) }
   lanes.increment(edit @waited, all_lanes)
 
-  stuck = both(@running, swept.stuck)
-  alive = without(@running, stuck)
+  stuck = both(@banned.running, swept.stuck)
+  alive = without(@banned.running, stuck)
   impossible = @backtrack(stuck)
   solved = without(alive, swept.unfilled)
-  given_up =
-    both(without(alive, solved), either(@guesses[most_guesses], lanes.equal_to(@waited, 15)))
+  given_up = both(without(alive, solved), either(@guesses[most_guesses], equal_to(@waited, 15)))
 
-  @running = without(@running, any_of(solved, impossible, given_up))
-  @restarting = either(stuck, others(@running))
-  for cell in 0..cell_count { @banned_cells[cell] = both(@banned_cells[cell], @running) }
-  for digit in 0..9 {
-    @banned_digits[digit] = both(@banned_digits[digit], @running)
+  continuing = without(@banned.running, any_of(solved, impossible, given_up))
+  @restarting = either(stuck, others(continuing))
+  for guess in 0..most_guesses {
+    @takes_second[guess] = both(@takes_second[guess], continuing)
   }
 
-  for guess in 0..most_guesses { @takes_second[guess] = both(@takes_second[guess], @running) }
   Ended { solved, impossible, given_up }
-}
-
-inline fn Searches.restart(edit self) {
-  restarting = @restarting
-  for box in 0..9 {
-    for digit in 0..9 {
-      given = @givens[box][digit]
-      edit span = @boards[box][digit]
-      for i in 0..3 {
-        (second, third) = ((i + 1) % 3, (i + 2) % 3)
-        span.rows[i] =
-          select(restarting, others(either(given.rows[second], given.rows[third])), span.rows[i])
-        span.columns[i] = select(
-          restarting,
-          others(either(given.columns[second], given.columns[third])),
-          span.columns[i],
-        )
-      }
-    }
-
-    @busy[box] = either(@busy[box], restarting)
-  }
-
-  for guess in 1..=most_guesses { @guesses[guess] = without(@guesses[guess], restarting) }
-  @guesses[0] = either(@guesses[0], restarting)
-  for bit in 0..4 { @waited[bit] = without(@waited[bit], restarting) }
 }
 
 // Moves the stuck lanes on to their next run of guesses. Returns those that have tried them all.
@@ -167,54 +228,59 @@ type Swept { stuck: Lanes, unfilled: Lanes, guessed: Lanes }
 // Applies the rules to each box in turn, and makes at most one guess in each lane. A replay makes
 // the same guesses, since a lane's sweeps depend on nothing but its own bits.
 inline fn Searches.sweep(edit self, takes_second: Lanes) -> Swept {
-  var stuck = no_lanes, unfilled = no_lanes, guessed = no_lanes
-  var covered = [[no_lanes; 9]; 9]
-  var taken = [no_lanes; 9]
-  var several = [no_lanes; 9]
-  var has_two = [no_lanes; 9]
-  for box in 0..9 {
-    open = narrow(edit @boards, box)
+  var stuck = no_lanes, filled = all_lanes, guessed = no_lanes, open = nowhere
+  each_of_nine(box => {
+    var banned = nowhere
+    for place in 0..9 { banned[place] = @banned.span_in(box).covers(place) }
+    narrow(
+      edit @boards,
+      box,
+      digit => @given[box][digit],
+      (digit, span, edit _) => {
+        open[digit] = span.is_open()
+        for place in 0..9 {
+          @covered[digit][place] =
+            without(span.covers(place), both(banned[place], @banned.digits[digit]))
+        }
+      },
+    )
 
     // Each digit that isn't open should have taken a cell of its own. Comparing just the parity of
     // their numbers finds most clashes early, and the rest leave a cell uncovered in the end.
-    var singles = no_lanes, parity = all_lanes
+    var taken = nowhere, several = nowhere, has_two = nowhere
+    var all_covered = all_lanes, no_singles = all_lanes, parity = no_lanes
     for place in 0..9 {
-      banned = @banned_cells[cell_at(box, place)]
-      count = tally(open, digit => {
-        covered[digit][place] =
-          without(@boards[box][digit].covers(place), both(banned, @banned_digits[digit]))
-        covered[digit][place]
-      })
-
+      count = tally(open, digit => @covered[digit][place])
       taken[place] = count.taken
       several[place] = count.has_several()
       has_two[place] = without(count.has_two(), count.taken)
-      stuck = either(stuck, others(either(count.odd, several[place])))
-      unfilled = either(unfilled, others(count.taken))
-      singles = either(singles, others(either(count.taken, several[place])))
+      all_covered = both(all_covered, either(count.odd, several[place]))
+      no_singles = both(no_singles, either(count.taken, several[place]))
+      filled = both(filled, count.taken)
       parity = lanes.odd_of(parity, count.taken, open[place])
     }
 
-    stuck = either(stuck, parity)
+    stuck = either(stuck, others(both(all_covered, parity)))
 
-    var barred = any_of(stuck, guessed, singles), guessing = no_lanes
-    for back in 1..=quiet_boxes { barred = either(barred, @busy[(box + 9 - back) % 9]) }
+    var allowed = without(no_singles, either(stuck, guessed))
+    for back in 1..=quiet_boxes { allowed = without(allowed, @busy[(box + 9 - back) % 9]) }
 
     // The cell to guess at is passed off as a naked single, so both of its digits seem forced.
+    var looking = allowed
     for place in 0..9 {
-      picked = without(has_two[place], either(barred, guessing))
-      several[place] = without(several[place], picked)
-      guessing = either(guessing, picked)
+      several[place] = without(several[place], both(has_two[place], looking))
+      looking = without(looking, has_two[place])
     }
 
+    guessing = without(allowed, looking)
     guessed = either(guessed, guessing)
-    @busy[box] = either(singles, guessing)
+    @busy[box] = either(others(no_singles), guessing)
 
     var passed_over = both(guessing, takes_second)
-    for digit in 0..9 {
-      var places = [no_lanes; 9]
+    each_of_nine(digit => {
+      var places = nowhere
       for place in 0..9 {
-        places[place] = without(covered[digit][place], both(taken[place], open[digit]))
+        places[place] = without(@covered[digit][place], both(taken[place], open[digit]))
       }
 
       // In a lane that's guessing, one of the two digits is passed over.
@@ -224,12 +290,9 @@ inline fn Searches.sweep(edit self, takes_second: Lanes) -> Swept {
 
       span = span_of(places, several, forced)
       stuck = either(stuck, both(forced, span.is_open()))
-      for i in 0..3 {
-        @boards[box][digit].rows[i] = span.rows[i]
-        @boards[box][digit].columns[i] = span.columns[i]
-      }
-    }
-  }
+      @boards[box][digit].set(span)
+    })
+  })
 
-  Swept { stuck, unfilled, guessed }
+  Swept { stuck, unfilled: others(filled), guessed }
 }

@@ -1,46 +1,40 @@
 import random
 import ../board
 import ../examples { easy, hard, mixed_puzzles }
-import ../puzzle { Grid }
+import ../puzzle { Grid, cell_count }
 import ../samples
-import ./lanes { each_lane, lane_count }
+import ./lanes { each_lane }
 
 type Outcome = solved | impossible | given_up
 type Task { clues: Grid, cell: Cell, banned: u8 }
 
-fn Searches.toggle_all(edit self, lane: Lane, clues: Grid) {
-  for cell, clue in clues {
-    if clue != 0 { @toggle_given(lane, cell, clue - 1) }
-  }
-}
-
 // Runs the tasks in this many lanes, each of which starts another as soon as it can.
 fn run(tasks: [Task], lanes_used: Int) -> List<Outcome> {
   var searches = Searches.new(), outcomes = List.filled(tasks.size, Outcome.given_up)
-  var doing: List<Int?> = List.filled(lanes_used, none), next = 0
+  var doing = List.filled(lanes_used, 0), next = 0, free = lanes.first(lanes_used)
   loop {
-    for lane in 0..lanes_used {
-      if doing[lane] is not none or next == tasks.size { continue }
-      searches.toggle_all(lane, tasks[next].clues)
-      searches.start(lane, tasks[next].cell, tasks[next].banned - 1)
+    var begun = List<Lane>()
+    each_lane(free, lane => {
+      if next == tasks.size { return searches.stop(lane) }
+      searches.ban(lane, Clue(tasks[next].cell, tasks[next].banned))
+      begun.push(lane)
       doing[lane] = next
       next += 1
-    }
+    })
 
+    searches.restart(no_lanes, free)
     if searches.is_idle() { return outcomes }
 
-    ended = searches.step()
-    for (outcome, set) in [
-      (Outcome.solved, ended.solved),
-      (Outcome.impossible, ended.impossible),
-      (Outcome.given_up, ended.given_up),
-    ] {
-      each_lane(set, lane => {
-        index = doing[lane].take() else panic("a lane ended without a task")
-        outcomes[index] = outcome
-        searches.toggle_all(lane, tasks[index].clues)
-      })
+    for lane in begun {
+      for cell, clue in tasks[doing[lane]].clues {
+        if clue != 0 { searches.give(lane, Clue(cell, clue)) }
+      }
     }
+
+    ended = searches.step()
+    each_lane(ended.solved, lane => { outcomes[doing[lane]] = :solved })
+    each_lane(ended.impossible, lane => { outcomes[doing[lane]] = :impossible })
+    free = any_of(ended.solved, ended.impossible, ended.given_up)
   }
 }
 
