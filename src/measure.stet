@@ -1,5 +1,6 @@
 // Packs and unpacks a run of samples, and reports how long the passwords came out.
 import cores
+import ./bulk/drafts { Stock }
 import ./bulk/lanes { lane_count }
 import ./bulk/passwords
 import ./bulk/sampling
@@ -16,43 +17,52 @@ pub type Report {
   unpacking: Duration = 0s,
 }
 
-// Each core takes an equal share of the samples, and the times are the cores' average.
+// The cores take samples as they need them, so that a slow core doesn't hold up the rest.
+locked port Samples = Stock { deal }
+
+// The times are the cores' average.
 pub fn run(series: Series, count: Int) -> Report {
-  share = count.ceil_div(cores.count())
-  starts = List.filled_by(count.ceil_div(share), core => core * share)
+  workers = List.filled(min(cores.count(), count.ceil_div(lane_count)), series)
+  parts = with Samples = Stock { start: 0, end: count } {
+    cores.map(workers, worker => run_share(worker, count))
+  }
+
   var total = Report { seed: series.seed }
-  for part in cores.map(starts, start => run_share(series, start, min(share, count - start))) {
+  for part in parts {
     total.clues += part.clues
     for length, passwords in part.by_length { total.add_passwords(length, passwords) }
-    total.making += part.making / starts.size
-    total.packing += part.packing / starts.size
-    total.unpacking += part.unpacking / starts.size
+    total.making += part.making / parts.size
+    total.packing += part.packing / parts.size
+    total.unpacking += part.unpacking / parts.size
   }
 
   total
 }
 
-fn run_share(series: Series, start: Int, count: Int) -> Report {
-  var report = Report { seed: series.seed }
-  var mark = Clock.monotonic()
-  var batch = List<Sheet>()
-  var left = count
+fn run_share(series: Series, count: Int) -> Report {
+  var report = Report { seed: series.seed }, mark = Clock.monotonic(), batch = List<Sheet>()
   batch.reserve_exact(min(count, lane_count))
-  sampling.each_sample(series, start, count, (_, sample) => {
-    batch.push(sample)
-    left -= 1
-    if batch.size == lane_count or left == 0 {
-      report.making += lap(edit mark)
-      report.add_batch(batch, edit mark)
-      batch.clear()
-    }
-  })
+  sampling.each_sample(
+    series,
+    count,
+    wanted => Samples.deal(wanted),
+    (_, sample) => {
+      batch.push(sample)
+      if batch.size == lane_count {
+        report.add_batch(batch, edit mark)
+        batch.clear()
+      }
+    },
+  )
 
+  report.add_batch(batch, edit mark)
   report
 }
 
 // Spells out each sample's password, and reads it back from the text.
 fn Report.add_batch(edit self, batch: [Sheet], edit mark: MonotonicTime) {
+  @making += lap(edit mark)
+
   var text = List<u8>(), ends = List<Size>()
   passwords.pack(batch, (lane, whole) => {
     @clues += sheets.clue_count(batch[lane])

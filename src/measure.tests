@@ -16,7 +16,7 @@ test "a report, worked by hand" {
 }
 
 test "a run counts each sample's clues and password once" {
-  (series, count) = (Series { seed: 2 }, each(1, 20, 150))
+  (series, count) = (Series { seed: 2 }, each(1, 20, 600))
   made = List.filled_by(count, index => series.at(index))
   lengths = made.map(sample => password.pack(sample).words().count())
   report = run(series, count)

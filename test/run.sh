@@ -57,3 +57,6 @@ test "$("$PROGRAM" pack < puzzles | cksum)" = '3829289280 1205196'
 timeout 30 "$PROGRAM" measure --seed 1 > report
 grep -q '^Samples  *5,000 from seed 1, and all came back exactly$' report
 awk '$1 == "Passwords" && $2 < 11.5 { is_short = 1 } END { exit !is_short }' report
+
+# However the cores shared the samples, each was counted once.
+test "$(awk '$2 == "words" { printf "%s:%s ", $1, $3 }' report)" = '10:317 11:4,570 12:113 '

@@ -34,7 +34,7 @@ pub fn Draft.needs(self, at: Int) -> Bool {
 
 // Returns how many of the first clues can go without a search, because each is a naked single, or a
 // hidden one in its box, among those after it. That's usually about 30.
-pub fn Draft.spare_count(self) -> u8 {
+pub simd fn Draft.spare_count(self) -> u8 {
   // The digits that each unit still has, the lines that each digit is still in, and each box's
   // blanks.
   var in_row = [u32(0x3fe); 16], in_column = [u32(0x3fe); 16], in_box = [u32(0x3fe); 9]
@@ -64,26 +64,41 @@ pub fn Draft.spare_count(self) -> u8 {
 // A sample's index, and its generator.
 type Ticket { index: Int, rng: Rng }
 
-// Makes drafts for the samples from `start` up to `end`, in no fixed order. `grids` has a full grid
-// for each of `ready`, and `retries` are the samples whose last grids came to a dead end.
+// The indexes of the samples that nobody has begun.
+pub data Stock { start: Int, end: Int }
+
+// Removes and returns the first `count`, or as many as there are.
+pub fn Stock.deal(edit self, count: Int) -> Stock {
+  start = @start
+  @start += min(count, @end - @start)
+  Stock { start, end: @start }
+}
+
+// Makes drafts, in no fixed order. `grids` has a full grid for each of `ready`, and `retries` are
+// the samples whose last grids came to a dead end.
 pub type Supply {
   series: Series,
-  start: Int,
-  end: Int,
   ready: List<Ticket> = [],
   grids: List<Sheet> = [],
   retries: List<Ticket> = [],
 }
 
-pub fn Supply.new(series: Series, start: Int, count: Int) -> Supply {
-  Supply { series, start, end: start + count }
+pub fn Supply.new(series: Series) -> Supply { Supply { series } }
+
+// Returns false if there are no more. It calls `deal` for more samples as it needs them.
+pub inline fn Supply.next(edit self, edit draft: Draft, deal: fn(Int) -> Stock) -> Bool {
+  while @ready.is_empty() {
+    dealt = deal(lane_count - @retries.size)
+    if dealt.start == dealt.end and @retries.is_empty() { return false }
+    @fill_grids(dealt)
+  }
+
+  @shuffle_next(edit draft)
+  true
 }
 
-// Returns false if there are no more.
-pub fn Supply.next(edit self, edit draft: Draft) -> Bool {
-  while @ready.is_empty() and (@start < @end or not @retries.is_empty()) { @fill_grids() }
-
-  var ticket = @ready.pop() else return false
+simd fn Supply.shuffle_next(edit self, edit draft: Draft) {
+  var ticket = @ready.remove(@ready.size - 1)
   grid = @grids[@ready.size]
   var clues = in_reading_order
   for cell in 0..cell_count { clues[cell].byte = grid[cell] }
@@ -103,8 +118,6 @@ pub fn Supply.next(edit self, edit draft: Draft) -> Bool {
     ticket.rng.shuffle(edit clues)
     draft.clues = clues
   }
-
-  true
 }
 
 const in_reading_order = cells_in_reading_order()
@@ -115,8 +128,13 @@ fn cells_in_reading_order() -> [Clue; cell_count] {
   clues
 }
 
-simd fn Supply.fill_grids(edit self) {
-  tickets = @take_tickets()
+simd fn Supply.fill_grids(edit self, dealt: Stock) {
+  var tickets = @retries.take()
+  tickets.reserve_exact(dealt.end - dealt.start)
+  for index in dealt.start..dealt.end {
+    tickets.push(Ticket { index, rng: random.stream(@series.seed, index) })
+  }
+
   @ready.extend(tickets)
 
   var full = Sliced.new()
@@ -140,18 +158,6 @@ simd fn Supply.fill_grids(edit self) {
     @ready.swap_remove(lane)
     @grids.swap(lane, @ready.size)
   }
-}
-
-fn Supply.take_tickets(edit self) -> List<Ticket> {
-  var tickets = @retries.take()
-  count = min(@end - @start, lane_count - tickets.size)
-  tickets.reserve_exact(count)
-  for index in @start..@start + count {
-    tickets.push(Ticket { index, rng: random.stream(@series.seed, index) })
-  }
-
-  @start += count
-  tickets
 }
 
 inline fn random_ranks(choices: Choices, edit tickets: [Ticket]) -> Nibbles {

@@ -1,6 +1,7 @@
 fn drafts_of(series: Series, start: Int, count: Int) -> List<Draft> {
-  var supply = Supply.new(series, start, count), all = List<Draft>(), draft = Draft.new()
-  while supply.next(edit draft) { all.push(draft) }
+  var supply = Supply.new(series), all = List<Draft>(), draft = Draft.new()
+  var stock = Stock { start, end: start + count }
+  while supply.next(edit draft, wanted => stock.deal(wanted)) { all.push(draft) }
   all.sorted_by(each => each.index)
 }
 

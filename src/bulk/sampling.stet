@@ -2,7 +2,7 @@
 import ../puzzle { cell_count }
 import ../samples { Series }
 import ../layout { center }
-import ./drafts { Draft, Supply }
+import ./drafts { Draft, Stock, Supply }
 import ./lanes { Lane, Lanes, each_lane, lane_count, no_lanes, toggle }
 import ./searches { Clue, Searches }
 import ./sheets { Sheet, clue_flag }
@@ -12,23 +12,34 @@ import ./sheets { Sheet, clue_flag }
 const smallest_batch = 16
 
 pub fn in_order(series: Series, start: Int, count: Int) -> List<Sheet> {
-  var made = List.filled(count, sheets.blank)
-  each_sample(series, start, count, (index, sheet) => { made[index - start] = sheet })
+  var made = List.filled(count, sheets.blank), stock = Stock { start, end: start + count }
+  each_sample(
+    series,
+    count,
+    wanted => stock.deal(wanted),
+    (index, sheet) => { made[index - start] = sheet },
+  )
   made
 }
 
-// Passes on `count` samples from `start` on, with their indexes, in the order that they're
-// finished. A lane that finishes one goes straight on to another.
-pub inline fn each_sample(series: Series, start: Int, count: Int, visit: fn(Int, Sheet)) {
+// Passes on each sample that it gets from `deal`, with its index, in the order that they're
+// finished. A lane that finishes one goes straight on to another. There are at most `count`.
+pub inline fn each_sample(
+  series: Series,
+  count: Int,
+  deal: fn(Int) -> Stock,
+  visit: fn(Int, Sheet),
+) {
   if count < smallest_batch {
-    for index in start..start + count { visit(index, sheets.of(series.at(index))) }
+    dealt = deal(count)
+    for index in dealt.start..dealt.end { visit(index, sheets.of(series.at(index))) }
     return
   }
 
-  var supply = Supply.new(series, start, count), trials = Trials.new(series, min(count, lane_count))
+  var supply = Supply.new(series), trials = Trials.new(series, min(count, lane_count))
   var verdicts = Verdicts { needed: no_lanes, finished: lanes.first(trials.drafts.size) }
   loop {
-    trials.restart(verdicts, edit supply)
+    trials.restart(verdicts, (edit draft) => supply.next(edit draft, deal))
     if trials.searches.is_idle() { return }
 
     verdicts = trials.step()
@@ -101,10 +112,10 @@ inline fn Trials.keep_opposite(edit self, lane: Lane) {
 }
 
 // Gives each lane that has finished a new draft, and starts the searches that are due.
-simd fn Trials.restart(edit self, verdicts: Verdicts, edit supply: Supply) {
+simd fn Trials.restart(edit self, verdicts: Verdicts, next_draft: fn(edit Draft) -> Bool) {
   var begun = no_lanes
   each_lane(verdicts.finished, lane => {
-    if supply.next(edit @drafts[lane]) {
+    if next_draft(edit @drafts[lane]) {
       @on_trial[lane] = @drafts[lane].spare_count()
       @searches.ban(lane, @drafts[lane].clues[@on_trial[lane]])
       toggle(edit begun, lane)

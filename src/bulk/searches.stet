@@ -33,7 +33,7 @@ const most_guesses = 24
 
 // A lane guesses once this many boxes in a row have had no naked single. Waiting for deduction to
 // stall would save some wrong guesses, but takes more sweeps in all.
-const quiet_boxes = 5
+const quiet_boxes = 6
 
 pub type Searches {
   boards: Boards,
@@ -116,7 +116,11 @@ const placings = List.filled_by(9 * 16, position => {
 pub simd fn Searches.restart(edit self, restored: Lanes, emptied: Lanes) {
   old_bans = replace(edit @banned, @bans())
   restarting = @restarting
-  each_of_nine(box => {
+
+  // Going backward starts with what the last sweep left in the cache, and ends where the next
+  // begins.
+  each_of_nine(back => {
+    box = 8 - back
     put_back = old_bans.span_in(box)
     putting_back = both(without(restored, emptied), put_back.is_anywhere())
     taking = @banned.span_in(box).is_anywhere()
