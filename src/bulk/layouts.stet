@@ -58,7 +58,7 @@ pub simd fn read(edit wholes: [Number], edit clues: Cells) {
   var centers = [u64(0); lane_count]
   for lane, edit whole in wholes {
     single_count = whole.pop(pair_count + 1)
-    singles.add(lane, single_count, whole.pop(binomials[pair_count][single_count]))
+    singles.set(lane, single_count, whole.pop(binomials[pair_count][single_count]))
 
     rest = pair_count - single_count
     middle = whole.pop((rest + 1) << single_count)
@@ -67,17 +67,13 @@ pub simd fn read(edit wholes: [Number], edit clues: Cells) {
     ways = binomials[rest][middle >> single_count]
     upper = whole.pop(2 * ways)
     centers[lane] = u64(Int(upper >= ways))
-    doubles.add(lane, middle >> single_count, upper - ways * Int(upper >= ways))
+    doubles.set(lane, middle >> single_count, upper - ways * Int(upper >= ways))
   }
 
-  var has_one = [u64(0); lane_count], has_two = [u64(0); lane_count], near = [u64(0); lane_count]
-  singles.find_members(edit has_one)
-  doubles.find_members(edit has_two)
-  for lane in 0..wholes.size {
-    near[lane] = near_clues(has_one[lane], has_two[lane], sides[lane]) | (centers[lane] << center)
-  }
-
-  near_bits = lanes.slice(wholes.size, lane => near[lane])
+  has_one = singles.members(wholes.size)
+  has_two = doubles.members(wholes.size)
+  near = near_clues(has_one, has_two, sides, wholes.size)
+  near_bits = lanes.slice(wholes.size, lane => near[lane] | (centers[lane] << center))
   single_bits = lanes.slice(wholes.size, lane => has_one[lane])
   for pair in 0..=center {
     clues[pair] = near_bits[pair]
@@ -85,56 +81,87 @@ pub simd fn read(edit wholes: [Number], edit clues: Cells) {
   }
 }
 
+type Masks = [u64; lane_count]
+
 // Returns the pairs whose first cell is a clue. `sides` has a bit for each pair in `has_one`, and
 // `has_two` for each of the others.
-inline fn near_clues(has_one: u64, has_two: u64, sides: u64) -> u64 {
-  var near = has_two, left = has_one, sides_left = sides
-  while left != 0 {
-    pair = left & ~(left - 1)
+inline fn near_clues(has_one: Masks, has_two: Masks, sides: Masks, size: Int) -> Masks {
+  var near = [u64(0); lane_count]
+  for group in 0..size.ceil_div(group_size) {
+    start = group * group_size
+    var ones = [u64(0); group_size]
+    var twos = [u64(0); group_size]
+    var sides_left = [u64(0); group_size]
+    var found = [u64(0); group_size]
+    for k in 0..group_size {
+      (ones[k], twos[k], sides_left[k]) = (has_one[start + k], has_two[start + k], sides[start + k])
+    }
 
-    // Move up the bits from this pair on, and put its side in the gap.
-    near += (near & ~(pair - 1)) + pair * (sides_left & 1)
-    sides_left >>= 1
-    left ^= pair
+    lanes.each_bit(all_pairs, pair => {
+      for k in 0..group_size {
+        is_single = ones[k] & (u64(1) << pair) != 0
+        found[k] |= ((if is_single { sides_left[k] } else { twos[k] }) & 1) << pair
+        sides_left[k] = if is_single { sides_left[k] >> 1 } else { sides_left[k] }
+        twos[k] = if is_single { twos[k] } else { twos[k] >> 1 }
+      }
+    })
+
+    for k in 0..group_size { near[start + k] = found[k] }
   }
 
   near
 }
 
-// The subsets that some lanes have yet to work out from their ranks.
-type Subsets {
-  size: Size,
-  owners: [u16; lane_count],
-  counts: [u8; lane_count],
-  ranks: [Int; lane_count],
-}
+// A subset of the pairs for each lane, as its number of members and its rank. The numbers are whole
+// and below 2^43, so floats hold them exactly, and vectors multiply floats faster than integers.
+type Subsets { counts: [F64; lane_count], ranks: [F64; lane_count], ways: [F64; lane_count] }
 
 fn Subsets.new() -> Subsets {
-  Subsets { size: 0, owners: [0; lane_count], counts: [0; lane_count], ranks: [0; lane_count] }
+  Subsets { counts: [0.0; lane_count], ranks: [0.0; lane_count], ways: [1.0; lane_count] }
 }
 
-// An empty subset is left out, since it has no members to find.
-inline fn Subsets.add(edit self, lane: Int, count: Int, rank: Int) {
-  @owners[@size] = u16(lane)
-  @counts[@size] = u8(count)
-  @ranks[@size] = rank
-  @size += Int(count > 0)
+inline fn Subsets.set(edit self, lane: Int, count: Int, rank: Int) {
+  @counts[lane] = F64(count)
+  @ranks[lane] = F64(rank)
+  @ways[lane] = F64(binomials[pair_count - 1][count])
 }
 
-// One subset's steps each wait for the one before, so this takes a step in every subset in turn. A
-// rank that's for fewer than 40 items is too small to have any of the others.
-inline fn Subsets.find_members(edit self, edit members: [u64; lane_count]) {
-  var found = [u64(0); lane_count]
-  for item in reverse 0..pair_count {
-    ways = binomials[item]
-    for i in 0..@size {
-      skipped = ways[@counts[i]]
-      is_member = Int(@ranks[i] >= skipped)
-      @ranks[i] -= skipped * is_member
-      @counts[i] -= u8(is_member)
-      found[i] = 2 * found[i] + u64(is_member)
+// Enough lanes that the processor has something to do while each waits for its last step.
+const group_size = 32
+
+// Adding this rounds a float to a whole number.
+const two_to_the_52 = 4_503_599_627_370_496.0
+
+// Takes the steps of `layout.read_subset`, but works out each binomial from the one before. A rank
+// that's for fewer than 40 items is too small to have any of the others.
+simd fn Subsets.members(self, size: Int) -> Masks {
+  require 0 <= size <= lane_count
+
+  var members = [u64(0); lane_count]
+  for group in 0..size.ceil_div(group_size) {
+    start = group * group_size
+    var left = [0.0; group_size]
+    var rank = [0.0; group_size]
+    var ways = [0.0; group_size]
+    var found = [u64(0); group_size]
+    for k in 0..group_size {
+      (left[k], rank[k], ways[k]) = (@counts[start + k], @ranks[start + k], @ways[start + k])
     }
+
+    for item in reverse 0..pair_count {
+      (items, inverse) = (F64(item), 1.0 / F64(max(item, 1)))
+      for k in 0..group_size {
+        is_member = rank[k] >= ways[k]
+        rank[k] -= if is_member { ways[k] } else { 0.0 }
+        factor = if is_member { left[k] } else { items - left[k] }
+        ways[k] = (ways[k] * factor * inverse + two_to_the_52) - two_to_the_52
+        left[k] -= if is_member { 1.0 } else { 0.0 }
+        found[k] |= if is_member { u64(1) << item } else { 0 }
+      }
+    }
+
+    for k in 0..group_size { members[start + k] = found[k] }
   }
 
-  for i in 0..@size { members[@owners[i]] = found[i] }
+  members
 }
