@@ -14,7 +14,7 @@ pub const batch_size = lane_count
 
 // A batch takes about as long however few of its lanes are in use, so fewer lines than this are
 // quicker one at a time.
-const smallest_batch = 8
+const smallest_batch = 12
 
 pub fn pack_one(line: [u8]) -> Text { password.pack(puzzle.parse(line)) }
 
@@ -25,13 +25,14 @@ pub fn unpack_one(line: [u8], is_drawn: Bool) -> Text {
 
 fn pack_singly(batch: [[u8]]) -> Answers { lines.answer_each(batch, line => pack_one(line)) }
 
-pub fn pack(batch: [[u8]]) -> Answers {
+// The text reuses the memory of `room`.
+pub fn pack(batch: [[u8]], take room: List<u8> = []) -> Answers {
   require batch.size <= batch_size
   tested claim same as pack_singly
 
   if batch.size < smallest_batch { return pack_singly(batch) }
 
-  var originals = List.filled(batch.size, sheets.blank), answers = Answers {}
+  var originals = List.filled(batch.size, sheets.blank), answers = Answers.reusing(room)
   for index, line in batch {
     if not sheets.read(line, edit originals[index]) { originals[index] = sheets.blank }
   }
@@ -56,13 +57,13 @@ fn unpack_singly(batch: [[u8]], is_drawn: Bool) -> Answers {
   lines.answer_each(batch, line => unpack_one(line, is_drawn))
 }
 
-pub fn unpack(batch: [[u8]], is_drawn: Bool) -> Answers {
+pub fn unpack(batch: [[u8]], is_drawn: Bool, take room: List<u8> = []) -> Answers {
   require batch.size <= batch_size
   tested claim same as unpack_singly
 
   if batch.size < smallest_batch { return unpack_singly(batch, is_drawn) }
 
-  var found = List.filled(batch.size, sheets.blank), answers = Answers {}
+  var found = List.filled(batch.size, sheets.blank), answers = Answers.reusing(room)
   unpacked = passwords.unpack(batch, edit found)
   answers.text.reserve_exact(batch.size * (sheets.line_size + 1))
   for index, sheet in found {

@@ -12,6 +12,11 @@ pub data Answers { text: List<u8> = [], refusals: List<Refusal> = [] }
 // `index` counts the batch's lines from 0, and `at` is where this one's blank line is in the text.
 pub data Refusal { index: Int, at: Size, reason: Text }
 
+pub fn Answers.reusing(take room: List<u8>) -> Answers {
+  room.clear()
+  Answers { text: room }
+}
+
 // Adds the answer to one line. A line that's blank or refused gets a blank line, so that the output
 // lines up with the input.
 pub fn Answers.add<E: Shown>(
@@ -36,36 +41,54 @@ pub fn answer_each<E: Shown>(lines: [[u8]], answer_for: fn([u8]) -> Text fails E
   answers
 }
 
-// Returns whether every line was accepted. `refuse` gets a refused line's number, from 1, and the
+// Texts that have been printed, to be filled again. Memory that one core allocates and another
+// frees takes a long while to be reused.
+type SpareTexts { texts: List<List<u8>> = [] }
+
+fn SpareTexts.get(edit self) -> List<u8> { @texts.pop() else [] }
+
+fn SpareTexts.put(edit self, take text: List<u8>) { @texts.push(text) }
+
+locked port Spares = SpareTexts { get, put }
+
+// Returns whether every line was accepted. `answers_for` gets a batch and a list whose memory it
+// can reuse. `refuse` gets a refused line's number, from 1, and the
 // reason, once the answers before it have been printed.
 pub fn convert(
   batch_size: Int,
-  answers_for: concurrent fn([[u8]]) -> Answers,
+  answers_for: concurrent fn([[u8]], take List<u8>) -> Answers,
   refuse: concurrent fn(Int, Str),
 ) -> Bool {
-  (all_accepted, _) = cores.fold_stream(
-    Input { batch_size },
-    Input.next,
-    :in_order,
-    true,
-    batch => (batch.first_number, answers_for(batch.lines())),
-    (edit all_accepted, take answered) => {
-      (first_number, answers) = answered
-      var printed = 0
-      for refusal in answers.refusals {
-        Stdout.write(answers.text[printed..refusal.at])
-        refuse(first_number + refusal.index, refusal.reason)
-        printed = refusal.at
-        all_accepted = false
-      }
-
-      // Another core may already be waiting for input that only comes once this has been read.
-      Stdout.write(answers.text[printed..])
-      _ = Stdout.flush()
-    },
-  )
+  (all_accepted, _) = with Spares = SpareTexts {} {
+    cores.fold_stream(
+      Input { batch_size },
+      Input.next,
+      :in_order,
+      true,
+      batch => (batch.first_number, answers_for(batch.lines(), Spares.get())),
+      (edit all_accepted, take answered) => {
+        (first_number, answers) = take answered
+        print(answers, (index, reason) => refuse(first_number + index, reason))
+        all_accepted &= answers.refusals.is_empty()
+        Spares.put(take answers.text)
+      },
+    )
+  }
 
   all_accepted
+}
+
+fn print(answers: Answers, refuse: fn(Int, Str)) {
+  var printed = 0
+  for refusal in answers.refusals {
+    Stdout.write(answers.text[printed..refusal.at])
+    refuse(refusal.index, refusal.reason)
+    printed = refusal.at
+  }
+
+  // Another core may already be waiting for input that only comes once this has been read.
+  Stdout.write(answers.text[printed..])
+  _ = Stdout.flush()
 }
 
 // Each of `ends` is just past a line's line feed, if it has one.
@@ -136,7 +159,8 @@ fn Input.next(edit self) -> Batch? fails io.Error {
     }
   }
 
-  @rest = text.split_off(ends[ends.size - 1])
+  @rest.clear()
+  @rest.extend(text[ends[ends.size - 1]..])
   first_number = @lines_read + 1
   @lines_read += ends.size
   Batch { first_number, text, ends }

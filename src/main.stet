@@ -41,11 +41,15 @@ fn Sampling.series(self) -> Series {
 fn main() -> u8 {
   command = cli.read<Command>("sudospeak") catch e { return cli.report(e) }
   match command {
-    :pack(grids) => convert(grids, line => answers.pack_one(line), batch => answers.pack(batch))
+    :pack(grids) => convert(
+      grids,
+      line => answers.pack_one(line),
+      (batch, take room) => answers.pack(batch, room),
+    )
     :unpack(words, view) => convert(
       words,
       line => answers.unpack_one(line, view.grid),
-      batch => answers.unpack(batch, view.grid),
+      (batch, take room) => answers.unpack(batch, view.grid, room),
     )
     :sample(options) => print_samples(options.series(), options.count else 1)
     :measure(options) => print_report(options.series(), options.count else 5000)
@@ -92,7 +96,7 @@ fn print_report(series: Series, count: Count) -> u8 {
 fn convert<E: Shown>(
   operands: [Text],
   answer_for: fn([u8]) -> Text fails E,
-  answers_for: concurrent fn([[u8]]) -> Answers,
+  answers_for: concurrent fn([[u8]], take List<u8>) -> Answers,
 ) -> u8 {
   if not operands.is_empty() {
     Console.print(answer_for(operands.join(" ")) catch e { return report(1, "{e}") })

@@ -21,11 +21,15 @@ pub inline fn pack(batch: [Sheet], visit: fn(Int, Number?)) {
   })
 }
 
+// Few batches stall more often than this.
+const usual_steps = 72
+
 // Returns the lanes that have a number.
 simd fn fold_choices(batch: [Sheet], edit chosen: Numbers) -> Lanes {
   var given = Sliced.new()
   var filled = [[lanes.no_lanes; 4]; puzzle.cell_count]
   var digits = List<Digits>()
+  digits.reserve_exact(usual_steps)
   given.load(batch)
   var packed = sheets.following_rules(given.solutions)
   boards.fill(packed, given.clues, edit filled, choices => {
