@@ -16,7 +16,7 @@ pub fn Draft.new() -> Draft {
   Draft { index: 0, clues: [Clue { position: 0, byte: 0 }; cell_count] }
 }
 
-pub fn Draft.sheet(self) -> Sheet {
+pub simd fn Draft.sheet(self) -> Sheet {
   var sheet = sheets.blank
   for clue in @clues { sheet[clue.cell()] = clue.byte }
   sheet

@@ -55,21 +55,24 @@ type Bans { running: Lanes, rows: Nine, columns: Nine, digits: Nine }
 // The lanes whose searches have just ended, by how.
 pub data Ended { solved: Lanes, impossible: Lanes, given_up: Lanes }
 
-const nowhere: Nine = [no_lanes; 9]
-
 pub fn Searches.new() -> Searches {
   Searches {
     boards: [[Span { rows: [no_lanes; 3], columns: [no_lanes; 3] }; 9]; 9],
-    given: [nowhere; 9],
+    given: [[no_lanes; 9]; 9],
     banned_positions: [0; lane_count],
     banned_bytes: [0; lane_count],
-    banned: Bans { running: no_lanes, rows: nowhere, columns: nowhere, digits: nowhere },
+    banned: Bans {
+      running: no_lanes,
+      rows: [no_lanes; 9],
+      columns: [no_lanes; 9],
+      digits: [no_lanes; 9],
+    },
     restarting: all_lanes,
     takes_second: [no_lanes; most_guesses],
     guesses: [no_lanes; most_guesses + 1],
-    busy: nowhere,
+    busy: [no_lanes; 9],
     waited: [no_lanes; 4],
-    covered: [nowhere; 9],
+    covered: [[no_lanes; 9]; 9],
   }
 }
 
@@ -114,20 +117,20 @@ const placings = List.filled_by(9 * 16, position => {
 // Takes the lanes that have ended or are stuck back to their givens. In the `restored` lanes the
 // clue that was banned becomes a given again, and the `emptied` ones lose all their givens.
 pub simd fn Searches.restart(edit self, restored: Lanes, emptied: Lanes) {
-  old_bans = replace(edit @banned, @bans())
+  bans = @bans()
   restarting = @restarting
 
   // Going backward starts with what the last sweep left in the cache, and ends where the next
   // begins.
   each_of_nine(back => {
     box = 8 - back
-    put_back = old_bans.span_in(box)
+    put_back = @banned.span_in(box)
     putting_back = both(without(restored, emptied), put_back.is_anywhere())
-    taking = @banned.span_in(box).is_anywhere()
+    taking = bans.span_in(box).is_anywhere()
     each_of_nine(digit => {
       edit given = @given[box][digit]
-      placed = both(putting_back, old_bans.digits[digit])
-      given = without(given, either(emptied, both(taking, @banned.digits[digit])))
+      placed = both(putting_back, @banned.digits[digit])
+      given = without(given, either(emptied, both(taking, bans.digits[digit])))
       freed = without(restarting, given)
       given = either(given, placed)
 
@@ -140,6 +143,13 @@ pub simd fn Searches.restart(edit self, restored: Lanes, emptied: Lanes) {
 
     @busy[box] = either(@busy[box], restarting)
   })
+
+  @banned.running = bans.running
+  for i in 0..9 {
+    @banned.rows[i] = bans.rows[i]
+    @banned.columns[i] = bans.columns[i]
+    @banned.digits[i] = bans.digits[i]
+  }
 
   for guess in 1..=most_guesses { @guesses[guess] = without(@guesses[guess], restarting) }
   @guesses[0] = either(@guesses[0], restarting)
@@ -158,9 +168,9 @@ inline fn Searches.bans(self) -> Bans {
 
   var bans = Bans {
     running: others(equal_to(digits, 0)),
-    rows: nowhere,
-    columns: nowhere,
-    digits: nowhere,
+    rows: [no_lanes; 9],
+    columns: [no_lanes; 9],
+    digits: [no_lanes; 9],
   }
 
   for i in 0..9 {
@@ -232,9 +242,9 @@ type Swept { stuck: Lanes, unfilled: Lanes, guessed: Lanes }
 // Applies the rules to each box in turn, and makes at most one guess in each lane. A replay makes
 // the same guesses, since a lane's sweeps depend on nothing but its own bits.
 inline fn Searches.sweep(edit self, takes_second: Lanes) -> Swept {
-  var stuck = no_lanes, filled = all_lanes, guessed = no_lanes, open = nowhere
+  var stuck = no_lanes, filled = all_lanes, guessed = no_lanes, open = [no_lanes; 9]
   each_of_nine(box => {
-    var banned = nowhere
+    var banned = [no_lanes; 9]
     for place in 0..9 { banned[place] = @banned.span_in(box).covers(place) }
     narrow(
       edit @boards,
@@ -251,7 +261,7 @@ inline fn Searches.sweep(edit self, takes_second: Lanes) -> Swept {
 
     // Each digit that isn't open should have taken a cell of its own. Comparing just the parity of
     // their numbers finds most clashes early, and the rest leave a cell uncovered in the end.
-    var taken = nowhere, several = nowhere, has_two = nowhere
+    var taken = [no_lanes; 9], several = [no_lanes; 9], has_two = [no_lanes; 9]
     var all_covered = all_lanes, no_singles = all_lanes, parity = no_lanes
     for place in 0..9 {
       count = tally(open, digit => @covered[digit][place])
@@ -282,7 +292,7 @@ inline fn Searches.sweep(edit self, takes_second: Lanes) -> Swept {
 
     var passed_over = both(guessing, takes_second)
     each_of_nine(digit => {
-      var places = nowhere
+      var places = [no_lanes; 9]
       for place in 0..9 {
         places[place] = without(@covered[digit][place], both(taken[place], open[digit]))
       }
