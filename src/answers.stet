@@ -40,7 +40,7 @@ pub fn pack(batch: [[u8]], take room: List<u8> = []) -> Answers {
   answers.text.reserve_exact(batch.size * usual_password_size)
   passwords.pack(originals, (index, packed) => {
     if packed is some(whole) {
-      _ = spelling.write(whole, edit answers.text)
+      spelling.write(whole, edit answers.text)
       answers.text.push('\n')
     } else {
       answers.add(index, batch[index], line => pack_one(line))

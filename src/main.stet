@@ -5,6 +5,7 @@ import cores
 import io
 import system { Stdout }
 import ./answers
+import ./bulk/drafts { Stock }
 import ./bulk/sampling
 import ./bulk/sheets
 import ./lines { Answers }
@@ -63,16 +64,11 @@ const run_size = 8192
 fn print_samples(series: Series, count: Count) -> u8 {
   size = min(count.ceil_div(cores.count()), run_size)
   _ = cores.fold_stream(
-    0,
-    (edit made) => {
-      if made == count { return none }
-      (start, run) = (made, min(size, count - made))
-      made += run
-      (start, run)
-    },
+    Stock { start: 0, end: count },
+    (edit stock) => if stock.size() == 0 { none } else { stock.deal(size) },
     :in_order,
     (),
-    ((start, run)) => sampling.in_order(series, start, run),
+    run => sampling.in_order(series, run.start, run.size()),
     (edit _, take run) => {
       var text = List<u8>()
       for part in run.chunks(answers.batch_size) {

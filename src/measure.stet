@@ -6,6 +6,7 @@ import ./bulk/passwords
 import ./bulk/sampling
 import ./bulk/sheets { Sheet }
 import ./bulk/spelling
+import ./password
 import ./samples { Series }
 
 pub type Report {
@@ -59,27 +60,38 @@ fn run_share(series: Series, count: Int) -> Report {
   report
 }
 
-// Spells out each sample's password, and reads it back from the text.
+// Spells out each sample's password, and reads it back from the text. As in ./answers.stet, one
+// that the bulk code doesn't take is done singly.
 fn Report.add_batch(edit self, batch: [Sheet], edit mark: MonotonicTime) {
   @making += lap(edit mark)
 
-  var text = List<u8>(), ends = List<Size>()
-  passwords.pack(batch, (lane, whole) => {
-    @clues += sheets.clue_count(batch[lane])
-    @add_passwords(spelling.write(whole else panic("a sample was refused"), edit text), 1)
-    ends.push(text.size)
+  var text = List<u8>(), bounds: List<Size> = [0]
+  passwords.pack(batch, (lane, packed) => {
+    match packed {
+      some(whole) => spelling.write(whole, edit text)
+      none => text.extend(password.pack(sheets.puzzle_of(batch[lane])))
+    }
+
+    bounds.push(text.size)
   })
 
   @packing += lap(edit mark)
 
-  var unpacked = List.filled(batch.size, sheets.blank)
-  spoken = List.filled_by(ends.size, i => text[(if i == 0 { 0 } else { ends[i - 1] })..ends[i]])
-  if passwords.unpack(spoken, edit unpacked) != lanes.first(batch.size) {
-    panic("a sample's password was refused")
-  }
+  var found = List.filled(batch.size, sheets.blank)
+  spoken = List.filled_by(batch.size, lane => text[bounds[lane]..bounds[lane + 1]])
+  unpacked = passwords.unpack(spoken, edit found)
+  lanes.each_lane(lanes.without(lanes.first(batch.size), unpacked), lane => {
+    found[lane] =
+      sheets.of(password.unpack(spoken[lane]) catch _ { panic("a sample's password was refused") })
+  })
 
-  if unpacked != batch { panic("a sample didn't come back exactly") }
   @unpacking += lap(edit mark)
+
+  if found != batch { panic("a sample didn't come back exactly") }
+  for lane, sample in batch {
+    @clues += sheets.clue_count(sample)
+    @add_passwords(spoken[lane].size.ceil_div(spelling.word_size), 1)
+  }
 }
 
 // Returns the time since the mark, and moves the mark to now.

@@ -1,5 +1,3 @@
-import ./password
-
 test "a report, worked by hand" {
   var report = Report { seed: 7, clues: 111, making: 1.5s, packing: 20ms, unpacking: 10ms }
   report.add_passwords(9, 2)

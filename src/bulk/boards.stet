@@ -44,7 +44,7 @@ pub inline fn each_of_nine(visit: fn(Int)) { lanes.each_bit(0b1_1111_1111, visit
 
 // Passes on each digit's span, less each row that wouldn't leave a row for both of the boxes beside
 // this one, and likewise each column. That covers a digit's peers, locked candidates and hidden
-// singles.
+// singles. A given's span is left whole. `visit` also gets the span on the board, to update.
 pub inline fn narrow(
   edit boards: Boards,
   box: Int,

@@ -67,10 +67,12 @@ type Ticket { index: Int, rng: Rng }
 // The indexes of the samples that nobody has begun.
 pub data Stock { start: Int, end: Int }
 
+pub fn Stock.size(self) -> Int { @end - @start }
+
 // Removes and returns the first `count`, or as many as there are.
 pub fn Stock.deal(edit self, count: Int) -> Stock {
   start = @start
-  @start += min(count, @end - @start)
+  @start += min(count, @size())
   Stock { start, end: @start }
 }
 
@@ -89,7 +91,7 @@ pub fn Supply.new(series: Series) -> Supply { Supply { series } }
 pub inline fn Supply.next(edit self, edit draft: Draft, deal: fn(Int) -> Stock) -> Bool {
   while @ready.is_empty() {
     dealt = deal(lane_count - @retries.size)
-    if dealt.start == dealt.end and @retries.is_empty() { return false }
+    if dealt.size() == 0 and @retries.is_empty() { return false }
     @fill_grids(dealt)
   }
 
@@ -130,7 +132,7 @@ fn cells_in_reading_order() -> [Clue; cell_count] {
 
 simd fn Supply.fill_grids(edit self, dealt: Stock) {
   var tickets = @retries.take()
-  tickets.reserve_exact(dealt.end - dealt.start)
+  tickets.reserve_exact(dealt.size())
   for index in dealt.start..dealt.end {
     tickets.push(Ticket { index, rng: random.stream(@series.seed, index) })
   }

@@ -27,10 +27,10 @@ pub simd fn digits_of(sheet: Sheet) -> (Digit, Digit) {
   var doubles = 0, double_rank = 0
   left = near & far
   while left != 0 {
+    // These are numbered among the pairs that don't have one clue.
+    item = left.trailing_zeros() - (has_one & (left ^ (left - 1))).count_ones()
     doubles += 1
-    double_rank += binomials[
-      left.trailing_zeros() - (has_one & (left ^ (left - 1))).count_ones()
-    ][doubles]
+    double_rank += binomials[item][doubles]
     left &= left - 1
   }
 

@@ -1,15 +1,16 @@
 // Turns a batch of puzzles into the numbers that their passwords spell, and back, as
 // ../password.stet does for one.
 import ../number { Number }
+import ../puzzle { cell_count }
 import ./boards { Choices }
 import ./lanes { Lanes, Nibbles, both, differing, either, has, others, without }
 import ./layouts
 import ./numbers { Digits, Numbers }
 import ./sheets { Cells, Sheet, Sliced }
 import ./spelling
-import ../puzzle
 
-// Passes on each sheet's number in order, or none if the sheet breaks the rules.
+// Passes on each sheet's number in order, or none if the sheet breaks the rules or its choices
+// are too many for `Numbers`.
 pub inline fn pack(batch: [Sheet], visit: fn(Int, Number?)) {
   var chosen = Numbers.new()
   packed = fold_choices(batch, edit chosen)
@@ -27,7 +28,7 @@ const usual_steps = 72
 // Returns the lanes that have a number.
 simd fn fold_choices(batch: [Sheet], edit chosen: Numbers) -> Lanes {
   var given = Sliced.new()
-  var filled = [[lanes.no_lanes; 4]; puzzle.cell_count]
+  var filled = [[lanes.no_lanes; 4]; cell_count]
   var digits = List<Digits>()
   digits.reserve_exact(usual_steps)
   given.load(batch)
@@ -49,7 +50,8 @@ simd fn fold_choices(batch: [Sheet], edit chosen: Numbers) -> Lanes {
   packed
 }
 
-// Fills in a sheet for each password, and returns the lanes of those that were good.
+// Fills in a sheet for each password, and returns the lanes of those that were good. As in
+// `pack`, one with too many choices is left out.
 pub simd fn unpack(heard: [[u8]], edit batch: [Sheet]) -> Lanes {
   require batch.size == heard.size
 

@@ -76,7 +76,7 @@ pub simd fn read(line: [u8], edit sheet: Sheet) -> Bool {
     var cells = [u8(0); 32]
     for k in 0..32 {
       (clue, symbol) = (clues[start + k], solution[start + k])
-      faults[k] |= if symbol -% '1' < 9 { 0 } else { 1 }
+      faults[k] |= if (symbol >= '1') & (symbol <= '9') { 0 } else { 1 }
       faults[k] |= if (clue == symbol) | (clue == '.') | (clue == '0') { 0 } else { 1 }
       cells[k] = (symbol & 15) | (if clue == symbol { clue_flag } else { 0 })
     }

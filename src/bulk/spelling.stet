@@ -11,10 +11,10 @@ const group_base = word_count * word_count * word_count * word_count
 const most_words = 28
 
 // A word's five letters, and the space after them.
-const word_size = 6
+pub const word_size = 6
 
-// Adds the password for this number, and returns how many words it has.
-pub fn write(whole: Number, edit text: List<u8>) -> Int {
+// Adds the password for this number.
+pub fn write(whole: Number, edit text: List<u8>) {
   var spoken = [u32(0); most_words], count = 0, left = copy whole
   while not left.is_zero() {
     group = u64(left.pop(group_base))
@@ -35,7 +35,6 @@ pub fn write(whole: Number, edit text: List<u8>) -> Int {
 
   letters.store_le64(word_size * count, spelling_of(u32((-value).floor_mod(word_count))))
   text.extend(letters[..word_size * (count + 1) - 1])
-  count + 1
 }
 
 // Returns the number that a password spells, or none if the plain version wouldn't get that far.

@@ -6,8 +6,8 @@ fn plain_password(whole: Number) -> Text {
 
 fn expect_plain_spelling(whole: Number) {
   var text = List<u8>()
-  count = write(whole, edit text)
-  expect text == plain_password(whole).bytes and count == text.words().count()
+  write(whole, edit text)
+  expect text == plain_password(whole).bytes
   expect read(text) == whole and read(text.upper_ascii()) == whole
 }
 
