@@ -58,3 +58,9 @@ test "a full batch of random words is unpacked as its lines are singly" {
   expect answers == unpack_singly(batch_of(texts), false)
   expect 0 < answers.refusals.size < batch_size
 }
+
+test "a batch with nothing to convert is answered as its lines are singly" {
+  texts: List<Text> = List.filled(smallest_batch, each("", "babab", easy_clues))
+  expect pack(batch_of(texts)) == pack_singly(batch_of(texts))
+  expect unpack(batch_of(texts), false) == unpack_singly(batch_of(texts), false)
+}

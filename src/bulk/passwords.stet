@@ -3,7 +3,7 @@
 import ../number { Number }
 import ../puzzle { cell_count }
 import ./boards { Choices }
-import ./lanes { Lanes, Nibbles, both, differing, either, has, others, without }
+import ./lanes { Lanes, Nibbles, both, differing, either, has, is_empty, others, without }
 import ./layouts
 import ./numbers { Digits, Numbers }
 import ./sheets { Cells, Sheet, Sliced }
@@ -57,6 +57,8 @@ pub simd fn unpack(heard: [[u8]], edit batch: [Sheet]) -> Lanes {
 
   var found = Sliced.new(), chosen = Numbers.new()
   filling = read_numbers(heard, edit found.clues, edit chosen)
+  if is_empty(filling) { return filling }
+
   boards.fill(filling, found.clues, edit found.solutions, choices => {
     choices.at(chosen.pop(bases_of(choices)))
   })
@@ -73,6 +75,7 @@ simd fn read_numbers(heard: [[u8]], edit clues: Cells, edit chosen: Numbers) -> 
     lanes.toggle(edit readable, lane)
   }
 
+  if is_empty(readable) { return readable }
   layouts.read(edit wholes, edit clues)
 
   // A number that's too large isn't 0, so its lane was readable until now.

@@ -9,7 +9,7 @@ import ./sheets { Sheet, clue_flag }
 
 // The lanes take about as long however few are in use, so fewer samples than this are quicker one
 // at a time.
-const smallest_batch = 16
+const smallest_batch = 32
 
 pub fn in_order(series: Series, start: Int, count: Int) -> List<Sheet> {
   var made = List.filled(count, sheets.blank), stock = Stock { start, end: start + count }
