@@ -21,5 +21,9 @@
 - A puzzle has only one password. Case, and the whitespace between words, don't matter.
 - On standard input, a line that's blank or refused gets a blank line of output, and the lines after
   it are still converted. The reason for a refusal goes to standard error, with the line's number.
+- A line of input is answered without waiting for the input to end, so a script can send one and
+  read its answer.
 - A sample has no clue to spare, or with `--symmetric` no facing pair of clues.
-- Without `--seed`, `sample` and `measure` make new puzzles each time.
+- Without `--seed`, `sample` and `measure` make new puzzles each time. With one, they make the
+  same puzzles on any number of cores.
+- The times that `measure` reports are the average of the cores that it used.

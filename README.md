@@ -26,7 +26,7 @@ and turns the words back. Build it with `stet build -o sudospeak`.
     $ ./sudospeak measure --seed 1
     Samples    5,000 from seed 1, and all came back exactly
     Clues      24.4 on average
-    Time       180 ms to make, 43 ms to pack, 23 ms to unpack
+    Time       9 ms to make, 1 ms to pack, 1 ms to unpack
     Passwords  11.0 words on average, of five letters each
       10 words   317 ###
       11 words 4,570 #####################################
@@ -39,7 +39,10 @@ and `unpack` convert each line of standard input. `sample` makes up puzzles:
 
 Symmetric clues, as most setters place them, save about two words. Say the vowels as in "spa",
 "ski", "go" and "flu". The exit code is 1 if a puzzle or a password was refused, and 2 for a wrong
-command line or unreadable input. The times above are from four cores.
+command line or unreadable input.
+
+On four cores with AVX-512, 500,000 lines are packed in about 0.1 s and unpacked in as long, and
+`measure -n 200000` takes 0.3 s, each in about 4 or 5 MB. With only AVX2 they take 1.8 times as long.
 
 ## How it works
 Both sides start from an empty grid, and fill what naked singles, hidden singles and locked
@@ -48,23 +51,38 @@ the number of candidates. Those digits and the clues' positions (src/layout.stet
 integer, which is spelled in base 27,647 (src/words.stet) and followed by a check word
 (src/checksum.stet). src/password.stet puts these together.
 
+That's the plain version, which does one puzzle at a time. It takes a puzzle or a password on the
+command line, and lines that come only a few at a time. Everything else goes through the bulk
+version in src/bulk/, which gives the same answers for 512 puzzles at once, with one in each bit of
+a vector. A line that the bulk version doesn't accept is handed to the plain one, which gives every
+refusal (src/answers.stet).
+
 ## What's proved
+These are all about the plain version. Nothing is proved about the bulk version yet.
 - A pair of grids is accepted exactly when the solution is full, keeps every clue, and repeats no
-  digit in a row, a column or a box. Every puzzle that's packed or unpacked is such a pair. Reading
-  the grids from text and printing them are only tested.
-- No bytes can make the decoder panic or loop forever, short of running out of memory. The command
-  line around it is only tested.
+  digit in a row, a column or a box. Every puzzle that's packed or unpacked singly is such a pair.
+  Reading the grids from text and printing them are only tested.
+- No bytes can make the plain decoder panic or loop forever, short of running out of memory. The
+  command line around it is only tested.
 - A good password is refused if one of its words is replaced by another, or two different
   neighboring words change places. Reading the words from text is only tested, though on every
   word.
 
 ## What's checked at run time
-- A password gives back exactly the clues and the solution that went in. `pack` unpacks each one
-  before it's printed, and would panic sooner than print a wrong one. That it never has to is
-  tested, on samples and on every number of clues from 0 to 81.
+- A password that's packed singly gives back exactly the clues and the solution that went in. It's
+  unpacked before it's printed, and `pack` would panic sooner than print a wrong one. That it never
+  has to is tested, on samples and on every number of clues from 0 to 81.
+- A password that's packed in bulk isn't unpacked first. The only check is that its choices led the
+  engine to exactly the solution that went in.
+- `measure` unpacks every sample's password from its text, and compares the two puzzles.
 
 ## What's only tested
-- The engine leaves the same candidates, and stalls at the same cells, as a slow and plain version.
+- The bulk version prints what the plain one would: the same passwords, puzzles and refusals, and
+  the same samples for a seed. That's compared on samples, on every number of clues, on damaged
+  lines, and on random words that pass the checksum. So in bulk, the round trip, the grid's rules,
+  catching a misheard word and never crashing all rest on these tests.
+- The plain engine leaves the same candidates, and stalls at the same cells, as a slow and obvious
+  version.
 - Swaps of distant words are caught. So are dropped and doubled words, which like other mistakes get
   past the check word about once in 27,000 times.
 - A sample has exactly one solution, by a separate solver's count.

@@ -53,7 +53,7 @@ test "$(cksum < puzzles)" = '3900613716 3280000'
 test "$("$PROGRAM" pack < puzzles | cksum)" = '3829289280 1205196'
 
 # Several thousand are made, packed and unpacked in seconds, and their passwords stay short.
-# An optimized build takes a quarter of a second. The limit allows for a test build on one slow core.
+# An optimized build takes 20 ms. The limit allows for a test build on one slow core.
 timeout 30 "$PROGRAM" measure --seed 1 > report
 grep -q '^Samples  *5,000 from seed 1, and all came back exactly$' report
 awk '$1 == "Passwords" && $2 < 11.5 { is_short = 1 } END { exit !is_short }' report
