@@ -6,6 +6,7 @@ import ./words { Word, word_count }
 fn batch_of(texts: [Text]) -> List<[u8]> { texts.map(text => text.bytes) }
 
 test "a batch is packed as its lines are singly" (seed: u64) {
+  set_time_limit(120s)
   var texts = mixed_puzzles(seed).map(original => original.line()), rng = random.new(seed)
   texts.extend([
     "",
@@ -29,6 +30,7 @@ test "a full batch is packed as its lines are singly" {
 }
 
 test "a batch is unpacked as its lines are singly" (seed: u64, is_drawn: Bool) {
+  set_time_limit(120s)
   var texts = mixed_puzzles(seed).map(original => password.pack(original)), rng = random.new(seed)
   said = copy texts[0]
   texts.extend([

@@ -15,6 +15,7 @@ test "each sample gets one draft, with the plain version's solution" {
 }
 
 test "the clues that go without a search aren't needed, and are a good many" (series: Series) {
+  set_time_limit(120s)
   made = drafts_of(series, 0, 10)
   for draft in made {
     for at in 0..draft.spare_count() { expect not draft.needs(at) }

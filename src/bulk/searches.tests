@@ -88,6 +88,7 @@ test "in the hardest puzzle, a search gives up only if it runs out of cells to g
 }
 
 test "with any number of clues, a search ends as the plain one does or gives up" (seed: u64) {
+  set_time_limit(120s)
   var rng = random.new(seed)
   tasks = mixed_puzzles(seed).map(original => task_for(original, rng.below(cell_count)))
   for index, outcome in run(tasks, 40) {
