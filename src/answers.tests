@@ -66,3 +66,22 @@ test "a batch with nothing to convert is answered as its lines are singly" {
   expect pack(batch_of(texts)) == pack_singly(batch_of(texts))
   expect unpack(batch_of(texts), false) == unpack_singly(batch_of(texts), false)
 }
+
+// Each line is CLUES SOLUTION PASSWORD, as the first version packed it. They have no clues, all the
+// clues, every number in between, and the layouts whose digits are the smallest and the largest. If
+// one has to change, the passwords that people have written down no longer work.
+const old_passwords: [u8] = embed "golden/passwords.txt"
+
+test "old passwords are packed and unpacked as they always were, singly and in bulk" {
+  rows = (old_passwords.utf8() else panic("not text")).lines()
+  puzzles: List<Text> = rows.map(row => row[..sheets.line_size])
+  spoken: List<Text> = rows.map(row => row[sheets.line_size + 1..])
+  for count in 0..=81 { expect puzzles.any(line => line[..81].count(".") == count) }
+
+  expect pack_singly(batch_of(puzzles)) == printed(spoken)
+  expect pack(batch_of(puzzles)) == printed(spoken)
+  expect unpack_singly(batch_of(spoken), false) == printed(puzzles)
+  expect unpack(batch_of(spoken), false) == printed(puzzles)
+}
+
+fn printed(texts: [Text]) -> Answers { Answers { text: "{texts.join("\n")}\n".into_bytes() } }
