@@ -5,7 +5,6 @@
 import ./bulk/lanes { lane_count }
 import ./bulk/passwords
 import ./bulk/sheets
-import ./bulk/spelling
 import ./lines { Answers }
 import ./password
 import ./puzzle
@@ -25,7 +24,7 @@ pub fn unpack_one(line: [u8], is_drawn: Bool) -> Text {
 
 fn pack_singly(batch: [[u8]]) -> Answers { lines.answer_each(batch, line => pack_one(line)) }
 
-// The text reuses the memory of `room`.
+// No password is given out until it has been unpacked again. The text reuses the memory of `room`.
 pub fn pack(batch: [[u8]], take room: List<u8> = []) -> Answers {
   require batch.size <= batch_size
   tested claim same as pack_singly
@@ -37,21 +36,21 @@ pub fn pack(batch: [[u8]], take room: List<u8> = []) -> Answers {
     if not sheets.read(line, edit originals[index]) { originals[index] = sheets.blank }
   }
 
-  answers.text.reserve_exact(batch.size * usual_password_size)
-  passwords.pack(originals, (index, packed) => {
-    if packed is some(whole) {
-      spelling.write(whole, edit answers.text)
+  spelled = passwords.spell(originals)
+  spoken = spelled.list()
+  confirmed = passwords.giving_back(spoken, originals)
+  answers.text.reserve_exact(spelled.text.size + batch.size)
+  for index, line in batch {
+    if lanes.has(confirmed, index) {
+      answers.text.extend(spoken[index])
       answers.text.push('\n')
     } else {
-      answers.add(index, batch[index], line => pack_one(line))
+      answers.add(index, line, text => pack_one(text))
     }
-  })
+  }
 
   answers
 }
-
-// Twelve words, which few passwords exceed.
-const usual_password_size = 72
 
 fn unpack_singly(batch: [[u8]], is_drawn: Bool) -> Answers {
   lines.answer_each(batch, line => unpack_one(line, is_drawn))
