@@ -152,3 +152,17 @@ fn draw_row(grid: Grid, row: Int) -> Text {
 fn symbol(entry: Entry) -> u8 {
   if entry == 0 { '.' } else { '0' + entry }
 }
+
+// Nine different digits are all of them.
+pub proof fn nine_different_have_all(entries: [Int], digit: Int) {
+  require entries.size == 9, 1 <= digit <= 9, every entry in entries { 1 <= entry <= 9 }
+  require every a in 0..9, b in 0..9 {
+    if a != b { entries[a] != entries[b] }
+  }
+
+  claim any at in 0..9 { entries[at] == digit }
+
+  if not entries.has(digit) {
+    pigeonhole_in_range(entries + [digit], entry => entry, 1, 10)
+  }
+}
