@@ -1,15 +1,190 @@
 // Why deduction never removes the right candidate, and what an engine has to do to follow it.
 part of deduction
 
-pub spec fn is_within(notes: Notes, larger: Notes) -> Bool {
-  every digit in 0..9, band in 0..3 { notes[digit][band] & ~larger[digit][band] == 0 }
+pub proof fn place_in_both(a: u32, b: u32, row: Third, stack: Third, column: Third) {
+  about has_place(a & b, row, stack, column)
+  claim has_place(a & b, row, stack, column)
+    == (has_place(a, row, stack, column) and has_place(b, row, stack, column))
 }
 
-pub proof fn within_has_cells(notes: Notes, larger: Notes) {
-  require is_within(notes, larger)
-  claim every digit in 0..9, cell in 0..cell_count {
+pub proof fn place_in_either(a: u32, b: u32, row: Third, stack: Third, column: Third) {
+  about has_place(a | b, row, stack, column)
+  claim has_place(a | b, row, stack, column)
+    == (has_place(a, row, stack, column) or has_place(b, row, stack, column))
+}
+
+pub proof fn place_in_others(a: u32, row: Third, stack: Third, column: Third) {
+  about has_place(~a, row, stack, column)
+  claim has_place(~a, row, stack, column) != has_place(a, row, stack, column)
+}
+
+pub spec fn is_part(places: u32, larger: u32) -> Bool {
+  every row in 0..3, stack in 0..3, column in 0..3 {
+    if has_place(places, row, stack, column) { has_place(larger, row, stack, column) }
+  }
+}
+
+pub spec fn is_within(notes: Notes, larger: Notes) -> Bool {
+  every digit in 0..9, band in 0..3 { is_part(notes[digit][band], larger[digit][band]) }
+}
+
+pub spec fn has_cells_of(larger: Notes, notes: Notes) -> Bool {
+  every digit in 0..9, cell in 0..cell_count {
     if has_cell(notes[digit], cell) { has_cell(larger[digit], cell) }
   }
+}
+
+pub proof fn within_by_cells(notes: Notes, larger: Notes) {
+  claim is_within(notes, larger) == has_cells_of(larger, notes)
+
+  if is_within(notes, larger) {
+    prove every digit in 0..9, cell in 0..cell_count {
+      if has_cell(notes[digit], cell) { has_cell(larger[digit], cell) }
+    } by {
+      places_are_cells(notes[digit], cell / 27, cell % 27 / 9, cell % 9 / 3, cell % 3)
+      places_are_cells(larger[digit], cell / 27, cell % 27 / 9, cell % 9 / 3, cell % 3)
+    }
+  }
+
+  if has_cells_of(larger, notes) {
+    prove every digit in 0..9, band in 0..3, row in 0..3, stack in 0..3, column in 0..3 {
+      if has_place(notes[digit][band], row, stack, column) {
+        has_place(larger[digit][band], row, stack, column)
+      }
+    } by {
+      places_are_cells(notes[digit], band, row, stack, column)
+      places_are_cells(larger[digit], band, row, stack, column)
+    }
+  }
+}
+
+// What settled notes say about one place.
+pub proof fn settled_at(
+  notes: Notes,
+  digit: Int,
+  band: Third,
+  row: Third,
+  stack: Third,
+  column: Third,
+) {
+  spec places = notes[digit][band]
+
+  require is_settled(notes), 0 <= digit < 9
+
+  claim any other in 0..9 { has_place(notes[other][band], row, stack, column) }
+  claim if has_place(places, row, stack, column) {
+    leaves_rows(places, row, stack)
+      and leaves_columns(notes[digit][next(band)], notes[digit][previous(band)], stack, column)
+      and is_alone(places, row, stack, column) == every other in 0..9 {
+        other == digit or not has_place(notes[other][band], row, stack, column)
+      }
+  }
+
+  unfold is_settled(notes)
+  unfold follows_rules(
+    places,
+    notes[digit][next(band)],
+    notes[digit][previous(band)],
+    rivals(notes, digit, band),
+  )
+  rivals_are_others(notes, digit, band, row, stack, column)
+}
+
+// Whether a digit has a place in each box and each row of a band, and each place leaves the others
+// one.
+pub spec fn shares_rows(places: u32) -> Bool {
+  (any row in 0..3, stack in 0..3 { in_row(places, row, stack) })
+    and every row in 0..3, stack in 0..3 {
+      if in_row(places, row, stack) { leaves_rows(places, row, stack) }
+    }
+}
+
+pub proof fn some_place(places: u32) {
+  require 0 < places < 1 << 27
+  claim any row in 0..3, stack in 0..3 { in_row(places, row, stack) } by bits
+}
+
+pub proof fn settled_shares_rows(notes: Notes, digit: Int, band: Third) {
+  require is_settled(notes), 0 <= digit < 9
+  claim shares_rows(notes[digit][band])
+
+  unfold is_settled(notes)
+  unfold follows_rules(
+    notes[digit][band],
+    notes[digit][next(band)],
+    notes[digit][previous(band)],
+    rivals(notes, digit, band),
+  )
+  some_place(notes[digit][band])
+}
+
+// The converse of `settled_at`.
+pub spec fn is_settled_at(
+  notes: Notes,
+  digit: Int,
+  band: Third,
+  row: Third,
+  stack: Third,
+  column: Third,
+) -> Bool {
+  require 0 <= digit < 9
+
+  places = notes[digit][band]
+  leaves_rows(places, row, stack)
+    and leaves_columns(notes[digit][next(band)], notes[digit][previous(band)], stack, column)
+    and is_alone(places, row, stack, column) == every other in 0..9 {
+      other == digit or not has_place(notes[other][band], row, stack, column)
+    }
+}
+
+pub proof fn settled_everywhere(notes: Notes, kept: Notes) {
+  require is_settled(kept),
+    is_within(kept, notes),
+    every digit in 0..9, band in 0..3 { notes[digit][band] < 1 << 27 }
+  require every digit in 0..9, band in 0..3, row in 0..3, stack in 0..3, column in 0..3 {
+    if has_place(notes[digit][band], row, stack, column) {
+      is_settled_at(notes, digit, band, row, stack, column)
+    }
+  }
+
+  claim is_settled(notes)
+
+  prove every digit in 0..9, band in 0..3 {
+    follows_rules(
+      notes[digit][band],
+      notes[digit][next(band)],
+      notes[digit][previous(band)],
+      rivals(notes, digit, band),
+    )
+  } by {
+    settled_shares_rows(kept, digit, band)
+    zero_has_no_places()
+    prove notes[digit][band] != 0
+    prove every row in 0..3, stack in 0..3, column in 0..3 {
+      if has_place(notes[digit][band], row, stack, column) {
+        is_alone(notes[digit][band], row, stack, column)
+          != has_place(rivals(notes, digit, band), row, stack, column)
+      } else {
+        has_place(rivals(notes, digit, band), row, stack, column)
+      }
+    } by {
+      rivals_are_others(notes, digit, band, row, stack, column)
+      settled_at(kept, digit, band, row, stack, column)
+      prove any other in 0..9 { has_place(notes[other][band], row, stack, column) }
+      if has_place(notes[digit][band], row, stack, column) {
+        prove is_settled_at(notes, digit, band, row, stack, column)
+      }
+    }
+
+    unfold follows_rules(
+      notes[digit][band],
+      notes[digit][next(band)],
+      notes[digit][previous(band)],
+      rivals(notes, digit, band),
+    )
+  }
+
+  unfold is_settled(notes)
 }
 
 pub proof fn places_are_cells(
@@ -48,6 +223,69 @@ pub spec fn is_stall(notes: Notes, given: Grid) -> Bool {
 
   every cell in 0..cell_count, digit in 0..9 {
     has_cell(notes[digit], cell) == is_candidate(given, cell, digit)
+  }
+}
+
+// Whether the notes have every candidate, and no other digit in a cell that's given.
+pub spec fn has_candidates(notes: Notes, given: Grid) -> Bool {
+  obeys(notes, given) and every kept: Notes {
+    if is_settled(kept) and obeys(kept, given) { is_within(kept, notes) }
+  }
+}
+
+pub proof fn settled_is_stall(notes: Notes, given: Grid) {
+  require is_settled(notes), has_candidates(notes, given)
+  claim is_stall(notes, given)
+
+  prove every kept: Notes {
+    if is_settled(kept) and obeys(kept, given) { has_cells_of(notes, kept) }
+  } by {
+    within_by_cells(kept, notes)
+  }
+
+  prove every cell in 0..cell_count, digit in 0..9 {
+    has_cell(notes[digit], cell) == is_candidate(given, cell, digit)
+  } by {
+    unfold is_candidate(given, cell, digit)
+  }
+
+  unfold is_stall(notes, given)
+}
+
+// Giving a cell a digit only takes that cell's other candidates.
+pub proof fn placing_keeps_candidates(
+  before: Notes,
+  after: Notes,
+  given: Grid,
+  cell: Cell,
+  digit: puzzle.Entry,
+) {
+  require is_stall(before, given), given[cell] == 0, digit != 0
+  require every index in 0..9, other in 0..cell_count {
+    has_cell(after[index], other)
+      == (has_cell(before[index], other) and (other != cell or index == digit - 1))
+  }
+
+  claim has_candidates(after, with_digit(given, cell, digit))
+
+  unfold is_stall(before, given)
+  prove every other in 0..cell_count, index in 0..9 {
+    if has_cell(before[index], other) { given[other] == 0 or given[other] == index + 1 }
+  } by {
+    unfold is_candidate(given, other, index)
+  }
+
+  prove every kept: Notes {
+    if is_settled(kept) and obeys(kept, with_digit(given, cell, digit)) { is_within(kept, after) }
+  } by {
+    prove obeys(kept, given)
+    prove every index in 0..9, other in 0..cell_count {
+      if has_cell(kept[index], other) { has_cell(after[index], other) }
+    } by {
+      unfold is_candidate(given, other, index)
+    }
+
+    within_by_cells(kept, after)
   }
 }
 
