@@ -64,6 +64,11 @@ pub spec fn Board.weight(self) -> Int {
 
 pub spec fn Board.is_undecided(self, cell: Cell) -> Bool { count_at(@places, cell) >= 2 }
 
+// Whether each of the grid's digits is still a candidate.
+pub spec fn Board.allows(self, grid: Grid) -> Bool {
+  every cell: Cell { grid[cell] != 0 and @has_entry(cell, grid[cell]) }
+}
+
 pub fn Board.new() -> Board {
   claim result.is_at(deduction.no_givens)
 
@@ -75,6 +80,10 @@ pub fn Board.new() -> Board {
 // solution.
 pub inline fn Board.decide(edit self, cell: Cell, digit: Digit) -> Bool {
   claim if (old self).is_undecided(cell) { @weight() < (old self).weight() }
+  claim every grid: Grid {
+    if @allows(grid) { (old self).allows(grid) and grid[cell] == digit }
+  }
+
   claim every given: Grid, solution: Grid {
     if (old self).is_at(given)
         and given[cell] == 0
@@ -86,6 +95,7 @@ pub inline fn Board.decide(edit self, cell: Cell, digit: Digit) -> Bool {
   @place(cell, digit)
   spec placed = @places
   is_possible = @deduce()
+  proof deduction.within_by_cells(@places, placed)
   prove every given: Grid, solution: Grid {
     if (old self).is_at(given)
         and given[cell] == 0

@@ -16,6 +16,12 @@ pub spec fn value_of(words: [Word]) -> Int {
   (value_of(words[..words.size - 1]) * multiplier + last) % word_count
 }
 
+pub spec fn with_check_word(words: [Word]) -> [Word] {
+  claim value_of(result) == 0 and result.size == words.size + 1 and result[..words.size] == words
+
+  words + [(-value_of(words) * multiplier).floor_mod(word_count)]
+}
+
 fn evaluate(words: [Word]) -> Word {
   claim result == value_of(words)
 
@@ -27,6 +33,7 @@ fn evaluate(words: [Word]) -> Word {
 pub fn append(edit words: List<Word>) {
   claim value_of(words) == 0
   claim words[..words.size - 1] == old words
+  claim words == with_check_word(old words)
 
   words.push((-evaluate(words) * multiplier).floor_mod(word_count))
 }
@@ -35,6 +42,7 @@ pub fn append(edit words: List<Word>) {
 pub fn strip(words: [Word]) -> [Word]? {
   claim (result is not none) == (value_of(words) == 0)
   claim if result is some(rest) { rest == words[..words.size - 1] }
+  claim if result is some(rest) { words == with_check_word(rest) }
 
   if evaluate(words) != 0 { return none }
   words[..words.size - 1]

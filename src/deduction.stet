@@ -7,6 +7,7 @@
 // one of that stack's three columns. A band and a stack make a box. Digits count from 0, except in
 // a Grid.
 import ./layout { Layout }
+import ./number
 import ./puzzle { Cell, Grid, cell_count, is_solution }
 
 part proofs/deduction

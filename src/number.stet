@@ -1,7 +1,7 @@
 // The large integer that a password spells, and the digits of mixed bases that fold into it.
 
-// A puzzle needs fewer than 350 bits: 92 for where its clues are, and 257 if each of its 81 cells
-// were a choice among nine. So the number has a fixed size, and never allocates.
+// A puzzle needs fewer than 384 bits: at most 126 for where its clues are, and 257 if each of its
+// 81 cells were a choice among nine. So the number has a fixed size, and never allocates.
 const limb_count = 6
 
 pub type Base = Int where it >= 1

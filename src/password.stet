@@ -6,12 +6,13 @@
 //
 // Both sides start from an empty grid, and choose among the clues first. So the clues' digits are
 // choices like any others, and once they're in, the rest of an easy puzzle costs nothing.
-import ./board
+import ./board { Board }
 import ./checksum
-import ./layout
+import ./deduction { no_givens, value_of_choices, with_digit }
+import ./layout { Layout }
 import ./number { Digit, Number }
-import ./puzzle { Puzzle }
-import ./words
+import ./puzzle { Grid, Puzzle, is_solution }
+import ./words { Word }
 
 pub type Misheard = empty | not_a_word(position: Int) | wrong_checksum | not_a_puzzle
 
@@ -26,36 +27,83 @@ pub Misheard is Shown {
   }
 }
 
-pub fn pack(original: Puzzle) -> Text {
-  // This holds because each password is unpacked before it's given out.
-  claim unpack(result) == original
+// The number that a puzzle's password spells.
+pub spec fn value_of(original: Puzzle) -> Int {
+  is_clue = layout.of(original.clues)
+  layout.value_with(is_clue, value_of_choices(no_givens, is_clue, original.solution))
+}
 
-  whole = number.fold(digits_of(original)) else panic("a puzzle needs fewer than 350 bits")
+pub spec fn words_for(value: Int) -> [Word] { checksum.with_check_word(words.words_of(value)) }
+
+// Whether the text is this puzzle's password, in any case and with any spacing.
+pub spec fn is_password_of(text: [u8], original: Puzzle) -> Bool {
+  words.words_in(text) == words_for(value_of(original))
+}
+
+pub fn pack(original: Puzzle) -> Text {
+  claim never panics
+  claim terminates
+  claim unpack(result) == original
+  claim result == words.spelling_of(words_for(value_of(original)))
+
+  proof number_fits(original)
+  whole = number.fold(digits_of(original)) else panic("a puzzle needs fewer than 384 bits")
   var spoken = words.from_number(whole)
   checksum.append(edit spoken)
-  password = words.spell(spoken)
-
-  unpacked = unpack(password) catch _ { panic("a new password was refused") }
-  if unpacked != original { panic("a new password gave back another puzzle") }
-  password
+  proof words.words_read_back(spoken)
+  words.spell(spoken)
 }
 
 fn digits_of(original: Puzzle) -> List<Digit> {
-  is_clue = layout.of(original.clues)
-  var digits = List<Digit>()
-  layout.write(is_clue, edit digits)
-  _ = board.fill(board.cells_of(is_clue), choice => {
-    right = original.solution[choice.cell]
-    digits.push(Digit { value: choice.candidates.rank(right), base: choice.candidates.size() })
-    right
-  }) else panic("deduction ruled out a correct solution")
+  claim number.value_of(result, 0) == value_of(original)
 
+  is_clue = layout.of(original.clues)
+  first = board.cells_of(is_clue)
+  var digits = List<Digit>(), notes = Board.new()
+  layout.write(is_clue, edit digits)
+
+  spec var given = no_givens
+  proof layout.digits_have_value(
+    digits,
+    is_clue,
+    value_of_choices(given, is_clue, original.solution),
+  )
+  while notes.next_choice(first) is some(choice) {
+    invariant notes.is_at(given) and is_solution(original.solution, given)
+    invariant number.value_of(digits, value_of_choices(given, is_clue, original.solution))
+      == value_of(original)
+    invariant digits.size + deduction.blanks(given) <= 87
+    decreases notes.weight()
+
+    proof board.choice_is_next(notes, first, is_clue, given, choice)
+    proof deduction.one_choice(given, is_clue, original.solution, choice.cell)
+    right = original.solution[choice.cell]
+    digit = Digit { value: choice.candidates.rank(right), base: choice.candidates.size() }
+    spec given = with_digit(given, choice.cell, right)
+    proof number.joined_digits(digits, [digit], value_of_choices(given, is_clue, original.solution))
+    digits.push(digit)
+    if not notes.decide(choice.cell, right) { panic("deduction ruled out a correct solution") }
+  }
+
+  proof board.last_stall(notes, first, is_clue, given, original.solution)
   digits
 }
 
 pub fn unpack(password: [u8]) -> Puzzle fails Misheard {
   claim never panics
   claim terminates
+  claim if succeeds { is_password_of(password, result) }
+  claim every original: Puzzle {
+    if is_password_of(password, original) { succeeds and result == original }
+  }
+
+  prove every original: Puzzle {
+    0 <= value_of(original) < number.limit()
+      and words.value_of(words.words_of(value_of(original))) == value_of(original)
+  } by {
+    number_fits(original)
+    words.number_reads_back(value_of(original))
+  }
 
   heard = words.parse(password) catch e { fail :not_a_word(e.position) }
   if heard.is_empty() { fail :empty }
@@ -66,14 +114,124 @@ pub fn unpack(password: [u8]) -> Puzzle fails Misheard {
 
 // Returns none unless `digits_of` could have led to this number.
 fn puzzle_of(whole: Number) -> Puzzle? {
+  claim if result is some(found) { whole.value() == value_of(found) }
+  claim every original: Puzzle {
+    if whole.value() == value_of(original) { result == original }
+  }
+
   var left = copy whole
   is_clue = layout.read(edit left)
-  solution = try board.fill(board.cells_of(is_clue), choice => {
-    choice.candidates.at(left.pop(choice.candidates.size()))
-  })
+  prove every original: Puzzle {
+    if whole.value() == value_of(original) {
+      layout.of(original.clues) == is_clue
+        and is_solution(original.solution, no_givens)
+        and left.value() == value_of_choices(no_givens, is_clue, original.solution)
+    }
+  } by {
+    layout.layout_reads_back(
+      layout.of(original.clues),
+      is_clue,
+      value_of_choices(no_givens, layout.of(original.clues), original.solution),
+      left.value(),
+    )
+  }
 
-  if not left.is_zero() { return none }
-  Puzzle.new(layout.clues_from(is_clue, solution), solution) catch _ { return none }
+  solution = try solution_of(left, is_clue)
+  clues = layout.clues_from(is_clue, solution)
+  prove every original: Puzzle {
+    if layout.of(original.clues) == is_clue and original.solution == solution {
+      original.clues == clues
+    }
+  }
+
+  prove if is_solution(solution, clues) {
+    layout.of(clues) == is_clue and is_solution(solution, no_givens)
+  }
+
+  Puzzle.new(clues, solution) catch _ { return none }
+}
+
+// Makes the choices that are in the number. Returns none at a dead end, or if any are left over.
+fn solution_of(choices: Number, is_clue: Layout) -> Grid? {
+  claim every solution: Grid {
+    if is_solution(solution, no_givens) {
+      (result == solution) == (choices.value() == value_of_choices(no_givens, is_clue, solution))
+    }
+  }
+
+  first = board.cells_of(is_clue)
+  var left = copy choices, notes = Board.new()
+  spec var given = no_givens
+  while notes.next_choice(first) is some(choice) {
+    invariant every solution: Grid {
+      is_on_course(solution, is_clue, choices.value(), left.value(), notes, given)
+    }
+
+    decreases notes.weight()
+
+    spec (had, before) = (left.value(), notes)
+    rank = left.pop(choice.candidates.size())
+    digit = choice.candidates.at(rank)
+    is_possible = notes.decide(choice.cell, digit)
+    spec more = if given[choice.cell] == 0 { with_digit(given, choice.cell, digit) } else { given }
+    prove every solution: Grid {
+      is_on_course(solution, is_clue, choices.value(), left.value(), notes, more)
+        and if is_solution(solution, more) { is_possible }
+    } by {
+      unfold is_on_course(solution, is_clue, choices.value(), had, before, given)
+      unfold is_on_course(solution, is_clue, choices.value(), left.value(), notes, more)
+      if is_solution(solution, given) {
+        board.choice_is_next(before, first, is_clue, given, choice)
+        deduction.one_choice(given, is_clue, solution, choice.cell)
+        deduction.choice_reads_back(given, is_clue, solution, choice.cell, digit, had, left.value())
+      }
+    }
+
+    spec given = more
+    if not is_possible { return none }
+  }
+
+  grid = notes.grid()
+  prove every solution: Grid {
+    if is_solution(solution, no_givens) {
+      (left.value() == 0 and grid == solution)
+        == (choices.value() == value_of_choices(no_givens, is_clue, solution))
+    }
+  } by {
+    unfold is_on_course(solution, is_clue, choices.value(), left.value(), notes, given)
+    if is_solution(solution, given) { board.last_stall(notes, first, is_clue, given, solution) }
+  }
+
+  if left.is_zero() { grid } else { none }
+}
+
+// While the choices agree with a solution, the number is that solution's just if what's left of it
+// is. Once they don't, neither the number nor the board can be that solution's.
+spec fn is_on_course(
+  solution: Grid,
+  is_clue: Layout,
+  start: Int,
+  left: Int,
+  notes: Board,
+  given: Grid,
+) -> Bool {
+  opaque
+
+  is_its_number = start == value_of_choices(no_givens, is_clue, solution)
+  if is_solution(solution, given) {
+    notes.is_at(given) and is_its_number == (left == value_of_choices(given, is_clue, solution))
+  } else {
+    not is_solution(solution, no_givens) or not (is_its_number or notes.allows(solution))
+  }
+}
+
+proof fn number_fits(original: Puzzle) {
+  claim 0 <= value_of(original) < number.limit()
+
+  is_clue = layout.of(original.clues)
+  deduction.choices_are_few(no_givens, is_clue, original.solution)
+  prove deduction.blanks(no_givens) == 81
+  layout.layout_is_short(is_clue, value_of_choices(no_givens, is_clue, original.solution), 1 << 257)
 }
 
 // If a password is good, then it's refused with any one word changed, or two neighbors swapped.

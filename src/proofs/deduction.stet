@@ -549,6 +549,45 @@ pub proof fn one_choice(given: Grid, is_clue: Layout, solution: Grid, cell: Cell
   unfold value_of_choices(given, is_clue, solution)
 }
 
+// A digit that's taken off a solution's number picks that solution's candidate.
+pub proof fn choice_reads_back(
+  given: Grid,
+  is_clue: Layout,
+  solution: Grid,
+  cell: Cell,
+  digit: puzzle.Entry,
+  before: Int,
+  after: Int,
+) {
+  spec more = with_digit(given, cell, digit)
+
+  require is_solution(solution, given),
+    is_next(given, is_clue, cell),
+    digit != 0,
+    is_candidate(given, cell, digit - 1)
+  require before
+    == candidates_below(given, cell, digit - 1) + candidates_below(given, cell, 9) * after
+
+  claim is_solution(solution, more) == (solution[cell] == digit)
+  claim (before == value_of_choices(given, is_clue, solution))
+    == (solution[cell] == digit and after == value_of_choices(more, is_clue, solution))
+
+  one_choice(given, is_clue, solution, cell)
+  if before == value_of_choices(given, is_clue, solution) {
+    ranks_grow(given, cell, digit - 1, 9)
+    number.one_way_to_split(
+      candidates_below(given, cell, 9),
+      candidates_below(given, cell, digit - 1),
+      after,
+      candidates_below(given, cell, solution[cell] - 1),
+      value_of_choices(with_digit(given, cell, solution[cell]), is_clue, solution),
+    )
+    if digit != solution[cell] {
+      ranks_grow(given, cell, min(digit, solution[cell]) - 1, max(digit, solution[cell]) - 1)
+    }
+  }
+}
+
 pub proof fn no_choice(given: Grid, is_clue: Layout, solution: Grid) {
   require every cell in 0..cell_count { not is_undecided(given, cell) }
   claim value_of_choices(given, is_clue, solution) == 0
