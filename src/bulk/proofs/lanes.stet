@@ -1,0 +1,136 @@
+// Why the rounds of swaps add up to a transposition.
+part of lanes
+
+spec fn is_swapped(
+  after: [Lanes; 8],
+  before: [Lanes; 8],
+  row: Int,
+  distance: Int,
+  shift: Int,
+) -> Bool {
+  require 0 <= row < 8, distance is 1 | 2 | 4
+
+  if row & distance == 0 {
+    is_upper(after[row], before[row], before[row ^ distance], shift)
+  } else {
+    is_lower(after[row], before[row ^ distance], before[row], shift)
+  }
+}
+
+spec fn is_upper(upper: Lanes, a: Lanes, b: Lanes, shift: Int) -> Bool {
+  opaque
+
+  every k in 0..word_count, bit in 0..64 {
+    is_set(upper[k], bit)
+      == if bit & shift == 0 { is_set(a[k], bit) } else { is_set(b[k], bit - shift) }
+  }
+}
+
+spec fn is_lower(lower: Lanes, a: Lanes, b: Lanes, shift: Int) -> Bool {
+  opaque
+
+  every k in 0..word_count, bit in 0..64 {
+    is_set(lower[k], bit)
+      == if bit & shift == 0 { is_set(a[k], bit + shift) } else { is_set(b[k], bit) }
+  }
+}
+
+spec fn has_bytes_transposed(after: [Lanes; 8], before: [Lanes; 8]) -> Bool {
+  opaque
+
+  every row in 0..8, k in 0..word_count, byte in 0..8, bit in 0..8 {
+    is_set(after[row][k], 8 * byte + bit) == is_set(before[byte][k], 8 * row + bit)
+  }
+}
+
+spec fn has_bits_transposed(after: [Lanes; 8], before: [Lanes; 8]) -> Bool {
+  opaque
+
+  every row in 0..8, k in 0..word_count, byte in 0..8, bit in 0..8 {
+    is_set(after[row][k], 8 * byte + bit) == is_set(before[bit][k], 8 * byte + row)
+  }
+}
+
+spec fn every_eighth(rows: [Lanes; 64], low: Int) -> [Lanes; 8] {
+  require 0 <= low < 8
+  claim every high in 0..8 { result[high] == rows[low + 8 * high] }
+
+  [
+    rows[low],
+    rows[low + 8],
+    rows[low + 16],
+    rows[low + 24],
+    rows[low + 32],
+    rows[low + 40],
+    rows[low + 48],
+    rows[low + 56],
+  ]
+}
+
+spec fn eight_from(rows: [Lanes; 64], high: Int) -> [Lanes; 8] {
+  require 0 <= high < 8
+  claim every low in 0..8 { result[low] == rows[8 * high + low] }
+
+  at = 8 * high
+  [
+    rows[at],
+    rows[at + 1],
+    rows[at + 2],
+    rows[at + 3],
+    rows[at + 4],
+    rows[at + 5],
+    rows[at + 6],
+    rows[at + 7],
+  ]
+}
+
+proof fn two_rounds_transpose(
+  before: [Lanes; 64],
+  middle: [Lanes; 64],
+  after: [Lanes; 64],
+  k: Int,
+  high: Int,
+  low: Int,
+  byte: Int,
+  bit: Int,
+) {
+  require 0 <= k < word_count, 0 <= high < 8, 0 <= low < 8, 0 <= byte < 8, 0 <= bit < 8
+  require has_bytes_transposed(every_eighth(middle, bit), every_eighth(before, bit))
+  require has_bits_transposed(eight_from(after, high), eight_from(middle, high))
+  claim has_bit(after[8 * high + low][k], 8 * byte + bit)
+    == has_bit(before[8 * byte + bit][k], 8 * high + low)
+
+  unfold has_bytes_transposed(every_eighth(middle, bit), every_eighth(before, bit))
+  unfold has_bits_transposed(eight_from(after, high), eight_from(middle, high))
+  prove is_set(eight_from(after, high)[low][k], 8 * byte + bit)
+    == is_set(eight_from(middle, high)[bit][k], 8 * byte + low)
+  prove is_set(every_eighth(middle, bit)[high][k], 8 * byte + low)
+    == is_set(every_eighth(before, bit)[byte][k], 8 * high + low)
+  prove is_set(after[8 * high + low][k], 8 * byte + bit)
+    == is_set(before[8 * byte + bit][k], 8 * high + low)
+}
+
+// This hides the bits of a word from proofs that only move them about.
+spec fn is_set(word: u64, bit: Int) -> Bool {
+  opaque
+
+  has_bit(word, bit)
+}
+
+// Whether `low` has runs of `shift` bits, which are set and clear by turns.
+spec fn is_mask(shift: Int, low: u64) -> Bool {
+  shift is 1 | 2 | 4 | 8 | 16 | 32 and low == u64.max_value() / ((1 << shift) + 1)
+}
+
+proof fn swapping_words(a: u64, b: u64, shift: Int, low: u64, bit: Int) {
+  require is_mask(shift, low), 0 <= bit < 64
+  claim is_set((a & low) | ((b <<% shift) & ~low), bit)
+      == if bit & shift == 0 { is_set(a, bit) } else { is_set(b, bit - shift) } by {
+    cases shift
+  }
+
+  claim is_set(((a >> shift) & low) | (b & ~low), bit)
+      == if bit & shift == 0 { is_set(a, bit + shift) } else { is_set(b, bit) } by {
+    cases shift
+  }
+}
