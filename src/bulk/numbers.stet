@@ -1,7 +1,7 @@
 // A number in each lane, for the digits that say which candidates were chosen.
 import ./lanes {
-  Lanes, Nibbles, any_of, both, differing, either, is_empty, most_of, no_lanes, odd_of, others,
-  select, without,
+  Lane, Lanes, Nibbles, any_of, both, differing, either, holds, is_empty, most_of, nibble, no_lanes,
+  odd_of, others, select, without,
 }
 
 // A puzzle's choices take about 75 bits. One that needed more than this would be left to the plain
@@ -10,6 +10,25 @@ const capacity = 128
 
 // Item n of `bits` has bit n of every number, and those from `width` on are empty.
 pub type Numbers { bits: [Lanes; capacity], width: Int } where 0 <= width <= capacity
+  claim every at in @width..capacity { @bits[at] == no_lanes }
+
+pub spec fn Numbers.value(self, lane: Lane) -> Int {
+  opaque
+  value_from(@bits, lane, 0)
+}
+
+// The number that's in a lane's bits from this one up.
+spec fn value_from(bits: [Lanes; capacity], lane: Lane, at: Int) -> Int {
+  require 0 <= at <= capacity
+  decreases capacity - at
+  claim result >= 0
+
+  if at == capacity {
+    0
+  } else {
+    Int(holds(bits[at], lane)) + 2 * value_from(bits, lane, at + 1)
+  }
+}
 
 // A digit in each lane, whose base is from 1 to 9.
 pub data Digits { values: Nibbles, bases: Nibbles }
@@ -18,15 +37,38 @@ pub fn Numbers.new() -> Numbers { Numbers { bits: [no_lanes; capacity], width: 0
 
 // Gives the first lanes these numbers, as low and high words.
 pub simd fn Numbers.load(edit self, words: [(u64, u64)]) {
+  require words.size <= lanes.lane_count
+  claim every lane in 0..words.size {
+    @value(lane) == Int(words[lane].0) + (Int(words[lane].1) << 64)
+  }
+
+  @width = capacity
   @bits[..64].copy_from(lanes.slice(words.size, lane => words[lane].0))
   @bits[64..].copy_from(lanes.slice(words.size, lane => words[lane].1))
-  @width = capacity
+  prove every lane in 0..words.size {
+    value_from(@bits, lane, 0) == Int(words[lane].0) + (Int(words[lane].1) << 64)
+  } by {
+    word_has_value(@bits, lane, 0, words[lane].0, 0)
+    word_has_value(@bits, lane, 64, words[lane].1, 0)
+  }
+
   @trim()
 }
 
 pub inline fn Numbers.nonzero(self) -> Lanes {
+  claim every lane: Lane { holds(result, lane) or @value(lane) == 0 } by {
+    if not holds(result, lane) { no_bits_are_zero(@bits, lane, 0) }
+  }
+
   var nonzero = no_lanes
-  for at in 0..@width { nonzero = either(nonzero, @bits[at]) }
+  for at in 0..@width {
+    invariant every done in 0..at, lane in 0..lanes.lane_count {
+      holds(nonzero, lane) or not holds(@bits[done], lane)
+    }
+
+    nonzero = either(nonzero, @bits[at])
+  }
+
   nonzero
 }
 
@@ -63,26 +105,117 @@ pub simd fn Numbers.push(edit self, digits: Digits) -> Lanes {
 
 // Divides by the bases, and returns the remainders.
 pub simd fn Numbers.pop(edit self, bases: Nibbles) -> Nibbles {
+  claim every lane: Lane {
+    if nibble(bases, lane) > 0 {
+      nibble(result, lane) < nibble(bases, lane)
+        and (old self).value(lane) == nibble(result, lane) + nibble(bases, lane) * @value(lane)
+    }
+  }
+
   var remainders = [no_lanes; 4]
+  prove every lane: Lane { value_from(@bits, lane, @width) == 0 } by {
+    no_bits_are_zero(@bits, lane, @width)
+  }
+
   for at in reverse 0..@width {
-    // Bring down this bit, and subtract the base wherever it fits.
-    var doubled = [no_lanes; 4], reduced = [no_lanes; 4], borrow = no_lanes
-    doubled[0] = @bits[at]
-    for bit in 0..3 { doubled[bit + 1] = remainders[bit] }
-    for bit in 0..4 {
-      reduced[bit] = odd_of(doubled[bit], bases[bit], borrow)
-      borrow = select(differing(doubled[bit], bases[bit]), bases[bit], borrow)
+    invariant every other in 0..capacity {
+      if other < at or other >= @width { @bits[other] == (old @bits)[other] }
     }
 
-    short = without(borrow, remainders[3])
-    @bits[at] = others(short)
-    for bit in 0..4 { remainders[bit] = select(short, doubled[bit], reduced[bit]) }
+    invariant every lane: Lane { is_divided(old @bits, @bits, bases, remainders, lane, at) }
+
+    spec (had, left) = (@bits, remainders)
+    @bits[at] = bring_down(@bits[at], edit remainders, bases)
+    prove every lane: Lane { is_divided(old @bits, @bits, bases, remainders, lane, at) } by {
+      same_bits_above(had, @bits, lane, at + 1)
+      unfold is_divided(old @bits, had, bases, left, lane, at + 1)
+      unfold is_divided(old @bits, @bits, bases, remainders, lane, at)
+    }
   }
 
   @trim()
   remainders
 }
 
+// Brings down a bit, and subtracts the base wherever it fits. Returns the lanes where it did.
+inline fn bring_down(next: Lanes, edit remainders: Nibbles, bases: Nibbles) -> Lanes {
+  claim every lane: Lane {
+    if nibble(old remainders, lane) < nibble(bases, lane) {
+      nibble(remainders, lane) < nibble(bases, lane)
+        and 2 * nibble(old remainders, lane) + Int(holds(next, lane))
+          == nibble(remainders, lane) + if holds(result, lane) { nibble(bases, lane) } else { 0 }
+    }
+  }
+
+  var doubled = [no_lanes; 4], reduced = [no_lanes; 4], borrow = no_lanes
+  doubled[0] = next
+  for bit in 0..3 { doubled[bit + 1] = remainders[bit] }
+  for bit in 0..4 {
+    reduced[bit] = odd_of(doubled[bit], bases[bit], borrow)
+    borrow = select(differing(doubled[bit], bases[bit]), bases[bit], borrow)
+  }
+
+  short = without(borrow, remainders[3])
+  for bit in 0..4 { remainders[bit] = select(short, doubled[bit], reduced[bit]) }
+  others(short)
+}
+
 inline fn Numbers.trim(edit self) {
+  claim @bits == old @bits
+
   while @width > 0 and is_empty(@bits[@width - 1]) { @width -= 1 }
+}
+
+// Whether the long division is right as far down as this bit.
+spec fn is_divided(
+  dividends: [Lanes; capacity],
+  quotients: [Lanes; capacity],
+  bases: Nibbles,
+  remainders: Nibbles,
+  lane: Lane,
+  at: Int,
+) -> Bool {
+  opaque
+
+  require 0 <= at <= capacity
+
+  (base, remainder) = (nibble(bases, lane), nibble(remainders, lane))
+  base == 0
+    or (remainder < base
+      and value_from(dividends, lane, at) == remainder + base * value_from(quotients, lane, at))
+}
+
+proof fn same_bits_above(a: [Lanes; capacity], b: [Lanes; capacity], lane: Lane, from: Int) {
+  require 0 <= from <= capacity, every at in from..capacity { a[at] == b[at] }
+  decreases capacity - from
+  claim value_from(a, lane, from) == value_from(b, lane, from)
+
+  if from < capacity { same_bits_above(a, b, lane, from + 1) }
+}
+
+proof fn no_bits_are_zero(bits: [Lanes; capacity], lane: Lane, from: Int) {
+  require 0 <= from <= capacity, every at in from..capacity { not holds(bits[at], lane) }
+  decreases capacity - from
+  claim value_from(bits, lane, from) == 0
+
+  if from < capacity { no_bits_are_zero(bits, lane, from + 1) }
+}
+
+proof fn word_has_value(bits: [Lanes; capacity], lane: Lane, start: Int, word: u64, from: Int) {
+  require start is 0 | 64,
+    0 <= from <= 64,
+    every at in start..start + 64 { holds(bits[at], lane) == has_bit(word, at - start) }
+  decreases 64 - from
+  claim value_from(bits, lane, start + from)
+    == Int(word) / (1 << from) + (1 << (64 - from)) * value_from(bits, lane, start + 64)
+
+  if from < 64 {
+    word_has_value(bits, lane, start, word, from + 1)
+    prove Int(word) / (1 << from)
+        == Int(has_bit(word, from)) + 2 * (Int(word) / (1 << (from + 1))) by {
+      cases from
+    }
+
+    prove 1 << (64 - from) == 2 * (1 << (63 - from))
+  }
 }
