@@ -141,11 +141,28 @@ pub inline fn equal_to(numbers: Nibbles, number: Int) -> Lanes {
   equal
 }
 
+// Returns those of the selected lanes where the two numbers are equal.
+pub inline fn where_equal(selected: Lanes, a: Nibbles, b: Nibbles) -> Lanes {
+  claim every lane: Lane {
+    holds(result, lane) == (holds(selected, lane) and nibble(a, lane) == nibble(b, lane))
+  }
+
+  var equal = selected
+  for bit in 0..4 { equal = without(equal, differing(a[bit], b[bit])) }
+  equal
+}
+
 // Writes the number in the selected lanes, where there has to have been a 0.
 pub inline fn write(edit numbers: Nibbles, selected: Lanes, number: Int) {
-  claim every bit in 0..4, lane: Lane {
-    holds(numbers[bit], lane)
-      == (holds((old numbers)[bit], lane) or (holds(selected, lane) and (number >> bit) & 1 == 1))
+  require 0 <= number < 16
+  claim every lane: Lane {
+    if not holds(selected, lane) {
+      nibble(numbers, lane) == nibble(old numbers, lane)
+    } else {
+      nibble(old numbers, lane) != 0 or nibble(numbers, lane) == number
+    }
+  } by {
+    cases number
   }
 
   for bit in 0..4 {

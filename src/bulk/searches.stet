@@ -8,7 +8,7 @@
 // in any lane that was restarted, and `step`.
 import masks
 import ../puzzle { Cell }
-import ./boards { Boards, Nine, Span, each_of_nine, has_single, narrow, span_of, tally }
+import ./boards { Boards, Nine, Span, each_of_nine, has_single, narrowed, span_of, tally }
 import ./lanes {
   Lane, Lanes, Nibbles, all_lanes, any_of, both, differing, either, equal_to, lane_count, no_lanes,
   others, select, without,
@@ -246,25 +246,23 @@ inline fn Searches.sweep(edit self, takes_second: Lanes) -> Swept {
   each_of_nine(box => {
     var banned = [no_lanes; 9]
     for place in 0..9 { banned[place] = @banned.span_in(box).covers(place) }
-    narrow(
-      edit @boards,
-      box,
-      digit => @given[box][digit],
-      (digit, span, edit _) => {
-        open[digit] = span.is_open()
-        for place in 0..9 {
-          @covered[digit][place] =
-            without(span.covers(place), both(banned[place], @banned.digits[digit]))
-        }
-      },
-    )
+    each_of_nine(digit => {
+      span = narrowed(@boards, box, digit, @given[box][digit])
+      open[digit] = span.is_open()
+      for place in 0..9 {
+        @covered[digit][place] =
+          without(span.covers(place), both(banned[place], @banned.digits[digit]))
+      }
+    })
 
     // Each digit that isn't open should have taken a cell of its own. Comparing just the parity of
     // their numbers finds most clashes early, and the rest leave a cell uncovered in the end.
     var taken = [no_lanes; 9], several = [no_lanes; 9], has_two = [no_lanes; 9]
     var all_covered = all_lanes, no_singles = all_lanes, parity = no_lanes
     for place in 0..9 {
-      count = tally(open, digit => @covered[digit][place])
+      var covering = [no_lanes; 9]
+      for digit in 0..9 { covering[digit] = @covered[digit][place] }
+      count = tally(open, covering)
       taken[place] = count.taken
       several[place] = count.has_several()
       has_two[place] = without(count.has_two(), count.taken)

@@ -1,8 +1,11 @@
 // A puzzle in the form that's quickest to read, to print and to slice, and the grid's rules for a
 // whole batch of them.
 import masks
+import ../layout { Layout }
 import ../puzzle { Cell, Grid, Puzzle, cell_count }
-import ./lanes { Lanes, Nibbles, all_lanes, any_of, both, either, equal_to, lane_count, no_lanes }
+import ./lanes {
+  Lane, Lanes, Nibbles, all_lanes, any_of, both, either, equal_to, holds, lane_count, no_lanes,
+}
 
 // Each cell's byte has the solution's digit, plus `clue_flag` if that's a clue. The bytes after the
 // cells are 0, and fill the last word. Unlike a Puzzle, a sheet may break the rules.
@@ -111,6 +114,17 @@ pub simd fn write(sheet: Sheet, edit text: List<u8>) {
 // A digit in each cell of each lane's grid, and a set of cells for each lane.
 pub type Grids = [Nibbles; cell_count]
 pub type Cells = [Lanes; cell_count]
+
+// The cells that are in one lane's set.
+pub spec fn layout_in(cells: Cells, lane: Lane) -> Layout {
+  opaque
+
+  claim every cell in 0..cell_count { result[cell] == holds(cells[cell], lane) }
+
+  var is_in = [false; cell_count]
+  for cell in 0..cell_count { is_in[cell] = holds(cells[cell], lane) }
+  is_in
+}
 
 // A batch of sheets, with one in each lane.
 pub data Sliced { solutions: Grids, clues: Cells }

@@ -213,6 +213,15 @@ pub proof fn steps_only_remove(
   claim tightened(box, digit).is_inside(box[digit]) by { unfold tightened(box, digit) }
 }
 
+pub proof fn tightening_only_removes(box: BoxLines, digit: Int) {
+  require 0 <= digit < 9
+  claim tightened(box, digit).is_inside(box[digit]) by { unfold tightened(box, digit) }
+}
+
+pub proof fn inside_each_other(a: Lines, b: Lines) {
+  claim if a.is_inside(b) and b.is_inside(a) { a == b }
+}
+
 pub proof fn sweeping_deduces(
   before: BoardLines,
   middle: BoxLines,
