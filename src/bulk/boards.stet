@@ -52,20 +52,8 @@ pub inline fn Span.is_open(self) -> Lanes {
   either(most_of(@rows[0], @rows[1], @rows[2]), most_of(@columns[0], @columns[1], @columns[2]))
 }
 
-// Counts from 0 to 8 in a way that the compiler doesn't unroll, as it would `for i in 0..9`.
-// Unrolled, the sweeps outgrow the processor's cache of instructions.
-pub inline fn each_of_nine(visit: fn(Int)) {
-  var left = u64(0b11_1111_1111)
-  while left != 1 << 9 {
-    invariant left.trailing_zeros() <= 9 and left == 1024 - (1 << left.trailing_zeros())
-    decreases left
-
-    spec at = left.trailing_zeros()
-    visit(left.trailing_zeros())
-    left &= left - 1
-    prove left.trailing_zeros() == at + 1
-  }
-}
+// Unrolled, as `for i in 0..9` would be, the sweeps outgrow the processor's cache of instructions.
+pub inline fn each_of_nine(visit: fn(Int)) { lanes.each_below(9, visit) }
 
 // Returns a digit's span, less each row that wouldn't leave a row for both of the boxes beside this
 // one, and likewise each column. That covers a digit's peers, locked candidates and hidden singles.

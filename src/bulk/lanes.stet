@@ -219,6 +219,22 @@ pub inline fn each_lane(set: Lanes, visit: fn(Lane)) {
   each_bit(nonempty, k => each_bit(set[k], bit => visit(k * 64 + bit)))
 }
 
+// Counts from 0 in a way that the compiler doesn't unroll.
+pub inline fn each_below(count: Int, visit: fn(Int)) {
+  require 0 <= count < 63
+
+  var left = (u64(2) << count) - 1
+  while left != u64(1) << count {
+    invariant left.trailing_zeros() <= count and left == (2 << count) - (1 << left.trailing_zeros())
+    decreases left
+
+    spec at = left.trailing_zeros()
+    visit(left.trailing_zeros())
+    proof lowest_bit_goes(left, count)
+    left &= left - 1
+  }
+}
+
 pub inline fn each_bit(word: u64, visit: fn(Int)) {
   var left = word
   while left != 0 {
@@ -307,33 +323,29 @@ inline fn transpose_bytes(edit rows: [Lanes; 8]) {
   claim has_bytes_transposed(rows, old rows)
 
   swap_corners(edit rows, 4, 32, 0x0000_0000_ffff_ffff)
+  spec once = rows
   swap_corners(edit rows, 2, 16, 0x0000_ffff_0000_ffff)
+  spec twice = rows
   swap_corners(edit rows, 1, 8, 0x00ff_00ff_00ff_00ff)
-  prove every row in 0..8, k in 0..word_count, byte in 0..8, bit in 0..8 {
-    is_set(rows[row][k], 8 * byte + bit) == is_set((old rows)[byte][k], 8 * row + bit)
-  } by {
-    cases row, byte
-  }
+  proof swaps_transpose_bytes(old rows, once, twice, rows)
 }
 
 inline fn transpose_within_bytes(edit rows: [Lanes; 8]) {
   claim has_bits_transposed(rows, old rows)
 
   swap_corners(edit rows, 4, 4, 0x0f0f_0f0f_0f0f_0f0f)
+  spec once = rows
   swap_corners(edit rows, 2, 2, 0x3333_3333_3333_3333)
+  spec twice = rows
   swap_corners(edit rows, 1, 1, 0x5555_5555_5555_5555)
-  prove every row in 0..8, k in 0..word_count, byte in 0..8, bit in 0..8 {
-    is_set(rows[row][k], 8 * byte + bit) == is_set((old rows)[bit][k], 8 * byte + row)
-  } by {
-    cases row, bit
-  }
+  proof swaps_transpose_bits(old rows, once, twice, rows)
 }
 
 // In each two rows that are `distance` apart, this swaps the first's high bits with the second's
 // low ones.
 inline fn swap_corners(edit rows: [Lanes; 8], distance: Int, shift: Int, low: u64) {
   proved require distance is 1 | 2 | 4, is_mask(shift, low)
-  claim every row in 0..8 { is_swapped(rows, old rows, row, distance, shift) }
+  claim are_swapped(rows, old rows, distance, shift)
 
   for pair in 0..4 {
     invariant every row in 0..8 {

@@ -17,6 +17,12 @@ spec fn is_swapped(
   }
 }
 
+spec fn are_swapped(after: [Lanes; 8], before: [Lanes; 8], distance: Int, shift: Int) -> Bool {
+  opaque
+
+  distance is 1 | 2 | 4 and every row in 0..8 { is_swapped(after, before, row, distance, shift) }
+}
+
 spec fn is_upper(upper: Lanes, a: Lanes, b: Lanes, shift: Int) -> Bool {
   opaque
 
@@ -49,6 +55,123 @@ spec fn has_bits_transposed(after: [Lanes; 8], before: [Lanes; 8]) -> Bool {
   every row in 0..8, k in 0..word_count, byte in 0..8, bit in 0..8 {
     is_set(after[row][k], 8 * byte + bit) == is_set(before[bit][k], 8 * byte + row)
   }
+}
+
+// The row and the bit that a round of swaps moves here.
+spec fn source_of(row: Int, bit: Int, distance: Int, shift: Int) -> (Int, Int) {
+  opaque
+
+  if (row & distance == 0) == (bit & shift == 0) { return (row, bit) }
+  (row ^ distance, if bit & shift == 0 { bit + shift } else { bit - shift })
+}
+
+proof fn swap_moves(
+  after: [Lanes; 8],
+  before: [Lanes; 8],
+  k: Int,
+  row: Int,
+  bit: Int,
+  distance: Int,
+  shift: Int,
+) {
+  spec source = source_of(row, bit, distance, shift)
+  spec (from_row, from_bit) = (source.0, source.1)
+
+  require are_swapped(after, before, distance, shift), shift is 1 | 2 | 4 | 8 | 16 | 32
+  require 0 <= k < word_count, 0 <= row < 8, 0 <= bit < 64
+
+  claim 0 <= from_row < 8
+    and 0 <= from_bit < 64
+    and is_set(after[row][k], bit) == is_set(before[from_row][k], from_bit)
+
+  unfold are_swapped(after, before, distance, shift)
+  unfold source_of(row, bit, distance, shift)
+  prove is_swapped(after, before, row, distance, shift)
+  prove 0 <= from_bit < 64 by { cases shift }
+  unfold is_upper(after[row], before[row], before[row ^ distance], shift)
+  unfold is_lower(after[row], before[row ^ distance], before[row], shift)
+}
+
+// The source after three rounds, of which the last has this shift.
+spec fn first_source_of(row: Int, bit: Int, shift: Int) -> (Int, Int) {
+  third = source_of(row, bit, 1, shift)
+  second = source_of(third.0, third.1, 2, 2 * shift)
+  source_of(second.0, second.1, 4, 4 * shift)
+}
+
+proof fn three_swaps_move(
+  before: [Lanes; 8],
+  once: [Lanes; 8],
+  twice: [Lanes; 8],
+  after: [Lanes; 8],
+  k: Int,
+  row: Int,
+  bit: Int,
+  shift: Int,
+) {
+  spec source = first_source_of(row, bit, shift)
+  spec (from_row, from_bit) = (source.0, source.1)
+
+  require are_swapped(once, before, 4, 4 * shift),
+    are_swapped(twice, once, 2, 2 * shift),
+    are_swapped(after, twice, 1, shift)
+  require shift is 1 | 8, 0 <= k < word_count, 0 <= row < 8, 0 <= bit < 64
+
+  claim 0 <= from_row < 8 and is_set(after[row][k], bit) == is_set(before[from_row][k], from_bit)
+
+  third = source_of(row, bit, 1, shift)
+  second = source_of(third.0, third.1, 2, 2 * shift)
+  swap_moves(after, twice, k, row, bit, 1, shift)
+  swap_moves(twice, once, k, third.0, third.1, 2, 2 * shift)
+  swap_moves(once, before, k, second.0, second.1, 4, 4 * shift)
+}
+
+proof fn sources_are_transposed(row: Int, byte: Int, bit: Int) {
+  require 0 <= row < 8, 0 <= byte < 8, 0 <= bit < 8
+  claim first_source_of(row, 8 * byte + bit, 8) == (byte, 8 * row + bit) by bits
+  claim first_source_of(row, 8 * byte + bit, 1) == (bit, 8 * byte + row) by bits
+}
+
+proof fn swaps_transpose_bytes(
+  before: [Lanes; 8],
+  once: [Lanes; 8],
+  twice: [Lanes; 8],
+  after: [Lanes; 8],
+) {
+  require are_swapped(once, before, 4, 32),
+    are_swapped(twice, once, 2, 16),
+    are_swapped(after, twice, 1, 8)
+  claim has_bytes_transposed(after, before)
+
+  prove every row in 0..8, k in 0..word_count, byte in 0..8, bit in 0..8 {
+    is_set(after[row][k], 8 * byte + bit) == is_set(before[byte][k], 8 * row + bit)
+  } by {
+    three_swaps_move(before, once, twice, after, k, row, 8 * byte + bit, 8)
+    sources_are_transposed(row, byte, bit)
+  }
+
+  unfold has_bytes_transposed(after, before)
+}
+
+proof fn swaps_transpose_bits(
+  before: [Lanes; 8],
+  once: [Lanes; 8],
+  twice: [Lanes; 8],
+  after: [Lanes; 8],
+) {
+  require are_swapped(once, before, 4, 4),
+    are_swapped(twice, once, 2, 2),
+    are_swapped(after, twice, 1, 1)
+  claim has_bits_transposed(after, before)
+
+  prove every row in 0..8, k in 0..word_count, byte in 0..8, bit in 0..8 {
+    is_set(after[row][k], 8 * byte + bit) == is_set(before[bit][k], 8 * byte + row)
+  } by {
+    three_swaps_move(before, once, twice, after, k, row, 8 * byte + bit, 1)
+    sources_are_transposed(row, byte, bit)
+  }
+
+  unfold has_bits_transposed(after, before)
 }
 
 spec fn every_eighth(rows: [Lanes; 64], low: Int) -> [Lanes; 8] {
@@ -132,5 +255,16 @@ proof fn swapping_words(a: u64, b: u64, shift: Int, low: u64, bit: Int) {
   claim is_set(((a >> shift) & low) | (b & ~low), bit)
       == if bit & shift == 0 { is_set(a, bit + shift) } else { is_set(b, bit) } by {
     cases shift
+  }
+}
+
+proof fn lowest_bit_goes(left: u64, count: Int) {
+  spec at = left.trailing_zeros()
+
+  require 0 <= count < 63, at < count, left == (2 << count) - (1 << at)
+
+  claim (left & (left - 1)).trailing_zeros() == at + 1
+      and left & (left - 1) == (2 << count) - (1 << (at + 1)) by {
+    cases count
   }
 }
