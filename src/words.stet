@@ -3,6 +3,7 @@
 // A word is consonant, vowel, consonant, vowel, consonant. The letters leave out g, n and v, which
 // sound like d, m and b on a phone, and c, e, h, q, w, x and y, whose sounds are hard to spell.
 import ./number { Digit, Number }
+import ./spacing
 
 part proofs/words
 

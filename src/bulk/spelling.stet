@@ -1,7 +1,11 @@
 // The words of ../words.stet and the check word of ../checksum.stet, without a list in between.
 import ../checksum { multiplier }
 import ../number { Digit, Number }
-import ../words { Word, pattern, word_count }
+import ../password { words_for }
+import ../spacing
+import ../words { Word, pattern, word_count, word_in, words_in }
+
+part proofs/spelling
 
 // The number is divided by four words at a time, which is as many as fit in a machine word.
 const group_size = 4
@@ -9,6 +13,9 @@ const group_base = word_count * word_count * word_count * word_count
 
 // Any Number has fewer words than this, even with its check word.
 const most_words = 28
+
+// A password's words, and then zeros.
+type Heard = [u32; most_words]
 
 // A word's five letters, and the space after them.
 pub const word_size = 6
@@ -38,46 +45,119 @@ pub fn write(whole: Number, edit text: List<u8>) {
 }
 
 // Returns the number that a password spells, or none if the plain version wouldn't get that far.
-pub fn read(password: [u8]) -> Number? {
-  var heard = [u32(0); most_words]
-  text = password.trim()
-  count = try (read_evenly_spaced(text, edit heard) else read_any_spacing(text, edit heard))
+pub fn read(line: [u8]) -> Number? {
+  claim never panics
+  claim if result is some(whole) { words_in(line) == words_for(whole.value()) }
 
-  var value = weights[count]
-  for at, word in heard[..count] { value += Int(word) * weights[count - 1 - at] }
-  if value % word_count != 0 or (count > 1 and heard[count - 2] == 0) { return none }
+  var heard = [u32(0); most_words]
+  text = line.trim()
+  proof spacing.trimming_keeps_words(line)
+  count = try (read_evenly_spaced(text, edit heard) else read_any_spacing(text, edit heard))
+  if weighted_sum(heard, count) % word_count != 0 or (count > 1 and heard[count - 2] == 0) {
+    return none
+  }
 
   // The check word isn't part of the number.
+  spec said = as_words(heard, count)
   heard[count - 1] = 0
+  prove as_words(heard, count - 1) == said[..count - 1]
+  proof checked_words_spell(said)
+  number_of(heard, count - 1)
+}
+
+inline fn weighted_sum(heard: Heard, count: Int) -> Int {
+  proved require has_words(heard, count)
+  claim 0 <= result < 1 << 40 and result % word_count == checksum.value_of(as_words(heard, count))
+
+  spec said = as_words(heard, count)
+  var sum = weights[count]
+  for at, word in heard[..count] {
+    invariant 0 <= sum <= (at + 1) << 30
+    invariant is_weighed(sum, checksum.value_of(said[..at]), count - at)
+
+    proof one_more_weight(sum, said, at)
+    sum += Int(word) * weights[count - 1 - at]
+  }
+
+  proof unfold is_weighed(sum, checksum.value_of(said[..count]), 0)
+  sum
+}
+
+inline fn number_of(heard: Heard, count: Int) -> Number? {
+  proved require has_words(heard, count)
+  claim if result is some(whole) { whole.value() == words.value_of(as_words(heard, count)) }
+
   var whole = Number.new()
-  for group in reverse 0..(count - 1).ceil_div(group_size) {
-    var part = 0
-    for at in reverse 0..group_size { part = part * word_count + heard[group_size * group + at] }
+  proof zeros_add_nothing(heard, count, group_size * count.ceil_div(group_size))
+  for group in reverse 0..count.ceil_div(group_size) {
+    invariant whole.value() == value_from(heard, group_size * group)
+
+    part = group_at(heard, group_size * group)
     if not whole.push(Digit { value: part, base: group_base }) { return none }
   }
 
+  proof zeros_add_nothing(heard, count, 0)
   whole
 }
 
+inline fn group_at(heard: Heard, start: Int) -> Int {
+  proved require 0 <= start <= most_words - group_size, every word in heard { word < word_count }
+  claim 0 <= result < group_base
+  claim value_from(heard, start) == result + group_base * value_from(heard, start + group_size) by {
+    unfold value_from(heard, start) 4
+  }
+
+  var part = 0
+  for at in reverse 0..group_size { part = part * word_count + heard[start + at] }
+  part
+}
+
 // Returns how many words there are, if there's one space between each and the next.
-inline fn read_evenly_spaced(text: [u8], edit heard: [u32; most_words]) -> Int? {
+inline fn read_evenly_spaced(text: [u8], edit heard: Heard) -> Int? {
+  proved require has_words(heard, 0)
+  claim if result is some(count) {
+    has_words(heard, count) and words_in(text) == as_words(heard, count)
+  }
+
   count = (text.size + 1) / word_size
   if text.size != word_size * count - 1 or count > most_words { return none }
 
   var is_wrong = false
   for at in 0..count {
+    invariant every later in at..most_words { heard[later] == 0 }
+    invariant is_wrong or every done in 0..at { is_word_at(text, done, heard[done]) }
+
     heard[at] = word_of(text[word_size * at..][..pattern.size])
     is_wrong |= heard[at] >= word_count
+    prove text[word_size * at..][..pattern.size] == text[6 * at..6 * at + 5]
+    proof unfold is_word_at(text, at, heard[at])
   }
 
-  for at in 1..count { is_wrong |= text[word_size * at - 1] != ' ' }
-  if is_wrong { none } else { count }
+  spec had_wrong_word = is_wrong
+  for at in 1..count {
+    invariant is_wrong
+      or (not had_wrong_word and every done in 1..at { text[word_size * done - 1] == ' ' })
+
+    is_wrong |= text[word_size * at - 1] != ' '
+  }
+
+  if is_wrong { return none }
+  proof even_words_are_heard(text, heard, count)
+  count
 }
 
-fn read_any_spacing(text: [u8], edit heard: [u32; most_words]) -> Int? {
+fn read_any_spacing(text: [u8], edit heard: Heard) -> Int? {
+  claim if result is some(count) {
+    has_words(heard, count) and words_in(text) == as_words(heard, count)
+  }
+
   var count = 0
   heard.fill(0)
   for letters in text.words() {
+    invariant has_words(heard, count) and count <= text.word_list().size
+    invariant _rest.remaining() == text.word_list()[count..]
+    invariant every at in 0..count { heard[at] == word_in(text.word_list()[at]) }
+
     if count == most_words or letters.size != pattern.size { return none }
     heard[count] = word_of(letters)
     if heard[count] >= word_count { return none }
@@ -89,6 +169,9 @@ fn read_any_spacing(text: [u8], edit heard: [u32; most_words]) -> Int? {
 
 // Returns at least `word_count` if the letters aren't a word.
 inline fn word_of(letters: [u8]) -> u32 {
+  proved require letters.size == pattern.size
+  claim result == word_in(letters) by { letters_add_up(letters) }
+
   var word = u32(0)
   for at in 0..pattern.size { word += letter_values[at][letters[at]] }
   word

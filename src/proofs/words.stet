@@ -56,16 +56,11 @@ pub proof fn even_words(text: [u8], count: Int) {
     prove text.word_start(0) == 0
     prove text.word_end(1) == 5
     if count > 1 {
-      space_is_skipped(text[5..])
+      spacing.space_is_skipped(text[5..])
       prove text[5..][1..] == text[6..]
       even_words(text[6..], count - 1)
     }
   }
-}
-
-proof fn space_is_skipped(text: [u8]) {
-  require text.size > 0, text[0].is_space()
-  claim text.word_list() == text[1..].word_list()
 }
 
 proof fn word_reads_back(word: Word, letters: [u8]) {
