@@ -69,7 +69,11 @@ pub fn unpack(batch: [[u8]], is_drawn: Bool, take room: List<u8> = []) -> Answer
     if not lanes.has(unpacked, index) {
       answers.add(index, batch[index], line => unpack_one(line, is_drawn))
     } else if is_drawn {
-      answers.text.extend(sheets.puzzle_of(sheet).drawing())
+      drawn = sheets.puzzle_of(sheet) catch _ {
+        panic("a sheet that breaks the rules was accepted")
+      }
+
+      answers.text.extend(drawn.drawing())
       answers.text.push('\n')
     } else {
       sheets.write(sheet, edit answers.text)

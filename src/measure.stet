@@ -69,7 +69,9 @@ fn Report.add_batch(edit self, batch: [Sheet], edit mark: MonotonicTime) {
   passwords.pack(batch, (lane, packed) => {
     match packed {
       some(whole) => spelling.write(whole, edit text)
-      none => text.extend(password.pack(sheets.puzzle_of(batch[lane])))
+      none => text.extend(password.pack(sheets.puzzle_of(batch[lane]) catch _ {
+        panic("a sample breaks the rules")
+      }))
     }
 
     bounds.push(text.size)

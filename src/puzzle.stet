@@ -1,4 +1,5 @@
 // The rules of the grid, which are Sudoku's, and how a puzzle is written as text.
+import ./spacing
 
 pub const cell_count = 81
 
@@ -96,8 +97,31 @@ spec fn is_in(unit: Int, cell: Cell) -> Bool {
   unit == row or unit == column or unit == box
 }
 
-// Reads the clues and then the solution, each as 81 characters. A blank is a dot or a 0.
+// Whether the text is this grid. A blank is a dot or a 0.
+pub spec fn is_written(text: [u8], grid: Grid) -> Bool {
+  text.size == cell_count and every cell in 0..cell_count {
+    text[cell] == '0' + grid[cell] or (text[cell] == '.' and grid[cell] == 0)
+  }
+}
+
+// Whether the line is these two grids, with any whitespace around them.
+pub spec fn has_grids(line: [u8], clues: Grid, solution: Grid) -> Bool {
+  fields = line.word_list()
+  fields.size == 2 and is_written(fields[0], clues) and is_written(fields[1], solution)
+}
+
+// Reads the clues and then the solution.
 pub fn parse(line: [u8]) -> Puzzle fails Refusal {
+  claim never panics
+  claim terminates
+  claim if succeeds { has_grids(line, result.clues, result.solution) }
+  claim every clues: Grid, solution: Grid {
+    if has_grids(line, clues, solution) {
+      succeeds == is_solution(solution, clues)
+        and if succeeds { result.clues == clues and result.solution == solution }
+    }
+  }
+
   var fields = line.words()
   (some(clues), some(solution), none) =
     (fields.next(), fields.next(), fields.next()) else fail :not_two_grids
@@ -105,6 +129,11 @@ pub fn parse(line: [u8]) -> Puzzle fails Refusal {
 }
 
 pub fn parse_grid(text: [u8]) -> Grid fails Refusal {
+  claim if succeeds { is_written(text, result) }
+  claim every written: Grid {
+    if is_written(text, written) { succeeds and result == written }
+  }
+
   if not text.all(byte => byte is '.' | '0'..='9') { fail :bad_character }
   if text.size != cell_count { fail :wrong_size(text.size) }
 
@@ -116,12 +145,52 @@ pub fn parse_grid(text: [u8]) -> Grid fails Refusal {
   grid
 }
 
+// The clues and the solution, with a dot for each blank.
+pub spec fn line_of(original: Puzzle) -> [u8] {
+  opaque
+
+  claim result.size == 2 * cell_count + 1
+  claim every at in 0..result.size { result[at] == symbol_at(original, at) }
+
+  range_list(0, 2 * cell_count + 1).map(at => symbol_at(original, at))
+}
+
+pub spec fn symbol_at(original: Puzzle, at: Int) -> u8 {
+  if original.clues.get(at) is some(clue) {
+    return if clue == 0 { '.' } else { '0' + clue }
+  }
+
+  if original.solution.get(at - cell_count - 1) is some(digit) { '0' + digit } else { ' ' }
+}
+
 pub fn Puzzle.line(self) -> Text {
+  claim never panics
+  claim result == line_of(self)
+  claim has_grids(result, @clues, @solution) by { line_reads_back(self) }
+
   var line = ""
-  for entry in @clues { line.push(symbol(entry)) }
+  write_grid(@clues, edit line)
   line.push(' ')
-  for entry in @solution { line.push(symbol(entry)) }
+  write_grid(@solution, edit line)
   line
+}
+
+fn write_grid(grid: Grid, edit line: Text) {
+  claim line.size == old line.size + cell_count and line[..old line.size] == old line
+  claim every at in old line.size..line.size { line[at] == symbol(grid[at - old line.size]) }
+
+  for cell, entry in grid {
+    invariant line.size == old line.size + cell and line[..old line.size] == old line
+    invariant every at in old line.size..line.size { line[at] == symbol(grid[at - old line.size]) }
+
+    line.push(symbol(entry))
+  }
+}
+
+proof fn line_reads_back(original: Puzzle) {
+  claim has_grids(line_of(original), original.clues, original.solution)
+
+  spacing.two_words(line_of(original), cell_count, cell_count + 1)
 }
 
 // Draws the clues, with the solution beside them. The last line ends with a newline too.

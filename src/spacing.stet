@@ -25,6 +25,17 @@ pub proof fn first_word(text: [u8], size: Int) {
   prove text.word_end(1) == size
 }
 
+pub proof fn two_words(text: [u8], end: Int, start: Int) {
+  require 0 < end < start < text.size
+  require every at in 0..text.size { text[at].is_space() == (end <= at < start) }
+  claim text.word_list() == [text[..end], text[start..]]
+
+  first_word(text, end)
+  spaces_are_skipped(text[end..], start - end)
+  prove text[end..][start - end..] == text[start..]
+  first_word(text[start..], text.size - start)
+}
+
 proof fn last_spaces_are_ignored(text: [u8], end: Int) {
   require 0 <= end <= text.size, every at in end..text.size { text[at].is_space() }
   decreases end

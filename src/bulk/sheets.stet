@@ -2,10 +2,13 @@
 // whole batch of them.
 import masks
 import ../layout { Layout }
-import ../puzzle { Cell, Grid, Puzzle, cell_count }
+import ../puzzle { Cell, Entry, Grid, Puzzle, Refusal, cell_count }
+import ../spacing
 import ./lanes {
   Lane, Lanes, Nibbles, all_lanes, any_of, both, either, equal_to, holds, lane_count, no_lanes,
 }
+
+part proofs/sheets
 
 // Each cell's byte has the solution's digit, plus `clue_flag` if that's a clue. The bytes after the
 // cells are 0, and fill the last word. Unlike a Puzzle, a sheet may break the rules.
@@ -21,6 +24,30 @@ pub const blank: Sheet = [0; 8 * sheet_words]
 pub const line_size = 2 * cell_count + 1
 
 pub inline fn digit_at(sheet: Sheet, cell: Cell) -> u8 { sheet[cell] & 15 }
+
+pub spec fn is_sheet_of(sheet: Sheet, original: Puzzle) -> Bool {
+  opaque
+
+  every cell in 0..cell_count {
+    sheet[cell] == original.solution[cell] + if original.clues[cell] == 0 { 0 } else { clue_flag }
+  }
+}
+
+// Whether each cell has only a digit and the flag.
+pub spec fn is_tidy(sheet: Sheet) -> Bool {
+  opaque
+
+  every cell in 0..cell_count { sheet[cell] < 2 * clue_flag }
+}
+
+// Whether the line has the sheet's puzzle, if the sheet has one.
+pub spec fn is_read_from(sheet: Sheet, line: [u8]) -> Bool {
+  opaque
+
+  is_tidy(sheet) and every original: Puzzle {
+    if is_sheet_of(sheet, original) { puzzle.has_grids(line, original.clues, original.solution) }
+  }
+}
 
 pub fn of(original: Puzzle) -> Sheet {
   var sheet = blank
@@ -54,61 +81,148 @@ inline fn clue_masks(sheet: Sheet) -> (u64, u64) {
   (masks.bitmask_x64(k => sheet[k] >= clue_flag), u64(last) >> (96 - cell_count))
 }
 
-// Requires a sheet that follows the rules.
-pub fn puzzle_of(sheet: Sheet) -> Puzzle {
-  var solution: Grid = [0; cell_count]
-  for cell in 0..cell_count { solution[cell] = digit_at(sheet, cell) }
-  Puzzle.new(clues_of(sheet), solution) catch _ {
-    panic("a sheet that breaks the rules was accepted")
+pub fn puzzle_of(sheet: Sheet) -> Puzzle fails Refusal {
+  claim never panics
+  claim every original: Puzzle {
+    if is_sheet_of(sheet, original) { succeeds and result == original }
+  } by {
+    unfold is_sheet_of(sheet, original)
   }
+
+  var clues: Grid = [0; cell_count], solution: Grid = [0; cell_count]
+  for cell in 0..cell_count {
+    invariant every done in 0..cell {
+      solution[done] == digit_at(sheet, done)
+        and clues[done] == if sheet[done] >= clue_flag { solution[done] } else { 0 }
+    }
+
+    solution[cell] = Entry.of(digit_at(sheet, cell)) else fail :bad_character
+    clues[cell] = if sheet[cell] >= clue_flag { solution[cell] } else { 0 }
+  }
+
+  prove every original: Puzzle {
+    if is_sheet_of(sheet, original) { original.clues == clues and original.solution == solution }
+  } by {
+    unfold is_sheet_of(sheet, original)
+  }
+
+  Puzzle.new(clues, solution)
 }
 
 // Reads the clues and the solution, with any whitespace around them. Returns false unless the
 // solution is full and keeps its clues, but leaves repeated digits to `following_rules`.
 pub simd fn read(line: [u8], edit sheet: Sheet) -> Bool {
+  claim never panics
+  claim if result { is_read_from(sheet, line) }
+
   text = line.trim()
   if text.size < line_size { return false }
 
   (clues, solution) = (text[..cell_count], text[text.size - cell_count..])
   if not text[cell_count..text.size - cell_count].all(byte => byte.is_space()) { return false }
+  if not read_cells(clues, solution, edit sheet) { return false }
+  proof line_is_read(line, text, sheet)
+  true
+}
+
+inline fn read_cells(clues: [u8], solution: [u8], edit sheet: Sheet) -> Bool {
+  require clues.size == cell_count, solution.size == cell_count
+  claim if result {
+    every cell in 0..cell_count { is_cell_read(sheet[cell], clues[cell], solution[cell]) }
+  }
 
   var faults = [u8(0); 32]
   for part in 0..3 {
+    invariant if every fault in faults { fault == 0 } {
+      every cell in 0..min(32 * part, cell_count) {
+        is_cell_read(sheet[cell], clues[cell], solution[cell])
+      }
+    }
+
     // The last part overlaps the one before it.
     start = min(32 * part, cell_count - 32)
     var cells = [u8(0); 32]
+    spec had_faults = faults
     for k in 0..32 {
+      invariant every i in 0..32 { faults[i] != 0 or had_faults[i] == 0 }
+      invariant every i in 0..k {
+        faults[i] != 0 or is_cell_read(cells[i], clues[start + i], solution[start + i])
+      }
+
       (clue, symbol) = (clues[start + k], solution[start + k])
       faults[k] |= if (symbol >= '1') & (symbol <= '9') { 0 } else { 1 }
       faults[k] |= if (clue == symbol) | (clue == '.') | (clue == '0') { 0 } else { 1 }
       cells[k] = (symbol & 15) | (if clue == symbol { clue_flag } else { 0 })
+      proof unfold is_cell_read(cells[k], clue, symbol)
     }
 
-    for k in 0..32 { sheet[start + k] = cells[k] }
+    put(cells, start, edit sheet)
   }
 
   var fault = u8(0)
-  for k in 0..32 { fault |= faults[k] }
+  for k in 0..32 {
+    invariant fault != 0 or every i in 0..k { faults[i] == 0 }
+
+    fault |= faults[k]
+  }
+
   fault == 0
 }
 
 // Adds what `Puzzle.line` would return, and a line feed.
 pub simd fn write(sheet: Sheet, edit text: List<u8>) {
+  claim text.size == old text.size + line_size + 1
+  claim every original: Puzzle {
+    if is_sheet_of(sheet, original) { text == old text + puzzle.line_of(original) + ['\n'] }
+  } by {
+    sheet_has_symbols(sheet, original)
+  }
+
   text.grow_by(line_size + 1, '\n')
-  edit line = text.last_items(line_size + 1)
+  write_cells(sheet, edit text.last_items(line_size + 1))
+}
+
+inline fn write_cells(sheet: Sheet, edit line: [u8]) {
+  require line.size == line_size + 1
+  claim line[line_size] == old line[line_size]
+    and every at in 0..line_size { line[at] == symbol_at(sheet, at) }
+
   for part in 0..3 {
+    invariant line[line_size] == old line[line_size]
+    invariant every at in 0..min(32 * part, cell_count) { line[at] == symbol_at(sheet, at) }
+    invariant every at in cell_count + 1..cell_count + 1 + min(32 * part, cell_count) {
+      line[at] == symbol_at(sheet, at)
+    }
+
     start = min(32 * part, cell_count - 32)
     var clues = [u8(0); 32], solution = [u8(0); 32]
     for k in 0..32 {
+      invariant every i in 0..k {
+        clues[i] == symbol_at(sheet, start + i)
+          and solution[i] == symbol_at(sheet, cell_count + 1 + start + i)
+      }
+
       solution[k] = '0' | (sheet[start + k] & 15)
       clues[k] = if sheet[start + k] >= clue_flag { solution[k] } else { '.' }
+      proof unfold symbol_at(sheet, start + k)
+      proof unfold symbol_at(sheet, cell_count + 1 + start + k)
     }
 
-    for k in 0..32 { line[start + k] = clues[k] }
-    for k in 0..32 { line[cell_count + 1 + start + k] = solution[k] }
+    put(clues, start, edit line)
+    put(solution, cell_count + 1 + start, edit line)
   }
 
   line[cell_count] = ' '
+  proof unfold symbol_at(sheet, cell_count)
+}
+
+inline fn put(part: [u8; 32], start: Int, edit bytes: [u8]) {
+  require 0 <= start <= bytes.size - 32
+  claim every at in 0..bytes.size {
+    bytes[at] == if start <= at < start + 32 { part[at - start] } else { (old bytes)[at] }
+  }
+
+  for k in 0..32 { bytes[start + k] = part[k] }
 }
 
 // A digit in each cell of each lane's grid, and a set of cells for each lane.
