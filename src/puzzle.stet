@@ -235,3 +235,19 @@ pub proof fn nine_different_have_all(entries: [Int], digit: Int) {
     pigeonhole_in_range(entries + [digit], entry => entry, 1, 10)
   }
 }
+
+// And nine entries that have every digit are different digits.
+pub proof fn all_nine_are_different(entries: [Int], a: Int, b: Int) {
+  require entries.size == 9, 0 <= a < 9, 0 <= b < 9, every digit in 0..9 { entries.has(digit + 1) }
+  claim entries[a] != 0 and (a == b or entries[a] != entries[b])
+
+  places = range_list(0, 9).map(digit => 1 + (entries.find(digit + 1) else 0))
+  prove every digit in 0..9 {
+    1 <= places[digit] <= 9 and entries[places[digit] - 1] == digit + 1
+  } by {
+    prove entries.has(digit + 1)
+  }
+
+  nine_different_have_all(places, a + 1)
+  nine_different_have_all(places, b + 1)
+}

@@ -261,13 +261,18 @@ pub inline fn slice(count: Int, word_of: fn(Lane) -> u64) -> [Lanes; 64] {
   bits
 }
 
-// The reverse of `slice`. It uses up the bits.
-pub inline fn unslice(edit bits: [Lanes; 64], count: Int, visit: fn(Lane, u64)) {
-  require 0 <= count <= lane_count
+// The reverse of `slice`. It leaves each lane's word where `word_for` finds it.
+pub inline fn unslice(edit bits: [Lanes; 64]) {
+  claim every lane in 0..lane_count, bit in 0..64 {
+    has_bit(word_for(bits, lane), bit) == holds((old bits)[bit], lane)
+  } by {
+    unfold holds((old bits)[bit], lane)
+  }
 
   transpose(edit bits)
-  for lane in 0..count { visit(lane, bits[lane & 63][lane >> 6]) }
 }
+
+pub inline fn word_for(unsliced: [Lanes; 64], lane: Lane) -> u64 { unsliced[lane & 63][lane >> 6] }
 
 // Transposes eight squares of 64 by 64 bits, which lie side by side. Eight rows at a time stay in
 // registers for three rounds of swaps.

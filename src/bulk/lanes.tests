@@ -4,14 +4,14 @@ test "slicing gives each lane's bits, and unslicing gives back its word" {
   count = each(0, 1, 65, lane_count)
   var rng = random.new(count)
   words = List.filled_by(count, _ => rng.next())
-  var bits = slice(count, lane => words[lane]), again = List<u64>()
+  var bits = slice(count, lane => words[lane])
   for lane in 0..lane_count {
     word = if lane < count { words[lane] } else { 0 }
     for bit in 0..64 { expect has(bits[bit], lane) == ((word >> bit) & 1 == 1) }
   }
 
-  unslice(edit bits, count, (_, word) => again.push(word))
-  expect again == words
+  unslice(edit bits)
+  expect List.filled_by(count, lane => word_for(bits, lane)) == words
 }
 
 test "a set has the lanes that were toggled" (toggled: List<Lane>) {

@@ -74,11 +74,14 @@ pub inline fn Numbers.nonzero(self) -> Lanes {
 
 // Passes on the low and high words of the first `count` numbers.
 pub inline fn Numbers.each(self, count: Int, visit: fn(Int, u64, u64)) {
-  var half = [no_lanes; 64], lows = [u64(0); lanes.lane_count]
-  half.copy_from(@bits[..64])
-  lanes.unslice(edit half, count, (lane, low) => { lows[lane] = low })
-  half.copy_from(@bits[64..])
-  lanes.unslice(edit half, count, (lane, high) => visit(lane, lows[lane], high))
+  var lows = [no_lanes; 64], highs = [no_lanes; 64]
+  lows.copy_from(@bits[..64])
+  highs.copy_from(@bits[64..])
+  lanes.unslice(edit lows)
+  lanes.unslice(edit highs)
+  for lane in 0..count {
+    visit(lane, lanes.word_for(lows, lane), lanes.word_for(highs, lane))
+  }
 }
 
 // Multiplies by the digits' bases and adds their values. Returns the lanes that overflowed.

@@ -1,11 +1,13 @@
 // A puzzle in the form that's quickest to read, to print and to slice, and the grid's rules for a
 // whole batch of them.
 import masks
+import ../deduction { no_givens }
 import ../layout { Layout }
-import ../puzzle { Cell, Entry, Grid, Puzzle, Refusal, cell_count }
+import ../puzzle { Cell, Entry, Grid, Puzzle, Refusal, cell_count, is_solution }
 import ../spacing
 import ./lanes {
-  Lane, Lanes, Nibbles, all_lanes, any_of, both, either, equal_to, holds, lane_count, no_lanes,
+  Lane, Lanes, Nibbles, all_lanes, any_of, both, either, equal_to, holds, lane_count, nibble,
+  no_lanes,
 }
 
 part proofs/sheets
@@ -240,8 +242,30 @@ pub spec fn layout_in(cells: Cells, lane: Lane) -> Layout {
   is_in
 }
 
+// One lane's grid, with a blank for whatever isn't a digit.
+pub spec fn grid_in(grids: Grids, lane: Lane) -> Grid {
+  opaque
+
+  claim every cell in 0..cell_count { result[cell] == entry_of(nibble(grids[cell], lane)) }
+
+  var grid: Grid = [0; cell_count]
+  for cell in 0..cell_count { grid[cell] = entry_of(nibble(grids[cell], lane)) }
+  grid
+}
+
+pub spec fn entry_of(digit: Int) -> Entry {
+  if 0 <= digit <= 9 { u8(digit) } else { 0 }
+}
+
 // A batch of sheets, with one in each lane.
 pub data Sliced { solutions: Grids, clues: Cells }
+
+// Whether the lane has this sheet's cells.
+pub spec fn Sliced.has(self, lane: Lane, sheet: Sheet) -> Bool {
+  opaque
+
+  every cell in 0..cell_count { is_cell(sheet[cell], @solutions[cell], @clues[cell], lane) }
+}
 
 pub fn Sliced.new() -> Sliced {
   Sliced { solutions: [[no_lanes; 4]; cell_count], clues: [no_lanes; cell_count] }
@@ -250,59 +274,224 @@ pub fn Sliced.new() -> Sliced {
 // The lanes that get no sheet are left blank.
 pub simd fn Sliced.load(edit self, sheets: [Sheet]) {
   require sheets.size <= lane_count
+  claim every lane in 0..sheets.size {
+    if is_tidy(sheets[lane]) { @has(lane, sheets[lane]) }
+  } by {
+    if is_tidy(sheets[lane]) { all_cells_are_loaded(self, sheets, lane) }
+  }
 
   for word in 0..sheet_words {
+    invariant every cell in 0..min(8 * word, cell_count) {
+      is_loaded(sheets, cell, @solutions[cell], @clues[cell])
+    }
+
     bits = lanes.slice(sheets.size, lane => sheets[lane].load_le64(8 * word))
     for byte in 0..min(8, cell_count - 8 * word) {
-      for bit in 0..4 { @solutions[8 * word + byte][bit] = bits[8 * byte + bit] }
-      @clues[8 * word + byte] = bits[8 * byte + clue_bit]
+      invariant every cell in 0..8 * word + byte {
+        is_loaded(sheets, cell, @solutions[cell], @clues[cell])
+      }
+
+      load_cell(bits, byte, edit @solutions[8 * word + byte], edit @clues[8 * word + byte])
+      proof cell_is_loaded(
+        sheets,
+        bits,
+        word,
+        byte,
+        @solutions[8 * word + byte],
+        @clues[8 * word + byte],
+      )
     }
   }
+}
+
+inline fn load_cell(bits: [Lanes; 64], byte: Int, edit digits: Nibbles, edit clues: Lanes) {
+  require 0 <= byte < 8
+  claim has_byte(bits, byte, digits, clues)
+
+  for bit in 0..4 { digits[bit] = bits[8 * byte + bit] }
+  clues = bits[8 * byte + clue_bit]
 }
 
 pub simd fn Sliced.store(self, edit sheets: [Sheet]) {
   require sheets.size <= lane_count
+  claim every lane in 0..sheets.size { @has(lane, sheets[lane]) } by {
+    unfold @is_stored(lane, sheets[lane], sheet_words)
+    unfold @has(lane, sheets[lane])
+  }
 
   for word in 0..sheet_words {
-    var bits = [no_lanes; 64]
-    for byte in 0..min(8, cell_count - 8 * word) {
-      for bit in 0..4 { bits[8 * byte + bit] = @solutions[8 * word + byte][bit] }
-      bits[8 * byte + clue_bit] = @clues[8 * word + byte]
+    invariant every lane in 0..sheets.size { @is_stored(lane, sheets[lane], word) }
+
+    var bits = @bits_of(word)
+    spec sliced = bits
+    lanes.unslice(edit bits)
+    for lane in 0..sheets.size {
+      invariant every other in 0..sheets.size {
+        @is_stored(other, sheets[other], word + Int(other < lane))
+      }
+
+      spec had = sheets[lane]
+      store_word(edit sheets[lane], word, lanes.word_for(bits, lane))
+      proof one_more_word(self, sliced, lanes.word_for(bits, lane), had, sheets[lane], word, lane)
+    }
+  }
+}
+
+// Returns the bits that are in this word of each sheet.
+inline fn Sliced.bits_of(self, word: Int) -> [Lanes; 64] {
+  require 0 <= word < sheet_words
+  claim every byte in 0..min(8, cell_count - 8 * word) {
+    has_byte(result, byte, @solutions[8 * word + byte], @clues[8 * word + byte])
+  }
+
+  claim every bit in 0..64 { bit % 8 <= clue_bit or result[bit] == no_lanes }
+
+  var bits = [no_lanes; 64]
+  for byte in 0..min(8, cell_count - 8 * word) {
+    invariant every done in 0..byte {
+      has_byte(bits, done, @solutions[8 * word + done], @clues[8 * word + done])
     }
 
-    lanes.unslice(edit bits, sheets.size, (lane, bytes) => sheets[lane].store_le64(8 * word, bytes))
+    invariant every bit in 0..64 { bit % 8 <= clue_bit or bits[bit] == no_lanes }
+
+    for bit in 0..4 { bits[8 * byte + bit] = @solutions[8 * word + byte][bit] }
+    bits[8 * byte + clue_bit] = @clues[8 * word + byte]
   }
+
+  bits
+}
+
+inline fn store_word(edit sheet: Sheet, word: Int, bytes: u64) {
+  require 0 <= word < sheet_words
+  claim every cell in 0..8 * word { sheet[cell] == (old sheet)[cell] }
+  claim every byte in 0..8 { sheet[8 * word + byte] == byte_of(bytes, byte) } by { cases byte }
+
+  sheet.store_le64(8 * word, bytes)
 }
 
 // Returns the lanes whose grids have all nine digits in every row, column and box.
 pub simd fn following_rules(grids: Grids) -> Lanes {
+  claim every lane: Lane {
+    if holds(result, lane) { is_solution(grid_in(grids, lane), no_givens) }
+  } by {
+    if holds(result, lane) { full_units_solve(grid_in(grids, lane)) }
+  }
+
   var following = all_lanes, in_column = [[no_lanes; 9]; 9]
   for band in 0..3 {
+    invariant every digit in 0..9 { are_seen(in_column[digit], grids, digit, 3 * band) }
+    invariant every lane: Lane {
+      if holds(following, lane) { fills_bands(grid_in(grids, lane), band, 0) }
+    }
+
     for digit in 0..9 {
-      var in_box = [no_lanes; 3]
-      for row in 0..3 {
-        var found = [no_lanes; 9], in_row = no_lanes
-        for column in 0..9 {
-          found[column] = equal_to(grids[27 * band + 9 * row + column], digit + 1)
-          in_column[digit][column] = either(in_column[digit][column], found[column])
-        }
-
-        for box in 0..3 {
-          in_third = any_of(found[3 * box], found[3 * box + 1], found[3 * box + 2])
-          in_box[box] = either(in_box[box], in_third)
-          in_row = either(in_row, in_third)
-        }
-
-        following = both(following, in_row)
+      invariant every other in 0..9 {
+        are_seen(in_column[other], grids, other, 3 * (band + Int(other < digit)))
       }
 
-      for box in 0..3 { following = both(following, in_box[box]) }
+      invariant every lane: Lane {
+        if holds(following, lane) { fills_bands(grid_in(grids, lane), band, digit) }
+      }
+
+      following = both(following, look_in_band(grids, band, digit, edit in_column[digit]))
     }
   }
 
   for digit in 0..9 {
-    for column in 0..9 { following = both(following, in_column[digit][column]) }
+    invariant every lane: Lane {
+      if holds(following, lane) {
+        fills_bands(grid_in(grids, lane), 3, 0)
+          and every done in 0..digit { fills_columns(grid_in(grids, lane), done) }
+      }
+    }
+
+    following = both(following, in_all(in_column[digit]))
+    prove every lane: Lane {
+      if holds(following, lane) { fills_columns(grid_in(grids, lane), digit) }
+    } by {
+      unfold are_seen(in_column[digit], grids, digit, 9)
+      unfold fills_columns(grid_in(grids, lane), digit)
+    }
   }
 
   following
+}
+
+// Returns the lanes where each row and box of the band has the digit, which counts from 0. Adds
+// those where each column has it to `in_column`.
+inline fn look_in_band(grids: Grids, band: Int, digit: Int, edit in_column: [Lanes; 9]) -> Lanes {
+  require 0 <= band < 3, 0 <= digit < 9
+  proved require are_seen(in_column, grids, digit, 3 * band)
+  claim are_seen(in_column, grids, digit, 3 * band + 3)
+  claim every lane: Lane {
+    if holds(result, lane) { fills_band(grid_in(grids, lane), digit, band) }
+  } by {
+    unfold fills_band(grid_in(grids, lane), digit, band)
+  }
+
+  top = look_in_row(grids, 3 * band, digit, edit in_column)
+  middle = look_in_row(grids, 3 * band + 1, digit, edit in_column)
+  bottom = look_in_row(grids, 3 * band + 2, digit, edit in_column)
+  var following = any_of(top[0], top[1], top[2])
+  following = both(following, any_of(middle[0], middle[1], middle[2]))
+  following = both(following, any_of(bottom[0], bottom[1], bottom[2]))
+  for box in 0..3 {
+    following = both(following, any_of(top[box], middle[box], bottom[box]))
+  }
+
+  following
+}
+
+// Returns the lanes where each third of the row has the digit.
+inline fn look_in_row(
+  grids: Grids,
+  row: Int,
+  digit: Int,
+  edit in_column: [Lanes; 9],
+) -> [Lanes; 3] {
+  require 0 <= row < 9, 0 <= digit < 9
+  proved require are_seen(in_column, grids, digit, row)
+  claim are_seen(in_column, grids, digit, row + 1)
+  claim every box in 0..3, lane in 0..lane_count {
+    holds(result[box], lane) == in_third(grid_in(grids, lane), digit, row, box)
+  } by {
+    unfold in_third(grid_in(grids, lane), digit, row, box)
+    cases box
+  }
+
+  var found = [no_lanes; 9], thirds = [no_lanes; 3]
+  for column in 0..9 {
+    invariant every later in column..9 { in_column[later] == (old in_column)[later] }
+    invariant every done in 0..column, lane in 0..lane_count {
+      holds(found[done], lane) == (grid_in(grids, lane)[9 * row + done] == digit + 1)
+        and holds(in_column[done], lane)
+          == (holds((old in_column)[done], lane) or holds(found[done], lane))
+    }
+
+    found[column] = equal_to(grids[9 * row + column], digit + 1)
+    in_column[column] = either(in_column[column], found[column])
+  }
+
+  proof unfold are_seen(old in_column, grids, digit, row)
+  proof unfold are_seen(in_column, grids, digit, row + 1)
+  for box in 0..3 {
+    thirds[box] = any_of(found[3 * box], found[3 * box + 1], found[3 * box + 2])
+  }
+
+  thirds
+}
+
+inline fn in_all(sets: [Lanes; 9]) -> Lanes {
+  claim every at in 0..9, lane in 0..lane_count { holds(sets[at], lane) or not holds(result, lane) }
+
+  var shared = all_lanes
+  for at in 0..9 {
+    invariant every done in 0..at, lane in 0..lane_count {
+      holds(sets[done], lane) or not holds(shared, lane)
+    }
+
+    shared = both(shared, sets[at])
+  }
+
+  shared
 }
