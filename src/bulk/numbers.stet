@@ -33,6 +33,23 @@ spec fn value_from(bits: [Lanes; capacity], lane: Lane, at: Int) -> Int {
 // A digit in each lane, whose base is from 1 to 9.
 pub data Digits { values: Nibbles, bases: Nibbles }
 
+// A lane's number that has these digits, from the least significant, and then those of `above`.
+pub spec fn folded(digits: [Digits], lane: Lane, above: Int) -> Int {
+  last = digits.last() else return above
+  folded(
+    digits[..digits.size - 1],
+    lane,
+    nibble(last.values, lane) + nibble(last.bases, lane) * above,
+  )
+}
+
+pub proof fn one_more_digit(digits: [Digits], last: Digits, lane: Lane, above: Int) {
+  claim folded(digits + [last], lane, above)
+    == folded(digits, lane, nibble(last.values, lane) + nibble(last.bases, lane) * above)
+
+  prove (digits + [last])[..digits.size] == digits
+}
+
 pub fn Numbers.new() -> Numbers { Numbers { bits: [no_lanes; capacity], width: 0 } }
 
 // Gives the first lanes these numbers, as low and high words.

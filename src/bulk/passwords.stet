@@ -1,13 +1,23 @@
 // Turns a batch of puzzles into the numbers that their passwords spell, and back, as
 // ../password.stet does for one.
+import ../deduction { no_givens, value_of_choices }
+import ../layout { Layout }
 import ../number { Number }
-import ../puzzle { cell_count }
-import ./boards { Choices }
-import ./lanes { Lanes, Nibbles, both, differing, either, has, is_empty, others, without }
+import ../password
+import ../puzzle { Grid, Puzzle, cell_count, is_solution }
+import ../words
+import ./boards { Choices, Filling, Nine, count_below }
+import ./lanes {
+  Lane, Lanes, Nibbles, both, differing, either, has, holds, is_empty, lane_count, nibble, others,
+  without,
+}
 import ./layouts
-import ./numbers { Digits, Numbers }
-import ./sheets { Cells, Sheet, Sliced }
+import ./numbers { Digits, Numbers, folded }
+import ./sheets { Cells, Grids, Sheet, Sliced, grid_in, is_sheet_of, layout_in }
+import ./spans { BoardLines }
 import ./spelling
+
+part proofs/passwords
 
 // A batch's passwords, back to back. Each of `ends` is just past one.
 pub type Spelled { pub readonly text: List<u8>, ends: List<Size> }
@@ -89,40 +99,152 @@ simd fn fold_choices(batch: [Sheet], edit chosen: Numbers) -> Lanes {
   packed
 }
 
+// Whether the sheet has a puzzle, and the text is that puzzle's password.
+pub spec fn is_unpacked(text: [u8], sheet: Sheet) -> Bool {
+  opaque
+
+  any original: Puzzle {
+    is_sheet_of(sheet, original) and password.is_password_of(text, original)
+  }
+}
+
 // Fills in a sheet for each password, and returns the lanes of those that were good. As in
 // `pack`, one with too many choices is left out.
 pub simd fn unpack(heard: [[u8]], edit batch: [Sheet]) -> Lanes {
-  require batch.size == heard.size
+  require batch.size == heard.size <= lane_count
+  claim never panics
+  claim terminates
+  claim every lane in 0..heard.size {
+    if holds(result, lane) { is_unpacked(heard[lane], batch[lane]) }
+  }
 
   var found = Sliced.new(), chosen = Numbers.new()
-  filling = read_numbers(heard, edit found.clues, edit chosen)
-  if is_empty(filling) { return filling }
+  readable = read_numbers(heard, edit found.clues, edit chosen)
+  if is_empty(readable) { return readable }
 
-  boards.fill(filling, found.clues, edit found.solutions, choices => {
-    choices.at(chosen.pop(bases_of(choices)))
-  })
-
+  spec choices = chosen
+  solved = make_choices(readable, found.clues, edit chosen, edit found.solutions)
   found.store(edit batch)
-  without(both(filling, sheets.following_rules(found.solutions)), chosen.nonzero())
+  prove every lane in 0..heard.size {
+    if holds(solved, lane) { is_unpacked(heard[lane], batch[lane]) }
+  } by {
+    if holds(solved, lane) {
+      lane_is_unpacked(heard[lane], batch[lane], found, choices.value(lane), lane)
+    }
+  }
+
+  solved
+}
+
+// Makes the choices that are in the numbers. Returns the lanes where those were a solution's.
+inline fn make_choices(
+  filling: Lanes,
+  clues: Cells,
+  edit chosen: Numbers,
+  edit solutions: Grids,
+) -> Lanes {
+  claim every lane: Lane {
+    if holds(result, lane) {
+      holds(filling, lane) and are_choices_of((old chosen).value(lane), clues, solutions, lane)
+    }
+  }
+
+  var work = Filling.new(filling)
+  spec var digits = List<Digits>()
+  proof all_start(work, filling, clues)
+  loop {
+    invariant are_on_course(work, filling, clues, digits)
+    invariant every lane: Lane {
+      if holds(filling, lane) {
+        (old chosen).value(lane) == folded(digits, lane, chosen.value(lane))
+      }
+    }
+
+    decreases work.sweeps_left
+
+    spec before = work
+    is_asked = work.next_choices(clues)
+    proof all_deduce(before, work, filling, clues, digits)
+    if not is_asked { break }
+
+    spec (stalled, had) = (work, chosen)
+    bases = bases_of(work.choices)
+    ranks = chosen.pop(bases)
+    picked = work.choices.at(ranks)
+    spec digit = Digits { values: ranks, bases }
+    prove every lane: Lane {
+      is_picked(work.choices, picked, digit, lane)
+        and had.value(lane) == nibble(ranks, lane) + nibble(bases, lane) * chosen.value(lane)
+    } by {
+      base_is_positive(work.choices, work.board(lane), layout_in(clues, lane), bases, lane)
+      rank_picks(work.choices, picked, digit, lane)
+    }
+
+    work.decide(picked)
+    proof all_decide(stalled, work, filling, clues, digits, picked, digit)
+    prove every lane: Lane {
+      folded(digits + [digit], lane, chosen.value(lane)) == folded(digits, lane, had.value(lane))
+    } by {
+      numbers.one_more_digit(digits, digit, lane, chosen.value(lane))
+    }
+
+    spec digits = digits + [digit]
+  }
+
+  work.read_grids(edit solutions)
+  solved = without(
+    both(filling, sheets.following_rules(solutions)),
+    either(work.unfinished, chosen.nonzero()),
+  )
+  prove every lane: Lane {
+    if holds(solved, lane) {
+      are_choices_of(folded(digits, lane, 0), clues, solutions, lane)
+    }
+  } by {
+    if holds(solved, lane) { lane_ends(work, filling, clues, digits, solutions, lane) }
+  }
+
+  solved
 }
 
 // Splits each password's number into its layout and its choices. Returns the lanes that have those.
 simd fn read_numbers(heard: [[u8]], edit clues: Cells, edit chosen: Numbers) -> Lanes {
+  require heard.size <= lane_count
+  claim every lane in 0..heard.size {
+    if holds(result, lane) {
+      spells(heard[lane], layout.value_with(layout_in(clues, lane), chosen.value(lane)))
+    }
+  }
+
   var wholes = List.filled(heard.size, Number.new()), readable = lanes.no_lanes
-  for lane, password in heard {
-    wholes[lane] = spelling.read(password) else continue
+  for lane, text in heard {
+    invariant wholes.size == heard.size
+    invariant every other in 0..heard.size {
+      if holds(readable, other) { other < lane and spells(heard[other], wholes[other].value()) }
+    }
+
+    wholes[lane] = spelling.read(text) else continue
+    proof unfold spells(text, wholes[lane].value())
     lanes.toggle(edit readable, lane)
   }
 
   if is_empty(readable) { return readable }
   layouts.read(edit wholes, edit clues)
 
-  // A number that's too large isn't 0, so its lane was readable until now.
+  spec spelled = readable
   var choices = List.filled(heard.size, (u64(0), u64(0)))
   for lane, whole in wholes {
+    invariant choices.size == heard.size
+    invariant every other in 0..heard.size { holds(spelled, other) or not holds(readable, other) }
+    invariant every done in 0..lane {
+      if holds(readable, done) {
+        wholes[done].value() == Int(choices[done].0) + (Int(choices[done].1) << 64)
+      }
+    }
+
     match whole.two_words() {
-      some(words) => choices[lane] = words
-      none => lanes.toggle(edit readable, lane)
+      some(halves) => choices[lane] = halves
+      none => lanes.remove(edit readable, lane)
     }
   }
 
@@ -132,6 +254,10 @@ simd fn read_numbers(heard: [[u8]], edit clues: Cells, edit chosen: Numbers) -> 
 
 // A lane that isn't asked has the base 1, which leaves its number as it is.
 inline fn bases_of(choices: Choices) -> Nibbles {
+  claim every lane: Lane { is_base(choices, result, lane) } by {
+    unfold is_base(choices, result, lane)
+  }
+
   var bases = choices.sizes()
   bases[0] = either(bases[0], others(choices.asked))
   bases

@@ -1,5 +1,4 @@
 import ../examples { mixed_puzzles }
-import ../password
 
 // The answers would be right even if every puzzle were left to the plain version.
 test "every correct puzzle is packed in bulk, and a blank sheet isn't" {
