@@ -4,16 +4,19 @@
 // converted by itself, so the plain version gives every refusal and its reason.
 import ./bulk/lanes { lane_count }
 import ./bulk/passwords
-import ./bulk/sheets
+import ./bulk/sheets { Sheet, is_sheet_of }
 import ./lines { Answers }
 import ./password
-import ./puzzle
+import ./puzzle { Puzzle }
+import ./spacing
 
 pub const batch_size = lane_count
 
 // A batch takes about as long however few of its lanes are in use, so fewer lines than this are
 // quicker one at a time.
 const smallest_batch = 12
+
+fn suits_bulk(batch: [[u8]]) -> Bool { smallest_batch <= batch.size <= batch_size }
 
 pub fn pack_one(line: [u8]) -> Text { password.pack(puzzle.parse(line)) }
 
@@ -52,33 +55,62 @@ pub fn pack(batch: [[u8]], take room: List<u8> = []) -> Answers {
   answers
 }
 
+fn add_unpacked(edit answers: Answers, index: Int, line: [u8], is_drawn: Bool) {
+  claim every original: Puzzle {
+    if password.is_password_of(line, original) {
+      answers.has_added(old answers, text_of(original, is_drawn))
+    }
+  }
+
+  proof spacing.trimming_keeps_words(line)
+  answers.add(index, line, text => unpack_one(text, is_drawn))
+}
+
+spec fn text_of(original: Puzzle, is_drawn: Bool) -> [u8] {
+  if is_drawn { original.drawing() } else { puzzle.line_of(original) }
+}
+
 fn unpack_singly(batch: [[u8]], is_drawn: Bool) -> Answers {
-  lines.answer_each(batch, line => unpack_one(line, is_drawn))
+  claim never panics
+  claim terminates
+
+  var answers = Answers {}
+  for index, line in batch { add_unpacked(edit answers, index, line, is_drawn) }
+  answers
 }
 
 pub fn unpack(batch: [[u8]], is_drawn: Bool, take room: List<u8> = []) -> Answers {
-  require batch.size <= batch_size
-  tested claim same as unpack_singly
+  claim same as unpack_singly
 
-  if batch.size < smallest_batch { return unpack_singly(batch, is_drawn) }
+  if not suits_bulk(batch) { return unpack_singly(batch, is_drawn) }
 
   var found = List.filled(batch.size, sheets.blank), answers = Answers.reusing(room)
   unpacked = passwords.unpack(batch, edit found)
   answers.text.reserve_exact(batch.size * (sheets.line_size + 1))
-  for index, sheet in found {
-    if not lanes.has(unpacked, index) {
-      answers.add(index, batch[index], line => unpack_one(line, is_drawn))
-    } else if is_drawn {
-      drawn = sheets.puzzle_of(sheet) catch _ {
-        panic("a sheet that breaks the rules was accepted")
-      }
+  for index, line in batch {
+    invariant answers == unpack_singly.after(index).answers
 
-      answers.text.extend(drawn.drawing())
-      answers.text.push('\n')
+    if lanes.has(unpacked, index) {
+      proof unfold passwords.is_unpacked(line, found[index])
+      add_sheet(edit answers, found[index], is_drawn)
     } else {
-      sheets.write(sheet, edit answers.text)
+      add_unpacked(edit answers, index, line, is_drawn)
     }
   }
 
   answers
+}
+
+inline fn add_sheet(edit answers: Answers, sheet: Sheet, is_drawn: Bool) {
+  claim every original: Puzzle {
+    if is_sheet_of(sheet, original) { answers.has_added(old answers, text_of(original, is_drawn)) }
+  }
+
+  if is_drawn {
+    drawn = sheets.puzzle_of(sheet) catch _ { panic("a sheet that breaks the rules was accepted") }
+    answers.text.extend(drawn.drawing())
+    answers.text.push('\n')
+  } else {
+    sheets.write(sheet, edit answers.text)
+  }
 }

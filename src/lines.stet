@@ -17,6 +17,11 @@ pub fn Answers.reusing(take room: List<u8>) -> Answers {
   Answers { text: room }
 }
 
+// Whether these are the earlier answers and then one more line, which wasn't refused.
+pub spec fn Answers.has_added(self, earlier: Answers, line: [u8]) -> Bool {
+  @text == earlier.text + line + ['\n'] and @refusals == earlier.refusals
+}
+
 // Adds the answer to one line. A line that's blank or refused gets a blank line, so that the output
 // lines up with the input.
 pub fn Answers.add<E: Shown>(
