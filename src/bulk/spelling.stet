@@ -15,33 +15,101 @@ const group_base = word_count * word_count * word_count * word_count
 const most_words = 28
 
 // A password's words, and then zeros.
-type Heard = [u32; most_words]
+type Spoken = [u32; most_words]
 
 // A word's five letters, and the space after them.
 pub const word_size = 6
 
 // Adds the password for this number.
 pub fn write(whole: Number, edit text: List<u8>) {
-  var spoken = [u32(0); most_words], count = 0, left = copy whole
+  claim never panics
+  claim terminates
+  claim text == old text + words.spelling_of(words_for(whole.value()))
+
+  var spoken = [u32(0); most_words]
+  count = split(whole, edit spoken)
+  spec said = as_words(spoken, count)
+  check_word = (-weighted_sum(spoken, count + 1)).floor_mod(word_count)
+  proof check_word_follows(said, as_words(spoken, count + 1), check_word)
+  spoken[count] = u32(check_word)
+  prove as_words(spoken, count + 1) == said + [check_word]
+  write_words(spoken, count + 1, edit text)
+}
+
+// Finds the number's words, and returns how many there are.
+inline fn split(whole: Number, edit spoken: Spoken) -> Int {
+  proved require has_words(spoken, 0)
+  claim result < most_words
+    and has_words(spoken, result)
+    and as_words(spoken, result) == words.words_of(whole.value())
+
+  spec said = words.words_of(whole.value())
+  proof words.has_few_words(whole.value())
+  var count = 0, left = copy whole
   while not left.is_zero() {
+    invariant 0 <= count <= most_words
+      and count % group_size == 0
+      and has_rest(left.value(), said, count)
+    invariant every at in 0..most_words {
+      spoken[at] == if at < count { word_at(said, at) } else { 0 }
+    }
+
+    decreases most_words - count
+
+    spec had = left.value()
     group = u64(left.pop(group_base))
     (low, high) = (u32(group % (word_count * word_count)), u32(group / (word_count * word_count)))
+    proof group_has_words(said, count, had, low, high, left.value())
     (spoken[count], spoken[count + 1]) = (low % word_count, low / word_count)
     (spoken[count + 2], spoken[count + 3]) = (high % word_count, high / word_count)
     count += group_size
   }
 
-  while count > 0 and spoken[count - 1] == 0 { count -= 1 }
+  prove said.size <= count by { unfold has_rest(0, said, count) }
+  while count > 0 and spoken[count - 1] == 0 {
+    invariant said.size <= count <= most_words
 
-  // Each word is stored as eight bytes, and the next one overwrites the last two.
-  var letters = [u8(0); word_size * most_words + 2], value = weights[count + 1]
-  for at, word in spoken[..count] {
-    letters.store_le64(word_size * at, spelling_of(word))
-    value += Int(word) * weights[count - at]
+    count -= 1
   }
 
-  letters.store_le64(word_size * count, spelling_of(u32((-value).floor_mod(word_count))))
-  text.extend(letters[..word_size * (count + 1) - 1])
+  prove count == said.size
+  count
+}
+
+inline fn write_words(spoken: Spoken, count: Int, edit text: List<u8>) {
+  proved require count > 0, has_words(spoken, count)
+  claim text == old text + words.spelling_of(as_words(spoken, count))
+
+  var letters = [u8(0); word_size * most_words + 2]
+  for at in 0..count {
+    invariant every i in 0..word_size * at { letters[i] == letter(spoken[i / 6], i % 6) }
+
+    store_word(spoken[at], word_size * at, edit letters)
+  }
+
+  prove every i in 0..word_size * count - 1 {
+    letters[i] == words.spelling_of(as_words(spoken, count))[i]
+  } by {
+    prove spoken[i / 6] == as_words(spoken, count)[i / 6]
+    unfold letter(spoken[i / 6], i % 6)
+  }
+
+  prove letters[..word_size * count - 1] == words.spelling_of(as_words(spoken, count))
+  text.extend(letters[..word_size * count - 1])
+}
+
+// A word is stored as eight bytes, and the next one overwrites the last two.
+inline fn store_word(word: u32, start: Int, edit letters: [u8]) {
+  require word < word_count, 0 <= start <= letters.size - 8
+  claim every at in 0..start { letters[at] == (old letters)[at] }
+  claim every at in start..start + word_size { letters[at] == letter(word, at - start) }
+
+  bytes = spelling_of(word)
+  letters.store_le64(start, bytes)
+  prove every at in 0..word_size { letters[start + at] == byte_of(bytes, at) } by { cases at }
+  prove every at in start..start + word_size { letters[at] == letter(word, at - start) } by {
+    prove letters[start + (at - start)] == byte_of(bytes, at - start)
+  }
 }
 
 // Returns the number that a password spells, or none if the plain version wouldn't get that far.
@@ -65,7 +133,7 @@ pub fn read(line: [u8]) -> Number? {
   number_of(heard, count - 1)
 }
 
-inline fn weighted_sum(heard: Heard, count: Int) -> Int {
+inline fn weighted_sum(heard: Spoken, count: Int) -> Int {
   proved require has_words(heard, count)
   claim 0 <= result < 1 << 40 and result % word_count == checksum.value_of(as_words(heard, count))
 
@@ -83,7 +151,7 @@ inline fn weighted_sum(heard: Heard, count: Int) -> Int {
   sum
 }
 
-inline fn number_of(heard: Heard, count: Int) -> Number? {
+inline fn number_of(heard: Spoken, count: Int) -> Number? {
   proved require has_words(heard, count)
   claim if result is some(whole) { whole.value() == words.value_of(as_words(heard, count)) }
 
@@ -100,7 +168,7 @@ inline fn number_of(heard: Heard, count: Int) -> Number? {
   whole
 }
 
-inline fn group_at(heard: Heard, start: Int) -> Int {
+inline fn group_at(heard: Spoken, start: Int) -> Int {
   proved require 0 <= start <= most_words - group_size, every word in heard { word < word_count }
   claim 0 <= result < group_base
   claim value_from(heard, start) == result + group_base * value_from(heard, start + group_size) by {
@@ -113,7 +181,7 @@ inline fn group_at(heard: Heard, start: Int) -> Int {
 }
 
 // Returns how many words there are, if there's one space between each and the next.
-inline fn read_evenly_spaced(text: [u8], edit heard: Heard) -> Int? {
+inline fn read_evenly_spaced(text: [u8], edit heard: Spoken) -> Int? {
   proved require has_words(heard, 0)
   claim if result is some(count) {
     has_words(heard, count) and words_in(text) == as_words(heard, count)
@@ -146,7 +214,7 @@ inline fn read_evenly_spaced(text: [u8], edit heard: Heard) -> Int? {
   count
 }
 
-fn read_any_spacing(text: [u8], edit heard: Heard) -> Int? {
+fn read_any_spacing(text: [u8], edit heard: Spoken) -> Int? {
   claim if result is some(count) {
     has_words(heard, count) and words_in(text) == as_words(heard, count)
   }
@@ -208,7 +276,14 @@ const head_count = 12 * 4 * 12
 const heads = List.filled_by(head_count, head => spelled(head, 0, 3))
 const tails = List.filled_by(4 * 12, tail => spelled(tail, 3, 5) | (u64(' ') << 40))
 
-inline fn spelling_of(word: u32) -> u64 { heads[word % head_count] | tails[word / head_count] }
+inline fn spelling_of(word: u32) -> u64 {
+  require word < word_count
+  claim every at in 0..word_size { byte_of(result, at) == letter(word, at) } by {
+    tables_spell(word, at)
+  }
+
+  heads[word % head_count] | tails[word / head_count]
+}
 
 // Returns the letters from one position of a word up to another, each in its own byte.
 fn spelled(part: Int, from: Int, to: Int) -> u64 {
