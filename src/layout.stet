@@ -44,7 +44,7 @@ pub spec fn singles_of(layout: Layout) -> [Bool] {
 }
 
 // A bit for each of the first pairs that has one clue, which is set if that's in its first cell.
-spec fn sides_below(layout: Layout, count: Int) -> Int {
+pub spec fn sides_below(layout: Layout, count: Int) -> Int {
   require 0 <= count <= pair_count
   claim 0 <= result < 1 << size_of(singles_of(layout)[..count])
 
@@ -55,7 +55,7 @@ spec fn sides_below(layout: Layout, count: Int) -> Int {
 }
 
 // For each of the first pairs that doesn't have one clue, whether it has two.
-spec fn doubles_below(layout: Layout, count: Int) -> [Bool] {
+pub spec fn doubles_below(layout: Layout, count: Int) -> [Bool] {
   require 0 <= count <= pair_count
   claim result.size == count - size_of(singles_of(layout)[..count])
 

@@ -1,53 +1,145 @@
 // The digits of ../layout.stet, worked out on bit masks.
 import masks
-import ../layout { Layout, binomials, center, pair_count, rank_of, size_of, ways }
+import ../layout {
+  Layout, binomials, center, doubles_below, pair_count, rank_of, sides_below, singles_of, size_of,
+  ways,
+}
 import ../number { Digit, Number }
 import ../puzzle { cell_count }
 import ./lanes { Lane, holds, lane_count }
-import ./sheets { Cells, Sheet, clue_flag, layout_in }
+import ./sheets { Cells, Sheet, clue_flag, layout_in, layout_of }
 
 part proofs/layouts
 
 const all_pairs: u64 = (1 << pair_count) - 1
 
+// Whether the two digits come to the same as the layout's, in any number.
+pub spec fn are_joined(first: Digit, second: Digit, is_clue: Layout) -> Bool {
+  opaque
+
+  every above: Number {
+    layout.value_with(is_clue, above.value())
+      == (above.value() * second.base + second.value) * first.base + first.value
+  }
+}
+
 // Returns the layout's digits joined into two, of which the first is the less significant.
 pub simd fn digits_of(sheet: Sheet) -> (Digit, Digit) {
+  claim never panics
+  claim terminates
+  claim are_joined(result.0, result.1, layout_of(sheet))
+
   // Bit n of each is for a cell of pair n.
-  near = masks.bitmask_x64(k => sheet[k] >= clue_flag) & all_pairs
-  far = masks.bitmask_x64(k => sheet[cell_count - 64 + k] >= clue_flag).reverse_bits() & all_pairs
-  has_one = near ^ far
+  near = all_pairs_of(masks.bitmask_x64(k => sheet[k] >= clue_flag))
+  far = all_pairs_of(reversed(masks.bitmask_x64(k => sheet[cell_count - 64 + k] >= clue_flag)))
+  spec is_clue = layout_of(sheet)
+  prove every pair in 0..64 { has_bit(near, pair) == (pair < pair_count and is_clue[pair]) }
+  prove every pair in 0..64 {
+    has_bit(far, pair) == (pair < pair_count and is_clue[cell_count - 1 - pair])
+  }
 
-  var singles = 0, single_rank = 0, sides = u64(0), left = has_one
+  proof masks_have_pairs(near, far, is_clue)
+  (singles, sides) = rank_singles(near ^ far, near, proof_only(is_clue))
+  doubles = rank_doubles(near ^ far, near & far, proof_only(is_clue))
+  joined(singles, sides, doubles, sheet[center] >= clue_flag, proof_only(is_clue))
+}
+
+inline fn all_pairs_of(cells: u64) -> u64 {
+  claim every bit in 0..64 {
+    has_bit(result, bit) == (bit < pair_count and has_bit(cells, bit))
+  } by bits
+
+  cells & all_pairs
+}
+
+inline fn reversed(cells: u64) -> u64 {
+  claim every bit in 0..64 { has_bit(result, bit) == has_bit(cells, 63 - bit) } by bits
+
+  cells.reverse_bits()
+}
+
+// Returns the pairs that have one clue, and their sides.
+inline fn rank_singles(has_one: u64, near: u64, is_clue: ProofOnly<Layout>) -> (Ranked, Int) {
+  proved require has_singles(has_one, is_clue),
+    every pair in 0..pair_count { has_bit(near, pair) == is_clue[pair] }
+  claim are_singles(result.0.count, result.0.rank, result.1, is_clue, pair_count)
+
+  var count = 0, rank = 0, sides = 0, left = has_one
+  proof singles_start(has_one, is_clue)
   while left != 0 {
+    invariant is_rest(left, has_one) and are_singles(count, rank, sides, is_clue, lowest(left))
+    decreases pair_count - lowest(left)
+
     pair = left.trailing_zeros()
-    sides |= ((near >> pair) & 1) << singles
-    singles += 1
-    single_rank += binomials[pair][singles]
+    proof singles_go_on(count, rank, sides, left, has_one, is_clue)
+    proof one_more_shift(near, pair)
+    sides += Int((near >> pair) & 1) << count
+    count += 1
+    rank += binomials[pair][count]
     left &= left - 1
   }
 
-  var doubles = 0, double_rank = 0
-  left = near & far
+  (Ranked { count, rank }, sides)
+}
+
+// The pairs with two clues are numbered among those that don't have one.
+inline fn rank_doubles(has_one: u64, has_two: u64, is_clue: ProofOnly<Layout>) -> Ranked {
+  proved require has_singles(has_one, is_clue), has_doubles(has_two, is_clue)
+  claim are_doubles(result.count, result.rank, is_clue, pair_count)
+
+  var count = 0, rank = 0, left = has_two
+  proof doubles_start(has_two, is_clue)
   while left != 0 {
-    // These are numbered among the pairs that don't have one clue.
+    invariant is_rest(left, has_two) and are_doubles(count, rank, is_clue, lowest(left))
+    decreases pair_count - lowest(left)
+
+    proof doubles_go_on(count, rank, left, has_one, has_two, is_clue)
     item = left.trailing_zeros() - (has_one & (left ^ (left - 1))).count_ones()
-    doubles += 1
-    double_rank += binomials[item][doubles]
+    count += 1
+    rank += binomials[item][count]
     left &= left - 1
   }
 
-  rest = pair_count - singles
-  upper = double_rank + binomials[rest][doubles] * Int(sheet[center] >= clue_flag)
-  (
-    Digit {
-      value: singles + (pair_count + 1) * single_rank,
-      base: (pair_count + 1) * binomials[pair_count][singles],
-    },
-    Digit {
-      value: Int(sides) + ((doubles + (rest + 1) * upper) << singles),
-      base: ((rest + 1) * binomials[rest][doubles] * 2) << singles,
-    },
+  Ranked { count, rank }
+}
+
+inline fn joined(
+  singles: Ranked,
+  sides: Int,
+  doubles: Ranked,
+  is_center: Bool,
+  is_clue: ProofOnly<Layout>,
+) -> (Digit, Digit) {
+  proved require are_singles(singles.count, singles.rank, sides, is_clue, pair_count)
+  proved require are_doubles(doubles.count, doubles.rank, is_clue, pair_count),
+    is_center == is_clue[center]
+  claim are_joined(result.0, result.1, is_clue)
+
+  proof parts_fit(singles, sides, doubles, is_clue)
+  rest = pair_count - singles.count
+  double_ways = binomials[rest][doubles.count]
+  upper = Digit {
+    value: doubles.rank + if is_center { double_ways } else { 0 },
+    base: 2 * double_ways,
+  }
+
+  proof second_digit_fits(singles.count, doubles.count)
+  middle = join(Digit { value: doubles.count, base: rest + 1 }, upper)
+  second = join(Digit { value: sides, base: 1 << singles.count }, middle)
+  first = join(
+    Digit { value: singles.count, base: pair_count + 1 },
+    Digit { value: singles.rank, base: binomials[pair_count][singles.count] },
   )
+  proof parts_join(singles, sides, doubles, upper, middle, first, second, is_clue)
+  (first, second)
+}
+
+inline fn join(low: Digit, high: Digit) -> Digit {
+  proved require low.base * high.base < 1 << 62
+  claim result.value == low.value + low.base * high.value and result.base == low.base * high.base
+
+  proof layout.stays_below(low.value, low.base, low.base, high.value, high.base)
+  Digit { value: low.value + low.base * high.value, base: low.base * high.base }
 }
 
 // Takes the layout's digits off each number, and marks the clues in its lane.

@@ -35,6 +35,16 @@ pub spec fn is_sheet_of(sheet: Sheet, original: Puzzle) -> Bool {
   }
 }
 
+pub spec fn layout_of(sheet: Sheet) -> Layout {
+  opaque
+
+  claim every cell in 0..cell_count { result[cell] == (sheet[cell] >= clue_flag) }
+
+  var is_clue = [false; cell_count]
+  for cell in 0..cell_count { is_clue[cell] = sheet[cell] >= clue_flag }
+  is_clue
+}
+
 // Whether each cell has only a digit and the flag.
 pub spec fn is_tidy(sheet: Sheet) -> Bool {
   opaque

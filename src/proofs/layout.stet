@@ -32,7 +32,22 @@ pub proof fn sizes_add_up(is_member: [Bool], at: Int) {
   claim 0 <= size_of(is_member) - size_of(is_member[..at + 1]) < is_member.size - at
 }
 
-proof fn rank_fits(is_member: [Bool], items: Int, members: Int, rank: Int) {
+pub proof fn one_more_item(is_member: [Bool], is_in: Bool, items: Int, members: Int) {
+  claim rank_of(is_member + [is_in], items, members)
+    == rank_of(is_member, items, members)
+      + if is_in {
+        ways(items + is_member.size, members + size_of(is_member) + 1)
+      } else {
+        0
+      }
+
+  if is_member.size > 0 {
+    prove (is_member + [is_in])[1..] == is_member[1..] + [is_in]
+    one_more_item(is_member[1..], is_in, items + 1, members + Int(is_member[0]))
+  }
+}
+
+pub proof fn rank_fits(is_member: [Bool], items: Int, members: Int, rank: Int) {
   require 0 <= members <= items, items + is_member.size <= pair_count, rank < ways(items, members)
   claim rank + rank_of(is_member, items, members)
     < ways(items + is_member.size, members + size_of(is_member))

@@ -412,3 +412,460 @@ proof fn masks_make_layout(
 
   layout.is_made_of(is_clue, ones, sides, twos, above)
 }
+
+// Going through a mask's pairs
+
+spec fn lowest(mask: u64) -> Int { min(mask.trailing_zeros(), pair_count) }
+
+// Whether `left` is the mask's pairs from one of them on.
+spec fn is_rest(left: u64, mask: u64) -> Bool {
+  opaque
+
+  every bit in 0..64 {
+    has_bit(left, bit) == (lowest(left) <= bit < pair_count and has_bit(mask, bit))
+  }
+}
+
+proof fn lowest_is_first(mask: u64, bit: Int) {
+  require 0 <= bit < 64
+  claim if bit <= mask.trailing_zeros() {
+    has_bit(mask, bit) == (bit == mask.trailing_zeros())
+  } by bits
+
+  claim if mask != 0 {
+    has_bit(mask & (mask - 1), bit) == (has_bit(mask, bit) and bit != mask.trailing_zeros())
+  } by bits
+}
+
+proof fn rest_starts(mask: u64) {
+  require every bit in pair_count..64 { not has_bit(mask, bit) }
+  claim is_rest(mask, mask) and every bit in 0..lowest(mask) { not has_bit(mask, bit) }
+
+  prove every bit in 0..lowest(mask) { not has_bit(mask, bit) } by { lowest_is_first(mask, bit) }
+
+  unfold is_rest(mask, mask)
+}
+
+proof fn rest_goes_on(left: u64, mask: u64, less: u64) {
+  spec pair = left.trailing_zeros()
+
+  require is_rest(left, mask), left != 0, less == left & (left - 1)
+
+  claim pair < lowest(less) and has_bit(mask, pair) and is_rest(less, mask)
+  claim every bit in pair + 1..lowest(less) { not has_bit(mask, bit) }
+
+  unfold is_rest(left, mask)
+  lowest_is_first(left, pair)
+  prove pair < pair_count and has_bit(mask, pair)
+  prove every bit in 0..64 {
+    has_bit(less, bit) == (pair < bit < pair_count and has_bit(mask, bit))
+  } by {
+    lowest_is_first(left, bit)
+  }
+
+  prove every bit in 0..lowest(less) { not has_bit(less, bit) } by { lowest_is_first(less, bit) }
+  prove pair < lowest(less) by { lowest_is_first(less, lowest(less)) }
+  unfold is_rest(less, mask)
+}
+
+// Ranking the pairs
+
+spec fn has_singles(mask: u64, is_clue: Layout) -> Bool {
+  opaque
+
+  every pair in 0..64 {
+    has_bit(mask, pair) == (pair < pair_count and singles_of(is_clue)[pair])
+  }
+}
+
+spec fn has_doubles(mask: u64, is_clue: Layout) -> Bool {
+  opaque
+
+  every pair in 0..64 {
+    has_bit(mask, pair) == (pair < pair_count and is_clue[pair] and not singles_of(is_clue)[pair])
+  }
+}
+
+proof fn masks_have_pairs(near: u64, far: u64, is_clue: Layout) {
+  require every pair in 0..64 { has_bit(near, pair) == (pair < pair_count and is_clue[pair]) }
+  require every pair in 0..64 {
+    has_bit(far, pair) == (pair < pair_count and is_clue[cell_count - 1 - pair])
+  }
+
+  claim has_singles(near ^ far, is_clue) and has_doubles(near & far, is_clue)
+
+  prove every pair in 0..64 {
+    has_bit(near ^ far, pair) == (has_bit(near, pair) != has_bit(far, pair))
+      and has_bit(near & far, pair) == (has_bit(near, pair) and has_bit(far, pair))
+  } by bits
+
+  unfold has_singles(near ^ far, is_clue)
+  unfold has_doubles(near & far, is_clue)
+}
+
+// Whether these are the digits of the first pairs that have one clue.
+spec fn are_singles(count: Int, rank: Int, sides: Int, is_clue: Layout, pairs: Int) -> Bool {
+  opaque
+
+  require 0 <= pairs <= pair_count
+
+  count == size_of(singles_of(is_clue)[..pairs])
+    and rank == rank_of(singles_of(is_clue)[..pairs], 0, 0)
+    and sides == sides_below(is_clue, pairs)
+}
+
+spec fn are_doubles(count: Int, rank: Int, is_clue: Layout, pairs: Int) -> Bool {
+  opaque
+
+  require 0 <= pairs <= pair_count
+
+  count == size_of(doubles_below(is_clue, pairs))
+    and rank == rank_of(doubles_below(is_clue, pairs), 0, 0)
+}
+
+proof fn subset_fits(is_member: [Bool]) {
+  require is_member.size <= pair_count
+  claim 0 <= size_of(is_member) <= is_member.size
+    and 0 <= rank_of(is_member, 0, 0) < ways(is_member.size, size_of(is_member)) < 1 << 38
+
+  layout.pascals_rule(0, 0)
+  layout.pascals_rule(is_member.size, size_of(is_member))
+  layout.rank_fits(is_member, 0, 0, 0)
+}
+
+proof fn one_more_single(count: Int, rank: Int, sides: Int, is_clue: Layout, pair: Int) {
+  require 0 <= pair < pair_count, are_singles(count, rank, sides, is_clue, pair)
+  claim 0 <= count <= pair and 0 <= rank < 1 << 38 and 0 <= sides < 1 << pair_count
+  claim if singles_of(is_clue)[pair] {
+    are_singles(
+      count + 1,
+      rank + ways(pair, count + 1),
+      sides + (Int(is_clue[pair]) << count),
+      is_clue,
+      pair + 1,
+    )
+  } else {
+    are_singles(count, rank, sides, is_clue, pair + 1)
+  }
+
+  all = singles_of(is_clue)
+  unfold are_singles(count, rank, sides, is_clue, pair)
+  subset_fits(all[..pair])
+  layout.sizes_add_up(all, pair)
+  prove all[..pair + 1] == all[..pair] + [all[pair]]
+  layout.one_more_item(all[..pair], all[pair], 0, 0)
+  unfold sides_below(is_clue, pair + 1)
+  unfold are_singles(count, rank, sides, is_clue, pair + 1)
+  unfold are_singles(
+    count + 1,
+    rank + ways(pair, count + 1),
+    sides + (Int(is_clue[pair]) << count),
+    is_clue,
+    pair + 1,
+  )
+}
+
+proof fn singles_skip(
+  count: Int,
+  rank: Int,
+  sides: Int,
+  has_one: u64,
+  is_clue: Layout,
+  from: Int,
+  to: Int,
+) {
+  require 0 <= from <= to <= pair_count,
+    are_singles(count, rank, sides, is_clue, from),
+    has_singles(has_one, is_clue)
+  require every pair in from..to { not has_bit(has_one, pair) }
+  decreases to - from
+  claim are_singles(count, rank, sides, is_clue, to)
+
+  if from < to {
+    prove not singles_of(is_clue)[from] by {
+      unfold has_singles(has_one, is_clue)
+      prove not has_bit(has_one, from)
+    }
+
+    one_more_single(count, rank, sides, is_clue, from)
+    singles_skip(count, rank, sides, has_one, is_clue, from + 1, to)
+  }
+}
+
+proof fn singles_start(has_one: u64, is_clue: Layout) {
+  require has_singles(has_one, is_clue)
+  claim is_rest(has_one, has_one) and are_singles(0, 0, 0, is_clue, lowest(has_one))
+
+  unfold has_singles(has_one, is_clue)
+  rest_starts(has_one)
+  unfold are_singles(0, 0, 0, is_clue, 0)
+  singles_skip(0, 0, 0, has_one, is_clue, 0, lowest(has_one))
+}
+
+proof fn singles_go_on(
+  count: Int,
+  rank: Int,
+  sides: Int,
+  left: u64,
+  has_one: u64,
+  is_clue: Layout,
+) {
+  spec pair = left.trailing_zeros()
+
+  require left != 0,
+    is_rest(left, has_one),
+    has_singles(has_one, is_clue),
+    are_singles(count, rank, sides, is_clue, lowest(left))
+
+  claim 0 <= count <= pair < lowest(left & (left - 1)) and is_rest(left & (left - 1), has_one)
+  claim 0 <= rank < 1 << 38 and 0 <= sides < 1 << pair_count
+  claim are_singles(
+    count + 1,
+    rank + binomials[pair][count + 1],
+    sides + (Int(is_clue[pair]) << count),
+    is_clue,
+    lowest(left & (left - 1)),
+  )
+
+  rest_goes_on(left, has_one, left & (left - 1))
+  prove singles_of(is_clue)[pair] by { unfold has_singles(has_one, is_clue) }
+  one_more_single(count, rank, sides, is_clue, pair)
+  layout.pascals_rule(pair, count + 1)
+  singles_skip(
+    count + 1,
+    rank + ways(pair, count + 1),
+    sides + (Int(is_clue[pair]) << count),
+    has_one,
+    is_clue,
+    pair + 1,
+    lowest(left & (left - 1)),
+  )
+}
+
+proof fn one_more_double(count: Int, rank: Int, is_clue: Layout, pair: Int) {
+  require 0 <= pair < pair_count, are_doubles(count, rank, is_clue, pair)
+  claim 0 <= count <= pair and 0 <= rank < 1 << 38
+  claim if is_clue[pair] and not singles_of(is_clue)[pair] {
+    are_doubles(
+      count + 1,
+      rank + ways(doubles_below(is_clue, pair).size, count + 1),
+      is_clue,
+      pair + 1,
+    )
+  } else {
+    are_doubles(count, rank, is_clue, pair + 1)
+  }
+
+  unfold are_doubles(count, rank, is_clue, pair)
+  subset_fits(doubles_below(is_clue, pair))
+  layout.one_more_item(doubles_below(is_clue, pair), is_clue[pair], 0, 0)
+  unfold doubles_below(is_clue, pair + 1)
+  unfold are_doubles(count, rank, is_clue, pair + 1)
+  unfold are_doubles(
+    count + 1,
+    rank + ways(doubles_below(is_clue, pair).size, count + 1),
+    is_clue,
+    pair + 1,
+  )
+}
+
+proof fn doubles_skip(count: Int, rank: Int, has_two: u64, is_clue: Layout, from: Int, to: Int) {
+  require 0 <= from <= to <= pair_count,
+    are_doubles(count, rank, is_clue, from),
+    has_doubles(has_two, is_clue)
+  require every pair in from..to { not has_bit(has_two, pair) }
+  decreases to - from
+  claim are_doubles(count, rank, is_clue, to)
+
+  if from < to {
+    prove singles_of(is_clue)[from] or not is_clue[from] by {
+      unfold has_doubles(has_two, is_clue)
+      prove not has_bit(has_two, from)
+    }
+
+    one_more_double(count, rank, is_clue, from)
+    doubles_skip(count, rank, has_two, is_clue, from + 1, to)
+  }
+}
+
+proof fn doubles_start(has_two: u64, is_clue: Layout) {
+  require has_doubles(has_two, is_clue)
+  claim is_rest(has_two, has_two) and are_doubles(0, 0, is_clue, lowest(has_two))
+
+  unfold has_doubles(has_two, is_clue)
+  rest_starts(has_two)
+  unfold are_doubles(0, 0, is_clue, 0)
+  doubles_skip(0, 0, has_two, is_clue, 0, lowest(has_two))
+}
+
+proof fn ones_are_counted(mask: u64, count: Int) {
+  require 0 <= count <= pair_count
+  claim (mask & ((u64(1) << count) - 1)).count_ones() == ones_below(mask, count)
+
+  if count > 0 {
+    ones_are_counted(mask, count - 1)
+    one_more_one(mask, count - 1)
+  }
+}
+
+proof fn one_more_one(mask: u64, count: Int) {
+  require 0 <= count < pair_count
+  claim (mask & ((u64(1) << (count + 1)) - 1)).count_ones()
+      == (mask & ((u64(1) << count) - 1)).count_ones() + Int(has_bit(mask, count)) by {
+    cases count
+  }
+}
+
+proof fn borrow_reaches_lowest(left: u64) {
+  require left != 0, left.trailing_zeros() < pair_count
+  claim left ^ (left - 1) == (u64(1) << (left.trailing_zeros() + 1)) - 1 by bits
+}
+
+proof fn doubles_go_on(
+  count: Int,
+  rank: Int,
+  left: u64,
+  has_one: u64,
+  has_two: u64,
+  is_clue: Layout,
+) {
+  require left != 0,
+    is_rest(left, has_two),
+    has_singles(has_one, is_clue),
+    has_doubles(has_two, is_clue),
+    are_doubles(count, rank, is_clue, lowest(left))
+
+  spec pair = left.trailing_zeros()
+  spec item = pair - (has_one & (left ^ (left - 1))).count_ones()
+  claim 0 <= count <= pair < lowest(left & (left - 1)) and is_rest(left & (left - 1), has_two)
+  claim 0 <= rank < 1 << 38 and 0 <= item <= pair
+  claim are_doubles(
+    count + 1,
+    rank + binomials[item][count + 1],
+    is_clue,
+    lowest(left & (left - 1)),
+  )
+
+  rest_goes_on(left, has_two, left & (left - 1))
+  prove is_clue[pair] and not singles_of(is_clue)[pair] by { unfold has_doubles(has_two, is_clue) }
+  prove item == doubles_below(is_clue, pair).size by {
+    borrow_reaches_lowest(left)
+    ones_are_counted(has_one, pair + 1)
+    ones_are_members(has_one, pair + 1)
+    prove bits_of(has_one, pair_count) == singles_of(is_clue) by {
+      unfold has_singles(has_one, is_clue)
+    }
+
+    layout.sizes_add_up(singles_of(is_clue), pair)
+  }
+
+  one_more_double(count, rank, is_clue, pair)
+  layout.pascals_rule(item, count + 1)
+  doubles_skip(
+    count + 1,
+    rank + ways(item, count + 1),
+    has_two,
+    is_clue,
+    pair + 1,
+    lowest(left & (left - 1)),
+  )
+}
+
+// Joining the digits
+
+proof fn parts_fit(singles: Ranked, sides: Int, doubles: Ranked, is_clue: Layout) {
+  spec rest = pair_count - singles.count
+
+  require are_singles(singles.count, singles.rank, sides, is_clue, pair_count),
+    are_doubles(doubles.count, doubles.rank, is_clue, pair_count)
+
+  claim singles.fits(pair_count) and doubles.fits(rest) and 0 <= sides < 1 << singles.count
+  claim binomials[pair_count][singles.count] == ways(pair_count, singles.count) < 1 << 38
+  claim binomials[rest][doubles.count] == ways(rest, doubles.count) < 1 << 38
+
+  unfold are_singles(singles.count, singles.rank, sides, is_clue, pair_count)
+  unfold are_doubles(doubles.count, doubles.rank, is_clue, pair_count)
+  subset_fits(singles_of(is_clue)[..pair_count])
+  subset_fits(doubles_below(is_clue, pair_count))
+  layout.pascals_rule(pair_count, singles.count)
+  layout.pascals_rule(rest, doubles.count)
+}
+
+proof fn ways_are_few(items: Int, members: Int) {
+  require 0 <= items <= pair_count, members <= pair_count
+  decreases items
+  claim ways(items, members) <= 1 << items
+
+  if members < 0 {
+    unfold ways(items, members)
+  } else if items == 0 {
+    layout.pascals_rule(0, members)
+  } else {
+    layout.pascals_rule(items - 1, members)
+    ways_are_few(items - 1, members)
+    ways_are_few(items - 1, members - 1)
+  }
+}
+
+proof fn second_digit_fits(singles: Int, doubles: Int) {
+  spec rest = pair_count - singles
+
+  require 0 <= singles <= pair_count, 0 <= doubles <= rest
+
+  claim (1 << singles) * ((rest + 1) * (2 * ways(rest, doubles))) < 1 << 62
+
+  ways_are_few(rest, doubles)
+  cases singles
+}
+
+proof fn parts_join(
+  singles: Ranked,
+  sides: Int,
+  doubles: Ranked,
+  upper: Digit,
+  middle: Digit,
+  first: Digit,
+  second: Digit,
+  is_clue: Layout,
+) {
+  spec rest = pair_count - singles.count
+
+  require are_singles(singles.count, singles.rank, sides, is_clue, pair_count),
+    are_doubles(doubles.count, doubles.rank, is_clue, pair_count)
+  require 0 <= singles.count <= pair_count
+  require upper.value
+      == doubles.rank + (if is_clue[center] { ways(rest, doubles.count) } else { 0 }),
+    upper.base == 2 * ways(rest, doubles.count)
+  require middle.value == doubles.count + (rest + 1) * upper.value,
+    middle.base == (rest + 1) * upper.base
+  require second.value == sides + (1 << singles.count) * middle.value,
+    second.base == (1 << singles.count) * middle.base
+  require first.value == singles.count + (pair_count + 1) * singles.rank,
+    first.base == (pair_count + 1) * ways(pair_count, singles.count)
+
+  claim are_joined(first, second, is_clue)
+
+  unfold are_singles(singles.count, singles.rank, sides, is_clue, pair_count)
+  unfold are_doubles(doubles.count, doubles.rank, is_clue, pair_count)
+  prove singles_of(is_clue)[..pair_count] == singles_of(is_clue)
+  prove every above: Number {
+    layout.value_with(is_clue, above.value())
+      == (above.value() * second.base + second.value) * first.base + first.value
+  } by {
+    last = Int(is_clue[center]) + 2 * above.value()
+    prove doubles.rank + ways(rest, doubles.count) * last
+        == upper.value + upper.base * above.value() by {
+      cases is_clue[center]
+    }
+
+    twos = layout.subset_with(doubles_below(is_clue, pair_count), last)
+    prove twos == doubles.count + (rest + 1) * (upper.value + upper.base * above.value())
+    prove twos == middle.value + middle.base * above.value()
+    prove sides + (1 << singles.count) * twos == second.value + second.base * above.value()
+    unfold layout.value_with(is_clue, above.value())
+    prove layout.value_with(is_clue, above.value())
+      == layout.subset_with(singles_of(is_clue), second.value + second.base * above.value())
+  }
+
+  unfold are_joined(first, second, is_clue)
+}
