@@ -66,7 +66,7 @@ fn Report.add_batch(edit self, batch: [Sheet], edit mark: MonotonicTime) {
   @making += lap(edit mark)
 
   var text = List<u8>(), bounds: List<Size> = [0]
-  passwords.pack(batch, (lane, packed) => {
+  for lane, packed in passwords.pack(batch) {
     match packed {
       some(whole) => spelling.write(whole, edit text)
       none => text.extend(password.pack(sheets.puzzle_of(batch[lane]) catch _ {
@@ -75,7 +75,7 @@ fn Report.add_batch(edit self, batch: [Sheet], edit mark: MonotonicTime) {
     }
 
     bounds.push(text.size)
-  })
+  }
 
   @packing += lap(edit mark)
 

@@ -45,7 +45,11 @@ pub fn Number.new() -> Number {
   Number { limbs: [0; limb_count] }
 }
 
-pub fn Number.of(low: u64, high: u64) -> Number { Number { limbs: [low, high, 0, 0, 0, 0] } }
+pub fn Number.of(low: u64, high: u64) -> Number {
+  claim result.value() == Int(low) + (Int(high) << 64)
+
+  Number { limbs: [low, high, 0, 0, 0, 0] }
+}
 
 // Returns the low and high words, or none if the number needs more than two.
 pub fn Number.two_words(self) -> (u64, u64)? {

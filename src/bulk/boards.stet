@@ -268,12 +268,12 @@ pub type Filling {
 }
 
 // An unfinished lane loses a row or a column with each sweep, so none needs this many.
-const most_sweeps = cell_count * 6 + 1
+pub const most_sweeps = cell_count * 6 + 1
 
 pub spec fn Filling.board(self, lane: Lane) -> BoardLines { board_at(@boards, lane) }
 
 pub inline fn Filling.new(filling: Lanes) -> Filling {
-  claim result.unfinished == filling
+  claim result.unfinished == filling and result.sweeps_left == most_sweeps
   claim every lane: Lane { spans.is_for(result.board(lane), no_givens) } by {
     spans.whole_board_is_for_nothing(result.board(lane))
   }
@@ -1116,8 +1116,20 @@ pub inline fn Choices.sizes(self) -> Nibbles {
 
 // Returns how many of each lane's candidates are smaller than its digit.
 pub inline fn Choices.ranks(self, digits: Nine) -> Nibbles {
+  claim every lane: Lane { nibble(result, lane) <= count_below(@candidates, lane, 9) }
+  claim every pick in 0..9, lane in 0..lane_count {
+    if is_only(digits, pick, lane) { nibble(result, lane) == count_below(@candidates, lane, pick) }
+  } by {
+    if is_only(digits, pick, lane) { only_digit_has_rank(@candidates, digits, pick, lane, 0) }
+  }
+
   var ranks = [no_lanes; 4], larger = no_lanes
   for digit in reverse 0..9 {
+    invariant every lane: Lane { holds(larger, lane) == has_from(digits, lane, digit) }
+    invariant every lane: Lane {
+      nibble(ranks, lane) == passed_from(@candidates, digits, lane, digit)
+    }
+
     increment(edit ranks, both(@candidates[digit], larger))
     larger = either(larger, digits[digit])
   }
@@ -1154,13 +1166,41 @@ pub inline fn Choices.at(self, ranks: Nibbles) -> Nine {
 
 // Returns the digit that each lane's grid has in its chosen cell.
 pub inline fn Choices.digits_in(self, grids: Grids) -> Nine {
-  var found = [no_lanes; 4], digits = [no_lanes; 9]
-  for cell in 0..cell_count {
-    for bit in 0..4 {
-      found[bit] = either(found[bit], both(@cells[cell], grids[cell][bit]))
+  claim every digit in 0..9, lane in 0..lane_count {
+    if is_single(@cells, lane) and chosen(@cells, lane) >= 0 {
+      holds(result[digit], lane) == (nibble(grids[chosen(@cells, lane)], lane) == digit + 1)
     }
   }
 
-  for digit in 0..9 { digits[digit] = lanes.equal_to(found, digit + 1) }
+  var found = [no_lanes; 4], digits = [no_lanes; 9]
+  for cell in 0..cell_count {
+    invariant every lane: Lane {
+      if is_single(@cells, lane) {
+        nibble(found, lane)
+          == if 0 <= chosen(@cells, lane) < cell {
+            nibble(grids[chosen(@cells, lane)], lane)
+          } else {
+            0
+          }
+      }
+    }
+
+    prove every lane: Lane {
+      if is_single(@cells, lane) { holds(@cells[cell], lane) == (cell == chosen(@cells, lane)) }
+    } by {
+      unfold is_single(@cells, lane)
+    }
+
+    lanes.write_each(edit found, @cells[cell], grids[cell])
+  }
+
+  for digit in 0..9 {
+    invariant every done in 0..digit, lane in 0..lane_count {
+      holds(digits[done], lane) == (nibble(found, lane) == done + 1)
+    }
+
+    digits[digit] = lanes.equal_to(found, digit + 1)
+  }
+
   digits
 }

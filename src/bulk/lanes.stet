@@ -170,6 +170,21 @@ pub inline fn write(edit numbers: Nibbles, selected: Lanes, number: Int) {
   }
 }
 
+// Like `write`, but each lane has its own number.
+pub inline fn write_each(edit numbers: Nibbles, selected: Lanes, written: Nibbles) {
+  claim every lane: Lane {
+    if not holds(selected, lane) {
+      nibble(numbers, lane) == nibble(old numbers, lane)
+    } else {
+      nibble(old numbers, lane) != 0 or nibble(numbers, lane) == nibble(written, lane)
+    }
+  }
+
+  for bit in 0..4 {
+    numbers[bit] = either(numbers[bit], both(selected, written[bit]))
+  }
+}
+
 // Adds 1 in the selected lanes, where 15 goes round to 0.
 pub inline fn increment(edit numbers: Nibbles, selected: Lanes) {
   claim every lane: Lane {

@@ -1,4 +1,5 @@
 // A number in each lane, for the digits that say which candidates were chosen.
+import ../number { Number }
 import ./lanes {
   Lane, Lanes, Nibbles, any_of, both, differing, either, holds, is_empty, most_of, nibble, no_lanes,
   odd_of, others, select, without,
@@ -50,7 +51,11 @@ pub proof fn one_more_digit(digits: [Digits], last: Digits, lane: Lane, above: I
   prove (digits + [last])[..digits.size] == digits
 }
 
-pub fn Numbers.new() -> Numbers { Numbers { bits: [no_lanes; capacity], width: 0 } }
+pub fn Numbers.new() -> Numbers {
+  claim every lane: Lane { result.value(lane) == 0 } by { no_bits_are_zero(result.bits, lane, 0) }
+
+  Numbers { bits: [no_lanes; capacity], width: 0 }
+}
 
 // Gives the first lanes these numbers, as low and high words.
 pub simd fn Numbers.load(edit self, words: [(u64, u64)]) {
@@ -89,38 +94,80 @@ pub inline fn Numbers.nonzero(self) -> Lanes {
   nonzero
 }
 
-// Passes on the low and high words of the first `count` numbers.
-pub inline fn Numbers.each(self, count: Int, visit: fn(Int, u64, u64)) {
+// Returns the numbers of the first lanes.
+pub simd fn Numbers.list(self, count: Int) -> List<Number> {
+  require 0 <= count <= lanes.lane_count
+  claim result.size == count and every lane in 0..count { result[lane].value() == @value(lane) }
+
   var lows = [no_lanes; 64], highs = [no_lanes; 64]
   lows.copy_from(@bits[..64])
   highs.copy_from(@bits[64..])
   lanes.unslice(edit lows)
   lanes.unslice(edit highs)
-  for lane in 0..count {
-    visit(lane, lanes.word_for(lows, lane), lanes.word_for(highs, lane))
+  prove every lane in 0..count {
+    @value(lane) == Int(lanes.word_for(lows, lane)) + (Int(lanes.word_for(highs, lane)) << 64)
+  } by {
+    word_has_value(@bits, lane, 0, lanes.word_for(lows, lane), 0)
+    word_has_value(@bits, lane, 64, lanes.word_for(highs, lane), 0)
+    unfold @value(lane)
   }
+
+  List.filled_by(count, lane => Number.of(lanes.word_for(lows, lane), lanes.word_for(highs, lane)))
 }
 
 // Multiplies by the digits' bases and adds their values. Returns the lanes that overflowed.
 pub simd fn Numbers.push(edit self, digits: Digits) -> Lanes {
+  claim every lane: Lane {
+    holds(result, lane)
+      or @value(lane)
+        == nibble(digits.values, lane) + nibble(digits.bases, lane) * (old self).value(lane)
+  }
+
   var carries = digits.values
+  spec var carried = [carries; capacity + 1]
   @width = min(@width + 4, capacity)
   for at in 0..@width {
-    // Add the base if this bit is set. The sum's lowest bit replaces it, and the rest is carried.
-    var sum = [no_lanes; 4], carry = no_lanes
-    for bit in 0..4 {
-      added = both(@bits[at], digits.bases[bit])
-      sum[bit] = odd_of(carries[bit], added, carry)
-      carry = most_of(carries[bit], added, carry)
+    invariant carried[0] == digits.values and carried[at] == carries
+    invariant every later in at..capacity { @bits[later] == (old @bits)[later] }
+    invariant every done in 0..at {
+      is_multiplied((old @bits)[done], @bits[done], digits.bases, carried[done], carried[done + 1])
     }
 
-    @bits[at] = sum[0]
-    for bit in 0..3 { carries[bit] = sum[bit + 1] }
-    carries[3] = carry
+    @bits[at] = multiply_bit(@bits[at], edit carries, digits.bases)
+    spec carried[at + 1] = carries
+  }
+
+  prove every lane: Lane {
+    nibble(carries, lane) != 0
+      or value_from(@bits, lane, 0)
+        == nibble(digits.values, lane) + nibble(digits.bases, lane) * value_from(old @bits, lane, 0)
+  } by {
+    if nibble(carries, lane) == 0 {
+      carries_add_up(old @bits, @bits, digits.bases, carried, @width, lane, 0)
+    }
   }
 
   @trim()
   either(carries[0], any_of(carries[1], carries[2], carries[3]))
+}
+
+// Adds the base to the carries where the bit is set. Returns the sum's lowest bit, and carries the
+// rest.
+inline fn multiply_bit(set: Lanes, edit carries: Nibbles, bases: Nibbles) -> Lanes {
+  claim is_multiplied(set, result, bases, old carries, carries) by {
+    unfold is_multiplied(set, result, bases, old carries, carries)
+  }
+
+  var sum = [no_lanes; 4], carry = no_lanes
+  for bit in 0..4 {
+    added = both(set, bases[bit])
+    sum[bit] = odd_of(carries[bit], added, carry)
+    carry = most_of(carries[bit], added, carry)
+  }
+
+  for bit in 0..3 { carries[bit] = sum[bit + 1] }
+  carries[3] = carry
+  sum[0]
 }
 
 // Divides by the bases, and returns the remainders.
@@ -184,6 +231,50 @@ inline fn Numbers.trim(edit self) {
   claim @bits == old @bits
 
   while @width > 0 and is_empty(@bits[@width - 1]) { @width -= 1 }
+}
+
+spec fn is_multiplied(
+  before: Lanes,
+  after: Lanes,
+  bases: Nibbles,
+  carried_in: Nibbles,
+  carried_out: Nibbles,
+) -> Bool {
+  opaque
+
+  every lane: Lane {
+    Int(holds(after, lane)) + 2 * nibble(carried_out, lane)
+      == nibble(carried_in, lane) + if holds(before, lane) { nibble(bases, lane) } else { 0 }
+  }
+}
+
+proof fn carries_add_up(
+  before: [Lanes; capacity],
+  after: [Lanes; capacity],
+  bases: Nibbles,
+  carried: [Nibbles; capacity + 1],
+  width: Int,
+  lane: Lane,
+  from: Int,
+) {
+  require 0 <= from <= width <= capacity, nibble(carried[width], lane) == 0
+  require every at in width..capacity { before[at] == no_lanes and after[at] == no_lanes }
+  require every at in 0..width {
+    is_multiplied(before[at], after[at], bases, carried[at], carried[at + 1])
+  }
+
+  decreases width - from
+  claim value_from(after, lane, from)
+    == nibble(carried[from], lane) + nibble(bases, lane) * value_from(before, lane, from)
+
+  if from == width {
+    no_bits_are_zero(before, lane, from)
+    no_bits_are_zero(after, lane, from)
+  } else {
+    carries_add_up(before, after, bases, carried, width, lane, from + 1)
+    unfold is_multiplied(before[from], after[from], bases, carried[from], carried[from + 1])
+    cases holds(before[from], lane)
+  }
 }
 
 // Whether the long division is right as far down as this bit.

@@ -1,5 +1,5 @@
 import random
-import ../number { Digit, Number }
+import ../number { Digit }
 import ./lanes { has }
 
 const count = 70
@@ -22,19 +22,13 @@ fn random_digit(edit rng: random.Rng) -> Digit {
   Digit { value: rng.below(base), base }
 }
 
-fn Numbers.list(self) -> List<Number> {
-  var all = List<Number>()
-  @each(count, (_, low, high) => all.push(Number.of(low, high)))
-  all
-}
-
 test "pushing gives each lane the plain version's number" {
   var rng = random.new(each(0..3)), all = Numbers.new(), expected = List.filled(count, Number.new())
   for _ in 0..40 {
     digits = List.filled_by(count, _ => random_digit(edit rng))
     expect is_empty(all.push(sliced(digits)))
     for lane, digit in digits { expect expected[lane].push(digit) }
-    expect all.list() == expected
+    expect all.list(count) == expected
   }
 }
 
@@ -62,5 +56,5 @@ test "popping gives each lane the plain version's digits" {
     for lane, whole in expected { expect has(all.nonzero(), lane) != whole.is_zero() }
   }
 
-  expect all.list() == expected
+  expect all.list(count) == expected
 }

@@ -37,10 +37,10 @@ pub fn spell(batch: [Sheet]) -> Spelled {
   var text = List<u8>(), ends = List<Size>()
   text.reserve_exact(batch.size * usual_password_size)
   ends.reserve_exact(batch.size)
-  pack(batch, (_, packed) => {
+  for packed in pack(batch) {
     if packed is some(whole) { spelling.write(whole, edit text) }
     ends.push(text.size)
-  })
+  }
 
   Spelled { text, ends }
 }
@@ -58,45 +58,173 @@ pub fn giving_back(spoken: [[u8]], batch: [Sheet]) -> Lanes {
   confirmed
 }
 
-// Passes on each sheet's number in order, or none if the sheet breaks the rules or its choices
+// Whether the sheet has a puzzle, and this is its password's number.
+pub spec fn is_number_of(value: Int, sheet: Sheet) -> Bool {
+  opaque
+
+  any original: Puzzle {
+    is_sheet_of(sheet, original) and value == password.value_of(original)
+  }
+}
+
+// Whether the number is the sheet's, if there is one.
+pub spec fn is_packed(packed: Number?, sheet: Sheet) -> Bool {
+  opaque
+
+  whole = packed else return true
+  not sheets.is_tidy(sheet) or is_number_of(whole.value(), sheet)
+}
+
+// Returns each sheet's number, or none if the sheet breaks the rules or its choices
 // are too many for `Numbers`.
-pub inline fn pack(batch: [Sheet], visit: fn(Int, Number?)) {
-  var chosen = Numbers.new()
-  packed = fold_choices(batch, edit chosen)
-  chosen.each(batch.size, (lane, low, high) => {
-    visit(
-      lane,
-      if has(packed, lane) { with_layout(Number.of(low, high), batch[lane]) } else { none },
-    )
-  })
+pub fn pack(batch: [Sheet]) -> List<Number?> {
+  require batch.size <= lane_count
+  claim never panics
+  claim terminates
+  claim result.size == batch.size
+    and every lane in 0..batch.size { is_packed(result[lane], batch[lane]) }
+
+  var given = Sliced.new(), chosen = Numbers.new(), wholes = List<Number?>()
+  given.load(batch)
+  packed = fold_choices(given, edit chosen)
+  wholes.reserve_exact(batch.size)
+  for lane, choices in chosen.list(batch.size) {
+    invariant wholes.size == lane and every done in 0..lane { is_packed(wholes[done], batch[done]) }
+
+    whole = if has(packed, lane) { with_layout(choices, batch[lane]) } else { none }
+    prove is_packed(whole, batch[lane]) by {
+      if whole is not none and sheets.is_tidy(batch[lane]) {
+        sheets.lane_has_layout(given, lane, batch[lane])
+        lane_has_number(batch[lane], given, chosen.value(lane), lane)
+      }
+
+      unfold is_packed(whole, batch[lane])
+    }
+
+    wholes.push(whole)
+  }
+
+  wholes
 }
 
 // Few batches stall more often than this.
 const usual_steps = 72
 
 // Returns the lanes that have a number.
-simd fn fold_choices(batch: [Sheet], edit chosen: Numbers) -> Lanes {
-  var given = Sliced.new()
-  var filled = [[lanes.no_lanes; 4]; cell_count]
-  var digits = List<Digits>()
-  digits.reserve_exact(usual_steps)
-  given.load(batch)
-  var packed = sheets.following_rules(given.solutions)
-  boards.fill(packed, given.clues, edit filled, choices => {
-    right = choices.digits_in(given.solutions)
-    digits.push(Digits { values: choices.ranks(right), bases: bases_of(choices) })
-    right
-  })
-
-  // The decoder will make the same choices, so this is the grid that it will get.
-  for cell, digit in filled {
-    for bit in 0..4 {
-      packed = without(packed, differing(digit[bit], given.solutions[cell][bit]))
+simd fn fold_choices(given: Sliced, edit chosen: Numbers) -> Lanes {
+  proved require every lane: Lane { chosen.value(lane) == 0 }
+  claim every lane: Lane {
+    if holds(result, lane) {
+      are_choices_of(chosen.value(lane), given.clues, given.solutions, lane)
     }
   }
 
-  for digit in reverse digits { packed = without(packed, chosen.push(digit)) }
+  var digits = List<Digits>()
+  digits.reserve_exact(usual_steps)
+  var packed = find_choices(given, edit digits)
+  spec found = packed
+  for at, digit in reverse digits {
+    invariant every lane: Lane {
+      if holds(packed, lane) {
+        holds(found, lane)
+          and folded(digits[..at], lane, chosen.value(lane)) == folded(digits, lane, 0)
+      }
+    }
+
+    spec had = chosen
+    packed = without(packed, chosen.push(digit))
+    prove digits[..at + 1] == digits[..at] + [digit]
+    prove every lane: Lane {
+      if holds(packed, lane) {
+        folded(digits[..at], lane, chosen.value(lane))
+          == folded(digits[..at + 1], lane, had.value(lane))
+      }
+    } by {
+      numbers.one_more_digit(digits[..at], digit, lane, had.value(lane))
+    }
+  }
+
   packed
+}
+
+// Adds a digit for each time that any lane stalls. Returns the lanes that have a solution's digits.
+inline fn find_choices(given: Sliced, edit digits: List<Digits>) -> Lanes {
+  proved require digits.is_empty()
+  claim every lane: Lane {
+    if holds(result, lane) {
+      are_choices_of(folded(digits, lane, 0), given.clues, given.solutions, lane)
+    }
+  }
+
+  filling = sheets.following_rules(given.solutions)
+  var work = Filling.new(filling), filled = [[lanes.no_lanes; 4]; cell_count]
+  proof all_start(work, filling, given.clues)
+  loop {
+    invariant are_on_course(work, filling, given.clues, digits)
+    invariant digits.size + work.sweeps_left <= boards.most_sweeps
+    decreases work.sweeps_left
+
+    spec before = work
+    is_asked = work.next_choices(given.clues)
+    proof all_deduce(before, work, filling, given.clues, digits)
+    if not is_asked { break }
+
+    spec stalled = work
+    right = work.choices.digits_in(given.solutions)
+    digit = Digits { values: work.choices.ranks(right), bases: bases_of(work.choices) }
+    prove every lane: Lane {
+      if holds(filling, lane) { is_picked(work.choices, right, digit, lane) }
+    } by {
+      solution_picks(
+        work.choices,
+        work.board(lane),
+        layout_in(given.clues, lane),
+        given.solutions,
+        right,
+        digit,
+        lane,
+      )
+    }
+
+    work.decide(right)
+    proof all_decide(stalled, work, filling, given.clues, digits, right, digit)
+    digits.push(digit)
+  }
+
+  // The decoder will make the same choices, so this is the grid that it will get.
+  work.read_grids(edit filled)
+  packed = with_same_grid(without(filling, work.unfinished), filled, given.solutions)
+  prove every lane: Lane {
+    if holds(packed, lane) {
+      are_choices_of(folded(digits, lane, 0), given.clues, given.solutions, lane)
+    }
+  } by {
+    lane_ends(work, filling, given.clues, digits, filled, lane)
+    unfold are_choices_of(folded(digits, lane, 0), given.clues, filled, lane)
+    unfold are_choices_of(folded(digits, lane, 0), given.clues, given.solutions, lane)
+  }
+
+  packed
+}
+
+inline fn with_same_grid(selected: Lanes, a: Grids, b: Grids) -> Lanes {
+  claim every lane: Lane {
+    if holds(result, lane) {
+      holds(selected, lane) and grid_in(a, lane) == grid_in(b, lane)
+    }
+  }
+
+  var same = selected
+  for cell in 0..cell_count {
+    invariant every lane: Lane { holds(selected, lane) or not holds(same, lane) }
+    invariant every done in 0..cell, lane in 0..lane_count {
+      if holds(same, lane) { grid_in(a, lane)[done] == grid_in(b, lane)[done] }
+    }
+
+    same = lanes.where_equal(same, a[cell], b[cell])
+  }
+
+  same
 }
 
 // Whether the sheet has a puzzle, and the text is that puzzle's password.
@@ -263,7 +391,13 @@ inline fn bases_of(choices: Choices) -> Nibbles {
   bases
 }
 
-fn with_layout(take whole: Number, sheet: Sheet) -> Number? {
+fn with_layout(choices: Number, sheet: Sheet) -> Number? {
+  claim if result is some(whole) {
+    whole.value() == layout.value_with(sheets.layout_of(sheet), choices.value())
+  }
+
   (first, second) = layouts.digits_of(sheet)
+  proof unfold layouts.are_joined(first, second, sheets.layout_of(sheet))
+  var whole = copy choices
   if whole.push(second) and whole.push(first) { whole } else { none }
 }

@@ -1475,3 +1475,36 @@ proof fn sweep_advances(
 
   unfold is_advanced(start, began_unfinished, after, is_unfinished)
 }
+
+// Ranking a lane's digit
+
+spec fn has_from(digits: Nine, lane: Lane, from: Int) -> Bool {
+  require 0 <= from <= 9
+  decreases 9 - from
+
+  from < 9 and (holds(digits[from], lane) or has_from(digits, lane, from + 1))
+}
+
+// How many of the candidates from this one up are below one of the digits.
+spec fn passed_from(candidates: Nine, digits: Nine, lane: Lane, from: Int) -> Int {
+  require 0 <= from <= 9
+  decreases 9 - from
+  claim 0 <= result <= 9 - from
+  claim result <= count_below(candidates, lane, 9) - count_below(candidates, lane, from)
+
+  if from == 9 { return 0 }
+  passed_from(candidates, digits, lane, from + 1)
+    + Int(holds(candidates[from], lane) and has_from(digits, lane, from + 1))
+}
+
+proof fn only_digit_has_rank(candidates: Nine, digits: Nine, pick: Int, lane: Lane, from: Int) {
+  require 0 <= from <= 9, 0 <= pick < 9, is_only(digits, pick, lane)
+  decreases 9 - from
+  claim has_from(digits, lane, from) == (from <= pick)
+  claim passed_from(candidates, digits, lane, from)
+    == count_below(candidates, lane, pick) - count_below(candidates, lane, min(from, pick))
+
+  if from < 9 {
+    only_digit_has_rank(candidates, digits, pick, lane, from + 1)
+  }
+}

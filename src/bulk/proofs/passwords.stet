@@ -287,6 +287,50 @@ proof fn rank_picks(choices: Choices, picked: Nine, digit: Digits, lane: Lane) {
   unfold is_picked(choices, picked, digit, lane)
 }
 
+proof fn solution_picks(
+  choices: Choices,
+  board: BoardLines,
+  is_clue: Layout,
+  solutions: Grids,
+  picked: Nine,
+  digit: Digits,
+  lane: Lane,
+) {
+  spec (cell, rank) = (boards.chosen(choices.cells, lane), nibble(digit.values, lane))
+
+  require choices.is_right(lane, board, is_clue),
+    is_base(choices, digit.bases, lane),
+    is_solution(grid_in(solutions, lane), no_givens)
+  require every each in 0..9 {
+    if boards.is_single(choices.cells, lane) and cell >= 0 {
+      holds(picked[each], lane) == (nibble(solutions[cell], lane) == each + 1)
+    }
+  }
+
+  require rank <= count_below(choices.candidates, lane, 9)
+  require every pick in 0..9 {
+    if boards.is_only(picked, pick, lane) { rank == count_below(choices.candidates, lane, pick) }
+  }
+
+  claim is_picked(choices, picked, digit, lane)
+
+  base_is_positive(choices, board, is_clue, digit.bases, lane)
+  if holds(choices.asked, lane) {
+    prove boards.is_single(choices.cells, lane) and cell >= 0 by {
+      unfold choices.is_right(lane, board, is_clue)
+    }
+
+    prove grid_in(solutions, lane)[cell] != 0
+    pick = nibble(solutions[cell], lane) - 1
+    prove 0 <= pick < 9 and boards.is_only(picked, pick, lane)
+    prove is_pick(choices, picked, rank, pick, lane) by {
+      unfold is_pick(choices, picked, rank, pick, lane)
+    }
+  }
+
+  unfold is_picked(choices, picked, digit, lane)
+}
+
 proof fn counts_agree(candidates: Nine, lane: Lane, given: Grid, cell: puzzle.Cell, limit: Int) {
   require 0 <= limit <= 9,
     every digit in 0..9 {
@@ -572,15 +616,6 @@ proof fn lane_ends(
   }
 
   unfold are_choices_of(folded(digits, lane, 0), clues, grids, lane)
-}
-
-// Whether the sheet has a puzzle, and this is its password's number.
-pub spec fn is_number_of(value: Int, sheet: Sheet) -> Bool {
-  opaque
-
-  any original: Puzzle {
-    is_sheet_of(sheet, original) and value == password.value_of(original)
-  }
 }
 
 proof fn lane_has_number(sheet: Sheet, sliced: Sliced, choices: Int, lane: Lane) {

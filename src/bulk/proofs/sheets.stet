@@ -271,6 +271,18 @@ proof fn all_cells_are_loaded(sliced: Sliced, sheets: [Sheet], lane: Lane) {
   unfold sliced.has(lane, sheets[lane])
 }
 
+pub proof fn lane_has_layout(sliced: Sliced, lane: Lane, sheet: Sheet) {
+  require sliced.has(lane, sheet)
+  claim layout_of(sheet) == layout_in(sliced.clues, lane)
+
+  unfold sliced.has(lane, sheet)
+  prove every cell in 0..cell_count {
+    layout_of(sheet)[cell] == layout_in(sliced.clues, lane)[cell]
+  } by {
+    unfold is_cell(sheet[cell], sliced.solutions[cell], sliced.clues[cell], lane)
+  }
+}
+
 pub proof fn lane_has_puzzle(sliced: Sliced, lane: Lane, sheet: Sheet, original: Puzzle) {
   require sliced.has(lane, sheet), original.solution == grid_in(sliced.solutions, lane)
   require layout.of(original.clues) == layout_in(sliced.clues, lane)
