@@ -5,7 +5,9 @@
 import ./bulk/lanes { lane_count }
 import ./bulk/passwords
 import ./bulk/sheets { Sheet, is_sheet_of }
+import ./bulk/spelling
 import ./lines { Answers }
+import ./number { Number }
 import ./password
 import ./puzzle { Puzzle }
 import ./spacing
@@ -25,34 +27,81 @@ pub fn unpack_one(line: [u8], is_drawn: Bool) -> Text {
   if is_drawn { found.drawing() } else { found.line() }
 }
 
-fn pack_singly(batch: [[u8]]) -> Answers { lines.answer_each(batch, line => pack_one(line)) }
-
-// No password is given out until it has been unpacked again. The text reuses the memory of `room`.
-pub fn pack(batch: [[u8]], take room: List<u8> = []) -> Answers {
-  require batch.size <= batch_size
-  tested claim same as pack_singly
-
-  if batch.size < smallest_batch { return pack_singly(batch) }
-
-  var originals = List.filled(batch.size, sheets.blank), answers = Answers.reusing(room)
-  for index, line in batch {
-    if not sheets.read(line, edit originals[index]) { originals[index] = sheets.blank }
+fn add_packed(edit answers: Answers, index: Int, line: [u8]) {
+  claim every original: Puzzle {
+    if puzzle.has_grids(line, original.clues, original.solution) {
+      answers.has_added(old answers, password.text_for(password.value_of(original)))
+    }
   }
 
-  spelled = passwords.spell(originals)
-  spoken = spelled.list()
-  confirmed = passwords.giving_back(spoken, originals)
-  answers.text.reserve_exact(spelled.text.size + batch.size)
+  proof spacing.trimming_keeps_words(line)
+  answers.add(index, line, text => pack_one(text))
+}
+
+fn pack_singly(batch: [[u8]]) -> Answers {
+  claim never panics
+  claim terminates
+
+  var answers = Answers {}
+  for index, line in batch { add_packed(edit answers, index, line) }
+  answers
+}
+
+// Twelve words, which few passwords exceed.
+const usual_password_size = 72
+
+// The text reuses the memory of `room`.
+pub fn pack(batch: [[u8]], take room: List<u8> = []) -> Answers {
+  claim same as pack_singly
+
+  if not suits_bulk(batch) { return pack_singly(batch) }
+
+  originals = read_sheets(batch)
+  wholes = passwords.pack(originals)
+  var answers = Answers.reusing(room)
+  answers.text.reserve_exact(batch.size * usual_password_size)
   for index, line in batch {
-    if lanes.has(confirmed, index) {
-      answers.text.extend(spoken[index])
+    invariant answers == pack_singly.after(index).answers
+
+    if wholes[index] is some(whole) {
+      proof line_has_number(line, originals[index], whole)
+      spelling.write(whole, edit answers.text)
       answers.text.push('\n')
     } else {
-      answers.add(index, line, text => pack_one(text))
+      add_packed(edit answers, index, line)
     }
   }
 
   answers
+}
+
+// A line that can't be read gets a blank sheet.
+inline fn read_sheets(batch: [[u8]]) -> List<Sheet> {
+  claim result.size == batch.size
+    and every index in 0..batch.size { sheets.is_read_from(result[index], batch[index]) }
+
+  var originals = List.filled(batch.size, sheets.blank)
+  for index, line in batch {
+    invariant originals.size == batch.size
+      and every done in 0..index { sheets.is_read_from(originals[done], batch[done]) }
+
+    proof sheets.blank_is_no_puzzle(line)
+    if not sheets.read(line, edit originals[index]) { originals[index] = sheets.blank }
+  }
+
+  originals
+}
+
+proof fn line_has_number(line: [u8], sheet: Sheet, whole: Number) {
+  require sheets.is_read_from(sheet, line), passwords.is_packed(whole, sheet)
+  claim any original: Puzzle {
+    puzzle.has_grids(line, original.clues, original.solution)
+      and whole.value() == password.value_of(original)
+  }
+
+  unfold sheets.is_read_from(sheet, line)
+  unfold passwords.is_packed(whole, sheet)
+  unfold passwords.is_number_of(whole.value(), sheet)
 }
 
 fn add_unpacked(edit answers: Answers, index: Int, line: [u8], is_drawn: Bool) {

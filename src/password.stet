@@ -35,6 +35,8 @@ pub spec fn value_of(original: Puzzle) -> Int {
 
 pub spec fn words_for(value: Int) -> [Word] { checksum.with_check_word(words.words_of(value)) }
 
+pub spec fn text_for(value: Int) -> [u8] { words.spelling_of(words_for(value)) }
+
 // Whether the text is this puzzle's password, in any case and with any spacing.
 pub spec fn is_password_of(text: [u8], original: Puzzle) -> Bool {
   words.words_in(text) == words_for(value_of(original))
@@ -44,7 +46,7 @@ pub fn pack(original: Puzzle) -> Text {
   claim never panics
   claim terminates
   claim unpack(result) == original
-  claim result == words.spelling_of(words_for(value_of(original)))
+  claim result == text_for(value_of(original))
 
   proof number_fits(original)
   whole = number.fold(digits_of(original)) else panic("a puzzle needs fewer than 384 bits")

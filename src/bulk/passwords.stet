@@ -19,45 +19,6 @@ import ./spelling
 
 part proofs/passwords
 
-// A batch's passwords, back to back. Each of `ends` is just past one.
-pub type Spelled { pub readonly text: List<u8>, ends: List<Size> }
-
-pub fn Spelled.list(self) -> List<[u8]> {
-  List.filled_by(
-    @ends.size,
-    lane => @text[if lane == 0 { 0 } else { @ends[lane - 1] }..@ends[lane]],
-  )
-}
-
-// Twelve words, which few passwords exceed.
-const usual_password_size = 72
-
-// A sheet that `pack` leaves out gets an empty password.
-pub fn spell(batch: [Sheet]) -> Spelled {
-  var text = List<u8>(), ends = List<Size>()
-  text.reserve_exact(batch.size * usual_password_size)
-  ends.reserve_exact(batch.size)
-  for packed in pack(batch) {
-    if packed is some(whole) { spelling.write(whole, edit text) }
-    ends.push(text.size)
-  }
-
-  Spelled { text, ends }
-}
-
-// Returns the lanes whose passwords unpack to exactly their sheets.
-pub fn giving_back(spoken: [[u8]], batch: [Sheet]) -> Lanes {
-  require batch.size == spoken.size
-
-  var found = List.filled(batch.size, sheets.blank)
-  var confirmed = unpack(spoken, edit found)
-  for lane, sheet in batch {
-    if found[lane] != sheet { lanes.remove(edit confirmed, lane) }
-  }
-
-  confirmed
-}
-
 // Whether the sheet has a puzzle, and this is its password's number.
 pub spec fn is_number_of(value: Int, sheet: Sheet) -> Bool {
   opaque

@@ -24,7 +24,7 @@ pub const word_size = 6
 pub fn write(whole: Number, edit text: List<u8>) {
   claim never panics
   claim terminates
-  claim text == old text + words.spelling_of(words_for(whole.value()))
+  claim text == old text + password.text_for(whole.value())
 
   var spoken = [u32(0); most_words]
   count = split(whole, edit spoken)
