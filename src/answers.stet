@@ -9,7 +9,7 @@ import ./bulk/spelling
 import ./lines { Answers }
 import ./number { Number }
 import ./password
-import ./puzzle { Puzzle }
+import ./puzzle { Grid, Puzzle, has_grids, is_solution }
 import ./spacing
 
 pub const batch_size = lane_count
@@ -20,19 +20,41 @@ const smallest_batch = 12
 
 fn suits_bulk(batch: [[u8]]) -> Bool { smallest_batch <= batch.size <= batch_size }
 
-pub fn pack_one(line: [u8]) -> Text { password.pack(puzzle.parse(line)) }
+pub fn pack_one(line: [u8]) -> Text {
+  claim every clues: Grid, solution: Grid {
+    if has_grids(line, clues, solution) { succeeds == is_solution(solution, clues) }
+  }
+
+  claim if succeeds {
+    any original: Puzzle {
+      has_grids(line, original.clues, original.solution)
+        and unpack_one(result, false) == puzzle.line_of(original)
+    }
+  }
+
+  password.pack(puzzle.parse(line))
+}
 
 pub fn unpack_one(line: [u8], is_drawn: Bool) -> Text {
+  claim if succeeds {
+    any original: Puzzle {
+      password.is_password_of(line, original) and result == text_of(original, is_drawn)
+    }
+  }
+
   found = password.unpack(line)
   if is_drawn { found.drawing() } else { found.line() }
 }
 
 fn add_packed(edit answers: Answers, index: Int, line: [u8]) {
   claim every original: Puzzle {
-    if puzzle.has_grids(line, original.clues, original.solution) {
+    if has_grids(line, original.clues, original.solution) {
       answers.has_added(old answers, password.text_for(password.value_of(original)))
     }
   }
+
+  claim answers.has_refused(old answers, index, line)
+    or any original: Puzzle { has_grids(line, original.clues, original.solution) }
 
   proof spacing.trimming_keeps_words(line)
   answers.add(index, line, text => pack_one(text))
@@ -95,7 +117,7 @@ inline fn read_sheets(batch: [[u8]]) -> List<Sheet> {
 proof fn line_has_number(line: [u8], sheet: Sheet, whole: Number) {
   require sheets.is_read_from(sheet, line), passwords.is_packed(whole, sheet)
   claim any original: Puzzle {
-    puzzle.has_grids(line, original.clues, original.solution)
+    has_grids(line, original.clues, original.solution)
       and whole.value() == password.value_of(original)
   }
 
@@ -110,6 +132,9 @@ fn add_unpacked(edit answers: Answers, index: Int, line: [u8], is_drawn: Bool) {
       answers.has_added(old answers, text_of(original, is_drawn))
     }
   }
+
+  claim answers.has_refused(old answers, index, line)
+    or any original: Puzzle { password.is_password_of(line, original) }
 
   proof spacing.trimming_keeps_words(line)
   answers.add(index, line, text => unpack_one(text, is_drawn))

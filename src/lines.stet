@@ -22,6 +22,19 @@ pub spec fn Answers.has_added(self, earlier: Answers, line: [u8]) -> Bool {
   @text == earlier.text + line + ['\n'] and @refusals == earlier.refusals
 }
 
+// Whether these are the earlier answers and then a blank line, with a refusal unless the line that
+// it answers was blank too.
+pub spec fn Answers.has_refused(self, earlier: Answers, index: Int, line: [u8]) -> Bool {
+  @text == earlier.text + ['\n']
+    and earlier.refusals.is_prefix_of(@refusals)
+    and if line.trim().is_empty() {
+      @refusals.size == earlier.refusals.size
+    } else {
+      @refusals.size == earlier.refusals.size + 1
+        and @refusals[earlier.refusals.size].index == index
+    }
+}
+
 // Adds the answer to one line. A line that's blank or refused gets a blank line, so that the output
 // lines up with the input.
 pub fn Answers.add<E: Shown>(
@@ -38,12 +51,6 @@ pub fn Answers.add<E: Shown>(
   }
 
   @text.push('\n')
-}
-
-pub fn answer_each<E: Shown>(lines: [[u8]], answer_for: fn([u8]) -> Text fails E) -> Answers {
-  var answers = Answers {}
-  for index, line in lines { answers.add(index, line, answer_for) }
-  answers
 }
 
 // Texts that have been printed, to be filled again. Memory that one core allocates and another

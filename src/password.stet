@@ -250,3 +250,17 @@ pub proof fn one_slip_is_caught(said: [u8], heard: [u8], at: Int) {
     }
   }
 }
+
+// Whatever takes the place of one word, even if it isn't a word, the password is refused.
+pub proof fn one_wrong_word_is_caught(original: Puzzle, text: [u8], at: Int) {
+  spec (said, heard) = (words_for(value_of(original)), words.words_in(text))
+
+  require heard.size == said.size, 0 <= at < said.size
+  require every i in 0..said.size { (heard[i] != said[i]) == (i == at) }
+
+  claim every other: Puzzle { not is_password_of(text, other) } by {
+    if is_password_of(text, other) {
+      checksum.one_slip_changes_the_value(said, words_for(value_of(other)), at)
+    }
+  }
+}
