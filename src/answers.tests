@@ -67,6 +67,14 @@ test "a batch with nothing to convert is answered as its lines are singly" {
   expect unpack(batch_of(texts), false) == unpack_singly(batch_of(texts), false)
 }
 
+test "a batch that's just too small or too large for the lanes is still answered" {
+  count = each(smallest_batch - 1, smallest_batch, batch_size + 1)
+  line = "{easy_clues} {easy_solution}"
+  (puzzles, spoken) = (List.filled(count, line), List.filled(count, pack_one(line)))
+  expect pack(batch_of(puzzles)) == printed(spoken)
+  expect unpack(batch_of(spoken), false) == printed(puzzles)
+}
+
 // Each line is CLUES SOLUTION PASSWORD, as the first version packed it. They have no clues, all the
 // clues, every number in between, and the layouts whose digits are the smallest and the largest. If
 // one has to change, the passwords that people have written down no longer work.
@@ -82,6 +90,11 @@ test "old passwords are packed and unpacked as they always were, singly and in b
   expect pack(batch_of(puzzles)) == printed(spoken)
   expect unpack_singly(batch_of(spoken), false) == printed(puzzles)
   expect unpack(batch_of(spoken), false) == printed(puzzles)
+
+  // None of them was left to the plain version.
+  var found = read_sheets(batch_of(puzzles))
+  expect passwords.pack(found).all(whole => whole is not none)
+  expect passwords.unpack(batch_of(spoken), edit found) == lanes.first(rows.size)
 }
 
 fn printed(texts: [Text]) -> Answers { Answers { text: "{texts.join("\n")}\n".into_bytes() } }

@@ -1,3 +1,5 @@
+import ../plain
+
 fn plain_in_order(series: Series, start: Int, count: Int) -> List<Sheet> {
   List.filled_by(count, i => sheets.of(series.at(start + i)))
 }
@@ -17,4 +19,11 @@ test "lanes that go on to further samples make the plain version's" {
   set_time_limit(120s)
   series = Series { seed: 1, is_symmetric: each(false, true) }
   expect in_order(series, 0, 1100) == plain_in_order(series, 0, 1100)
+}
+
+test "any series has samples with exactly one solution" (series: Series, start: u32) {
+  set_time_limit(120s)
+  for sheet in in_order(series, start, smallest_batch)[..4] {
+    expect plain.count_solutions(copy sheets.puzzle_of(sheet).clues[..]) == 1
+  }
 }
