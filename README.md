@@ -58,32 +58,40 @@ a vector. A line that the bulk version doesn't accept is handed to the plain one
 refusal (src/answers.stet).
 
 ## What's proved
-These are all about the plain version. Nothing is proved about the bulk version yet.
-- A pair of grids is accepted exactly when the solution is full, keeps every clue, and repeats no
-  digit in a row, a column or a box. Every puzzle that's packed or unpacked singly is such a pair.
-  Reading the grids from text and printing them are only tested.
-- No bytes can make the plain decoder panic or loop forever, short of running out of memory. The
-  command line around it is only tested.
-- A good password is refused if one of its words is replaced by another, or two different
-  neighboring words change places. Reading the words from text is only tested, though on every
-  word.
+These hold for every line that `pack` or `unpack` converts, singly or in bulk. The claims about whole
+lines are in src/answers.stet and src/password.stet, and the folders named proofs/ have the reasons.
+- Two grids are packed exactly when the solution is full, keeps every clue, and repeats no digit in
+  a row, a column or a box. Any other line is refused, unless it's blank.
+- A password gives back exactly the clues and the solution that went in, however hard the puzzle.
+  That goes from the line's text to the password's letters and back. Blanks come back as dots.
+- `unpack` only ever gives a puzzle that follows the rules, and only for that puzzle's one password,
+  in any case and with any spacing. Any other line is refused, unless it's blank.
+- A password is refused if one of its words is replaced by any other run of letters, or two
+  different neighboring words change places.
+- Deduction never removes the right candidate, and a password has no digit for a cell that the rules
+  in src/deduction.stet can fill.
+- The bulk version gives the plain one's answers and refusals, for both `pack` and `unpack`.
+- No bytes can make either version panic or loop forever, short of running out of memory.
+
+The proofs start at a batch of lines, and stop at the text and the refusals to print for it. They say
+nothing about samples or speed. The bulk decoder's floats are tried on every case as the program is
+built, and the proof relies on that.
 
 ## What's checked at run time
-- A password that's packed singly gives back exactly the clues and the solution that went in. It's
-  unpacked before it's printed, and `pack` would panic sooner than print a wrong one. That it never
-  has to is tested, on samples and on every number of clues from 0 to 81.
-- A password that's packed in bulk isn't unpacked first. The only check is that its choices led the
-  engine to exactly the solution that went in.
-- `measure` unpacks every sample's password from its text, and compares the two puzzles.
+- `measure` unpacks every sample's password from its text, and panics if the two puzzles differ.
 
 ## What's only tested
-- The bulk version prints what the plain one would: the same passwords, puzzles and refusals, and
-  the same samples for a seed. That's compared on samples, on every number of clues, on damaged
-  lines, and on random words that pass the checksum. So in bulk, the round trip, the grid's rules,
-  catching a misheard word and never crashing all rest on these tests.
-- The plain engine leaves the same candidates, and stalls at the same cells, as a slow and obvious
-  version.
+- The command line, splitting the input into lines, printing the answers in order, the wording of
+  refusals and the exit codes. With `--grid` the right puzzle is drawn, but the drawing is only
+  tested.
+- Old passwords still work. The claims share the letters and the checksum's constants with the code,
+  so a change of format could pass them. src/golden/passwords.txt pins passwords with every number
+  of clues from 0 to 81, in both directions, singly and in bulk.
+- The rules in src/deduction.stet are the usual singles and locked candidates. The engine is compared
+  with a slow and obvious version of those.
+- The bulk version converts ordinary lines itself, and doesn't leave them to the slower plain one.
 - Swaps of distant words are caught. So are dropped and doubled words, which like other mistakes get
   past the check word about once in 27,000 times.
-- A sample has exactly one solution, by a separate solver's count.
+- A sample follows the rules and has exactly one solution, by a separate solver's count. The bulk
+  version makes the same samples for a seed as the plain one.
 - 5,000 samples are made, packed and unpacked in seconds, and average under 11.5 words.
