@@ -104,10 +104,6 @@ inline fn read_sheets(batch: [[u8]]) -> List<Sheet> {
 
   var originals = List.filled(batch.size, sheets.blank)
   for index, line in batch {
-    invariant originals.size == batch.size
-      and every done in 0..index { sheets.is_read_from(originals[done], batch[done]) }
-
-    proof sheets.blank_is_no_puzzle(line)
     if not sheets.read(line, edit originals[index]) { originals[index] = sheets.blank }
   }
 
@@ -120,10 +116,6 @@ proof fn line_has_number(line: [u8], sheet: Sheet, whole: Number) {
     has_grids(line, original.clues, original.solution)
       and whole.value() == password.value_of(original)
   }
-
-  unfold sheets.is_read_from(sheet, line)
-  unfold passwords.is_packed(whole, sheet)
-  unfold passwords.is_number_of(whole.value(), sheet)
 }
 
 fn add_unpacked(edit answers: Answers, index: Int, line: [u8], is_drawn: Bool) {
@@ -136,7 +128,6 @@ fn add_unpacked(edit answers: Answers, index: Int, line: [u8], is_drawn: Bool) {
   claim answers.has_refused(old answers, index, line)
     or any original: Puzzle { password.is_password_of(line, original) }
 
-  proof spacing.trimming_keeps_words(line)
   answers.add(index, line, text => unpack_one(text, is_drawn))
 }
 

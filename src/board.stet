@@ -103,10 +103,8 @@ pub inline fn Board.decide(edit self, cell: Cell, digit: Digit) -> Bool {
       is_possible and @is_at(with_digit(given, cell, digit))
     }
   } by {
-    unfold (old self).is_at(given)
     deduction.placing_keeps_candidates(old @places, placed, given, cell, digit)
     deducing_ends_at_stall(placed, @places, is_possible, with_digit(given, cell, digit), solution)
-    unfold @is_at(with_digit(given, cell, digit))
   }
 
   is_possible
@@ -215,9 +213,6 @@ inline fn count_candidates(places: [Cells; 9]) -> [Cells; 4] {
   var counts = [no_cells; 4]
   for index in 0..9 {
     invariant every cell: Cell { tally(counts, cell) == count_at(places[..index], cell) }
-    invariant if is_clean(places) {
-      every bit in 0..4 { are_clean(counts[bit]) }
-    }
 
     counts = incremented(counts, places[index])
   }
@@ -277,8 +272,6 @@ pub fn Board.grid(self) -> Grid {
 
   var grid: Grid = [0; cell_count]
   for cell in 0..cell_count {
-    invariant every done in 0..cell { @has_entry(done, grid[done]) }
-
     candidates = @candidates(cell)
     grid[cell] = if candidates.bits == 0 { 0 } else { u8(candidates.bits.trailing_zeros() + 1) }
   }

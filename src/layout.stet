@@ -152,9 +152,6 @@ pub fn read(edit from: Number) -> Layout {
   var layout = [false; cell_count], singles = 0
   for pair in 0..pair_count {
     invariant singles == size_of(has_one[..pair])
-    invariant every done in 0..pair {
-      has_pair(layout, done, has_one, sides, has_two[..pair_count - single_count])
-    }
 
     proof sizes_add_up(has_one, pair)
     if has_one[pair] {

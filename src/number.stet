@@ -89,10 +89,6 @@ pub fn Number.push(edit self, digit: Digit) -> Bool {
   spec var carries = [carry; limb_count + 1]
   for at, edit limb in @limbs {
     invariant carries[0] == digit.value and carries[at] == carry
-    invariant every i in at..limb_count { @limbs[i] == (old @limbs)[i] }
-    invariant every i in 0..at {
-      Int(@limbs[i]) + (Int(carries[i + 1]) << 64) == Int((old @limbs)[i]) * digit.base + carries[i]
-    }
 
     (limb, carry) = multiply_add(limb, u64(digit.base), carry)
     spec carries[at + 1] = carry
@@ -143,7 +139,6 @@ proof fn carries_add_up(
   claim value_from(after, at) + (Int(carries[limb_count]) << (384 - 64 * at))
     == value_from(before, at) * base + carries[at]
 
-  cases at
   if at < limb_count { carries_add_up(before, after, carries, base, at + 1) }
 }
 

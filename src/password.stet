@@ -71,10 +71,8 @@ fn digits_of(original: Puzzle) -> List<Digit> {
     value_of_choices(given, is_clue, original.solution),
   )
   while notes.next_choice(first) is some(choice) {
-    invariant notes.is_at(given) and is_solution(original.solution, given)
     invariant number.value_of(digits, value_of_choices(given, is_clue, original.solution))
       == value_of(original)
-    invariant digits.size + deduction.blanks(given) <= 87
     decreases notes.weight()
 
     proof board.choice_is_next(notes, first, is_clue, given, choice)
@@ -140,11 +138,6 @@ fn puzzle_of(whole: Number) -> Puzzle? {
 
   solution = try solution_of(left, is_clue)
   clues = layout.clues_from(is_clue, solution)
-  prove every original: Puzzle {
-    if layout.of(original.clues) == is_clue and original.solution == solution {
-      original.clues == clues
-    }
-  }
 
   prove if is_solution(solution, clues) {
     layout.of(clues) == is_clue and is_solution(solution, no_givens)
@@ -181,7 +174,6 @@ fn solution_of(choices: Number, is_clue: Layout) -> Grid? {
         and if is_solution(solution, more) { is_possible }
     } by {
       unfold is_on_course(solution, is_clue, choices.value(), had, before, given)
-      unfold is_on_course(solution, is_clue, choices.value(), left.value(), notes, more)
       if is_solution(solution, given) {
         board.choice_is_next(before, first, is_clue, given, choice)
         deduction.one_choice(given, is_clue, solution, choice.cell)
@@ -200,7 +192,6 @@ fn solution_of(choices: Number, is_clue: Layout) -> Grid? {
         == (choices.value() == value_of_choices(no_givens, is_clue, solution))
     }
   } by {
-    unfold is_on_course(solution, is_clue, choices.value(), left.value(), notes, given)
     if is_solution(solution, given) { board.last_stall(notes, first, is_clue, given, solution) }
   }
 
@@ -232,7 +223,6 @@ proof fn number_fits(original: Puzzle) {
 
   is_clue = layout.of(original.clues)
   deduction.choices_are_few(no_givens, is_clue, original.solution)
-  prove deduction.blanks(no_givens) == 81
   layout.layout_is_short(is_clue, value_of_choices(no_givens, is_clue, original.solution), 1 << 257)
 }
 

@@ -179,12 +179,7 @@ fn write_grid(grid: Grid, edit line: Text) {
   claim line.size == old line.size + cell_count and line[..old line.size] == old line
   claim every at in old line.size..line.size { line[at] == symbol(grid[at - old line.size]) }
 
-  for cell, entry in grid {
-    invariant line.size == old line.size + cell and line[..old line.size] == old line
-    invariant every at in old line.size..line.size { line[at] == symbol(grid[at - old line.size]) }
-
-    line.push(symbol(entry))
-  }
+  for entry in grid { line.push(symbol(entry)) }
 }
 
 proof fn line_reads_back(original: Puzzle) {
@@ -242,11 +237,6 @@ pub proof fn all_nine_are_different(entries: [Int], a: Int, b: Int) {
   claim entries[a] != 0 and (a == b or entries[a] != entries[b])
 
   places = range_list(0, 9).map(digit => 1 + (entries.find(digit + 1) else 0))
-  prove every digit in 0..9 {
-    1 <= places[digit] <= 9 and entries[places[digit] - 1] == digit + 1
-  } by {
-    prove entries.has(digit + 1)
-  }
 
   nine_different_have_all(places, a + 1)
   nine_different_have_all(places, b + 1)

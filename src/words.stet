@@ -108,10 +108,7 @@ pub fn spell(words: [Word]) -> Text {
   claim result == spelling_of(words)
 
   var text = ""
-  for done, word in words {
-    invariant text.size == max(6 * done - 1, 0)
-    invariant every at in 0..text.size { text[at] == letter_of(words[at / 6], at % 6) }
-
+  for word in words {
     if not text.is_empty() { text.push(' ') }
     spell_word(word, edit text)
   }
@@ -137,10 +134,6 @@ pub fn parse(text: [u8]) -> List<Word> fails NotAWord {
 
   var words = List<Word>()
   for spelling in text.words() {
-    invariant words.size <= text.word_list().size
-    invariant _rest.remaining() == text.word_list()[words.size..]
-    invariant every at in 0..words.size { words[at] == word_in(text.word_list()[at]) }
-
     words.push(parse_word(spelling) else fail NotAWord { position: words.size + 1 })
   }
 

@@ -80,18 +80,14 @@ pub inline fn narrowed(boards: Boards, box: Int, digit: Int, is_given: Lanes) ->
   }
 
   prove right == 3 * (box / 3) + deduction.next(box % 3)
-      and left == 3 * (box / 3) + deduction.previous(box % 3)
-      and below == 3 * deduction.next(box / 3) + box % 3
-      and above == 3 * deduction.previous(box / 3) + box % 3 by {
-    cases box
-  }
+    and left == 3 * (box / 3) + deduction.previous(box % 3)
+    and below == 3 * deduction.next(box / 3) + box % 3
+    and above == 3 * deduction.previous(box / 3) + box % 3
 
   prove every lane: Lane {
     if is_given == no_lanes {
       span.at(lane) == spans.narrowed(board_at(boards, lane), box / 3, box % 3, digit)
     }
-  } by {
-    unfold spans.narrowed(board_at(boards, lane), box / 3, box % 3, digit)
   }
 
   span
@@ -140,25 +136,10 @@ pub inline fn tally(open: Nine, covered: Nine) -> Tally {
       == any digit in 0..9 { holds(covered[digit], lane) and not holds(open[digit], lane) }
   }
 
-  claim every lane: Lane { result.count(lane) == count_below(covered, lane, 9) } by {
-    unfold count_below(covered, lane, 9) 10
-  }
+  claim every lane: Lane { result.count(lane) == count_below(covered, lane, 9) }
 
   var taken = no_lanes, sums = [no_lanes; 3], carries = [no_lanes; 3]
   for group in 0..3 {
-    invariant every lane: Lane {
-      holds(taken, lane) == any digit in 0..3 * group {
-        holds(covered[digit], lane) and not holds(open[digit], lane)
-      }
-    }
-
-    invariant every done in 0..group, lane in 0..lane_count {
-      Int(holds(sums[done], lane)) + 2 * Int(holds(carries[done], lane))
-        == Int(holds(covered[3 * done], lane))
-          + Int(holds(covered[3 * done + 1], lane))
-          + Int(holds(covered[3 * done + 2], lane))
-    }
-
     for i in 0..3 {
       taken = either(taken, without(covered[3 * group + i], open[3 * group + i]))
     }
@@ -195,11 +176,6 @@ pub inline fn has_single(places: Nine, several: Nine) -> Lanes {
 
   var found = no_lanes
   for place in 0..9 {
-    invariant every lane: Lane {
-      holds(found, lane)
-        == any done in 0..place { holds(places[done], lane) and not holds(several[done], lane) }
-    }
-
     found = either(found, without(places[place], several[place]))
   }
 
@@ -217,16 +193,10 @@ pub inline fn span_of(places: Nine, several: Nine, forced: Lanes) -> Span {
         == (is_kept(places, several, forced, i, lane)
           or is_kept(places, several, forced, i + 3, lane)
           or is_kept(places, several, forced, i + 6, lane))
-  } by {
-    cases i
   }
 
   var kept = [no_lanes; 9], span = Span { rows: [no_lanes; 3], columns: [no_lanes; 3] }
   for place in 0..9 {
-    invariant every done in 0..place, lane in 0..lane_count {
-      holds(kept[done], lane) == is_kept(places, several, forced, done, lane)
-    }
-
     kept[place] = without(places[place], both(forced, several[place]))
   }
 
@@ -274,9 +244,7 @@ pub spec fn Filling.board(self, lane: Lane) -> BoardLines { board_at(@boards, la
 
 pub inline fn Filling.new(filling: Lanes) -> Filling {
   claim result.unfinished == filling and result.sweeps_left == most_sweeps
-  claim every lane: Lane { spans.is_for(result.board(lane), no_givens) } by {
-    spans.whole_board_is_for_nothing(result.board(lane))
-  }
+  claim every lane: Lane { spans.is_for(result.board(lane), no_givens) }
 
   Filling {
     boards: [[Span { rows: [all_lanes; 3], columns: [all_lanes; 3] }; 9]; 9],
@@ -304,23 +272,7 @@ pub inline fn Filling.next_choices(edit self, first: Cells) -> Bool {
     }
   }
 
-  prove every lane: Lane {
-    is_advanced(@board(lane), holds(@unfinished, lane), @board(lane), holds(@unfinished, lane))
-  } by {
-    spans.nothing_is_deduced(@board(lane))
-  }
-
   while @sweeps_left > 0 {
-    invariant @sweeps_left <= old @sweeps_left
-    invariant every lane: Lane {
-      is_advanced(
-        (old self).board(lane),
-        holds(old @unfinished, lane),
-        @board(lane),
-        holds(@unfinished, lane),
-      )
-    }
-
     decreases @sweeps_left
 
     spec (before, was_unfinished) = (@boards, @unfinished)
@@ -380,19 +332,11 @@ inline fn Best.offer(edit self, offer: Best) -> Lanes {
   claim every lane: Lane {
     holds(result, lane) == (offer.at(lane) < (old self).at(lane))
       and @at(lane) == min(offer.at(lane), (old self).at(lane))
-  } by {
-    unfold offer.at(lane)
-    unfold (old self).at(lane)
-    unfold @at(lane)
   }
 
   var lower = without(@key[0], offer.key[0])
   for bit in 1..4 {
     lower = select(differing(@key[bit], offer.key[bit]), @key[bit], lower)
-  }
-
-  prove every lane: Lane {
-    holds(lower, lane) == (nibble(offer.key, lane) < nibble(@key, lane))
   }
 
   better = without(offer.found, without(@found, lower))
@@ -425,8 +369,6 @@ simd fn sweep(
   spec var offered = boards, bests = [row_bests; 10]
   prove every lane: Lane {
     is_swept(board_at(boards, lane), board_at(boards, lane), false, 0)
-  } by {
-    spans.nothing_is_deduced(board_at(boards, lane))
   }
 
   each_of_nine(box => {
@@ -462,7 +404,6 @@ simd fn sweep(
       edit several,
     )
     spec bests[box + 1] = row_bests
-    prove every done in 0..box { marks_in(choices.cells, done) == marks_in(marked, done) }
     tighten(edit boards[box], open, taken, several, edit changed)
     prove every lane: Lane {
       is_swept(board_at(old boards, lane), board_at(boards, lane), holds(changed, lane), box + 1)
@@ -542,7 +483,6 @@ inline fn narrow(edit boards: Boards, box: Int, edit open: Nine) {
     span = narrowed(boards, box, digit, no_lanes)
     proof other_digits_are_ignored(span, boards, old boards, box, digit)
     open[digit] = span.is_open()
-    prove is_open_in(open[digit], span)
     boards[box][digit].set(span)
   })
 }
@@ -570,22 +510,6 @@ inline fn offer_box(
   for row in 0..3 {
     invariant every other in 0..9 {
       box / 3 * 3 <= other < box / 3 * 3 + row or row_bests[other] == (old row_bests)[other]
-    }
-
-    invariant every done in 0..row {
-      bests[done][0] == (old row_bests)[box / 3 * 3 + done]
-        and bests[done][3] == row_bests[box / 3 * 3 + done]
-    }
-
-    invariant every done in 0..row, each in 0..3 {
-      is_offered(
-        digits,
-        3 * done + each,
-        first[cell_at(box, 0) + 9 * done + each],
-        bests[done][each],
-        bests[done][each + 1],
-        marked[3 * done + each],
-      )
     }
 
     invariant every done in 0..3 * row { is_tallied(digits, done, taken[done], several[done]) }
@@ -624,12 +548,10 @@ inline fn offer_box(
       invariant are_marked(marks, old marks, box, marked, 3 * row + column)
 
       (place, cell) = (3 * row + column, cell_at(box, 0) + 9 * row + column)
-      spec (had, had_marked) = (marks, marked)
       (taken[place], several[place], marks[cell]) =
         offer_cell(digits, place, open, first[cell], edit row_bests[box / 3 * 3 + row])
       spec marked[place] = marks[cell]
       spec bests[row][column + 1] = row_bests[box / 3 * 3 + row]
-      proof one_more_mark(marks, had, old marks, box, marked, had_marked, row, column)
     }
   }
 
@@ -652,13 +574,7 @@ inline fn offer_cell(
     and is_offered(digits, place, is_first, old best, best, result.2)
 
   var covered = [no_lanes; 9]
-  for digit in 0..9 {
-    invariant every done in 0..digit, lane in 0..lane_count {
-      holds(covered[done], lane) == digits[done].at(lane).covers(place / 3, place % 3)
-    }
-
-    covered[digit] = digits[digit].covers(place)
-  }
+  for digit in 0..9 { covered[digit] = digits[digit].covers(place) }
 
   count = tally(open, covered)
   prove every lane: Lane {
@@ -673,7 +589,6 @@ inline fn offer_cell(
     offer.at(lane)
       == spans.key_in(box_at(digits, lane), place / 3, place % 3, holds(is_first, lane))
   } by {
-    unfold spans.key_in(box_at(digits, lane), place / 3, place % 3, holds(is_first, lane))
     unfold spans.has_several(box_at(digits, lane), place / 3, place % 3)
   }
 
@@ -690,8 +605,6 @@ inline fn offer_of(count: Tally, is_first: Lanes) -> Best {
       } else {
         count.count(lane) - 2 + if holds(is_first, lane) { 0 } else { 8 }
       }
-  } by {
-    unfold result.at(lane)
   }
 
   (a, b) = (count.pairs[0], count.pairs[1])
@@ -719,10 +632,6 @@ inline fn tighten(
   each_of_nine(digit => {
     invariant every later in digit..9 { digits[later] == (old digits)[later] }
     invariant every done in 0..digit { is_tightened(digits[done], old digits, done) }
-    invariant every lane: Lane { holds(changed, lane) or not holds(old changed, lane) }
-    invariant every done in 0..digit, lane in 0..lane_count {
-      holds(changed, lane) or digits[done].at(lane) == (old digits)[done].at(lane)
-    }
 
     edit span = digits[digit]
     left = span_left(span, taken, several)
@@ -732,10 +641,6 @@ inline fn tighten(
     span.shrink(open[digit], left, edit changed)
     proof span_is_tightened(span, left, old digits, digit, open[digit], changed)
   })
-
-  prove every lane: Lane {
-    holds(changed, lane) or box_at(digits, lane) == box_at(old digits, lane)
-  }
 }
 
 // Returns the span around the places that aren't taken, or around any naked singles among them.
@@ -743,19 +648,11 @@ inline fn span_left(span: Span, taken: Nine, several: Nine) -> Span {
   claim is_left(result, span, taken, several)
 
   var places = [no_lanes; 9]
-  for place in 0..9 {
-    invariant every done in 0..place, lane in 0..lane_count {
-      holds(places[done], lane) == is_free(span, taken, done, lane)
-    }
-
-    places[place] = without(span.covers(place), taken[place])
-  }
+  for place in 0..9 { places[place] = without(span.covers(place), taken[place]) }
 
   forced = has_single(places, several)
   prove every place in 0..9, lane in 0..lane_count {
     is_kept(places, several, forced, place, lane) == stays(span, taken, several, place, lane)
-  } by {
-    unfold stays(span, taken, several, place, lane)
   }
 
   span_of(places, several, forced)
@@ -806,9 +703,6 @@ inline fn keep_best_cells(row_bests: [Best; 9], stalled: Lanes, edit choices: Ch
   }
 
   choices.asked = both(best.found, stalled)
-  prove every lane: Lane { holds(best.found, lane) == (best.at(lane) < not_offered) } by {
-    unfold best.at(lane)
-  }
 
   var looking = stalled
   for row in reverse 0..9 {
@@ -836,8 +730,6 @@ inline fn keep_best_cells(row_bests: [Best; 9], stalled: Lanes, edit choices: Ch
           == (holds(stalled, lane)
             and last_record(keys_at(row_bests, lane), 9)
               == last_record(keys_at(row_bests, lane), row))
-    } by {
-      records_go_forward(keys_at(row_bests, lane), row + 1, 9)
     }
 
     prove every cell in 9 * row..9 * row + 9, lane in 0..lane_count {
@@ -865,10 +757,6 @@ inline fn keep_last(edit cells: Cells, row: Int, selected: Lanes) {
 
   var looking = selected
   for column in reverse 0..9 {
-    invariant every cell in 0..cell_count {
-      9 * row + column <= cell < 9 * row + 9 or cells[cell] == (old cells)[cell]
-    }
-
     invariant every lane: Lane {
       holds(looking, lane)
         == (holds(selected, lane) and has_none(old cells, 9 * row + column, 9 * row + 9, lane))
@@ -905,7 +793,6 @@ inline fn span_of_cell(cells: Cells, box: Int) -> Span {
   prove every lane: Lane {
     if is_single(cells, lane) { span.at(lane) == lines_of(chosen(cells, lane), box) }
   } by {
-    unfold is_single(cells, lane)
     lines_by_corner(chosen(cells, lane), box)
   }
 
@@ -996,7 +883,6 @@ simd fn place(edit boards: Boards, choices: Choices, digits: Nine) -> Lanes {
 
     cell = span_of_cell(choices.cells, box)
     spec spots[box] = cell
-    prove is_spot(cell, choices.cells, box)
     place_in_box(edit boards[box], cell, digits)
   })
 
@@ -1105,11 +991,7 @@ pub inline fn Choices.sizes(self) -> Nibbles {
   claim every lane: Lane { nibble(result, lane) == count_below(@candidates, lane, 9) }
 
   var sizes = [no_lanes; 4]
-  for digit in 0..9 {
-    invariant every lane: Lane { nibble(sizes, lane) == count_below(@candidates, lane, digit) }
-
-    increment(edit sizes, @candidates[digit])
-  }
+  for digit in 0..9 { increment(edit sizes, @candidates[digit]) }
 
   sizes
 }
@@ -1119,8 +1001,6 @@ pub inline fn Choices.ranks(self, digits: Nine) -> Nibbles {
   claim every lane: Lane { nibble(result, lane) <= count_below(@candidates, lane, 9) }
   claim every pick in 0..9, lane in 0..lane_count {
     if is_only(digits, pick, lane) { nibble(result, lane) == count_below(@candidates, lane, pick) }
-  } by {
-    if is_only(digits, pick, lane) { only_digit_has_rank(@candidates, digits, pick, lane, 0) }
   }
 
   var ranks = [no_lanes; 4], larger = no_lanes
@@ -1151,12 +1031,6 @@ pub inline fn Choices.at(self, ranks: Nibbles) -> Nine {
       nibble(passed, lane) == count_below(@candidates, lane, digit)
     }
 
-    invariant every done in 0..digit, lane in 0..lane_count {
-      holds(digits[done], lane)
-        == (holds(@candidates[done], lane)
-          and count_below(@candidates, lane, done) == nibble(ranks, lane))
-    }
-
     digits[digit] = lanes.where_equal(@candidates[digit], passed, ranks)
     increment(edit passed, @candidates[digit])
   }
@@ -1183,12 +1057,6 @@ pub inline fn Choices.digits_in(self, grids: Grids) -> Nine {
             0
           }
       }
-    }
-
-    prove every lane: Lane {
-      if is_single(@cells, lane) { holds(@cells[cell], lane) == (cell == chosen(@cells, lane)) }
-    } by {
-      unfold is_single(@cells, lane)
     }
 
     lanes.write_each(edit found, @cells[cell], grids[cell])

@@ -120,9 +120,7 @@ pub inline fn is_empty(set: Lanes) -> Bool {
 // Returns the lanes where the number is this one.
 pub inline fn equal_to(numbers: Nibbles, number: Int) -> Lanes {
   require 0 <= number < 16
-  claim every lane: Lane { holds(result, lane) == (nibble(numbers, lane) == number) } by {
-    cases number
-  }
+  claim every lane: Lane { holds(result, lane) == (nibble(numbers, lane) == number) }
 
   var equal = all_lanes
   for bit in 0..4 {
@@ -161,8 +159,6 @@ pub inline fn write(edit numbers: Nibbles, selected: Lanes, number: Int) {
     } else {
       nibble(old numbers, lane) != 0 or nibble(numbers, lane) == number
     }
-  } by {
-    cases number
   }
 
   for bit in 0..4 {
@@ -280,8 +276,6 @@ pub inline fn slice(count: Int, word_of: fn(Lane) -> u64) -> [Lanes; 64] {
 pub inline fn unslice(edit bits: [Lanes; 64]) {
   claim every lane in 0..lane_count, bit in 0..64 {
     has_bit(word_for(bits, lane), bit) == holds((old bits)[bit], lane)
-  } by {
-    unfold holds((old bits)[bit], lane)
   }
 
   transpose(edit bits)
@@ -297,10 +291,6 @@ simd fn transpose(edit rows: [Lanes; 64]) {
   }
 
   for start in 0..8 {
-    invariant every high in 0..8, low in start..8 {
-      rows[low + 8 * high] == (old rows)[low + 8 * high]
-    }
-
     invariant every low in 0..start {
       has_bytes_transposed(every_eighth(rows, low), every_eighth(old rows, low))
     }
@@ -322,14 +312,11 @@ simd fn transpose(edit rows: [Lanes; 64]) {
       has_bits_transposed(eight_from(rows, high), eight_from(middle, high))
     }
 
-    spec before = rows
     var group = [no_lanes; 8]
     for i in 0..8 { group[i] = rows[8 * start + i] }
-    prove group == eight_from(middle, start)
     transpose_within_bytes(edit group)
     for i in 0..8 { rows[8 * start + i] = group[i] }
     prove eight_from(rows, start) == group
-    prove every high in 0..start { eight_from(rows, high) == eight_from(before, high) }
   }
 
   prove every row in 0..64, k in 0..word_count, bit in 0..64 {

@@ -38,7 +38,6 @@ pub simd fn digits_of(sheet: Sheet) -> (Digit, Digit) {
     has_bit(far, pair) == (pair < pair_count and is_clue[cell_count - 1 - pair])
   }
 
-  proof masks_have_pairs(near, far, is_clue)
   (singles, sides) = rank_singles(near ^ far, near, proof_only(is_clue))
   doubles = rank_doubles(near ^ far, near & far, proof_only(is_clue))
   joined(singles, sides, doubles, sheet[center] >= clue_flag, proof_only(is_clue))
@@ -67,12 +66,10 @@ inline fn rank_singles(has_one: u64, near: u64, is_clue: ProofOnly<Layout>) -> (
   var count = 0, rank = 0, sides = 0, left = has_one
   proof singles_start(has_one, is_clue)
   while left != 0 {
-    invariant is_rest(left, has_one) and are_singles(count, rank, sides, is_clue, lowest(left))
     decreases pair_count - lowest(left)
 
     pair = left.trailing_zeros()
     proof singles_go_on(count, rank, sides, left, has_one, is_clue)
-    proof one_more_shift(near, pair)
     sides += Int((near >> pair) & 1) << count
     count += 1
     rank += binomials[pair][count]
@@ -90,7 +87,6 @@ inline fn rank_doubles(has_one: u64, has_two: u64, is_clue: ProofOnly<Layout>) -
   var count = 0, rank = 0, left = has_two
   proof doubles_start(has_two, is_clue)
   while left != 0 {
-    invariant is_rest(left, has_two) and are_doubles(count, rank, is_clue, lowest(left))
     decreases pair_count - lowest(left)
 
     proof doubles_go_on(count, rank, left, has_one, has_two, is_clue)
@@ -138,7 +134,6 @@ inline fn join(low: Digit, high: Digit) -> Digit {
   proved require low.base * high.base < 1 << 62
   claim result.value == low.value + low.base * high.value and result.base == low.base * high.base
 
-  proof layout.stays_below(low.value, low.base, low.base, high.value, high.base)
   Digit { value: low.value + low.base * high.value, base: low.base * high.base }
 }
 
@@ -154,7 +149,6 @@ pub simd fn read(edit wholes: [Number], edit clues: Cells) {
   var sides = [u64(0); lane_count]
   var centers = [u64(0); lane_count]
   for lane, edit whole in wholes {
-    invariant every later in lane..wholes.size { wholes[later] == (old wholes)[later] }
     invariant every done in 0..lane {
       are_digits(
         (old wholes)[done].value(),
@@ -192,15 +186,6 @@ pub simd fn read(edit wholes: [Number], edit clues: Cells) {
   prove every lane in 0..wholes.size {
     (old wholes)[lane].value() == layout.value_with(layout_in(clues, lane), wholes[lane].value())
   } by {
-    prove every pair in 0..pair_count {
-      layout_in(clues, lane)[pair] == has_bit(near[lane] | (centers[lane] <<% center), pair)
-    }
-
-    prove every pair in 0..center + 1 {
-      layout_in(clues, lane)[cell_count - 1 - pair]
-        == (has_bit(near[lane] | (centers[lane] <<% center), pair) != has_bit(has_one[lane], pair))
-    }
-
     masks_make_layout(
       layout_in(clues, lane),
       singles.wanted[lane],
@@ -257,29 +242,13 @@ inline fn near_clues(has_one: Masks, has_two: Masks, sides: Masks, size: Int) ->
 
   var near = [u64(0); lane_count]
   for group in 0..size.ceil_div(group_size) {
-    invariant every lane in 0..group * group_size {
-      is_merged(near[lane], has_one[lane], has_two[lane], sides[lane], pair_count)
-    }
-
     start = group * group_size
     var ones = [u64(0); group_size]
     var twos = [u64(0); group_size]
     var sides_left = [u64(0); group_size]
     var found = [u64(0); group_size]
     for k in 0..group_size {
-      invariant every done in 0..k {
-        ones[done] == has_one[start + done]
-          and twos[done] == has_two[start + done]
-          and sides_left[done] == sides[start + done]
-      }
-
       (ones[k], twos[k], sides_left[k]) = (has_one[start + k], has_two[start + k], sides[start + k])
-    }
-
-    prove every k in 0..group_size {
-      is_merging(found[k], twos[k], sides_left[k], ones[k], has_two[start + k], sides[start + k], 0)
-    } by {
-      merging_starts(ones[k], twos[k], sides_left[k])
     }
 
     lanes.each_below(pair_count, pair => {
@@ -358,7 +327,6 @@ type Subsets {
   }
 
 fn Subsets.new() -> Subsets {
-  proof walk_starts(Ranked { count: 0, rank: 0 })
   Subsets {
     counts: [0.0; lane_count],
     ranks: [0.0; lane_count],
@@ -373,7 +341,6 @@ inline fn Subsets.set(edit self, lane: Lane, subset: Ranked) {
     @wanted[other] == if other == lane { subset } else { (old @wanted)[other] }
   }
 
-  proof walk_starts(subset)
   @counts[lane] = F64(subset.count)
   @ranks[lane] = F64(subset.rank)
   @ways[lane] = F64(binomials[pair_count - 1][subset.count])
@@ -394,20 +361,12 @@ simd fn Subsets.members(self, size: Int) -> Masks {
 
   var members = [u64(0); lane_count]
   for group in 0..size.ceil_div(group_size) {
-    invariant every lane in 0..group * group_size {
-      members[lane] == walked(@wanted[lane], 0).found
-    }
-
     start = group * group_size
     var left = [0.0; group_size]
     var rank = [0.0; group_size]
     var below = [0.0; group_size]
     var found = [u64(0); group_size]
     for k in 0..group_size {
-      invariant every done in 0..k {
-        is_walked(left[done], rank[done], below[done], 0, @wanted[start + done], pair_count)
-      }
-
       (left[k], rank[k], below[k]) = (@counts[start + k], @ranks[start + k], @ways[start + k])
     }
 

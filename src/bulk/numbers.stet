@@ -47,12 +47,10 @@ pub spec fn folded(digits: [Digits], lane: Lane, above: Int) -> Int {
 pub proof fn one_more_digit(digits: [Digits], last: Digits, lane: Lane, above: Int) {
   claim folded(digits + [last], lane, above)
     == folded(digits, lane, nibble(last.values, lane) + nibble(last.bases, lane) * above)
-
-  prove (digits + [last])[..digits.size] == digits
 }
 
 pub fn Numbers.new() -> Numbers {
-  claim every lane: Lane { result.value(lane) == 0 } by { no_bits_are_zero(result.bits, lane, 0) }
+  claim every lane: Lane { result.value(lane) == 0 }
 
   Numbers { bits: [no_lanes; capacity], width: 0 }
 }
@@ -109,7 +107,6 @@ pub simd fn Numbers.list(self, count: Int) -> List<Number> {
   } by {
     word_has_value(@bits, lane, 0, lanes.word_for(lows, lane), 0)
     word_has_value(@bits, lane, 64, lanes.word_for(highs, lane), 0)
-    unfold @value(lane)
   }
 
   List.filled_by(count, lane => Number.of(lanes.word_for(lows, lane), lanes.word_for(highs, lane)))
@@ -128,10 +125,6 @@ pub simd fn Numbers.push(edit self, digits: Digits) -> Lanes {
   @width = min(@width + 4, capacity)
   for at in 0..@width {
     invariant carried[0] == digits.values and carried[at] == carries
-    invariant every later in at..capacity { @bits[later] == (old @bits)[later] }
-    invariant every done in 0..at {
-      is_multiplied((old @bits)[done], @bits[done], digits.bases, carried[done], carried[done + 1])
-    }
 
     @bits[at] = multiply_bit(@bits[at], edit carries, digits.bases)
     spec carried[at + 1] = carries
@@ -269,11 +262,9 @@ proof fn carries_add_up(
 
   if from == width {
     no_bits_are_zero(before, lane, from)
-    no_bits_are_zero(after, lane, from)
   } else {
     carries_add_up(before, after, bases, carried, width, lane, from + 1)
     unfold is_multiplied(before[from], after[from], bases, carried[from], carried[from + 1])
-    cases holds(before[from], lane)
   }
 }
 
@@ -322,11 +313,6 @@ proof fn word_has_value(bits: [Lanes; capacity], lane: Lane, start: Int, word: u
 
   if from < 64 {
     word_has_value(bits, lane, start, word, from + 1)
-    prove Int(word) / (1 << from)
-        == Int(has_bit(word, from)) + 2 * (Int(word) / (1 << (from + 1))) by {
-      cases from
-    }
-
-    prove 1 << (64 - from) == 2 * (1 << (63 - from))
+    prove Int(word) / (1 << from) == Int(has_bit(word, from)) + 2 * (Int(word) / (1 << (from + 1)))
   }
 }

@@ -58,8 +58,6 @@ pub fn pack(batch: [Sheet]) -> List<Number?> {
         sheets.lane_has_layout(given, lane, batch[lane])
         lane_has_number(batch[lane], given, chosen.value(lane), lane)
       }
-
-      unfold is_packed(whole, batch[lane])
     }
 
     wholes.push(whole)
@@ -92,17 +90,7 @@ simd fn fold_choices(given: Sliced, edit chosen: Numbers) -> Lanes {
       }
     }
 
-    spec had = chosen
     packed = without(packed, chosen.push(digit))
-    prove digits[..at + 1] == digits[..at] + [digit]
-    prove every lane: Lane {
-      if holds(packed, lane) {
-        folded(digits[..at], lane, chosen.value(lane))
-          == folded(digits[..at + 1], lane, had.value(lane))
-      }
-    } by {
-      numbers.one_more_digit(digits[..at], digit, lane, had.value(lane))
-    }
   }
 
   packed
@@ -121,8 +109,8 @@ inline fn find_choices(given: Sliced, edit digits: List<Digits>) -> Lanes {
   var work = Filling.new(filling), filled = [[lanes.no_lanes; 4]; cell_count]
   proof all_start(work, filling, given.clues)
   loop {
+    // The digits so far are those of any solution that the lane's board still allows.
     invariant are_on_course(work, filling, given.clues, digits)
-    invariant digits.size + work.sweeps_left <= boards.most_sweeps
     decreases work.sweeps_left
 
     spec before = work
@@ -161,8 +149,6 @@ inline fn find_choices(given: Sliced, edit digits: List<Digits>) -> Lanes {
     }
   } by {
     lane_ends(work, filling, given.clues, digits, filled, lane)
-    unfold are_choices_of(folded(digits, lane, 0), given.clues, filled, lane)
-    unfold are_choices_of(folded(digits, lane, 0), given.clues, given.solutions, lane)
   }
 
   packed
@@ -242,6 +228,7 @@ inline fn make_choices(
   spec var digits = List<Digits>()
   proof all_start(work, filling, clues)
   loop {
+    // The digits so far are those of any solution that the lane's board still allows.
     invariant are_on_course(work, filling, clues, digits)
     invariant every lane: Lane {
       if holds(filling, lane) {
@@ -271,11 +258,6 @@ inline fn make_choices(
 
     work.decide(picked)
     proof all_decide(stalled, work, filling, clues, digits, picked, digit)
-    prove every lane: Lane {
-      folded(digits + [digit], lane, chosen.value(lane)) == folded(digits, lane, had.value(lane))
-    } by {
-      numbers.one_more_digit(digits, digit, lane, chosen.value(lane))
-    }
 
     spec digits = digits + [digit]
   }
@@ -307,13 +289,11 @@ simd fn read_numbers(heard: [[u8]], edit clues: Cells, edit chosen: Numbers) -> 
 
   var wholes = List.filled(heard.size, Number.new()), readable = lanes.no_lanes
   for lane, text in heard {
-    invariant wholes.size == heard.size
     invariant every other in 0..heard.size {
       if holds(readable, other) { other < lane and spells(heard[other], wholes[other].value()) }
     }
 
     wholes[lane] = spelling.read(text) else continue
-    proof unfold spells(text, wholes[lane].value())
     lanes.toggle(edit readable, lane)
   }
 
@@ -323,7 +303,6 @@ simd fn read_numbers(heard: [[u8]], edit clues: Cells, edit chosen: Numbers) -> 
   spec spelled = readable
   var choices = List.filled(heard.size, (u64(0), u64(0)))
   for lane, whole in wholes {
-    invariant choices.size == heard.size
     invariant every other in 0..heard.size { holds(spelled, other) or not holds(readable, other) }
     invariant every done in 0..lane {
       if holds(readable, done) {
@@ -343,9 +322,7 @@ simd fn read_numbers(heard: [[u8]], edit clues: Cells, edit chosen: Numbers) -> 
 
 // A lane that isn't asked has the base 1, which leaves its number as it is.
 inline fn bases_of(choices: Choices) -> Nibbles {
-  claim every lane: Lane { is_base(choices, result, lane) } by {
-    unfold is_base(choices, result, lane)
-  }
+  claim every lane: Lane { is_base(choices, result, lane) }
 
   var bases = choices.sizes()
   bases[0] = either(bases[0], others(choices.asked))
@@ -358,7 +335,6 @@ fn with_layout(choices: Number, sheet: Sheet) -> Number? {
   }
 
   (first, second) = layouts.digits_of(sheet)
-  proof unfold layouts.are_joined(first, second, sheets.layout_of(sheet))
   var whole = copy choices
   if whole.push(second) and whole.push(first) { whole } else { none }
 }

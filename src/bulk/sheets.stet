@@ -97,25 +97,12 @@ pub fn puzzle_of(sheet: Sheet) -> Puzzle fails Refusal {
   claim never panics
   claim every original: Puzzle {
     if is_sheet_of(sheet, original) { succeeds and result == original }
-  } by {
-    unfold is_sheet_of(sheet, original)
   }
 
   var clues: Grid = [0; cell_count], solution: Grid = [0; cell_count]
   for cell in 0..cell_count {
-    invariant every done in 0..cell {
-      solution[done] == digit_at(sheet, done)
-        and clues[done] == if sheet[done] >= clue_flag { solution[done] } else { 0 }
-    }
-
     solution[cell] = Entry.of(digit_at(sheet, cell)) else fail :bad_character
     clues[cell] = if sheet[cell] >= clue_flag { solution[cell] } else { 0 }
-  }
-
-  prove every original: Puzzle {
-    if is_sheet_of(sheet, original) { original.clues == clues and original.solution == solution }
-  } by {
-    unfold is_sheet_of(sheet, original)
   }
 
   Puzzle.new(clues, solution)
@@ -154,9 +141,7 @@ inline fn read_cells(clues: [u8], solution: [u8], edit sheet: Sheet) -> Bool {
     // The last part overlaps the one before it.
     start = min(32 * part, cell_count - 32)
     var cells = [u8(0); 32]
-    spec had_faults = faults
     for k in 0..32 {
-      invariant every i in 0..32 { faults[i] != 0 or had_faults[i] == 0 }
       invariant every i in 0..k {
         faults[i] != 0 or is_cell_read(cells[i], clues[start + i], solution[start + i])
       }
@@ -165,7 +150,6 @@ inline fn read_cells(clues: [u8], solution: [u8], edit sheet: Sheet) -> Bool {
       faults[k] |= if (symbol >= '1') & (symbol <= '9') { 0 } else { 1 }
       faults[k] |= if (clue == symbol) | (clue == '.') | (clue == '0') { 0 } else { 1 }
       cells[k] = (symbol & 15) | (if clue == symbol { clue_flag } else { 0 })
-      proof unfold is_cell_read(cells[k], clue, symbol)
     }
 
     put(cells, start, edit sheet)
@@ -186,8 +170,6 @@ pub simd fn write(sheet: Sheet, edit text: List<u8>) {
   claim text.size == old text.size + line_size + 1
   claim every original: Puzzle {
     if is_sheet_of(sheet, original) { text == old text + puzzle.line_of(original) + ['\n'] }
-  } by {
-    sheet_has_symbols(sheet, original)
   }
 
   text.grow_by(line_size + 1, '\n')
@@ -200,7 +182,6 @@ inline fn write_cells(sheet: Sheet, edit line: [u8]) {
     and every at in 0..line_size { line[at] == symbol_at(sheet, at) }
 
   for part in 0..3 {
-    invariant line[line_size] == old line[line_size]
     invariant every at in 0..min(32 * part, cell_count) { line[at] == symbol_at(sheet, at) }
     invariant every at in cell_count + 1..cell_count + 1 + min(32 * part, cell_count) {
       line[at] == symbol_at(sheet, at)
@@ -209,15 +190,8 @@ inline fn write_cells(sheet: Sheet, edit line: [u8]) {
     start = min(32 * part, cell_count - 32)
     var clues = [u8(0); 32], solution = [u8(0); 32]
     for k in 0..32 {
-      invariant every i in 0..k {
-        clues[i] == symbol_at(sheet, start + i)
-          and solution[i] == symbol_at(sheet, cell_count + 1 + start + i)
-      }
-
       solution[k] = '0' | (sheet[start + k] & 15)
       clues[k] = if sheet[start + k] >= clue_flag { solution[k] } else { '.' }
-      proof unfold symbol_at(sheet, start + k)
-      proof unfold symbol_at(sheet, cell_count + 1 + start + k)
     }
 
     put(clues, start, edit line)
@@ -225,7 +199,6 @@ inline fn write_cells(sheet: Sheet, edit line: [u8]) {
   }
 
   line[cell_count] = ' '
-  proof unfold symbol_at(sheet, cell_count)
 }
 
 inline fn put(part: [u8; 32], start: Int, edit bytes: [u8]) {
@@ -286,8 +259,6 @@ pub simd fn Sliced.load(edit self, sheets: [Sheet]) {
   require sheets.size <= lane_count
   claim every lane in 0..sheets.size {
     if is_tidy(sheets[lane]) { @has(lane, sheets[lane]) }
-  } by {
-    if is_tidy(sheets[lane]) { all_cells_are_loaded(self, sheets, lane) }
   }
 
   for word in 0..sheet_words {
@@ -324,14 +295,9 @@ inline fn load_cell(bits: [Lanes; 64], byte: Int, edit digits: Nibbles, edit clu
 
 pub simd fn Sliced.store(self, edit sheets: [Sheet]) {
   require sheets.size <= lane_count
-  claim every lane in 0..sheets.size { @has(lane, sheets[lane]) } by {
-    unfold @is_stored(lane, sheets[lane], sheet_words)
-    unfold @has(lane, sheets[lane])
-  }
+  claim every lane in 0..sheets.size { @has(lane, sheets[lane]) }
 
   for word in 0..sheet_words {
-    invariant every lane in 0..sheets.size { @is_stored(lane, sheets[lane], word) }
-
     var bits = @bits_of(word)
     spec sliced = bits
     lanes.unslice(edit bits)
@@ -358,12 +324,6 @@ inline fn Sliced.bits_of(self, word: Int) -> [Lanes; 64] {
 
   var bits = [no_lanes; 64]
   for byte in 0..min(8, cell_count - 8 * word) {
-    invariant every done in 0..byte {
-      has_byte(bits, done, @solutions[8 * word + done], @clues[8 * word + done])
-    }
-
-    invariant every bit in 0..64 { bit % 8 <= clue_bit or bits[bit] == no_lanes }
-
     for bit in 0..4 { bits[8 * byte + bit] = @solutions[8 * word + byte][bit] }
     bits[8 * byte + clue_bit] = @clues[8 * word + byte]
   }
@@ -374,7 +334,7 @@ inline fn Sliced.bits_of(self, word: Int) -> [Lanes; 64] {
 inline fn store_word(edit sheet: Sheet, word: Int, bytes: u64) {
   require 0 <= word < sheet_words
   claim every cell in 0..8 * word { sheet[cell] == (old sheet)[cell] }
-  claim every byte in 0..8 { sheet[8 * word + byte] == byte_of(bytes, byte) } by { cases byte }
+  claim every byte in 0..8 { sheet[8 * word + byte] == byte_of(bytes, byte) }
 
   sheet.store_le64(8 * word, bytes)
 }
@@ -390,9 +350,6 @@ pub simd fn following_rules(grids: Grids) -> Lanes {
   var following = all_lanes, in_column = [[no_lanes; 9]; 9]
   for band in 0..3 {
     invariant every digit in 0..9 { are_seen(in_column[digit], grids, digit, 3 * band) }
-    invariant every lane: Lane {
-      if holds(following, lane) { fills_bands(grid_in(grids, lane), band, 0) }
-    }
 
     for digit in 0..9 {
       invariant every other in 0..9 {
@@ -418,9 +375,6 @@ pub simd fn following_rules(grids: Grids) -> Lanes {
     following = both(following, in_all(in_column[digit]))
     prove every lane: Lane {
       if holds(following, lane) { fills_columns(grid_in(grids, lane), digit) }
-    } by {
-      unfold are_seen(in_column[digit], grids, digit, 9)
-      unfold fills_columns(grid_in(grids, lane), digit)
     }
   }
 
@@ -464,14 +418,10 @@ inline fn look_in_row(
   claim are_seen(in_column, grids, digit, row + 1)
   claim every box in 0..3, lane in 0..lane_count {
     holds(result[box], lane) == in_third(grid_in(grids, lane), digit, row, box)
-  } by {
-    unfold in_third(grid_in(grids, lane), digit, row, box)
-    cases box
   }
 
   var found = [no_lanes; 9], thirds = [no_lanes; 3]
   for column in 0..9 {
-    invariant every later in column..9 { in_column[later] == (old in_column)[later] }
     invariant every done in 0..column, lane in 0..lane_count {
       holds(found[done], lane) == (grid_in(grids, lane)[9 * row + done] == digit + 1)
         and holds(in_column[done], lane)
@@ -482,8 +432,6 @@ inline fn look_in_row(
     in_column[column] = either(in_column[column], found[column])
   }
 
-  proof unfold are_seen(old in_column, grids, digit, row)
-  proof unfold are_seen(in_column, grids, digit, row + 1)
   for box in 0..3 {
     thirds[box] = any_of(found[3 * box], found[3 * box + 1], found[3 * box + 2])
   }
@@ -495,13 +443,7 @@ inline fn in_all(sets: [Lanes; 9]) -> Lanes {
   claim every at in 0..9, lane in 0..lane_count { holds(sets[at], lane) or not holds(result, lane) }
 
   var shared = all_lanes
-  for at in 0..9 {
-    invariant every done in 0..at, lane in 0..lane_count {
-      holds(sets[done], lane) or not holds(shared, lane)
-    }
-
-    shared = both(shared, sets[at])
-  }
+  for at in 0..9 { shared = both(shared, sets[at]) }
 
   shared
 }

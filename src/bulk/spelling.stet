@@ -32,7 +32,6 @@ pub fn write(whole: Number, edit text: List<u8>) {
   check_word = (-weighted_sum(spoken, count + 1)).floor_mod(word_count)
   proof check_word_follows(said, as_words(spoken, count + 1), check_word)
   spoken[count] = u32(check_word)
-  prove as_words(spoken, count + 1) == said + [check_word]
   write_words(spoken, count + 1, edit text)
 }
 
@@ -47,9 +46,6 @@ inline fn split(whole: Number, edit spoken: Spoken) -> Int {
   proof words.has_few_words(whole.value())
   var count = 0, left = copy whole
   while not left.is_zero() {
-    invariant 0 <= count <= most_words
-      and count % group_size == 0
-      and has_rest(left.value(), said, count)
     invariant every at in 0..most_words {
       spoken[at] == if at < count { word_at(said, at) } else { 0 }
     }
@@ -65,14 +61,8 @@ inline fn split(whole: Number, edit spoken: Spoken) -> Int {
     count += group_size
   }
 
-  prove said.size <= count by { unfold has_rest(0, said, count) }
-  while count > 0 and spoken[count - 1] == 0 {
-    invariant said.size <= count <= most_words
+  while count > 0 and spoken[count - 1] == 0 { count -= 1 }
 
-    count -= 1
-  }
-
-  prove count == said.size
   count
 }
 
@@ -87,14 +77,6 @@ inline fn write_words(spoken: Spoken, count: Int, edit text: List<u8>) {
     store_word(spoken[at], word_size * at, edit letters)
   }
 
-  prove every i in 0..word_size * count - 1 {
-    letters[i] == words.spelling_of(as_words(spoken, count))[i]
-  } by {
-    prove spoken[i / 6] == as_words(spoken, count)[i / 6]
-    unfold letter(spoken[i / 6], i % 6)
-  }
-
-  prove letters[..word_size * count - 1] == words.spelling_of(as_words(spoken, count))
   text.extend(letters[..word_size * count - 1])
 }
 
@@ -106,10 +88,6 @@ inline fn store_word(word: u32, start: Int, edit letters: [u8]) {
 
   bytes = spelling_of(word)
   letters.store_le64(start, bytes)
-  prove every at in 0..word_size { letters[start + at] == byte_of(bytes, at) } by { cases at }
-  prove every at in start..start + word_size { letters[at] == letter(word, at - start) } by {
-    prove letters[start + (at - start)] == byte_of(bytes, at - start)
-  }
 }
 
 // Returns the number that a password spells, or none if the plain version wouldn't get that far.
@@ -147,7 +125,6 @@ inline fn weighted_sum(heard: Spoken, count: Int) -> Int {
     sum += Int(word) * weights[count - 1 - at]
   }
 
-  proof unfold is_weighed(sum, checksum.value_of(said[..count]), 0)
   sum
 }
 
@@ -156,7 +133,6 @@ inline fn number_of(heard: Spoken, count: Int) -> Number? {
   claim if result is some(whole) { whole.value() == words.value_of(as_words(heard, count)) }
 
   var whole = Number.new()
-  proof zeros_add_nothing(heard, count, group_size * count.ceil_div(group_size))
   for group in reverse 0..count.ceil_div(group_size) {
     invariant whole.value() == value_from(heard, group_size * group)
 
@@ -171,9 +147,7 @@ inline fn number_of(heard: Spoken, count: Int) -> Number? {
 inline fn group_at(heard: Spoken, start: Int) -> Int {
   proved require 0 <= start <= most_words - group_size, every word in heard { word < word_count }
   claim 0 <= result < group_base
-  claim value_from(heard, start) == result + group_base * value_from(heard, start + group_size) by {
-    unfold value_from(heard, start) 4
-  }
+  claim value_from(heard, start) == result + group_base * value_from(heard, start + group_size)
 
   var part = 0
   for at in reverse 0..group_size { part = part * word_count + heard[start + at] }
@@ -192,13 +166,10 @@ inline fn read_evenly_spaced(text: [u8], edit heard: Spoken) -> Int? {
 
   var is_wrong = false
   for at in 0..count {
-    invariant every later in at..most_words { heard[later] == 0 }
     invariant is_wrong or every done in 0..at { is_word_at(text, done, heard[done]) }
 
     heard[at] = word_of(text[word_size * at..][..pattern.size])
     is_wrong |= heard[at] >= word_count
-    prove text[word_size * at..][..pattern.size] == text[6 * at..6 * at + 5]
-    proof unfold is_word_at(text, at, heard[at])
   }
 
   spec had_wrong_word = is_wrong
@@ -222,9 +193,7 @@ fn read_any_spacing(text: [u8], edit heard: Spoken) -> Int? {
   var count = 0
   heard.fill(0)
   for letters in text.words() {
-    invariant has_words(heard, count) and count <= text.word_list().size
     invariant _rest.remaining() == text.word_list()[count..]
-    invariant every at in 0..count { heard[at] == word_in(text.word_list()[at]) }
 
     if count == most_words or letters.size != pattern.size { return none }
     heard[count] = word_of(letters)

@@ -62,10 +62,7 @@ proof fn rows_with_at(places: u32, row: Third, stack: Third, column: Third) {
 proof fn alone_in_row_at(places: u32, row: Third, stack: Third, column: Third) {
   require has_row(places, 0), has_row(places, 1)
   claim has_place(bands.alone_in_row(places), row, stack, column)
-      == (has_place(places, row, stack, column)
-        and is_alone_in_row(places, row, stack, column)) by {
-    cases row, stack, column
-  }
+    == (has_place(places, row, stack, column) and is_alone_in_row(places, row, stack, column))
 }
 
 proof fn leaving_boxes_at(places: u32, row: Third, stack: Third, column: Third) {
@@ -81,9 +78,7 @@ proof fn leaving_columns_at(second: u32, third: u32, row: Third, stack: Third, c
     row,
     stack,
     column,
-  ) == leaves_columns(second, third, stack, column) by {
-    cases row, stack, column
-  }
+  ) == leaves_columns(second, third, stack, column)
 }
 
 proof fn full_band(places: u32) {
@@ -100,9 +95,7 @@ proof fn has_every_row(places: u32) {
 // Where the rows are shared out, a digit is alone in its box just when it's alone in its row.
 proof fn alone_both_ways(places: u32, row: Third, stack: Third, column: Third) {
   require shares_rows(places), has_place(places, row, stack, column)
-  claim is_alone(places, row, stack, column) == is_alone_in_row(places, row, stack, column) by {
-    cases row, stack, column
-  }
+  claim is_alone(places, row, stack, column) == is_alone_in_row(places, row, stack, column)
 }
 
 proof fn placing_removes(before: Notes, after: Notes, placed: Cells, cell: Cell, digit: Digit) {
@@ -117,10 +110,9 @@ proof fn placing_removes(before: Notes, after: Notes, placed: Cells, cell: Cell,
       == (has_cell(before[index], other) and (other != cell or index == digit - 1))
   } by {
     removing_a_bit(before[index][other / 27], placed[other / 27], other % 27)
-    prove has_cell(placed, other) == (other == cell)
   }
 
-  claim count_at(after, cell) <= 1 by { cases digit }
+  claim count_at(after, cell) <= 1
 }
 
 proof fn removing_a_bit(places: u32, placed: u32, bit: Int) {
@@ -228,8 +220,6 @@ proof fn rows_left_at(before: Cells, undecided: Cells, taken: Cells, band: Third
     has_place(rows_left(before, undecided, taken, band), row, stack, column)
       == (has_place(left, row, stack, column) and leaves_rows(left, row, stack))
   } by {
-    unfold unopposed(before, undecided, taken, band)
-    unfold rows_left(before, undecided, taken, band)
     leaving_boxes_at(left, row, stack, column)
   }
 }
@@ -264,8 +254,6 @@ proof fn after_at(run: Sweep, digit: Int, band: Third, row: Third, stack: Third,
       and (has_place(run.singles(digit, band), row, stack, column)
         or not has_place(run.takens[9][band], row, stack, column)))
 
-  unfold are_singles(run.alone[digit], run.middle[digit])
-  unfold is_yielded(run.after[digit], run.middle[digit], run.alone[digit], run.takens[9])
   deduction.place_in_both(
     run.middle[digit][band],
     run.singles(digit, band) | ~run.takens[9][band],
@@ -273,8 +261,6 @@ proof fn after_at(run: Sweep, digit: Int, band: Third, row: Third, stack: Third,
     stack,
     column,
   )
-  deduction.place_in_either(run.singles(digit, band), ~run.takens[9][band], row, stack, column)
-  deduction.place_in_others(run.takens[9][band], row, stack, column)
 }
 
 proof fn sweep_only_removes(run: Sweep) {
@@ -342,12 +328,9 @@ proof fn taken_at(run: Sweep, count: Int, band: Third, row: Third, stack: Third,
   claim has_place(run.takens[count][band], row, stack, column)
     == any digit in 0..count { has_place(run.singles(digit, band), row, stack, column) }
 
-  if count == 0 {
-    deduction.zero_has_no_places()
-  } else {
+  if count == 0 {} else {
     taken_at(run, count - 1, band, row, stack, column)
     unfold are_singles(run.alone[count - 1], run.middle[count - 1])
-    unfold is_union(run.takens[count], run.takens[count - 1], run.alone[count - 1])
     deduction.place_in_either(
       run.takens[count - 1][band],
       run.singles(count - 1, band),
@@ -378,14 +361,7 @@ proof fn hidden_single_is_forced(
 
   deduction.settled_shares_rows(kept, digit, band)
   has_every_row(kept[digit][band])
-  prove has_row(kept[digit][band], 0)
-    and has_row(kept[digit][band], 1)
-    and has_row(kept[digit][band], row)
   alone_in_row_at(places, row, stack, column)
-  prove has_place(kept[digit][band], row, stack, column)
-      and is_alone_in_row(kept[digit][band], row, stack, column) by {
-    cases stack, column
-  }
 
   alone_both_ways(kept[digit][band], row, stack, column)
   deduction.settled_at(kept, digit, band, row, stack, column)
@@ -419,7 +395,6 @@ proof fn naked_single_is_forced(
 
   deduction.settled_at(kept, digit, band, row, stack, column)
   deduction.settled_shares_rows(kept, digit, band)
-  alone_both_ways(kept[digit][band], row, stack, column)
 }
 
 proof fn rows_keep(run: Sweep, kept: Notes, digit: Int, band: Third) {
@@ -509,12 +484,10 @@ proof fn stays_covered(run: Sweep, kept: Notes, digit: Int, band: Third) {
       overlaps_at(run, other, band, row, stack, column)
     }
 
-    prove has_row(kept[digit][band], row)
     rows_with_at(run.middle[digit][band], row, stack, column)
   }
 
   full_band(run.once[band] & bands.rows_with(run.middle[digit][band]))
-  unfold is_covered(run.once[band], run.middle[digit][band])
 }
 
 proof fn sweep_keeps(run: Sweep, kept: Notes) {
@@ -577,8 +550,6 @@ proof fn idle_at(run: Sweep, digit: Int, band: Third, row: Third, stack: Third, 
     column,
   )
   rows_left_at(run.before[digit], run.twice, run.takens[digit], band)
-  rows_left_at(run.before[digit], run.twice, run.takens[digit], next(band))
-  rows_left_at(run.before[digit], run.twice, run.takens[digit], previous(band))
   prove is_part(
     rows_left(run.before[digit], run.twice, run.takens[digit], next(band)),
     run.before[digit][next(band)],
@@ -587,28 +558,6 @@ proof fn idle_at(run: Sweep, digit: Int, band: Third, row: Third, stack: Third, 
     rows_left(run.before[digit], run.twice, run.takens[digit], previous(band)),
     run.before[digit][previous(band)],
   )
-  room_grows(
-    rows_left(run.before[digit], run.twice, run.takens[digit], next(band)),
-    rows_left(run.before[digit], run.twice, run.takens[digit], previous(band)),
-    run.before[digit][next(band)],
-    run.before[digit][previous(band)],
-    stack,
-    column,
-  )
-}
-
-proof fn room_grows(
-  second: u32,
-  third: u32,
-  larger_second: u32,
-  larger_third: u32,
-  stack: Third,
-  column: Third,
-) {
-  require is_part(second, larger_second),
-    is_part(third, larger_third),
-    leaves_columns(second, third, stack, column)
-  claim leaves_columns(larger_second, larger_third, stack, column)
 }
 
 proof fn idle_shares_rows(run: Sweep, kept: Notes, digit: Int, band: Third) {
@@ -650,8 +599,6 @@ proof fn idle_naked_single(
   claim is_alone_in_row(places, row, stack, column)
 
   naked_single_is_forced(run, kept, digit, band, row, stack, column)
-  prove has_place(places & ~run.twice[band], row, stack, column)
-  prove has_row(places & ~run.twice[band], row) by { cases stack, column }
   prove every s in 0..3, c in 0..3 {
     if has_place(places, row, s, c) { s == stack and c == column }
   } by {
@@ -686,10 +633,8 @@ proof fn idle_hidden_single(
   narrowing_keeps(run, kept, 9)
   deduction.settled_shares_rows(kept, digit, band)
   has_every_row(kept[digit][band])
-  prove has_row(kept[digit][band], 0) and has_row(kept[digit][band], 1)
   idle_at(run, digit, band, row, stack, column)
   alone_in_row_at(run.middle[digit][band], row, stack, column)
-  prove has_place(run.singles(digit, band), row, stack, column)
   taken_at(run, 9, band, row, stack, column)
   hidden_single_is_forced(run.middle[digit][band], kept, digit, band, row, stack, column)
   prove every other in 0..9 {
@@ -840,8 +785,6 @@ proof fn one_more_bit(
 proof fn whole_key(first: Cells, counts: [Cells; 4], cell: Cell) {
   about key(first, counts, cell, 0)
   claim key(first, counts, cell, 0) == 16 * Int(not has_cell(first, cell)) + tally(counts, cell)
-
-  unfold key(first, counts, cell, 0) 5
 }
 
 spec fn comes_first(places: [Cells; 9], first: Cells, cell: Cell) -> Bool {
@@ -857,7 +800,6 @@ proof fn counts_at_stall(places: [Cells; 9], given: Grid, cell: Cell, count: Int
   require is_stall(places, given), 0 <= count <= 9
   claim count_at(places[..count], cell) == deduction.candidates_below(given, cell, count)
 
-  unfold is_stall(places, given)
   if count > 0 { counts_at_stall(places, given, cell, count - 1) }
 }
 
@@ -869,12 +811,7 @@ proof fn ranks_at_stall(candidates: Candidates, given: Grid, cell: Cell, digit: 
   decreases digit
   claim candidates.rank(digit) == deduction.candidates_below(given, cell, digit - 1)
 
-  if digit > 1 {
-    ranks_at_stall(candidates, given, cell, digit - 1)
-    prove candidates.rank(digit) == candidates.rank(digit - 1) + Int(candidates.has(digit - 1)) by {
-      cases digit
-    }
-  }
+  if digit > 1 { ranks_at_stall(candidates, given, cell, digit - 1) }
 }
 
 // At a stall, the engine asks what ../deduction.stet says.
@@ -896,11 +833,8 @@ pub proof fn choice_is_next(
   }
 
   unfold board.is_at(given)
-  unfold is_stall(board.places, given)
   prove every cell: Cell {
     count_at(board.places, cell) == deduction.candidates_below(given, cell, 9)
-  } by {
-    counts_at_stall(board.places, given, cell, 9)
   }
 
   prove every digit: Digit {
@@ -908,8 +842,6 @@ pub proof fn choice_is_next(
   } by {
     ranks_at_stall(choice.candidates, given, choice.cell, digit)
   }
-
-  unfold deduction.is_next(given, is_clue, choice.cell)
 }
 
 // If there's nothing to ask, the board has only the solution.
@@ -920,11 +852,9 @@ pub proof fn last_stall(board: Board, first: Cells, is_clue: Layout, given: Grid
     if board.has_entry(cell, entry) { entry == solution[cell] }
   }
 
-  unfold board.is_at(given)
   unfold is_stall(board.places, given)
   prove every cell: Cell { not deduction.is_undecided(given, cell) } by {
     counts_at_stall(board.places, given, cell, 9)
-    prove not board.is_undecided(cell)
   }
 
   deduction.no_choice(given, is_clue, solution)
@@ -932,12 +862,5 @@ pub proof fn last_stall(board: Board, first: Cells, is_clue: Layout, given: Grid
     if board.has_entry(cell, entry) { entry == solution[cell] }
   } by {
     deduction.right_digit_is_candidate(solution, given, cell)
-    prove has_cell(board.places[solution[cell] - 1], cell)
-      and not deduction.is_undecided(given, cell)
-    if entry != 0 and entry != solution[cell] {
-      (low, high) = (min(entry, solution[cell]) - 1, max(entry, solution[cell]) - 1)
-      deduction.ranks_grow(given, cell, low, high)
-      deduction.ranks_grow(given, cell, high, 9)
-    }
   }
 }

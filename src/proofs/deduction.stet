@@ -45,17 +45,6 @@ pub proof fn within_by_cells(notes: Notes, larger: Notes) {
       places_are_cells(larger[digit], cell / 27, cell % 27 / 9, cell % 9 / 3, cell % 3)
     }
   }
-
-  if has_cells_of(larger, notes) {
-    prove every digit in 0..9, band in 0..3, row in 0..3, stack in 0..3, column in 0..3 {
-      if has_place(notes[digit][band], row, stack, column) {
-        has_place(larger[digit][band], row, stack, column)
-      }
-    } by {
-      places_are_cells(notes[digit], band, row, stack, column)
-      places_are_cells(larger[digit], band, row, stack, column)
-    }
-  }
 }
 
 // What settled notes say about one place.
@@ -80,7 +69,6 @@ pub proof fn settled_at(
       }
   }
 
-  unfold is_settled(notes)
   unfold follows_rules(
     places,
     notes[digit][next(band)],
@@ -108,7 +96,6 @@ pub proof fn settled_shares_rows(notes: Notes, digit: Int, band: Third) {
   require is_settled(notes), 0 <= digit < 9
   claim shares_rows(notes[digit][band])
 
-  unfold is_settled(notes)
   unfold follows_rules(
     notes[digit][band],
     notes[digit][next(band)],
@@ -175,16 +162,7 @@ pub proof fn settled_everywhere(notes: Notes, kept: Notes) {
         prove is_settled_at(notes, digit, band, row, stack, column)
       }
     }
-
-    unfold follows_rules(
-      notes[digit][band],
-      notes[digit][next(band)],
-      notes[digit][previous(band)],
-      rivals(notes, digit, band),
-    )
   }
-
-  unfold is_settled(notes)
 }
 
 pub proof fn places_are_cells(
@@ -242,14 +220,6 @@ pub proof fn settled_is_stall(notes: Notes, given: Grid) {
   } by {
     within_by_cells(kept, notes)
   }
-
-  prove every cell in 0..cell_count, digit in 0..9 {
-    has_cell(notes[digit], cell) == is_candidate(given, cell, digit)
-  } by {
-    unfold is_candidate(given, cell, digit)
-  }
-
-  unfold is_stall(notes, given)
 }
 
 // Giving a cell a digit only takes that cell's other candidates.
@@ -268,23 +238,9 @@ pub proof fn placing_keeps_candidates(
 
   claim has_candidates(after, with_digit(given, cell, digit))
 
-  unfold is_stall(before, given)
-  prove every other in 0..cell_count, index in 0..9 {
-    if has_cell(before[index], other) { given[other] == 0 or given[other] == index + 1 }
-  } by {
-    unfold is_candidate(given, other, index)
-  }
-
   prove every kept: Notes {
     if is_settled(kept) and obeys(kept, with_digit(given, cell, digit)) { is_within(kept, after) }
   } by {
-    prove obeys(kept, given)
-    prove every index in 0..9, other in 0..cell_count {
-      if has_cell(kept[index], other) { has_cell(after[index], other) }
-    } by {
-      unfold is_candidate(given, other, index)
-    }
-
     within_by_cells(kept, after)
   }
 }
@@ -360,16 +316,6 @@ proof fn box_has_digit(solution: Grid, given: Grid, digit: Int, band: Third, sta
   }
 
   entries = range_list(0, 9).map(place => entry_at(solution, band, place / 3, stack, place % 3))
-  prove every a in 0..9, b in 0..9 {
-    if a != b { entries[a] != entries[b] }
-  } by {
-    peers_differ(
-      solution,
-      given,
-      27 * band + 9 * (a / 3) + 3 * stack + a % 3,
-      27 * band + 9 * (b / 3) + 3 * stack + b % 3,
-    )
-  }
 
   puzzle.nine_different_have_all(entries, digit + 1)
   if entries.find(digit + 1) is some(place) {
@@ -434,7 +380,6 @@ proof fn solved_place(
     no_repeats(solution, given, digit, band, r, next(stack), c)
   }
 
-  prove leaves_rows(places, row, stack) by { cases row }
   box_has_digit(solution, given, digit, next(band), stack)
   box_has_digit(solution, given, digit, previous(band), stack)
   prove every r in 0..3, c in 0..3 {
@@ -442,8 +387,6 @@ proof fn solved_place(
   } by {
     no_repeats(solution, given, digit, next(band), r, stack, c)
   }
-
-  prove leaves_columns(second, third, stack, column) by { cases column }
 }
 
 pub proof fn solution_is_settled(solution: Grid, given: Grid) {
@@ -492,8 +435,6 @@ pub proof fn solution_is_settled(solution: Grid, given: Grid) {
       rivals(notes, digit, band),
     )
   }
-
-  unfold is_settled(notes)
 }
 
 // Deduction never removes the right candidate.
@@ -503,7 +444,6 @@ pub proof fn right_digit_is_candidate(solution: Grid, given: Grid, cell: Cell) {
 
   solution_is_settled(solution, given)
   notes_have_digits(solution)
-  unfold is_candidate(given, cell, solution[cell] - 1)
 }
 
 pub proof fn ranks_grow(given: Grid, cell: Cell, digit: Int, limit: Int) {
@@ -518,10 +458,7 @@ proof fn given_is_decided(given: Grid, cell: Cell, limit: Int) {
   require given[cell] != 0, limit >= 0
   claim candidates_below(given, cell, limit) <= Int(limit >= given[cell])
 
-  if limit > 0 {
-    given_is_decided(given, cell, limit - 1)
-    unfold is_candidate(given, cell, limit - 1)
-  }
+  if limit > 0 { given_is_decided(given, cell, limit - 1) }
 }
 
 // What a choice adds to the number.
@@ -546,7 +483,6 @@ pub proof fn one_choice(given: Grid, is_clue: Layout, solution: Grid, cell: Cell
   }
 
   prove range_list(0, cell_count).find_where(each => is_next(given, is_clue, each)) == cell
-  unfold value_of_choices(given, is_clue, solution)
 }
 
 // A digit that's taken off a solution's number picks that solution's candidate.
@@ -574,7 +510,6 @@ pub proof fn choice_reads_back(
 
   one_choice(given, is_clue, solution, cell)
   if before == value_of_choices(given, is_clue, solution) {
-    ranks_grow(given, cell, digit - 1, 9)
     number.one_way_to_split(
       candidates_below(given, cell, 9),
       candidates_below(given, cell, digit - 1),
@@ -591,12 +526,6 @@ pub proof fn choice_reads_back(
 pub proof fn no_choice(given: Grid, is_clue: Layout, solution: Grid) {
   require every cell in 0..cell_count { not is_undecided(given, cell) }
   claim value_of_choices(given, is_clue, solution) == 0
-
-  prove every cell in 0..cell_count { not is_next(given, is_clue, cell) } by {
-    unfold is_next(given, is_clue, cell)
-  }
-
-  unfold value_of_choices(given, is_clue, solution)
 }
 
 // The choices need fewer than 257 bits.
@@ -604,13 +533,10 @@ pub proof fn choices_are_few(given: Grid, is_clue: Layout, solution: Grid) {
   decreases blanks(given)
   claim value_of_choices(given, is_clue, solution) < 9.power(blanks(given))
 
-  unfold value_of_choices(given, is_clue, solution)
   if range_list(0, cell_count).find_where(each => is_next(given, is_clue, each)) is some(cell) {
     if given[cell] == 0 and solution[cell] != 0 {
       more = with_digit(given, cell, solution[cell])
       choices_are_few(more, is_clue, solution)
-      prove candidates_below(given, cell, 9) * value_of_choices(more, is_clue, solution)
-        <= 9 * value_of_choices(more, is_clue, solution)
     }
   }
 }

@@ -42,7 +42,6 @@ pub proof fn one_more_item(is_member: [Bool], is_in: Bool, items: Int, members: 
       }
 
   if is_member.size > 0 {
-    prove (is_member + [is_in])[1..] == is_member[1..] + [is_in]
     one_more_item(is_member[1..], is_in, items + 1, members + Int(is_member[0]))
   }
 }
@@ -101,7 +100,6 @@ proof fn subset_reads_back(a: [Bool], b: [Bool], a_above: Int, b_above: Int) {
   require a.size == b.size <= pair_count, subset_with(a, a_above) == subset_with(b, b_above)
   claim a == b and a_above == b_above
 
-  pascals_rule(0, 0)
   rank_fits(a, 0, 0, 0)
   rank_fits(b, 0, 0, 0)
   number.one_way_to_split(
@@ -110,13 +108,6 @@ proof fn subset_reads_back(a: [Bool], b: [Bool], a_above: Int, b_above: Int) {
     rank_of(a, 0, 0) + ways(a.size, size_of(a)) * a_above,
     size_of(b),
     rank_of(b, 0, 0) + ways(b.size, size_of(b)) * b_above,
-  )
-  number.one_way_to_split(
-    ways(a.size, size_of(a)),
-    rank_of(a, 0, 0),
-    a_above,
-    rank_of(b, 0, 0),
-    b_above,
   )
   rank_decides(a, b, 0, 0, 0, 0, 0)
 }
@@ -193,8 +184,6 @@ proof fn starts_with_parts(layout: Layout, sides: Int, has_two: [Bool], count: I
 
   if count > 0 {
     starts_with_parts(layout, sides, has_two, count - 1)
-    sizes_add_up(singles_of(layout), count - 1)
-    prove has_pair(layout, count - 1, singles_of(layout), sides, has_two)
     one_more_bit(sides, size_of(singles_of(layout)[..count - 1]))
   }
 }
@@ -202,9 +191,7 @@ proof fn starts_with_parts(layout: Layout, sides: Int, has_two: [Bool], count: I
 proof fn one_more_bit(bits: Int, count: Int) {
   require 0 <= bits < 1 << pair_count, 0 <= count < pair_count
   claim bits % (1 << (count + 1))
-      == bits % (1 << count) + if (bits >> count) & 1 == 1 { 1 << count } else { 0 } by {
-    cases count
-  }
+    == bits % (1 << count) + if (bits >> count) & 1 == 1 { 1 << count } else { 0 }
 }
 
 proof fn parts_decide(a: Layout, b: Layout, count: Int) {
@@ -213,16 +200,7 @@ proof fn parts_decide(a: Layout, b: Layout, count: Int) {
     doubles_below(a, count) == doubles_below(b, count)
   claim every pair in 0..count { a[pair] == b[pair] }
 
-  if count > 0 {
-    prove a[count - 1] == b[count - 1] by {
-      if not singles_of(a)[count - 1] {
-        prove doubles_below(a, count).last() == a[count - 1]
-        prove doubles_below(b, count).last() == b[count - 1]
-      }
-    }
-
-    parts_decide(a, b, count - 1)
-  }
+  if count > 0 { parts_decide(a, b, count - 1) }
 }
 
 // No number starts with two layouts.
@@ -230,8 +208,6 @@ pub proof fn layout_reads_back(a: Layout, b: Layout, a_above: Int, b_above: Int)
   require value_with(a, a_above) == value_with(b, b_above)
   claim a == b and a_above == b_above
 
-  unfold value_with(a, a_above)
-  unfold value_with(b, b_above)
   (a_doubles, b_doubles) = (doubles_below(a, pair_count), doubles_below(b, pair_count))
   (a_sides, b_sides) = (sides_below(a, pair_count), sides_below(b, pair_count))
   (a_last, b_last) = (Int(a[center]) + 2 * a_above, Int(b[center]) + 2 * b_above)
@@ -245,9 +221,6 @@ pub proof fn layout_reads_back(a: Layout, b: Layout, a_above: Int, b_above: Int)
   number.one_way_to_split(1 << size_of(singles_of(a)), a_sides, a_upper, b_sides, b_upper)
   subset_reads_back(a_doubles, b_doubles, a_last, b_last)
   parts_decide(a, b, pair_count)
-  prove every cell in center + 1..cell_count { a[cell] == b[cell] } by {
-    prove singles_of(a)[last_cell - cell] == singles_of(b)[last_cell - cell]
-  }
 }
 
 // A digit and what's above it stay under the product of their limits.
@@ -261,24 +234,14 @@ proof fn subset_is_short(is_member: [Bool], above: Int, limit: Int) {
   claim 0 <= subset_with(is_member, above) < 41 * most_ways * limit
 
   (count, rank) = (size_of(is_member), rank_of(is_member, 0, 0))
-  pascals_rule(0, 0)
   pascals_rule(is_member.size, count)
   rank_fits(is_member, 0, 0, 0)
-  stays_below(rank, ways(is_member.size, count), most_ways, above, limit)
-  stays_below(
-    count,
-    is_member.size + 1,
-    41,
-    rank + ways(is_member.size, count) * above,
-    most_ways * limit,
-  )
 }
 
 pub proof fn layout_is_short(layout: Layout, above: Int, limit: Int) {
   require 0 <= above < limit
   claim 0 <= value_with(layout, above) < limit * (1 << 126)
 
-  unfold value_with(layout, above)
   (doubles, last) = (doubles_below(layout, pair_count), Int(layout[center]) + 2 * above)
   (sides, base) = (sides_below(layout, pair_count), 1 << size_of(singles_of(layout)))
   subset_is_short(doubles, last, 2 * limit)

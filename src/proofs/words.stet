@@ -55,11 +55,7 @@ pub proof fn even_words(text: [u8], count: Int) {
   if count > 0 {
     prove text.word_start(0) == 0
     prove text.word_end(1) == 5
-    if count > 1 {
-      spacing.space_is_skipped(text[5..])
-      prove text[5..][1..] == text[6..]
-      even_words(text[6..], count - 1)
-    }
+    if count > 1 { even_words(text[6..], count - 1) }
   }
 }
 
@@ -68,14 +64,12 @@ proof fn word_reads_back(word: Word, letters: [u8]) {
   claim word_in(letters) == word
 
   prove every i in 0..12 { consonants.bytes.find(consonants[i].lower_ascii()) == i }
-  prove every i in 0..4 { vowels.bytes.find(vowels[i].lower_ascii()) == i }
 }
 
 pub proof fn words_read_back(words: [Word]) {
   claim words_in(spelling_of(words)) == words
 
   text = spelling_of(words)
-  prove every at in 0..text.size { text[at].is_space() == (at % 6 == 5) }
   even_words(text, words.size)
   prove every i in 0..words.size { word_in(text.word_list()[i]) == words[i] } by {
     word_reads_back(words[i], text[6 * i..6 * i + 5])

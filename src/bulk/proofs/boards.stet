@@ -42,8 +42,6 @@ proof fn cell_is_at(box: Int, place: Int) {
   require 0 <= box < 9, 0 <= place < 9
   claim every cell in 0..cell_count {
     (cell == cell_at(box, place)) == (box_of(cell) == box and place_of(cell) == place)
-  } by {
-    cases box, place
   }
 }
 
@@ -91,13 +89,7 @@ proof fn other_digits_are_ignored(
     prove every band in 0..3, stack in 0..3 {
       board_at(boards, lane)[band][stack][digit] == board_at(others, lane)[band][stack][digit]
     }
-
-    unfold spans.narrowed(board_at(boards, lane), box / 3, box % 3, digit)
-    unfold spans.narrowed(board_at(others, lane), box / 3, box % 3, digit)
   }
-
-  unfold is_narrowed(span, boards, box, digit)
-  unfold is_narrowed(span, others, box, digit)
 }
 
 spec fn is_open_in(open: Lanes, span: Span) -> Bool {
@@ -125,12 +117,7 @@ proof fn tally_is_of_box(box: [Span; 9], place: Int, open: Nine, covered: Nine, 
   prove every digit in 0..9 {
     holds(open[digit], lane) == box_at(box, lane)[digit].is_open()
       and holds(covered[digit], lane) == box_at(box, lane)[digit].covers(place / 3, place % 3)
-  } by {
-    unfold is_open_in(open[digit], box[digit])
   }
-
-  unfold spans.is_taken(box_at(box, lane), place / 3, place % 3)
-  counts_agree(box_at(box, lane), place / 3, place % 3, covered, lane, 9)
 }
 
 proof fn counts_agree(
@@ -210,22 +197,16 @@ proof fn staying_is_keeping(box: [Span; 9], digit: Int, taken: Nine, several: Ni
   claim every row in 0..3, column in 0..3 {
     stays(box[digit], taken, several, 3 * row + column, lane)
       == spans.keeps(lines, digit, row, column)
-  } by {
-    unfold stays(box[digit], taken, several, 3 * row + column, lane)
   }
 
   prove every place in 0..9 {
     is_free(box[digit], taken, place, lane) == spans.is_free(lines, digit, place / 3, place % 3)
       and holds(several[place], lane) == spans.has_several(lines, place / 3, place % 3)
-  } by {
-    unfold is_tallied(box, place, taken[place], several[place])
   }
 
   prove every row in 0..3, column in 0..3 {
     is_free(box[digit], taken, 3 * row + column, lane) == spans.is_free(lines, digit, row, column)
       and holds(several[3 * row + column], lane) == spans.has_several(lines, row, column)
-  } by {
-    prove (3 * row + column) / 3 == row and (3 * row + column) % 3 == column
   }
 
   prove spans.is_forced(lines, digit) == any other in 0..9 {
@@ -255,18 +236,7 @@ proof fn span_is_left(left: Span, box: [Span; 9], digit: Int, taken: Nine, sever
     if box[digit].at(lane).is_open() { left.at(lane) == spans.tightened(box_at(box, lane), digit) }
   } by {
     staying_is_keeping(box, digit, taken, several, lane)
-    unfold is_left(left, box[digit], taken, several)
-    prove every i in 0..3 {
-      holds(left.rows[i], lane) == spans.keeps_row(box_at(box, lane), digit, i)
-        and holds(left.columns[i], lane) == spans.keeps_column(box_at(box, lane), digit, i)
-    } by {
-      cases i
-    }
-
-    unfold spans.tightened(box_at(box, lane), digit)
   }
-
-  unfold is_left_of(left, box, digit)
 }
 
 spec fn is_tightened(span: Span, box: [Span; 9], digit: Int) -> Bool {
@@ -297,16 +267,7 @@ proof fn span_is_tightened(
   claim is_tightened(span, box, digit)
   claim every lane: Lane { holds(changed, lane) or span.at(lane) == box[digit].at(lane) } by {
     spans.tightening_only_removes(box_at(box, lane), digit)
-    spans.inside_each_other(span.at(lane), box[digit].at(lane))
   }
-
-  unfold is_left_of(left, box, digit)
-  unfold is_open_in(open, box[digit])
-  prove every lane: Lane { span.at(lane) == spans.tightened(box_at(box, lane), digit) } by {
-    unfold spans.tightened(box_at(box, lane), digit)
-  }
-
-  unfold is_tightened(span, box, digit)
 }
 
 spec fn differs_only_in(changed: Lanes, a: [Span; 9], b: [Span; 9]) -> Bool {
@@ -348,15 +309,11 @@ proof fn one_more_box(
       and now[box / 3][box % 3][digit] == spans.tightened(box_at(middle, lane), digit)
   } by {
     unfold is_narrowed(middle[digit], before, box, digit)
-    unfold is_tightened(after[box][digit], middle, digit)
   }
 
   spans.sweeping_deduces(was, box_at(middle, lane), now, box / 3, box % 3)
   spans.deductions_add_up(start, was, now)
-  if not holds(changed, lane) {
-    unfold differs_only_in(changed, middle, after[box])
-    spans.idle_box_is_stalled(was, now, box / 3, box % 3)
-  }
+  if not holds(changed, lane) { spans.idle_box_is_stalled(was, now, box / 3, box % 3) }
 }
 
 // The best cell
@@ -413,47 +370,11 @@ spec fn are_marked(marks: Cells, before: Cells, box: Int, in_box: Nine, count: I
   }
 }
 
-proof fn one_more_mark(
-  marks: Cells,
-  had: Cells,
-  before: Cells,
-  box: Int,
-  in_box: Nine,
-  had_in_box: Nine,
-  row: Third,
-  column: Third,
-) {
-  spec place = 3 * row + column
-  spec cell = cell_at(box, 0) + 9 * row + column
-
-  require 0 <= box < 9,
-    are_marked(had, before, box, had_in_box, place),
-    marks[cell] == in_box[place]
-  require every other in 0..cell_count { other == cell or marks[other] == had[other] }
-  require every other in 0..9 { other == place or in_box[other] == had_in_box[other] }
-
-  claim are_marked(marks, before, box, in_box, place + 1)
-
-  prove cell == cell_at(box, place)
-  cell_is_at(box, place)
-  unfold are_marked(had, before, box, had_in_box, place)
-  unfold are_marked(marks, before, box, in_box, place + 1)
-}
-
 proof fn box_is_marked(marks: Cells, before: Cells, box: Int, in_box: Nine) {
   require 0 <= box < 9, are_marked(marks, before, box, in_box, 9)
   claim marks_in(marks, box) == in_box
   claim every other in 0..9 {
     other == box or marks_in(marks, other) == marks_in(before, other)
-  }
-
-  unfold are_marked(marks, before, box, in_box, 9)
-  prove every other in 0..9, place in 0..9 {
-    marks_in(marks, other)[place]
-      == if other == box { in_box[place] } else { marks_in(before, other)[place] }
-  } by {
-    cell_is_at(other, place)
-    prove box_of(cell_at(other, place)) == other and place_of(cell_at(other, place)) == place
   }
 }
 
@@ -602,8 +523,6 @@ proof fn box_is_offered(
       lane,
     )
   }
-
-  unfold is_box_offered(digits, box, first, before, after, marks)
 }
 
 proof fn offered_at(
@@ -621,9 +540,6 @@ proof fn offered_at(
   require is_offered(digits, 3 * row + column, is_first, before, after, mark)
 
   claim holds(mark, lane) == (key < before.at(lane)) and after.at(lane) == min(key, before.at(lane))
-
-  prove (3 * row + column) / 3 == row and (3 * row + column) % 3 == column
-  unfold is_offered(digits, 3 * row + column, is_first, before, after, mark)
 }
 
 // The lowest of the first keys.
@@ -657,14 +573,6 @@ spec fn last_record(keys: [Int; 9], count: Int) -> Int {
   } else {
     last_record(keys, count - 1)
   }
-}
-
-proof fn records_go_forward(keys: [Int; 9], count: Int, more: Int) {
-  require 0 <= count <= more <= 9
-  decreases more
-  claim last_record(keys, more) == last_record(keys, count) or last_record(keys, more) >= count
-
-  if count < more { records_go_forward(keys, count, more - 1) }
 }
 
 spec fn keys_at(row_bests: [Best; 9], lane: Lane) -> [Int; 9] {
@@ -731,14 +639,6 @@ proof fn other_boxes_leave_row(
 
   if from < to {
     other_boxes_leave_row(offered, first, bests, marks, row, from, to - 1)
-    unfold is_box_offered(
-      offered[to - 1],
-      to - 1,
-      first,
-      bests[to - 1],
-      bests[to],
-      marks_in(marks, to - 1),
-    )
   }
 }
 
@@ -759,12 +659,6 @@ proof fn key_is_of_cell(
   claim marks_in(marks, 3 * band + stack)[3 * row + column] == marks[cell]
 
   prove band == cell / 27 and row == cell % 27 / 9 and stack == cell % 9 / 3 and column == cell % 3
-  prove cell_at(3 * band + stack, 0) + 9 * row + column == cell
-      and cell_at(3 * band + stack, 3 * row + column) == cell by {
-    cases band, stack
-  }
-
-  unfold spans.key_at(board_at(boards, lane), layout_in(first, lane), cell)
 }
 
 proof fn third_is_ranked(
@@ -789,12 +683,8 @@ proof fn third_is_ranked(
   claim after[3 * band + row].at(lane) == lowest(keys, 3 * stack + 3)
   claim every column in 3 * stack..3 * stack + 3 {
     holds(marks[27 * band + 9 * row + column], lane) == is_record(keys, column)
-  } by {
-    cases column - 3 * stack
   }
 
-  unfold is_box_offered(offered, box, first, before, after, marks_in(marks, box))
-  prove box / 3 == band
   prove is_row_offered(
     offered,
     box,
@@ -808,7 +698,6 @@ proof fn third_is_ranked(
   key_is_of_cell(boards, first, band, row, stack, 0, marks, lane)
   key_is_of_cell(boards, first, band, row, stack, 1, marks, lane)
   key_is_of_cell(boards, first, band, row, stack, 2, marks, lane)
-  unfold lowest(keys, 3 * stack + 3) 3
 }
 
 proof fn row_is_ranked(
@@ -837,9 +726,6 @@ proof fn row_is_ranked(
   )
 
   start = row / 3 * 3
-  prove every box in 0..9 { box_at(offered[box], lane) == box_at(boards[box], lane) } by {
-    unfold differs_only_in(changed, offered[box], boards[box])
-  }
 
   other_boxes_leave_row(offered, first, bests, marks, row, 0, start)
   third_is_ranked(
@@ -879,14 +765,6 @@ proof fn row_is_ranked(
     lane,
   )
   other_boxes_leave_row(offered, first, bests, marks, row, start + 3, 9)
-  unfold is_row_ranked(
-    board_at(boards, lane),
-    layout_in(first, lane),
-    row,
-    bests[9][row].at(lane),
-    marks,
-    lane,
-  )
 }
 
 spec fn has_none(cells: Cells, from: Int, to: Int, lane: Lane) -> Bool {
@@ -989,9 +867,6 @@ proof fn ranked_at(
   claim best == lowest(keys, 9)
     and keys[cell % 9] == spans.key_at(board, is_clue, cell)
     and holds(marks[cell], lane) == is_record(keys, cell % 9)
-
-  prove cell == 9 * (cell / 9) + cell % 9
-  unfold is_row_ranked(board, is_clue, cell / 9, best, marks, lane)
 }
 
 proof fn winner_is_best(
@@ -1058,22 +933,13 @@ proof fn best_is_chosen(
     winner = 9 * row + last_record(keys_of_row(board, is_clue, row), 9)
     winner_is_best(board, is_clue, row_bests, marks, row, winner, lane)
     prove holds(choices.cells[winner], lane)
-    prove chosen(choices.cells, lane) == winner
   } else {
-    prove every cell in 0..cell_count { not holds(choices.cells[cell], lane) } by {
-      unfold is_chosen(row_bests, marks, is_stalled, cell, lane)
-    }
-
     prove every cell in 0..cell_count {
       not is_stalled or spans.key_at(board, is_clue, cell) == not_offered
     } by {
       ranked_at(board, is_clue, row_bests[cell / 9].at(lane), marks, cell, lane)
-      prove keys_at(row_bests, lane)[cell / 9] >= not_offered
     }
   }
-
-  prove is_single(choices.cells, lane) by { unfold is_single(choices.cells, lane) }
-  unfold choices.is_best(lane, board, is_clue, is_stalled)
 }
 
 // The chosen cell's candidates, and its digit
@@ -1092,13 +958,9 @@ proof fn lines_by_corner(cell: Int, box: Int) {
 
   require -1 <= cell < cell_count, 0 <= box < 9
 
-  claim lines_of(cell, box).rows == [at is 0 | 1 | 2, at is 9 | 10 | 11, at is 18 | 19 | 20] by {
-    cases box
-  }
+  claim lines_of(cell, box).rows == [at is 0 | 1 | 2, at is 9 | 10 | 11, at is 18 | 19 | 20]
 
-  claim lines_of(cell, box).columns == [at is 0 | 9 | 18, at is 1 | 10 | 19, at is 2 | 11 | 20] by {
-    cases box
-  }
+  claim lines_of(cell, box).columns == [at is 0 | 9 | 18, at is 1 | 10 | 19, at is 2 | 11 | 20]
 }
 
 spec fn share_one(a: [Bool; 3], b: [Bool; 3]) -> Bool {
@@ -1191,25 +1053,13 @@ proof fn one_more_found(
     }
   } by {
     cell = chosen(cells, lane)
-    prove is_found_at(
-      holds(had_row, lane),
-      holds(had_column, lane),
-      board_at(boards, lane),
-      cell,
-      digit,
-      box,
-    ) by {
-      unfold is_found(had_row, had_column, boards, cells, digit, box)
-    }
 
-    prove spot.at(lane) == lines_of(cell, box) by { unfold is_spot(spot, cells, box) }
+    prove spot.at(lane) == lines_of(cell, box)
     if cell >= 0 and box_of(cell) == box {
       prove board_at(boards, lane)[cell / 27][cell % 9 / 3][digit] == boards[box][digit].at(lane)
       cases cell % 27 / 9, cell % 3
     }
   }
-
-  unfold is_found(in_row, in_column, boards, cells, digit, box + 1)
 }
 
 spec fn is_spot(spot: Span, cells: Cells, box: Int) -> Bool {
@@ -1299,9 +1149,7 @@ proof fn confining_decides(
       )
     } by {
       box = 3 * band + stack
-      unfold is_spot(spots[box], cells, box)
       prove is_confined(after[box][digit], before[box][digit], spots[box], digits[digit])
-      unfold is_confined(after[box][digit], before[box][digit], spots[box], digits[digit])
     }
 
     if cell < 0 {
@@ -1314,8 +1162,6 @@ proof fn confining_decides(
       }
     }
   }
-
-  unfold is_decided(was, now, cells, digits, lane)
 }
 
 proof fn confining_places(was: BoardLines, now: BoardLines, cell: Cell, digit: Int) {
@@ -1325,19 +1171,6 @@ proof fn confining_places(was: BoardLines, now: BoardLines, cell: Cell, digit: I
   }
 
   claim spans.is_placed(was, now, cell, digit)
-
-  prove every band in 0..3, stack in 0..3, other in 0..9, line in 0..3 {
-    is_it = band == cell / 27 and stack == cell % 9 / 3 and other == digit
-    now[band][stack][other].rows[line]
-        == (was[band][stack][other].rows[line] and (not is_it or line == cell % 27 / 9))
-      and now[band][stack][other].columns[line]
-        == (was[band][stack][other].columns[line] and (not is_it or line == cell % 3))
-  } by {
-    prove (box_of(cell) == 3 * band + stack) == (band == cell / 27 and stack == cell % 9 / 3)
-    cases line
-  }
-
-  unfold spans.is_placed(was, now, cell, digit)
 }
 
 pub spec fn Choices.is_refused(self, digits: Nine, lane: Lane) -> Bool {
@@ -1415,13 +1248,11 @@ proof fn best_is_right(
   claim choices.is_right(lane, board, is_clue)
 
   cell = chosen(choices.cells, lane)
-  unfold choices.is_best(lane, board, is_clue, is_stalled)
   if cell >= 0 {
     (box, row, column) = (board[cell / 27][cell % 9 / 3], cell % 27 / 9, cell % 3)
     counts_agree(box, row, column, choices.candidates, lane, 9)
     unfold spans.key_at(board, is_clue, cell)
     unfold spans.key_in(box, row, column, is_clue[cell])
-    unfold spans.has_several(box, row, column)
     prove every given: Grid, solution: Grid {
       if spans.is_for(board, given) and is_solution(solution, given) {
         deduction.is_next(given, is_clue, cell) and every digit in 0..9 {
@@ -1432,8 +1263,6 @@ proof fn best_is_right(
       spans.best_is_next(board, is_clue, given, solution, cell)
     }
   }
-
-  unfold choices.is_right(lane, board, is_clue)
 }
 
 proof fn sweep_advances(
@@ -1457,8 +1286,6 @@ proof fn sweep_advances(
     and choices.is_right(lane, after, is_clue)
 
   best_is_right(after, choices, is_clue, was_unfinished and not is_changed, lane)
-  unfold is_advanced(start, began_unfinished, before, was_unfinished)
-  unfold choices.is_best(lane, after, is_clue, was_unfinished and not is_changed)
   spans.deductions_add_up(start, before, after)
   if was_unfinished and not is_unfinished {
     prove every given: Grid, solution: Grid {
@@ -1472,8 +1299,6 @@ proof fn sweep_advances(
       }
     }
   }
-
-  unfold is_advanced(start, began_unfinished, after, is_unfinished)
 }
 
 // Ranking a lane's digit
@@ -1495,16 +1320,4 @@ spec fn passed_from(candidates: Nine, digits: Nine, lane: Lane, from: Int) -> In
   if from == 9 { return 0 }
   passed_from(candidates, digits, lane, from + 1)
     + Int(holds(candidates[from], lane) and has_from(digits, lane, from + 1))
-}
-
-proof fn only_digit_has_rank(candidates: Nine, digits: Nine, pick: Int, lane: Lane, from: Int) {
-  require 0 <= from <= 9, 0 <= pick < 9, is_only(digits, pick, lane)
-  decreases 9 - from
-  claim has_from(digits, lane, from) == (from <= pick)
-  claim passed_from(candidates, digits, lane, from)
-    == count_below(candidates, lane, pick) - count_below(candidates, lane, min(from, pick))
-
-  if from < 9 {
-    only_digit_has_rank(candidates, digits, pick, lane, from + 1)
-  }
 }

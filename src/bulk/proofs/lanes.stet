@@ -83,13 +83,6 @@ proof fn swap_moves(
   claim 0 <= from_row < 8
     and 0 <= from_bit < 64
     and is_set(after[row][k], bit) == is_set(before[from_row][k], from_bit)
-
-  unfold are_swapped(after, before, distance, shift)
-  unfold source_of(row, bit, distance, shift)
-  prove is_swapped(after, before, row, distance, shift)
-  prove 0 <= from_bit < 64 by { cases shift }
-  unfold is_upper(after[row], before[row], before[row ^ distance], shift)
-  unfold is_lower(after[row], before[row ^ distance], before[row], shift)
 }
 
 // The source after three rounds, of which the last has this shift.
@@ -120,10 +113,7 @@ proof fn three_swaps_move(
   claim 0 <= from_row < 8 and is_set(after[row][k], bit) == is_set(before[from_row][k], from_bit)
 
   third = source_of(row, bit, 1, shift)
-  second = source_of(third.0, third.1, 2, 2 * shift)
-  swap_moves(after, twice, k, row, bit, 1, shift)
   swap_moves(twice, once, k, third.0, third.1, 2, 2 * shift)
-  swap_moves(once, before, k, second.0, second.1, 4, 4 * shift)
 }
 
 proof fn sources_are_transposed(row: Int, byte: Int, bit: Int) {
@@ -149,8 +139,6 @@ proof fn swaps_transpose_bytes(
     three_swaps_move(before, once, twice, after, k, row, 8 * byte + bit, 8)
     sources_are_transposed(row, byte, bit)
   }
-
-  unfold has_bytes_transposed(after, before)
 }
 
 proof fn swaps_transpose_bits(
@@ -170,8 +158,6 @@ proof fn swaps_transpose_bits(
     three_swaps_move(before, once, twice, after, k, row, 8 * byte + bit, 1)
     sources_are_transposed(row, byte, bit)
   }
-
-  unfold has_bits_transposed(after, before)
 }
 
 spec fn every_eighth(rows: [Lanes; 64], low: Int) -> [Lanes; 8] {
@@ -223,14 +209,10 @@ proof fn two_rounds_transpose(
   claim has_bit(after[8 * high + low][k], 8 * byte + bit)
     == has_bit(before[8 * byte + bit][k], 8 * high + low)
 
-  unfold has_bytes_transposed(every_eighth(middle, bit), every_eighth(before, bit))
-  unfold has_bits_transposed(eight_from(after, high), eight_from(middle, high))
   prove is_set(eight_from(after, high)[low][k], 8 * byte + bit)
     == is_set(eight_from(middle, high)[bit][k], 8 * byte + low)
   prove is_set(every_eighth(middle, bit)[high][k], 8 * byte + low)
     == is_set(every_eighth(before, bit)[byte][k], 8 * high + low)
-  prove is_set(after[8 * high + low][k], 8 * byte + bit)
-    == is_set(before[8 * byte + bit][k], 8 * high + low)
 }
 
 // This hides the bits of a word from proofs that only move them about.
@@ -253,9 +235,7 @@ proof fn swapping_words(a: u64, b: u64, shift: Int, low: u64, bit: Int) {
   }
 
   claim is_set(((a >> shift) & low) | (b & ~low), bit)
-      == if bit & shift == 0 { is_set(a, bit + shift) } else { is_set(b, bit) } by {
-    cases shift
-  }
+    == if bit & shift == 0 { is_set(a, bit + shift) } else { is_set(b, bit) }
 }
 
 proof fn lowest_bit_goes(left: u64, count: Int) {
@@ -264,7 +244,5 @@ proof fn lowest_bit_goes(left: u64, count: Int) {
   require 0 <= count < 63, at < count, left == (2 << count) - (1 << at)
 
   claim (left & (left - 1)).trailing_zeros() == at + 1
-      and left & (left - 1) == (2 << count) - (1 << (at + 1)) by {
-    cases count
-  }
+    and left & (left - 1) == (2 << count) - (1 << (at + 1))
 }

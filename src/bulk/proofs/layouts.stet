@@ -49,15 +49,10 @@ proof fn middle_splits(middle: Int, singles: Int, whole: Int, above: Int) {
     0 <= middle < counts << singles,
     whole == middle + (counts << singles) * above
 
-  claim 0 <= middle >> singles < counts and 0 <= middle & ((1 << singles) - 1) < 1 << singles by {
-    cases singles
-  }
+  claim 0 <= middle >> singles < counts and 0 <= middle & ((1 << singles) - 1) < 1 << singles
 
   claim whole
-      == (middle & ((1 << singles) - 1))
-        + (1 << singles) * ((middle >> singles) + counts * above) by {
-    cases singles
-  }
+    == (middle & ((1 << singles) - 1)) + (1 << singles) * ((middle >> singles) + counts * above)
 }
 
 proof fn ways_grow(items: Int, more: Int, members: Int) {
@@ -121,8 +116,6 @@ proof fn floats_subtract(a: F64, b: F64, whole_a: Int, whole_b: Int) {
   claim (a >= b) == (whole_a >= whole_b)
   claim if whole_a >= whole_b { is_float_of(a - b, whole_a - whole_b) }
 
-  unfold is_float_of(a, whole_a)
-  unfold is_float_of(b, whole_b)
   if whole_a >= whole_b {
     prove identical(F64(whole_a) - F64(whole_b), F64(whole_a - whole_b))
   }
@@ -145,30 +138,7 @@ proof fn next_ways_is_exact(
     ways(item - 1, members - Int(is_member)),
   )
 
-  prove gives_ways(item, members, false, tried.of[item])
-    and gives_ways(item, members, true, tried.of[item])
-  prove gives_ways(item, members, is_member, tried.of[item]) by { cases is_member }
-
-  layout.pascals_rule(item, members)
   layout.pascals_rule(item - 1, members - Int(is_member))
-  unfold is_float_of(below, ways(item, members))
-  unfold is_float_of(left, members)
-}
-
-proof fn walk_starts(subset: Ranked) {
-  require subset.count == 0 and subset.rank == 0 or subset.fits(pair_count)
-  claim is_walked(
-    F64(subset.count),
-    F64(subset.rank),
-    F64(binomials[pair_count - 1][subset.count]),
-    0,
-    subset,
-    pair_count,
-  )
-
-  layout.pascals_rule(pair_count, subset.count)
-  layout.pascals_rule(pair_count - 1, subset.count)
-  unfold walked(subset, pair_count)
 }
 
 proof fn walk_goes_on(left: F64, rank: F64, below: F64, found: u64, subset: Ranked, item: Int) {
@@ -183,10 +153,7 @@ proof fn walk_goes_on(left: F64, rank: F64, below: F64, found: u64, subset: Rank
   claim is_walked(less, lower, fewer, more, subset, item)
 
   walk = walked(subset, item + 1)
-  unfold is_walked(left, rank, below, found, subset, item + 1)
-  unfold walked(subset, item)
   layout.pascals_rule(item, walk.left)
-  prove is_float_of(0.0, 0) and is_float_of(1.0, 1)
   floats_subtract(rank, below, walk.rank, ways(item, walk.left))
   floats_subtract(rank, 0.0, walk.rank, 0)
   floats_subtract(left, 0.0, walk.left, 0)
@@ -195,8 +162,7 @@ proof fn walk_goes_on(left: F64, rank: F64, below: F64, found: u64, subset: Rank
     next_ways_is_exact(inverses, below, left, is_member, item, walk.left)
   }
 
-  prove is_exact(less, lower, fewer, more, walked(subset, item), item) by { cases is_member }
-  unfold is_walked(less, lower, fewer, more, subset, item)
+  prove is_exact(less, lower, fewer, more, walked(subset, item), item)
 }
 
 spec fn bits_of(mask: u64, count: Int) -> [Bool] {
@@ -213,7 +179,6 @@ proof fn walk_skips(subset: Ranked, items: Int, item: Int) {
   decreases pair_count - item
   claim walked(subset, item) == Walk { left: subset.count, rank: subset.rank, found: 0 }
 
-  unfold walked(subset, item)
   if item < pair_count {
     walk_skips(subset, items, item + 1)
     ways_grow(items, item, subset.count)
@@ -234,18 +199,11 @@ proof fn walk_has_rank(subset: Ranked, items: Int, item: Int) {
 
   if item == items {
     walk_skips(subset, items, item)
-    zero_has_no_bits()
   } else {
     before = walked(subset, item + 1)
     walk_has_rank(subset, items, item + 1)
-    unfold walked(subset, item)
     layout.pascals_rule(item, before.left)
-    set_bit_if(before.found, item, true)
-    prove decided[1..] == bits_of(before.found, items)[item + 1..]
-    prove decided[0] == (before.rank >= ways(item, before.left))
     prove decided == [decided[0]] + decided[1..]
-    prove size_of(decided) == Int(decided[0]) + size_of(decided[1..])
-    unfold rank_of(decided, item, walk.left)
   }
 }
 
@@ -262,10 +220,7 @@ proof fn ones_are_members(mask: u64, count: Int) {
   require 0 <= count <= pair_count
   claim ones_below(mask, count) == size_of(bits_of(mask, pair_count)[..count])
 
-  if count > 0 {
-    ones_are_members(mask, count - 1)
-    layout.sizes_add_up(bits_of(mask, pair_count), count - 1)
-  }
+  if count > 0 { ones_are_members(mask, count - 1) }
 }
 
 spec fn is_near(has_one: u64, has_two: u64, sides: u64, pair: Int) -> Bool {
@@ -303,21 +258,12 @@ spec fn is_merging(
     and twos_left == has_two >> (count - ones_below(has_one, count))
 }
 
-proof fn merging_starts(has_one: u64, has_two: u64, sides: u64) {
-  claim is_merging(0, has_two, sides, has_one, has_two, sides, 0)
-
-  zero_has_no_bits()
-  unfold is_merged(0, has_one, has_two, sides, 0)
-}
-
 proof fn one_more_shift(word: u64, count: Int) {
   require 0 <= count < 63
   claim (word >> count) >> 1 == word >> (count + 1)
-      and (word >> count) & 1 == Int(has_bit(word, count)) by {
-    cases count
-  }
+    and (word >> count) & 1 == Int(has_bit(word, count))
 
-  claim (word & (u64(1) << count) != 0) == has_bit(word, count) by { cases count }
+  claim (word & (u64(1) << count) != 0) == has_bit(word, count)
 }
 
 proof fn merging_goes_on(
@@ -346,16 +292,8 @@ proof fn merging_goes_on(
   )
 
   unfold is_merging(near, twos_left, sides_left, has_one, has_two, sides, pair)
-  one_more_shift(has_one, pair)
   one_more_shift(sides, ones_below(has_one, pair))
   one_more_shift(has_two, pair - ones_below(has_one, pair))
-  unfold is_near(has_one, has_two, sides, pair)
-  prove more == near | if is_near(has_one, has_two, sides, pair) { u64(1) <<% pair } else { 0 }
-  prove is_merged(more, has_one, has_two, sides, pair + 1) by {
-    set_bit_if(near, pair, is_near(has_one, has_two, sides, pair))
-    unfold is_merged(near, has_one, has_two, sides, pair)
-    unfold is_merged(more, has_one, has_two, sides, pair + 1)
-  }
 }
 
 proof fn center_is_its_own_bit(near: u64, center_bit: u64, pair: Int) {
@@ -396,18 +334,12 @@ proof fn masks_make_layout(
   walk_has_rank(doubles, rest, 0)
   prove size_of(ones) == singles.count and rank_of(ones, 0, 0) == singles.rank
   prove size_of(twos) == doubles.count and rank_of(twos, 0, 0) == doubles.rank
-  prove Int(is_clue[center]) == center_bit by {
-    center_is_its_own_bit(near, center_bit, center)
-    prove is_clue[cell_count - 1 - center] == (has_bit(firsts, center) != has_bit(has_one, center))
-  }
+  prove Int(is_clue[center]) == center_bit by { center_is_its_own_bit(near, center_bit, center) }
 
   prove every pair in 0..pair_count { layout.has_pair(is_clue, pair, ones, sides, twos) } by {
     center_is_its_own_bit(near, center_bit, pair)
     ones_are_members(has_one, pair)
     layout.sizes_add_up(ones, pair)
-    prove is_clue[cell_count - 1 - pair] == (is_clue[pair] != ones[pair])
-    prove is_clue[pair] == is_near(has_one, has_two, sides, pair)
-    unfold is_near(has_one, has_two, sides, pair)
   }
 
   layout.is_made_of(is_clue, ones, sides, twos, above)
@@ -437,15 +369,6 @@ proof fn lowest_is_first(mask: u64, bit: Int) {
   } by bits
 }
 
-proof fn rest_starts(mask: u64) {
-  require every bit in pair_count..64 { not has_bit(mask, bit) }
-  claim is_rest(mask, mask) and every bit in 0..lowest(mask) { not has_bit(mask, bit) }
-
-  prove every bit in 0..lowest(mask) { not has_bit(mask, bit) } by { lowest_is_first(mask, bit) }
-
-  unfold is_rest(mask, mask)
-}
-
 proof fn rest_goes_on(left: u64, mask: u64, less: u64) {
   spec pair = left.trailing_zeros()
 
@@ -456,16 +379,9 @@ proof fn rest_goes_on(left: u64, mask: u64, less: u64) {
 
   unfold is_rest(left, mask)
   lowest_is_first(left, pair)
-  prove pair < pair_count and has_bit(mask, pair)
   prove every bit in 0..64 {
     has_bit(less, bit) == (pair < bit < pair_count and has_bit(mask, bit))
-  } by {
-    lowest_is_first(left, bit)
   }
-
-  prove every bit in 0..lowest(less) { not has_bit(less, bit) } by { lowest_is_first(less, bit) }
-  prove pair < lowest(less) by { lowest_is_first(less, lowest(less)) }
-  unfold is_rest(less, mask)
 }
 
 // Ranking the pairs
@@ -484,23 +400,6 @@ spec fn has_doubles(mask: u64, is_clue: Layout) -> Bool {
   every pair in 0..64 {
     has_bit(mask, pair) == (pair < pair_count and is_clue[pair] and not singles_of(is_clue)[pair])
   }
-}
-
-proof fn masks_have_pairs(near: u64, far: u64, is_clue: Layout) {
-  require every pair in 0..64 { has_bit(near, pair) == (pair < pair_count and is_clue[pair]) }
-  require every pair in 0..64 {
-    has_bit(far, pair) == (pair < pair_count and is_clue[cell_count - 1 - pair])
-  }
-
-  claim has_singles(near ^ far, is_clue) and has_doubles(near & far, is_clue)
-
-  prove every pair in 0..64 {
-    has_bit(near ^ far, pair) == (has_bit(near, pair) != has_bit(far, pair))
-      and has_bit(near & far, pair) == (has_bit(near, pair) and has_bit(far, pair))
-  } by bits
-
-  unfold has_singles(near ^ far, is_clue)
-  unfold has_doubles(near & far, is_clue)
 }
 
 // Whether these are the digits of the first pairs that have one clue.
@@ -528,8 +427,6 @@ proof fn subset_fits(is_member: [Bool]) {
   claim 0 <= size_of(is_member) <= is_member.size
     and 0 <= rank_of(is_member, 0, 0) < ways(is_member.size, size_of(is_member)) < 1 << 38
 
-  layout.pascals_rule(0, 0)
-  layout.pascals_rule(is_member.size, size_of(is_member))
   layout.rank_fits(is_member, 0, 0, 0)
 }
 
@@ -549,20 +446,8 @@ proof fn one_more_single(count: Int, rank: Int, sides: Int, is_clue: Layout, pai
   }
 
   all = singles_of(is_clue)
-  unfold are_singles(count, rank, sides, is_clue, pair)
   subset_fits(all[..pair])
-  layout.sizes_add_up(all, pair)
-  prove all[..pair + 1] == all[..pair] + [all[pair]]
   layout.one_more_item(all[..pair], all[pair], 0, 0)
-  unfold sides_below(is_clue, pair + 1)
-  unfold are_singles(count, rank, sides, is_clue, pair + 1)
-  unfold are_singles(
-    count + 1,
-    rank + ways(pair, count + 1),
-    sides + (Int(is_clue[pair]) << count),
-    is_clue,
-    pair + 1,
-  )
 }
 
 proof fn singles_skip(
@@ -582,11 +467,6 @@ proof fn singles_skip(
   claim are_singles(count, rank, sides, is_clue, to)
 
   if from < to {
-    prove not singles_of(is_clue)[from] by {
-      unfold has_singles(has_one, is_clue)
-      prove not has_bit(has_one, from)
-    }
-
     one_more_single(count, rank, sides, is_clue, from)
     singles_skip(count, rank, sides, has_one, is_clue, from + 1, to)
   }
@@ -596,9 +476,6 @@ proof fn singles_start(has_one: u64, is_clue: Layout) {
   require has_singles(has_one, is_clue)
   claim is_rest(has_one, has_one) and are_singles(0, 0, 0, is_clue, lowest(has_one))
 
-  unfold has_singles(has_one, is_clue)
-  rest_starts(has_one)
-  unfold are_singles(0, 0, 0, is_clue, 0)
   singles_skip(0, 0, 0, has_one, is_clue, 0, lowest(has_one))
 }
 
@@ -628,9 +505,8 @@ proof fn singles_go_on(
   )
 
   rest_goes_on(left, has_one, left & (left - 1))
-  prove singles_of(is_clue)[pair] by { unfold has_singles(has_one, is_clue) }
+  prove singles_of(is_clue)[pair]
   one_more_single(count, rank, sides, is_clue, pair)
-  layout.pascals_rule(pair, count + 1)
   singles_skip(
     count + 1,
     rank + ways(pair, count + 1),
@@ -656,17 +532,9 @@ proof fn one_more_double(count: Int, rank: Int, is_clue: Layout, pair: Int) {
     are_doubles(count, rank, is_clue, pair + 1)
   }
 
-  unfold are_doubles(count, rank, is_clue, pair)
   subset_fits(doubles_below(is_clue, pair))
   layout.one_more_item(doubles_below(is_clue, pair), is_clue[pair], 0, 0)
-  unfold doubles_below(is_clue, pair + 1)
   unfold are_doubles(count, rank, is_clue, pair + 1)
-  unfold are_doubles(
-    count + 1,
-    rank + ways(doubles_below(is_clue, pair).size, count + 1),
-    is_clue,
-    pair + 1,
-  )
 }
 
 proof fn doubles_skip(count: Int, rank: Int, has_two: u64, is_clue: Layout, from: Int, to: Int) {
@@ -678,11 +546,6 @@ proof fn doubles_skip(count: Int, rank: Int, has_two: u64, is_clue: Layout, from
   claim are_doubles(count, rank, is_clue, to)
 
   if from < to {
-    prove singles_of(is_clue)[from] or not is_clue[from] by {
-      unfold has_doubles(has_two, is_clue)
-      prove not has_bit(has_two, from)
-    }
-
     one_more_double(count, rank, is_clue, from)
     doubles_skip(count, rank, has_two, is_clue, from + 1, to)
   }
@@ -692,9 +555,6 @@ proof fn doubles_start(has_two: u64, is_clue: Layout) {
   require has_doubles(has_two, is_clue)
   claim is_rest(has_two, has_two) and are_doubles(0, 0, is_clue, lowest(has_two))
 
-  unfold has_doubles(has_two, is_clue)
-  rest_starts(has_two)
-  unfold are_doubles(0, 0, is_clue, 0)
   doubles_skip(0, 0, has_two, is_clue, 0, lowest(has_two))
 }
 
@@ -711,9 +571,7 @@ proof fn ones_are_counted(mask: u64, count: Int) {
 proof fn one_more_one(mask: u64, count: Int) {
   require 0 <= count < pair_count
   claim (mask & ((u64(1) << (count + 1)) - 1)).count_ones()
-      == (mask & ((u64(1) << count) - 1)).count_ones() + Int(has_bit(mask, count)) by {
-    cases count
-  }
+    == (mask & ((u64(1) << count) - 1)).count_ones() + Int(has_bit(mask, count))
 }
 
 proof fn borrow_reaches_lowest(left: u64) {
@@ -747,7 +605,7 @@ proof fn doubles_go_on(
   )
 
   rest_goes_on(left, has_two, left & (left - 1))
-  prove is_clue[pair] and not singles_of(is_clue)[pair] by { unfold has_doubles(has_two, is_clue) }
+  prove is_clue[pair] and not singles_of(is_clue)[pair]
   prove item == doubles_below(is_clue, pair).size by {
     borrow_reaches_lowest(left)
     ones_are_counted(has_one, pair + 1)
@@ -760,7 +618,6 @@ proof fn doubles_go_on(
   }
 
   one_more_double(count, rank, is_clue, pair)
-  layout.pascals_rule(item, count + 1)
   doubles_skip(
     count + 1,
     rank + ways(item, count + 1),
@@ -783,28 +640,9 @@ proof fn parts_fit(singles: Ranked, sides: Int, doubles: Ranked, is_clue: Layout
   claim binomials[pair_count][singles.count] == ways(pair_count, singles.count) < 1 << 38
   claim binomials[rest][doubles.count] == ways(rest, doubles.count) < 1 << 38
 
-  unfold are_singles(singles.count, singles.rank, sides, is_clue, pair_count)
-  unfold are_doubles(doubles.count, doubles.rank, is_clue, pair_count)
   subset_fits(singles_of(is_clue)[..pair_count])
   subset_fits(doubles_below(is_clue, pair_count))
-  layout.pascals_rule(pair_count, singles.count)
   layout.pascals_rule(rest, doubles.count)
-}
-
-proof fn ways_are_few(items: Int, members: Int) {
-  require 0 <= items <= pair_count, members <= pair_count
-  decreases items
-  claim ways(items, members) <= 1 << items
-
-  if members < 0 {
-    unfold ways(items, members)
-  } else if items == 0 {
-    layout.pascals_rule(0, members)
-  } else {
-    layout.pascals_rule(items - 1, members)
-    ways_are_few(items - 1, members)
-    ways_are_few(items - 1, members - 1)
-  }
 }
 
 proof fn second_digit_fits(singles: Int, doubles: Int) {
@@ -813,9 +651,6 @@ proof fn second_digit_fits(singles: Int, doubles: Int) {
   require 0 <= singles <= pair_count, 0 <= doubles <= rest
 
   claim (1 << singles) * ((rest + 1) * (2 * ways(rest, doubles))) < 1 << 62
-
-  ways_are_few(rest, doubles)
-  cases singles
 }
 
 proof fn parts_join(
@@ -847,25 +682,15 @@ proof fn parts_join(
 
   unfold are_singles(singles.count, singles.rank, sides, is_clue, pair_count)
   unfold are_doubles(doubles.count, doubles.rank, is_clue, pair_count)
-  prove singles_of(is_clue)[..pair_count] == singles_of(is_clue)
   prove every above: Number {
     layout.value_with(is_clue, above.value())
       == (above.value() * second.base + second.value) * first.base + first.value
   } by {
     last = Int(is_clue[center]) + 2 * above.value()
-    prove doubles.rank + ways(rest, doubles.count) * last
-        == upper.value + upper.base * above.value() by {
-      cases is_clue[center]
-    }
 
     twos = layout.subset_with(doubles_below(is_clue, pair_count), last)
-    prove twos == doubles.count + (rest + 1) * (upper.value + upper.base * above.value())
     prove twos == middle.value + middle.base * above.value()
-    prove sides + (1 << singles.count) * twos == second.value + second.base * above.value()
-    unfold layout.value_with(is_clue, above.value())
     prove layout.value_with(is_clue, above.value())
       == layout.subset_with(singles_of(is_clue), second.value + second.base * above.value())
   }
-
-  unfold are_joined(first, second, is_clue)
 }

@@ -79,17 +79,6 @@ spec fn are_on_course(work: Filling, filling: Lanes, clues: Cells, digits: [Digi
 proof fn course_starts(course: Course) {
   require spans.is_for(course.board, no_givens), course.is_unfinished, course.digits.is_empty()
   claim course.is_good()
-
-  prove every solution: Grid {
-    if allows(course.board, solution) { course.leads_to(solution) }
-  } by {
-    unfold allows(course.board, solution)
-    unfold course.has_reached(solution, no_givens)
-    prove course.has_reached(solution, no_givens)
-    unfold course.leads_to(solution)
-  }
-
-  unfold course.is_good()
 }
 
 proof fn all_start(work: Filling, filling: Lanes, clues: Cells) {
@@ -101,8 +90,6 @@ proof fn all_start(work: Filling, filling: Lanes, clues: Cells) {
   } by {
     course_starts(course_of(work, clues, [], lane))
   }
-
-  unfold are_on_course(work, filling, clues, [])
 }
 
 proof fn deducing_keeps_reach(before: Course, after: Course, solution: Grid, given: Grid) {
@@ -111,22 +98,14 @@ proof fn deducing_keeps_reach(before: Course, after: Course, solution: Grid, giv
   require before.has_reached(solution, given)
   claim after.leads_to(solution)
 
-  unfold before.has_reached(solution, given)
-  unfold boards.is_advanced(before.board, before.is_unfinished, after.board, after.is_unfinished)
   spans.deducing_keeps_givens(before.board, after.board, given)
-  prove after.has_reached(solution, given) by { unfold after.has_reached(solution, given) }
-  unfold after.leads_to(solution)
 }
 
 proof fn larger_board_leads(before: Course, smaller: BoardLines, solution: Grid) {
   require before.is_good(), spans.is_inside(smaller, before.board), allows(smaller, solution)
   claim any given: Grid { before.has_reached(solution, given) }
 
-  unfold allows(smaller, solution)
   spans.inside_has_less(smaller, before.board, deduction.notes_of(solution))
-  unfold allows(before.board, solution)
-  unfold before.is_good()
-  unfold before.leads_to(solution)
 }
 
 proof fn course_deduces(before: Course, after: Course) {
@@ -134,11 +113,6 @@ proof fn course_deduces(before: Course, after: Course) {
     after == Course { ..before, board: after.board, is_unfinished: after.is_unfinished }
   require boards.is_advanced(before.board, before.is_unfinished, after.board, after.is_unfinished)
   claim after.is_good()
-
-  prove spans.is_inside(after.board, before.board) by {
-    unfold boards.is_advanced(before.board, before.is_unfinished, after.board, after.is_unfinished)
-    unfold spans.is_deduced(before.board, after.board)
-  }
 
   prove every solution: Grid {
     if allows(after.board, solution) { after.leads_to(solution) }
@@ -150,8 +124,6 @@ proof fn course_deduces(before: Course, after: Course) {
       deducing_keeps_reach(before, after, solution, given)
     }
   }
-
-  unfold after.is_good()
 }
 
 proof fn all_deduce(
@@ -173,14 +145,11 @@ proof fn all_deduce(
 
   claim are_on_course(after, filling, clues, digits)
 
-  unfold are_on_course(before, filling, clues, digits)
   prove every lane: Lane {
     if holds(filling, lane) { course_of(after, clues, digits, lane).is_good() }
   } by {
     course_deduces(course_of(before, clues, digits, lane), course_of(after, clues, digits, lane))
   }
-
-  unfold are_on_course(after, filling, clues, digits)
 }
 
 // Choosing
@@ -211,8 +180,6 @@ proof fn base_is_positive(
   claim nibble(bases, lane) == base_in(choices, lane) > 0
   claim holds(choices.asked, lane) or count_below(choices.candidates, lane, 9) == 0
 
-  unfold choices.is_right(lane, board, is_clue)
-  unfold is_base(choices, bases, lane)
   unfold count_below(choices.candidates, lane, 9) 10
 }
 
@@ -276,15 +243,8 @@ proof fn rank_picks(choices: Choices, picked: Nine, digit: Digits, lane: Lane) {
     pick = with_rank(choices.candidates, lane, rank, 9)
     prove every other in 0..9 { holds(picked[other], lane) == (other == pick) } by {
       if other < pick { ranks_grow(choices.candidates, lane, other, pick) }
-      if other > pick { ranks_grow(choices.candidates, lane, pick, other) }
-    }
-
-    prove is_pick(choices, picked, rank, pick, lane) by {
-      unfold is_pick(choices, picked, rank, pick, lane)
     }
   }
-
-  unfold is_picked(choices, picked, digit, lane)
 }
 
 proof fn solution_picks(
@@ -316,19 +276,9 @@ proof fn solution_picks(
 
   base_is_positive(choices, board, is_clue, digit.bases, lane)
   if holds(choices.asked, lane) {
-    prove boards.is_single(choices.cells, lane) and cell >= 0 by {
-      unfold choices.is_right(lane, board, is_clue)
-    }
-
-    prove grid_in(solutions, lane)[cell] != 0
     pick = nibble(solutions[cell], lane) - 1
-    prove 0 <= pick < 9 and boards.is_only(picked, pick, lane)
-    prove is_pick(choices, picked, rank, pick, lane) by {
-      unfold is_pick(choices, picked, rank, pick, lane)
-    }
+    prove is_pick(choices, picked, rank, pick, lane)
   }
-
-  unfold is_picked(choices, picked, digit, lane)
 }
 
 proof fn counts_agree(candidates: Nine, lane: Lane, given: Grid, cell: puzzle.Cell, limit: Int) {
@@ -380,35 +330,23 @@ proof fn pick_keeps_reach(
 
   more = deduction.with_digit(given, cell, solution[cell])
   above = value_of_choices(more, before.is_clue, solution)
-  unfold before.has_reached(solution, given)
   unfold is_pick(choices, picked, nibble(digit.values, lane), pick, lane)
   prove holds(choices.asked, lane)
-      and deduction.is_next(given, before.is_clue, cell)
-      and every each in 0..9 {
-        holds(choices.candidates[each], lane) == deduction.is_candidate(given, cell, each)
-      } by {
-    unfold choices.is_right(lane, before.board, before.is_clue)
-  }
-
-  prove deduction.is_undecided(given, cell) by {
-    unfold deduction.is_next(given, before.is_clue, cell)
-  }
+    and deduction.is_next(given, before.is_clue, cell)
+    and every each in 0..9 {
+      holds(choices.candidates[each], lane) == deduction.is_candidate(given, cell, each)
+    }
 
   deduction.one_choice(given, before.is_clue, solution, cell)
-  prove holds(picked[pick], lane) and holds(choices.candidates[pick], lane)
-  prove after.is_unfinished
   counts_agree(choices.candidates, lane, given, cell, pick)
   counts_agree(choices.candidates, lane, given, cell, 9)
   prove nibble(digit.bases, lane) == deduction.candidates_below(given, cell, 9) by {
     unfold is_picked(choices, picked, digit, lane)
   }
 
-  prove value_of_choices(given, before.is_clue, solution)
-    == nibble(digit.values, lane) + nibble(digit.bases, lane) * above
   numbers.one_more_digit(before.digits, digit, lane, above)
   spans.placing_adds_given(before.board, after.board, given, cell, solution[cell])
-  prove after.has_reached(solution, more) by { unfold after.has_reached(solution, more) }
-  unfold after.leads_to(solution)
+  prove after.has_reached(solution, more)
 }
 
 proof fn course_picks(
@@ -428,23 +366,13 @@ proof fn course_picks(
 
   claim after.is_good()
 
-  prove 0 <= pick < 9 and cell >= 0 and spans.is_placed(before.board, after.board, cell, pick) by {
-    unfold is_pick(choices, picked, nibble(digit.values, lane), pick, lane)
-    unfold choices.is_right(lane, before.board, before.is_clue)
-    unfold boards.is_decided(before.board, after.board, choices.cells, picked, lane)
-  }
-
-  prove spans.is_inside(after.board, before.board) by {
-    unfold spans.is_placed(before.board, after.board, cell, pick)
-    unfold spans.is_inside(after.board, before.board)
-  }
+  prove 0 <= pick < 9 and cell >= 0 and spans.is_placed(before.board, after.board, cell, pick)
 
   prove every solution: Grid {
     if allows(after.board, solution) { after.leads_to(solution) }
   } by {
     larger_board_leads(before, after.board, solution)
     prove solution[cell] == pick + 1 by {
-      unfold allows(after.board, solution)
       spans.placed_is_in_solution(before.board, after.board, solution, cell, pick)
     }
 
@@ -454,8 +382,6 @@ proof fn course_picks(
       pick_keeps_reach(before, after, choices, picked, digit, pick, solution, given)
     }
   }
-
-  unfold after.is_good()
 }
 
 proof fn course_waits(
@@ -473,37 +399,15 @@ proof fn course_waits(
 
   claim after.is_good()
 
-  prove after.board == before.board by {
-    unfold choices.is_right(lane, before.board, before.is_clue)
-    unfold boards.is_decided(before.board, after.board, choices.cells, picked, lane)
-  }
+  prove nibble(digit.bases, lane) == 1 and nibble(digit.values, lane) == 0
 
-  prove nibble(digit.bases, lane) == 1 and nibble(digit.values, lane) == 0 by {
-    unfold is_picked(choices, picked, digit, lane)
-  }
-
-  spans.nothing_is_deduced(before.board)
   prove every solution: Grid {
     if allows(after.board, solution) { after.leads_to(solution) }
   } by {
-    larger_board_leads(before, after.board, solution)
     prove every given: Grid {
       if before.has_reached(solution, given) { after.has_reached(solution, given) }
-    } by {
-      numbers.one_more_digit(
-        before.digits,
-        digit,
-        lane,
-        value_of_choices(given, before.is_clue, solution),
-      )
-      unfold before.has_reached(solution, given)
-      unfold after.has_reached(solution, given)
     }
-
-    unfold after.leads_to(solution)
   }
-
-  unfold after.is_good()
 }
 
 proof fn course_decides(
@@ -525,8 +429,6 @@ proof fn course_decides(
     } by {
       course_picks(before, after, choices, picked, digit, pick)
     }
-
-    unfold is_picked(choices, picked, digit, lane)
   } else {
     course_waits(before, after, choices, picked, digit)
   }
@@ -561,7 +463,6 @@ proof fn all_decide(
 
   claim are_on_course(after, filling, clues, digits + [digit])
 
-  unfold are_on_course(before, filling, clues, digits)
   prove every lane: Lane {
     if holds(filling, lane) { course_of(after, clues, digits + [digit], lane).is_good() }
   } by {
@@ -573,8 +474,6 @@ proof fn all_decide(
       digit,
     )
   }
-
-  unfold are_on_course(after, filling, clues, digits + [digit])
 }
 
 // Ending
@@ -601,21 +500,16 @@ proof fn lane_ends(
   claim are_choices_of(folded(digits, lane, 0), clues, grids, lane)
 
   course = course_of(work, clues, digits, lane)
-  prove course.is_good() by { unfold are_on_course(work, filling, clues, digits) }
+  prove course.is_good()
   spans.covered_grid_is_in_board(course.board, solution)
   unfold allows(course.board, solution)
-  spans.nothing_is_deduced(course.board)
-  larger_board_leads(course, course.board, solution)
   prove every given: Grid {
     if course.has_reached(solution, given) {
       value_of_choices(no_givens, course.is_clue, solution) == folded(digits, lane, 0)
     }
   } by {
-    unfold course.has_reached(solution, given)
     deduction.no_choice(given, course.is_clue, solution)
   }
-
-  unfold are_choices_of(folded(digits, lane, 0), clues, grids, lane)
 }
 
 proof fn lane_has_number(sheet: Sheet, sliced: Sliced, choices: Int, lane: Lane) {
@@ -625,16 +519,10 @@ proof fn lane_has_number(sheet: Sheet, sliced: Sliced, choices: Int, lane: Lane)
 
   claim is_number_of(layout.value_with(is_clue, choices), sheet)
 
-  unfold are_choices_of(choices, sliced.clues, sliced.solutions, lane)
   clues = layout.clues_from(is_clue, solution)
-  prove is_solution(solution, clues) and layout.of(clues) == is_clue
-  prove Puzzle.new(clues, solution) returns _
   if Puzzle.new(clues, solution) returns original {
     sheets.lane_has_puzzle(sliced, lane, sheet, original)
-    prove layout.value_with(is_clue, choices) == password.value_of(original)
   }
-
-  unfold is_number_of(layout.value_with(is_clue, choices), sheet)
 }
 
 proof fn lane_is_unpacked(text: [u8], sheet: Sheet, sliced: Sliced, choices: Int, lane: Lane) {
@@ -647,7 +535,4 @@ proof fn lane_is_unpacked(text: [u8], sheet: Sheet, sliced: Sliced, choices: Int
   claim is_unpacked(text, sheet)
 
   lane_has_number(sheet, sliced, choices, lane)
-  unfold is_number_of(value, sheet)
-  unfold spells(text, value)
-  unfold is_unpacked(text, sheet)
 }

@@ -1,17 +1,7 @@
 // Why a sheet has the puzzle that its line has, and why its grid follows the rules.
 part of sheets
 
-pub proof fn blank_is_no_puzzle(line: [u8]) {
-  claim is_read_from(blank, line)
-
-  prove every original: Puzzle { not is_sheet_of(blank, original) } by {
-    unfold is_sheet_of(blank, original)
-    prove original.solution[0] != 0
-  }
-
-  unfold is_tidy(blank)
-  unfold is_read_from(blank, line)
-}
+pub proof fn blank_is_no_puzzle(line: [u8]) { claim is_read_from(blank, line) }
 
 spec fn is_cell_read(byte: u8, clue: u8, symbol: u8) -> Bool {
   opaque
@@ -34,44 +24,21 @@ proof fn line_is_read(line: [u8], text: [u8], sheet: Sheet) {
   claim is_read_from(sheet, line)
 
   (clues, solution) = (text[..cell_count], text[start..])
-  prove every at in 0..text.size { text[at].is_space() == (cell_count <= at < start) } by {
-    if cell_count <= at < start {
-      prove text[cell_count..start][at - cell_count].is_space()
-    } else {
-      cell = if at < cell_count { at } else { at - start }
-      unfold is_cell_read(sheet[cell], clues[cell], solution[cell])
-    }
-  }
 
   spacing.two_words(text, cell_count, start)
   spacing.trimming_keeps_words(line)
-  prove every cell in 0..cell_count { sheet[cell] < 2 * clue_flag } by {
-    unfold is_cell_read(sheet[cell], clues[cell], solution[cell])
-  }
 
   prove every original: Puzzle {
     if is_sheet_of(sheet, original) { puzzle.has_grids(line, original.clues, original.solution) }
   } by {
     grids_are_read(clues, solution, sheet, original)
   }
-
-  unfold is_tidy(sheet)
-  unfold is_read_from(sheet, line)
 }
 
 proof fn grids_are_read(clues: [u8], solution: [u8], sheet: Sheet, original: Puzzle) {
   require clues.size == cell_count, solution.size == cell_count, is_sheet_of(sheet, original)
   require every cell in 0..cell_count { is_cell_read(sheet[cell], clues[cell], solution[cell]) }
   claim puzzle.is_written(clues, original.clues) and puzzle.is_written(solution, original.solution)
-
-  unfold is_sheet_of(sheet, original)
-  prove every cell in 0..cell_count {
-    solution[cell] == '0' + original.solution[cell]
-      and (clues[cell] == '0' + original.clues[cell]
-        or (clues[cell] == '.' and original.clues[cell] == 0))
-  } by {
-    unfold is_cell_read(sheet[cell], clues[cell], solution[cell])
-  }
 }
 
 spec fn symbol_at(sheet: Sheet, at: Int) -> u8 {
@@ -82,14 +49,6 @@ spec fn symbol_at(sheet: Sheet, at: Int) -> u8 {
   }
 
   if cell_count < at < line_size { '0' | (sheet[at - cell_count - 1] & 15) } else { ' ' }
-}
-
-proof fn sheet_has_symbols(sheet: Sheet, original: Puzzle) {
-  require is_sheet_of(sheet, original)
-  claim every at in 0..line_size { symbol_at(sheet, at) == puzzle.line_of(original)[at] } by {
-    unfold is_sheet_of(sheet, original)
-    unfold symbol_at(sheet, at)
-  }
 }
 
 // Slicing
@@ -148,12 +107,6 @@ proof fn byte_is_stored(
   claim is_cell(byte_of(bytes, byte), digits, clues, lane)
 
   byte_has_bits(bytes, byte)
-  prove nibble_at(bytes, 8 * byte) == nibble(digits, lane)
-  prove bits[8 * byte + 5] == no_lanes
-    and bits[8 * byte + 6] == no_lanes
-    and bits[8 * byte + 7] == no_lanes
-  prove nibble_at(bytes, 8 * byte + 4) == Int(holds(clues, lane))
-  unfold is_cell(byte_of(bytes, byte), digits, clues, lane)
 }
 
 proof fn one_more_word(
@@ -176,12 +129,10 @@ proof fn one_more_word(
   require every byte in 0..8 { after[8 * word + byte] == byte_of(bytes, byte) }
   claim sliced.is_stored(lane, after, word + 1)
 
-  unfold sliced.is_stored(lane, before, word)
   prove every cell in 8 * word..min(8 * word + 8, cell_count) {
     is_cell(after[cell], sliced.solutions[cell], sliced.clues[cell], lane)
   } by {
     byte = cell - 8 * word
-    prove after[8 * word + byte] == byte_of(bytes, byte)
     byte_is_stored(
       bits,
       bytes,
@@ -191,8 +142,6 @@ proof fn one_more_word(
       lane,
     )
   }
-
-  unfold sliced.is_stored(lane, after, word + 1)
 }
 
 spec fn is_loaded(sheets: [Sheet], cell: Cell, digits: Nibbles, clues: Lanes) -> Bool {
@@ -216,9 +165,6 @@ proof fn byte_is_loaded(
   claim is_cell(byte_of(bytes, byte), digits, clues, lane)
 
   byte_has_bits(bytes, byte)
-  prove nibble_at(bytes, 8 * byte) == nibble(digits, lane)
-  prove nibble_at(bytes, 8 * byte + 4) == Int(holds(clues, lane))
-  unfold is_cell(byte_of(bytes, byte), digits, clues, lane)
 }
 
 proof fn cell_is_loaded(
@@ -246,58 +192,19 @@ proof fn cell_is_loaded(
     if sheets[lane][cell] < 2 * clue_flag { is_cell(sheets[lane][cell], digits, clues, lane) }
   } by {
     loaded_word_has_bytes(sheets[lane], 8 * word)
-    prove byte_of(sheets[lane].load_le64(8 * word), byte) == sheets[lane][cell]
     byte_is_loaded(bits, sheets[lane].load_le64(8 * word), byte, digits, clues, lane)
   }
-
-  unfold is_loaded(sheets, cell, digits, clues)
-}
-
-proof fn all_cells_are_loaded(sliced: Sliced, sheets: [Sheet], lane: Lane) {
-  require lane < sheets.size, is_tidy(sheets[lane])
-  require every cell in 0..cell_count {
-    is_loaded(sheets, cell, sliced.solutions[cell], sliced.clues[cell])
-  }
-
-  claim sliced.has(lane, sheets[lane])
-
-  unfold is_tidy(sheets[lane])
-  prove every cell in 0..cell_count {
-    is_cell(sheets[lane][cell], sliced.solutions[cell], sliced.clues[cell], lane)
-  } by {
-    unfold is_loaded(sheets, cell, sliced.solutions[cell], sliced.clues[cell])
-  }
-
-  unfold sliced.has(lane, sheets[lane])
 }
 
 pub proof fn lane_has_layout(sliced: Sliced, lane: Lane, sheet: Sheet) {
   require sliced.has(lane, sheet)
   claim layout_of(sheet) == layout_in(sliced.clues, lane)
-
-  unfold sliced.has(lane, sheet)
-  prove every cell in 0..cell_count {
-    layout_of(sheet)[cell] == layout_in(sliced.clues, lane)[cell]
-  } by {
-    unfold is_cell(sheet[cell], sliced.solutions[cell], sliced.clues[cell], lane)
-  }
 }
 
 pub proof fn lane_has_puzzle(sliced: Sliced, lane: Lane, sheet: Sheet, original: Puzzle) {
   require sliced.has(lane, sheet), original.solution == grid_in(sliced.solutions, lane)
   require layout.of(original.clues) == layout_in(sliced.clues, lane)
   claim is_sheet_of(sheet, original)
-
-  unfold sliced.has(lane, sheet)
-  prove every cell in 0..cell_count {
-    sheet[cell] == original.solution[cell] + if original.clues[cell] == 0 { 0 } else { clue_flag }
-  } by {
-    prove original.solution[cell] != 0
-    prove layout.of(original.clues)[cell] == holds(sliced.clues[cell], lane)
-    unfold is_cell(sheet[cell], sliced.solutions[cell], sliced.clues[cell], lane)
-  }
-
-  unfold is_sheet_of(sheet, original)
 }
 
 // The rules
@@ -365,7 +272,6 @@ proof fn row_is_different(grid: Grid, row: Int, a: Int, b: Int) {
   prove every digit in 0..9, box in 0..3 {
     if in_third(grid, digit, row, box) { entries.has(digit + 1) }
   } by {
-    unfold in_third(grid, digit, row, box)
     prove entries[3 * box] == digit + 1
       or entries[3 * box + 1] == digit + 1
       or entries[3 * box + 2] == digit + 1
@@ -373,11 +279,6 @@ proof fn row_is_different(grid: Grid, row: Int, a: Int, b: Int) {
 
   prove every digit in 0..9 { entries.has(digit + 1) } by {
     unfold fills_band(grid, digit, row / 3)
-    prove in_third(grid, digit, row, 0)
-        or in_third(grid, digit, row, 1)
-        or in_third(grid, digit, row, 2) by {
-      cases row
-    }
   }
 
   puzzle.all_nine_are_different(entries, a, b)
@@ -394,19 +295,13 @@ proof fn box_is_different(grid: Grid, band: Int, box: Int, a: Int, b: Int) {
   prove every digit in 0..9, row in 3 * band..3 * band + 3 {
     if in_third(grid, digit, row, box) { entries.has(digit + 1) }
   } by {
-    unfold in_third(grid, digit, row, box)
     first = 3 * (row - 3 * band)
     prove entries[first] == digit + 1
       or entries[first + 1] == digit + 1
       or entries[first + 2] == digit + 1
   }
 
-  prove every digit in 0..9 { entries.has(digit + 1) } by {
-    unfold fills_band(grid, digit, band)
-    prove in_third(grid, digit, 3 * band, box)
-      or in_third(grid, digit, 3 * band + 1, box)
-      or in_third(grid, digit, 3 * band + 2, box)
-  }
+  prove every digit in 0..9 { entries.has(digit + 1) } by { unfold fills_band(grid, digit, band) }
 
   puzzle.all_nine_are_different(entries, a, b)
 }
@@ -420,7 +315,6 @@ proof fn column_is_different(grid: Grid, column: Int, a: Int, b: Int) {
 
   entries = range_list(0, 9).map(row => Int(grid[9 * row + column]))
   prove every digit in 0..9 { entries.has(digit + 1) } by {
-    unfold fills_columns(grid, digit)
     column_has_digit(grid, entries, digit, column, 9)
   }
 

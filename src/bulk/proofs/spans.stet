@@ -7,7 +7,6 @@ proof fn box_has_digit(kept: Notes, digit: Int, band: Third, stack: Third) {
   claim any row in 0..3, column in 0..3 { has_place(kept[digit][band], row, stack, column) }
 
   deduction.settled_shares_rows(kept, digit, band)
-  prove any row in 0..3 { in_row(kept[digit][band], row, stack) } by { cases stack }
 }
 
 spec fn box_has_notes(box: BoxLines, kept: Notes, band: Third, stack: Third) -> Bool {
@@ -20,18 +19,6 @@ proof fn counts_others(box: BoxLines, row: Third, column: Third, digit: Int) {
   require 0 <= digit < 9, box[digit].covers(row, column)
   claim has_several(box, row, column)
     == any other in 0..9 { other != digit and box[other].covers(row, column) }
-
-  unfold has_several(box, row, column)
-  counts_others_below(box, row, column, digit, 9)
-}
-
-proof fn counts_others_below(box: BoxLines, row: Third, column: Third, digit: Int, count: Int) {
-  require 0 <= digit < 9, 0 <= count <= 9, box[digit].covers(row, column)
-  claim covering(box, row, column, count) >= Int(digit < count)
-  claim (covering(box, row, column, count) > Int(digit < count))
-    == any other in 0..count { other != digit and box[other].covers(row, column) }
-
-  if count > 0 { counts_others_below(box, row, column, digit, count - 1) }
 }
 
 // A digit that isn't open is the only one in its cell.
@@ -51,14 +38,7 @@ proof fn closed_is_forced(
   }
 
   box_has_digit(kept, digit, band, stack)
-  prove every r in 0..3, c in 0..3 {
-    if has_place(kept[digit][band], r, stack, c) { r == row and c == column }
-  } by {
-    cases r, c, row, column
-  }
 
-  prove has_place(kept[digit][band], row, stack, column)
-    and is_alone(kept[digit][band], row, stack, column)
   deduction.settled_at(kept, digit, band, row, stack, column)
 }
 
@@ -79,18 +59,8 @@ proof fn single_is_forced(
   }
 
   counts_others(box, row, column, digit)
-  prove every other in 0..9 {
-    other == digit or not has_place(kept[other][band], row, stack, column)
-  }
 
   deduction.settled_at(kept, digit, band, row, stack, column)
-  prove has_place(kept[digit][band], row, stack, column)
-    and is_alone(kept[digit][band], row, stack, column)
-  prove every r in 0..3, c in 0..3 {
-    if has_place(kept[digit][band], r, stack, c) { r == row and c == column }
-  } by {
-    cases r, c, row, column
-  }
 }
 
 proof fn open_is_free(
@@ -109,8 +79,6 @@ proof fn open_is_free(
   prove every other in 0..9 { not box[other].covers(row, column) or box[other].is_open() } by {
     closed_is_forced(box, kept, other, band, row, stack, column)
   }
-
-  unfold is_taken(box, row, column)
 }
 
 proof fn tightening_keeps(
@@ -128,7 +96,6 @@ proof fn tightening_keeps(
     has_place(kept[digit][band], row, stack, column)
   claim tightened(box, digit).covers(row, column)
 
-  unfold tightened(box, digit)
   if box[digit].is_open() {
     open_is_free(box, kept, digit, band, row, stack, column)
     prove every r in 0..3, c in 0..3 {
@@ -136,10 +103,6 @@ proof fn tightening_keeps(
     } by {
       single_is_forced(box, kept, digit, band, r, stack, c)
     }
-
-    unfold is_forced(box, digit)
-    prove keeps(box, digit, row, column)
-    cases row, column
   }
 }
 
@@ -156,8 +119,6 @@ proof fn has_note(
   claim if has_place(notes[digit][band], row, stack, column) {
     board[band][stack][digit].covers(row, column)
   }
-
-  unfold has_notes(board, notes)
 }
 
 proof fn narrowing_keeps(
@@ -175,8 +136,6 @@ proof fn narrowing_keeps(
     has_place(kept[digit][band], row, stack, column)
   claim narrowed(board, band, stack, digit).covers(row, column)
 
-  has_note(board, kept, digit, band, row, stack, column)
-  unfold narrowed(board, band, stack, digit)
   deduction.settled_at(kept, digit, band, row, stack, column)
   prove every r in 0..3, s in 0..3 {
     if in_row(kept[digit][band], r, s) { board[band][s][digit].rows[r] }
@@ -193,9 +152,6 @@ proof fn narrowing_keeps(
     has_note(board, kept, digit, b, 1, stack, c)
     has_note(board, kept, digit, b, 2, stack, c)
   }
-
-  prove narrowed(board, band, stack, digit).rows[row] by { cases row }
-  prove narrowed(board, band, stack, digit).columns[column] by { cases column }
 }
 
 pub proof fn steps_only_remove(
@@ -206,16 +162,14 @@ pub proof fn steps_only_remove(
   digit: Int,
 ) {
   require 0 <= digit < 9
-  claim narrowed(board, band, stack, digit).is_inside(board[band][stack][digit]) by {
-    unfold narrowed(board, band, stack, digit)
-  }
+  claim narrowed(board, band, stack, digit).is_inside(board[band][stack][digit])
 
-  claim tightened(box, digit).is_inside(box[digit]) by { unfold tightened(box, digit) }
+  claim tightened(box, digit).is_inside(box[digit])
 }
 
 pub proof fn tightening_only_removes(box: BoxLines, digit: Int) {
   require 0 <= digit < 9
-  claim tightened(box, digit).is_inside(box[digit]) by { unfold tightened(box, digit) }
+  claim tightened(box, digit).is_inside(box[digit])
 }
 
 pub proof fn inside_each_other(a: Lines, b: Lines) {
@@ -232,13 +186,6 @@ pub proof fn sweeping_deduces(
   require is_box_swept(before, middle, after, band, stack)
   claim is_deduced(before, after)
 
-  prove every b in 0..3, s in 0..3, digit in 0..9 {
-    after[b][s][digit].is_inside(before[b][s][digit])
-  } by {
-    steps_only_remove(before, middle, band, stack, digit)
-  }
-
-  unfold is_inside(after, before)
   prove every kept: Notes {
     if is_settled(kept) and has_notes(before, kept) { has_notes(after, kept) }
   } by {
@@ -255,35 +202,16 @@ pub proof fn sweeping_deduces(
     } by {
       tightening_keeps(middle, kept, digit, band, row, stack, column)
     }
-
-    unfold has_notes(before, kept)
-    unfold has_notes(after, kept)
   }
-
-  unfold is_deduced(before, after)
 }
 
 pub proof fn nothing_is_deduced(board: BoardLines) {
   claim is_deduced(board, board) and is_inside(board, board) and is_stalled(board, 0)
-
-  unfold is_inside(board, board)
-  unfold is_deduced(board, board)
-  unfold is_stalled(board, 0)
 }
 
 pub proof fn deductions_add_up(first: BoardLines, second: BoardLines, third: BoardLines) {
   require is_deduced(first, second), is_deduced(second, third)
   claim is_deduced(first, third)
-
-  unfold is_deduced(first, second)
-  unfold is_deduced(second, third)
-  prove is_inside(third, first) by {
-    unfold is_inside(third, first)
-    unfold is_inside(third, second)
-    unfold is_inside(second, first)
-  }
-
-  unfold is_deduced(first, third)
 }
 
 // Narrowing one box of three leaves the others the room that they had, which is why a sweep that
@@ -300,15 +228,11 @@ pub proof fn idle_box_is_stalled(before: BoardLines, after: BoardLines, band: Th
     is_stalled(before, 3 * band + stack)
   claim is_stalled(after, 3 * band + stack + 1)
 
-  unfold is_stalled(before, 3 * band + stack)
   prove every b in 0..3, s in 0..3, digit in 0..9 {
     if 3 * b + s <= 3 * band + stack { narrowed(after, b, s, digit) == after[b][s][digit] }
   } by {
-    if 3 * b + s < 3 * band + stack { prove narrowed(before, b, s, digit) == before[b][s][digit] }
     stays_narrow(before, after, band, stack, b, s, digit)
   }
-
-  unfold is_stalled(after, 3 * band + stack + 1)
 }
 
 proof fn stays_narrow(
@@ -327,7 +251,7 @@ proof fn stays_narrow(
   }
 
   require (b == band and s == stack) or narrowed(before, b, s, digit) == before[b][s][digit]
-  claim narrowed(after, b, s, digit) == after[b][s][digit] by { cases band, stack, b, s }
+  claim narrowed(after, b, s, digit) == after[b][s][digit]
 
   room_is_kept(
     before[band][stack][digit].rows,
@@ -339,9 +263,7 @@ proof fn stays_narrow(
     before[next(band)][stack][digit].columns,
     before[previous(band)][stack][digit].columns,
   )
-  unfold narrowed(before, band, stack, digit)
   unfold narrowed(before, b, s, digit)
-  unfold narrowed(after, b, s, digit)
 }
 
 // A lane's candidates
@@ -383,7 +305,6 @@ proof fn notes_are_kept(board: BoardLines, kept: Notes) {
   require is_settled(kept), has_notes(board, kept)
   claim deduction.is_within(kept, notes_in(board))
 
-  unfold has_notes(board, kept)
   prove every digit in 0..9, band in 0..3, row in 0..3, stack in 0..3, column in 0..3 {
     if has_place(kept[digit][band], row, stack, column) {
       has_place(notes_in(board)[digit][band], row, stack, column)
@@ -417,8 +338,6 @@ proof fn tight_is_unforced(box: BoxLines, kept: Notes, digit: Int, band: Third, 
     } by {
       prove has_place(kept[digit][band], r, stack, c)
     }
-
-    unfold tightened(box, digit)
   }
 }
 
@@ -427,9 +346,6 @@ proof fn stalled_at(board: BoardLines, kept: Notes, digit: Int, band: Third, sta
   claim box_has_notes(board[band][stack], kept, band, stack)
   claim narrowed(board, band, stack, digit) == board[band][stack][digit]
   claim tightened(board[band][stack], digit) == board[band][stack][digit]
-
-  unfold has_notes(board, kept)
-  unfold is_stalled(board, 9)
 }
 
 // At a stall, each line that a digit has left has one of its candidates.
@@ -446,19 +362,10 @@ proof fn lines_are_used(board: BoardLines, kept: Notes, digit: Int, band: Third,
 
   claim every line in 0..3 {
     in_column(band_in(board, digit, band), stack, line) == lines.columns[line]
-  } by {
-    cases line
   }
 
   stalled_at(board, kept, digit, band, stack)
-  if lines.is_open() {
-    tight_is_unforced(board[band][stack], kept, digit, band, stack)
-    unfold tightened(board[band][stack], digit)
-  } else {
-    box_has_digit(kept, digit, band, stack)
-    prove (lines.rows[0] or lines.rows[1] or lines.rows[2])
-      and (lines.columns[0] or lines.columns[1] or lines.columns[2])
-  }
+  if lines.is_open() {} else { box_has_digit(kept, digit, band, stack) }
 }
 
 // At a stall, a cell has other candidates just when this one is open.
@@ -478,10 +385,8 @@ proof fn open_has_rivals(
 
   if box[digit].is_open() {
     tight_is_unforced(box, kept, digit, band, stack)
-    prove has_several(box, row, column) by { unfold is_forced(box, digit) }
     counts_others(box, row, column, digit)
   } else {
-    prove is_taken(box, row, column) by { unfold is_taken(box, row, column) }
     closed_is_forced(box, kept, digit, band, row, stack, column)
     prove every other in 0..9 {
       if can_go(box, other, row, column) { other == digit }
@@ -508,11 +413,9 @@ proof fn stalled_place(
   claim deduction.is_settled_at(notes_in(board), digit, band, row, stack, column)
 
   stalled_at(board, kept, digit, band, stack)
-  unfold narrowed(board, band, stack, digit)
   prove deduction.leaves_rows(band_in(board, digit, band), row, stack) by {
     lines_are_used(board, kept, digit, band, next(stack))
     lines_are_used(board, kept, digit, band, previous(stack))
-    cases row
   }
 
   prove deduction.leaves_columns(
@@ -523,13 +426,11 @@ proof fn stalled_place(
   ) by {
     lines_are_used(board, kept, digit, next(band), stack)
     lines_are_used(board, kept, digit, previous(band), stack)
-    cases column
   }
 
   prove is_alone(band_in(board, digit, band), row, stack, column)
       != board[band][stack][digit].is_open() by {
     lines_are_used(board, kept, digit, band, stack)
-    cases row, column
   }
 
   open_has_rivals(board[band][stack], kept, digit, band, row, stack, column)
@@ -551,7 +452,7 @@ proof fn pinned_at(
   require is_pinned(board, given),
     0 <= digit < 9,
     entry_at(given, band, row, stack, column) == digit + 1
-  claim board[band][stack][digit].is_inside(only(row, column)) by { cases row, column }
+  claim board[band][stack][digit].is_inside(only(row, column))
 }
 
 proof fn given_is_alone(
@@ -572,12 +473,9 @@ proof fn given_is_alone(
   claim entry == digit + 1
 
   box = board[band][stack]
-  prove box_has_notes(box, kept, band, stack) by { unfold has_notes(board, kept) }
+  prove box_has_notes(box, kept, band, stack)
   pinned_at(board, given, entry - 1, band, row, stack, column)
   box_has_digit(kept, entry - 1, band, stack)
-  prove box[entry - 1].covers(row, column) and not box[entry - 1].is_open() by { cases row, column }
-  prove is_taken(box, row, column) by { unfold is_taken(box, row, column) }
-  closed_is_forced(box, kept, entry - 1, band, row, stack, column)
   closed_is_forced(box, kept, digit, band, row, stack, column)
 }
 
@@ -585,14 +483,6 @@ proof fn cell_can_go(board: BoardLines, digit: Int, cell: Cell) {
   require 0 <= digit < 9
   claim has_cell(notes_in(board)[digit], cell)
     == can_go(board[cell / 27][cell % 9 / 3], digit, cell % 27 / 9, cell % 3)
-
-  deduction.places_are_cells(
-    notes_in(board)[digit],
-    cell / 27,
-    cell % 27 / 9,
-    cell % 9 / 3,
-    cell % 3,
-  )
 }
 
 proof fn stalled_is_stall(board: BoardLines, given: Grid, solution: Grid) {
@@ -600,7 +490,6 @@ proof fn stalled_is_stall(board: BoardLines, given: Grid, solution: Grid) {
   claim is_stall(notes_in(board), given)
 
   (notes, solved) = (notes_in(board), notes_of(solution))
-  unfold is_for(board, given)
   deduction.solution_is_settled(solution, given)
   prove every kept: Notes {
     if is_settled(kept) and obeys(kept, given) { deduction.is_within(kept, notes) }
@@ -681,15 +570,11 @@ pub proof fn key_at_stall(
   prove every digit in 0..9 {
     is_candidate(given, cell, digit) == can_go(box, digit, row, column)
   } by {
-    unfold is_stall(notes_in(board), given)
     cell_can_go(board, digit, cell)
   }
 
-  unfold key_at(board, is_clue, cell)
   unfold key_in(box, row, column, is_clue[cell])
-  unfold has_several(box, row, column)
   if is_taken(box, row, column) {
-    for_has_solution(board, given, solution)
     stalled_at(board, notes_of(solution), 0, band, stack)
     deduction.right_digit_is_candidate(solution, given, cell)
     prove every other in 0..9 {
@@ -703,14 +588,6 @@ pub proof fn key_at_stall(
   } else {
     candidates_are_covering(box, row, column, given, cell, 9)
   }
-}
-
-proof fn for_has_solution(board: BoardLines, given: Grid, solution: Grid) {
-  require is_for(board, given), is_solution(solution, given)
-  claim is_settled(notes_of(solution)) and has_notes(board, notes_of(solution))
-
-  unfold is_for(board, given)
-  deduction.solution_is_settled(solution, given)
 }
 
 pub proof fn best_is_next(
@@ -738,8 +615,6 @@ pub proof fn best_is_next(
   } by {
     key_at_stall(board, is_clue, given, solution, other)
   }
-
-  unfold deduction.is_next(given, is_clue, cell)
 }
 
 // From one stall to the next
@@ -750,29 +625,19 @@ pub proof fn whole_board_is_for_nothing(board: BoardLines) {
   }
 
   claim is_for(board, deduction.no_givens)
-
-  prove every kept: Notes { has_notes(board, kept) } by { unfold has_notes(board, kept) }
-
-  unfold is_for(board, deduction.no_givens)
 }
 
 pub proof fn inside_has_less(board: BoardLines, larger: BoardLines, notes: Notes) {
   require is_inside(board, larger), has_notes(board, notes)
   claim has_notes(larger, notes)
-
-  unfold is_inside(board, larger)
-  unfold has_notes(board, notes)
-  unfold has_notes(larger, notes)
 }
 
 pub proof fn deducing_keeps_givens(before: BoardLines, after: BoardLines, given: Grid) {
   require is_deduced(before, after), is_for(before, given)
   claim is_for(after, given)
 
-  unfold is_deduced(before, after)
   unfold is_for(before, given)
-  prove is_pinned(after, given) by { unfold is_inside(after, before) }
-  unfold is_for(after, given)
+  prove is_pinned(after, given)
 }
 
 // Notes that have a cell's digit alone in it have that digit nowhere else in the box.
@@ -791,18 +656,9 @@ proof fn given_has_its_box(
     0 <= digit < 9
   claim every r in 0..3, c in 0..3 {
     if has_place(kept[digit][band], r, stack, c) { r == row and c == column }
-  } by {
-    cases r, c, row, column
-  }
-
-  prove every other in 0..9 {
-    other == digit or not has_place(kept[other][band], row, stack, column)
-  } by {
-    deduction.places_are_cells(kept[other], band, row, stack, column)
   }
 
   deduction.settled_at(kept, digit, band, row, stack, column)
-  prove is_alone(kept[digit][band], row, stack, column)
 }
 
 pub proof fn placing_adds_given(
@@ -821,20 +677,13 @@ pub proof fn placing_adds_given(
 
   claim is_for(after, more)
 
-  unfold is_for(before, given)
   unfold is_placed(before, after, cell, digit - 1)
   prove every other in 0..9, band in 0..3, row in 0..3, stack in 0..3, column in 0..3 {
     if entry_at(more, band, row, stack, column) == other + 1 {
       after[band][stack][other].is_inside(only(row, column))
     }
   } by {
-    if cell == 27 * band + 9 * row + 3 * stack + column {
-      prove band == cell / 27
-        and row == cell % 27 / 9
-        and stack == cell % 9 / 3
-        and column == cell % 3
-    } else {
-      prove entry_at(given, band, row, stack, column) == other + 1
+    if cell == 27 * band + 9 * row + 3 * stack + column {} else {
       prove before[band][stack][other].is_inside(only(row, column))
     }
   }
@@ -847,8 +696,6 @@ pub proof fn placing_adds_given(
     unfold has_notes(before, kept)
     unfold has_notes(after, kept)
   }
-
-  unfold is_for(after, more)
 }
 
 pub proof fn placed_is_in_solution(
@@ -866,7 +713,6 @@ pub proof fn placed_is_in_solution(
 
   deduction.solution_is_settled(solution, deduction.no_givens)
   box_has_digit(notes_of(solution), digit, cell / 27, cell % 9 / 3)
-  unfold is_placed(before, after, cell, digit)
   prove every row in 0..3, column in 0..3 {
     if has_place(notes_of(solution)[digit][cell / 27], row, cell % 9 / 3, column) {
       row == cell % 27 / 9 and column == cell % 3
@@ -891,12 +737,6 @@ pub proof fn covered_grid_is_in_board(board: BoardLines, grid: Grid) {
     }
   } by {
     cell = 27 * band + 9 * row + 3 * stack + column
-    prove band == cell / 27
-      and row == cell % 27 / 9
-      and stack == cell % 9 / 3
-      and column == cell % 3
     prove covers_cell(board, digit, cell)
   }
-
-  unfold has_notes(board, notes_of(grid))
 }
