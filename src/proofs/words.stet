@@ -75,3 +75,9 @@ pub proof fn words_read_back(words: [Word]) {
     word_reads_back(words[i], text[6 * i..6 * i + 5])
   }
 }
+
+// Apart from their case, no other letters are heard as the same word.
+pub proof fn word_has_one_spelling(letters: [u8], at: Int) {
+  require word_in(letters) < word_count, 0 <= at < letters.size
+  claim letters.size == 5 and letters[at].lower_ascii() == letter_of(word_in(letters), at)
+}
