@@ -37,6 +37,12 @@ code=0
 test "$code" = 2
 grep -q "standard input.*it's a folder" err
 
+# A refused line doesn't hide that the other lines' answers were lost.
+code=0
+printf '%s\nx\n' "$puzzle" | "$PROGRAM" pack > /dev/full 2> err || code=$?
+test "$code" = 101
+grep -q 'standard output' err
+
 # Several batches of samples are all different, and all come back exactly.
 for shape in '' --symmetric; do
   "$PROGRAM" sample -n 10000 --seed 1 $shape > puzzles
