@@ -39,7 +39,19 @@ fn Sampling.series(self) -> Series {
   Series { seed: @seed else u64(Random.below(1 << 48)), is_symmetric: @symmetric }
 }
 
+// The runtime uses this code too, when it stops a program that keeps losing its output.
+const lost_output: u8 = 101
+
 fn main() -> u8 {
+  // Any other exit code means that all that was printed was written.
+  claim after run() returned _ { result == lost_output or Stdout.flush returned :done }
+  claim never uses Stdout except [run, Stdout.flush]
+  claim never uses Console except [run]
+
+  run()
+}
+
+fn run() -> u8 {
   command = cli.read<Command>("sudospeak") catch e { return cli.report(e) }
   match command {
     :pack(grids) => convert(
