@@ -14,6 +14,7 @@
 5. A password spends nothing on a cell that deduction can fill.
 6. Every sample puzzle has exactly one solution.
 7. Several thousand puzzles are packed and unpacked in seconds.
+8. If my output couldn't be written, I'm told so, even if some lines were refused too.
 
 ## Other rules
 - A password has no version in it. The deductions, the order of choices, the layout's digits, the

@@ -38,8 +38,8 @@ and `unpack` convert each line of standard input. `sample` makes up puzzles:
     ./sudospeak sample -n 1000 --symmetric | ./sudospeak pack | ./sudospeak unpack
 
 Symmetric clues, as most setters place them, save about two words. Say the vowels as in "spa",
-"ski", "go" and "flu". The exit code is 1 if a puzzle or a password was refused, and 2 for a wrong
-command line or unreadable input.
+"ski", "go" and "flu". The exit code is 1 if a puzzle or a password was refused, 2 for a wrong
+command line or unreadable input, and 101 if the output couldn't be written, whatever else went wrong.
 
 On four cores with AVX-512, 500,000 lines are packed in about 0.1 s and unpacked in as long, and
 `measure -n 200000` takes 0.3 s, each in about 4 or 5 MB. With only AVX2 they take 1.8 times as long.
@@ -76,6 +76,9 @@ lines are in src/answers.stet and src/password.stet, and the folders named proof
 The proofs start at a batch of lines, and stop at the text and the refusals to print for it. They say
 nothing about samples or speed. The bulk decoder's floats are tried on every case as the program is
 built, and the proof relies on that.
+
+One thing is proved of the command itself, in src/main.stet: it only returns an exit code other than
+101 once the runtime has said that all that it printed was written.
 
 ## What's checked at run time
 - `measure` unpacks every sample's password from its text, and panics if the two puzzles differ.

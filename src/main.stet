@@ -1,5 +1,5 @@
-// The command line. It exits with 1 if a puzzle or a password was refused, and with 2 if the
-// command line is wrong or the input can't be read.
+// The command line. It exits with 1 if a puzzle or a password was refused, with 2 if the command
+// line is wrong or the input can't be read, and with 101 if the output can't be written.
 import cli
 import cores
 import io
@@ -48,7 +48,13 @@ fn main() -> u8 {
   claim never uses Stdout except [run, Stdout.flush]
   claim never uses Console except [run]
 
-  run()
+  exit_code = run()
+
+  // The runtime would only notice this if the exit code were 0.
+  match Stdout.flush() {
+    :done => exit_code
+    :failed(reason) => report(lost_output, "{io.Error { path: "standard output", reason }}")
+  }
 }
 
 fn run() -> u8 {
