@@ -73,9 +73,10 @@ lines are in src/answers.stet and src/password.stet, and the folders named proof
 - The bulk version gives the plain one's answers and refusals, for both `pack` and `unpack`.
 - No bytes can make either version panic or loop forever, short of running out of memory.
 
-The proofs start at a batch of lines, and stop at the text and the refusals to print for it. They say
-nothing about samples or speed. The bulk decoder's floats are tried on every case as the program is
-built, and the proof relies on that.
+The proofs start at a batch of lines, and stop at the text and the refusals to print for it. They take
+the two loops that answer a batch's lines in turn, `pack_singly` and `unpack_singly`, as the
+definition of what's right. They say nothing about samples or speed. The bulk decoder's floats are
+tried on every case as the program is built, and the proof relies on that.
 
 One thing is proved of the command itself, in src/main.stet: it only returns an exit code other than
 101 once the runtime has said that all that it printed was written.

@@ -32,6 +32,7 @@ pub spec fn Answers.has_refused(self, earlier: Answers, index: Int, line: [u8]) 
     } else {
       @refusals.size == earlier.refusals.size + 1
         and @refusals[earlier.refusals.size].index == index
+        and @refusals[earlier.refusals.size].at == earlier.text.size
     }
 }
 
