@@ -95,7 +95,8 @@ One thing is proved of the command itself, in src/main.stet: it only returns an 
   with a slow and obvious version of those.
 - The bulk version converts ordinary lines itself, and doesn't leave them to the slower plain one.
 - Swaps of distant words are caught. So are dropped and doubled words, which like other mistakes get
-  past the check word about once in 27,000 times.
+  past the check word about once in 27,000 times. That's an average, and some mistakes do worse: an
+  extra "babab" at the end always gets past it, and gives a different puzzle about once in 55 times.
 - A sample follows the rules and has exactly one solution, by a separate solver's count. The bulk
   version makes the same samples for a seed as the plain one.
 - 5,000 samples are made, packed and unpacked in seconds, and average under 11.5 words.

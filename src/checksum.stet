@@ -11,7 +11,7 @@ pub const multiplier = 1000
 pub spec fn value_of(words: [Word]) -> Int {
   claim 0 <= result < word_count
 
-  // Starting from 1 makes the number of words count too.
+  // Starting from 1 makes a 0 at the front count. One after the check word leaves the value 0.
   last = words.last() else return 1
   (value_of(words[..words.size - 1]) * multiplier + last) % word_count
 }

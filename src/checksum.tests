@@ -21,6 +21,12 @@ test "any two different words that change places are caught" (words: List<Word>)
   }
 }
 
+// The word 0, "babab", isn't caught there. See the open questions in NOTES.md.
+test "an extra word after the check word is caught, unless it's 0" {
+  said = checked([5])
+  for extra in 1..word_count { expect strip(said + [extra]) is none }
+}
+
 test "no two positions have the same weight" {
   var weight = 1
   for _ in 1..word_count - 1 {
