@@ -1,17 +1,7 @@
 # Notes
 
 ## Open questions
-- SPEC.md doesn't say whether a puzzle has to have only one solution. It doesn't here: any clues
-  that agree with a correct solution are packed, and the password says which solution was meant.
-- SPEC.md doesn't say how rare a checksum coincidence has to be. One check word is spent on it, which
-  lets through about 1 in 27,000 of the passwords that have several mistakes, on average. Hearing
-  every b as p gets past it about 1 time in 5,000, though most of those then spell no puzzle.
-- Is it worth losing some old passwords to catch an extra "babab" at the end? That word is 0, so it
-  always gets past the check word, and about 1 sample in 55 then unpacks as a different puzzle. It's
-  left so, because those words are that puzzle's real password. Spelling a check word of 0 as the
-  unused "zuzuz" would catch it, and would lose the 1 in 27,647 old passwords that end in "babab".
-- SPEC.md sets no limit on a line of input, and there's none here. A line is held whole, so endless
-  input with no line feed runs out of memory. A limit would refuse some very widely spaced lines.
+There are none.
 
 ## Rules that must always hold
 1. A password gives back exactly the clues and the solution that I packed, however hard the puzzle.
@@ -22,11 +12,32 @@
 6. Every sample puzzle has exactly one solution.
 7. Several thousand puzzles are packed and unpacked in seconds.
 8. If my output couldn't be written, I'm told so, even if some lines were refused too.
+9. If my slips cost no more than the number of spare words, I get exactly the clues and the solution
+   that were packed, wherever the slips fall. A gap costs 1 and a wrong word costs 2. With one more
+   wrong word than can be mended, I'm always refused, and never given another puzzle.
+10. With spare words, I'm only ever given a puzzle whose own words are within that cost of what I
+    typed, and I'm told of every word that was mended.
+11. Spare words change neither the answers nor the speed of `pack` without `--spare`, or of `unpack`
+    without `plus`.
 
 ## Other rules
 - A password has no version in it. The deductions, the order of choices, the layout's digits, the
   letters and the checksum are all part of the format, and changing any of them loses old passwords.
+- Spare words must never change either. Each starts from 1, and for each word of the password, check
+  word included, multiplies by M and adds the word's number, modulo 27,647. M is 2, 3, 5 and then 7.
 - A puzzle has only one password. Case, and the whitespace between words, don't matter.
+- A puzzle may have several solutions. Any clues that agree with a correct solution are packed, and
+  the password says which solution was meant.
+- A plain password has one check word, and that's enough. An extra "babab" at its end stays a known
+  coincidence, since catching it would lose some old passwords.
+- A line of input has no size limit. It's held whole, so endless input with no line feed runs out of
+  memory.
+- A line with `plus` is refused, with what was expected, unless `plus` comes once, with something
+  before it and one to four words after it. Gaps count as words there.
+- If no puzzle is within the cost, the line is refused with "too many words are misheard to mend",
+  even if the words before `plus` would unpack alone.
+- A mended line counts as accepted. Each mended place gets a line on standard error, in order,
+  counted from 1 on each side of `plus`, with the word in lowercase.
 - On standard input, a line that's blank or refused gets a blank line of output, and the lines after
   it are still converted. The reason for a refusal goes to standard error, with the line's number.
 - With `--grid`, each drawing is followed by a blank line.
