@@ -11,6 +11,7 @@ import ./number { Number }
 import ./password
 import ./puzzle { Grid, Puzzle, has_grids, is_solution }
 import ./spacing
+import ./spares { SpareCount }
 
 pub const batch_size = lane_count
 
@@ -20,19 +21,19 @@ const smallest_batch = 12
 
 fn suits_bulk(batch: [[u8]]) -> Bool { smallest_batch <= batch.size <= batch_size }
 
-pub fn pack_one(line: [u8]) -> Text {
+pub fn pack_one(line: [u8], spare_count: SpareCount = 0) -> Text {
   claim every clues: Grid, solution: Grid {
     if has_grids(line, clues, solution) { succeeds == is_solution(solution, clues) }
   }
 
-  claim if succeeds {
+  claim if succeeds and spare_count == 0 {
     any original: Puzzle {
       has_grids(line, original.clues, original.solution)
         and unpack_one(result, false) == puzzle.line_of(original)
     }
   }
 
-  password.pack(puzzle.parse(line))
+  password.pack(puzzle.parse(line), spare_count)
 }
 
 pub fn unpack_one(line: [u8], is_drawn: Bool) -> Text {
@@ -46,10 +47,13 @@ pub fn unpack_one(line: [u8], is_drawn: Bool) -> Text {
   if is_drawn { found.drawing() } else { found.line() }
 }
 
-fn add_packed(edit answers: Answers, index: Int, line: [u8]) {
+fn add_packed(edit answers: Answers, index: Int, line: [u8], spare_count: SpareCount) {
   claim every original: Puzzle {
     if has_grids(line, original.clues, original.solution) {
-      answers.has_added(old answers, password.text_for(password.value_of(original)))
+      answers.has_added(
+        old answers,
+        password.text_with_spares(password.value_of(original), spare_count),
+      )
     }
   }
 
@@ -57,15 +61,15 @@ fn add_packed(edit answers: Answers, index: Int, line: [u8]) {
     or any original: Puzzle { has_grids(line, original.clues, original.solution) }
 
   proof spacing.trimming_keeps_words(line)
-  answers.add(index, line, text => pack_one(text))
+  answers.add(index, line, text => pack_one(text, spare_count))
 }
 
-fn pack_singly(batch: [[u8]]) -> Answers {
+fn pack_singly(batch: [[u8]], spare_count: SpareCount) -> Answers {
   claim never panics
   claim terminates
 
   var answers = Answers {}
-  for index, line in batch { add_packed(edit answers, index, line) }
+  for index, line in batch { add_packed(edit answers, index, line, spare_count) }
   answers
 }
 
@@ -73,10 +77,10 @@ fn pack_singly(batch: [[u8]]) -> Answers {
 const usual_password_size = 72
 
 // The text reuses the memory of `room`.
-pub fn pack(batch: [[u8]], take room: List<u8> = []) -> Answers {
+pub fn pack(batch: [[u8]], spare_count: SpareCount, take room: List<u8> = []) -> Answers {
   claim same as pack_singly
 
-  if not suits_bulk(batch) { return pack_singly(batch) }
+  if not suits_bulk(batch) { return pack_singly(batch, spare_count) }
 
   originals = read_sheets(batch)
   wholes = passwords.pack(originals)
@@ -88,9 +92,13 @@ pub fn pack(batch: [[u8]], take room: List<u8> = []) -> Answers {
     if wholes[index] is some(whole) {
       proof line_has_number(line, originals[index], whole)
       spelling.write(whole, edit answers.text)
+      if spare_count > 0 {
+        answers.text.extend(spares.ending(password.to_words(whole), spare_count))
+      }
+
       answers.text.push('\n')
     } else {
-      add_packed(edit answers, index, line)
+      add_packed(edit answers, index, line, spare_count)
     }
   }
 

@@ -5,7 +5,7 @@ import ./words { Word, word_count }
 
 fn batch_of(texts: [Text]) -> List<[u8]> { texts.map(text => text.bytes) }
 
-test "a batch is packed as its lines are singly" (seed: u64) {
+test "a batch is packed as its lines are singly" (seed: u64, spare_count: SpareCount) {
   set_time_limit(120s)
   var texts = mixed_puzzles(seed).map(original => original.line()), rng = random.new(seed)
   texts.extend([
@@ -20,13 +20,14 @@ test "a batch is packed as its lines are singly" (seed: u64) {
   ])
 
   rng.shuffle(edit texts)
-  expect pack(batch_of(texts)) == pack_singly(batch_of(texts))
+  expect pack(batch_of(texts), 0) == pack_singly(batch_of(texts), 0)
+  expect pack(batch_of(texts), spare_count) == pack_singly(batch_of(texts), spare_count)
 }
 
 test "a full batch is packed as its lines are singly" {
   originals = mixed_puzzles(1)
   texts = List.filled_by(batch_size, index => originals[index % originals.size].line())
-  expect pack(batch_of(texts)) == pack_singly(batch_of(texts))
+  expect pack(batch_of(texts), 0) == pack_singly(batch_of(texts), 0)
 }
 
 test "a batch is unpacked as its lines are singly" (seed: u64, is_drawn: Bool) {
@@ -63,7 +64,7 @@ test "a full batch of random words is unpacked as its lines are singly" {
 
 test "a batch with nothing to convert is answered as its lines are singly" {
   texts: List<Text> = List.filled(smallest_batch, each("", "babab", easy_clues))
-  expect pack(batch_of(texts)) == pack_singly(batch_of(texts))
+  expect pack(batch_of(texts), 0) == pack_singly(batch_of(texts), 0)
   expect unpack(batch_of(texts), false) == unpack_singly(batch_of(texts), false)
 }
 
@@ -71,7 +72,7 @@ test "a batch that's just too small or too large for the lanes is still answered
   count = each(smallest_batch - 1, smallest_batch, batch_size + 1)
   line = "{easy_clues} {easy_solution}"
   (puzzles, spoken) = (List.filled(count, line), List.filled(count, pack_one(line)))
-  expect pack(batch_of(puzzles)) == printed(spoken)
+  expect pack(batch_of(puzzles), 0) == printed(spoken)
   expect unpack(batch_of(spoken), false) == printed(puzzles)
 }
 
@@ -86,8 +87,8 @@ test "old passwords are packed and unpacked as they always were, singly and in b
   spoken: List<Text> = rows.map(row => row[sheets.line_size + 1..])
   for count in 0..=81 { expect puzzles.any(line => line[..81].count(".") == count) }
 
-  expect pack_singly(batch_of(puzzles)) == printed(spoken)
-  expect pack(batch_of(puzzles)) == printed(spoken)
+  expect pack_singly(batch_of(puzzles), 0) == printed(spoken)
+  expect pack(batch_of(puzzles), 0) == printed(spoken)
   expect unpack_singly(batch_of(spoken), false) == printed(puzzles)
   expect unpack(batch_of(spoken), false) == printed(puzzles)
 

@@ -11,13 +11,21 @@ import ./bulk/sheets
 import ./lines { Answers }
 import ./measure
 import ./samples { Series }
+import ./spares
 
 // Turns a Sudoku and its solution into words that you can read over the phone, and back again.
 type Command =
-  | pack(grids: List<Text>)  // print the password for CLUES SOLUTION, or for each line of input
+  // print the password for CLUES SOLUTION, or for each line of input
+  | pack(grids: List<Text>, Packing)
   | unpack(words: List<Text>, View)  // print the puzzle for these words, or for each line of input
   | sample(Sampling)  // make up puzzles, and print each as CLUES SOLUTION
   | measure(Sampling)  // pack and unpack samples, and report how long the passwords are
+
+data Packing {
+  spare: Spare?,  // add "plus" and N spare words, from 1 to 4, so that unpack can mend slips
+}
+
+type Spare = Int where 1 <= it <= spares.most
 
 data View {
   grid: Bool,  // draw the clues and the solution side by side
@@ -32,6 +40,7 @@ data Sampling {
 }
 
 Command is cli.Cli
+Packing is cli.Cli { spare as "--spare N" }
 View is cli.Cli
 Sampling is cli.Cli { count as "-n --count" }
 
@@ -60,10 +69,10 @@ fn main() -> u8 {
 fn run() -> u8 {
   command = cli.read<Command>("sudospeak") catch e { return cli.report(e) }
   match command {
-    :pack(grids) => convert(
+    :pack(grids, packing) => convert(
       grids,
-      line => answers.pack_one(line),
-      (batch, take room) => answers.pack(batch, room),
+      line => answers.pack_one(line, packing.spare else 0),
+      (batch, take room) => answers.pack(batch, packing.spare else 0, room),
     )
     :unpack(words, view) => convert(
       words,

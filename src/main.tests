@@ -7,6 +7,12 @@ const hard_line = "{hard_clues} {hard_solution}"
 const easy_words = "zabub lotof pubut lulak murab zopar zitim jatim bomuz"
 const hard_words = "bolud kakoj lafuk tufub mitur mifoj jozut rumim sulor fabab kizol"
 
+const symmetric_line =
+  "......2......317....87....46...7.4..245...697..3.6...55....71....245......6...... "
+    + "367849251429531768158726934681975423245183697793264815534697182912458376876312549"
+
+const symmetric_words = "tilud tirop safuf tujok bikof kirad masop sorib zilut"
+
 fn with_tool(scene: fn()) { scenarios.run(main, autostart: false, scene) }
 
 test "one puzzle or password is taken from the command line" with scenarios {
@@ -117,5 +123,27 @@ test "lines keep their order and their numbers from one batch to the next" with 
       stdout: "{hard_line}\n{gap}\n{easy_line}\n",
       stderr: "sudospeak: line {gap.size + 2}: word 1 isn't one that a password can have\n",
     }
+  })
+}
+
+test "pack adds spare words to an operand's password, and to each line's" with scenarios {
+  wrong_line = "{hard_clues} 18{hard_solution[2..]}"
+  with_tool(() => {
+    expect run_command("pack --spare 4 {hard_line}")
+      == CommandResult { stdout: "{hard_words} plus mobup pomar dolum falal\n" }
+
+    expect run_command("pack --spare 2", input: "{hard_line}\n{wrong_line}\n{symmetric_line}\n")
+      == CommandResult {
+        exit_code: 1,
+        stdout: "{hard_words} plus mobup pomar\n\n{symmetric_words} plus lofum tiroj\n",
+        stderr: "sudospeak: line 2: the solution contradicts the clue at row 1 column 1\n",
+      }
+  })
+}
+
+test "any other number of spare words is a wrong command line" with scenarios {
+  with_tool(() => {
+    refused = run_command("pack --spare {each("0", "5", "-1", "two", "")} {hard_line}")
+    expect refused.exit_code == 2 and refused.stdout == ""
   })
 }

@@ -12,6 +12,7 @@ import ./deduction { no_givens, value_of_choices, with_digit }
 import ./layout { Layout }
 import ./number { Digit, Number }
 import ./puzzle { Grid, Puzzle, is_solution }
+import ./spares { SpareCount }
 import ./words { Word }
 
 pub type Misheard = empty | not_a_word(position: Int) | wrong_checksum | not_a_puzzle
@@ -37,23 +38,37 @@ pub spec fn words_for(value: Int) -> [Word] { checksum.with_check_word(words.wor
 
 pub spec fn text_for(value: Int) -> [u8] { words.spelling_of(words_for(value)) }
 
+pub spec fn text_with_spares(value: Int, spare_count: SpareCount) -> [u8] {
+  text_for(value) + spares.ending_for(words_for(value), spare_count)
+}
+
 // Whether the text is this puzzle's password, in any case and with any spacing.
 pub spec fn is_password_of(text: [u8], original: Puzzle) -> Bool {
   words.words_in(text) == words_for(value_of(original))
 }
 
-pub fn pack(original: Puzzle) -> Text {
+pub fn pack(original: Puzzle, spare_count: SpareCount = 0) -> Text {
   claim never panics
   claim terminates
-  claim unpack(result) == original
-  claim result == text_for(value_of(original))
+  claim if spare_count == 0 {
+    unpack(result) == original and result == text_for(value_of(original))
+  }
+
+  claim result == text_with_spares(value_of(original), spare_count)
 
   proof number_fits(original)
   whole = number.fold(digits_of(original)) else panic("a puzzle needs fewer than 384 bits")
+  spoken = to_words(whole)
+  proof words.words_read_back(spoken)
+  words.spell(spoken) + spares.ending(spoken, spare_count)
+}
+
+pub fn to_words(whole: Number) -> List<Word> {
+  claim result == words_for(whole.value())
+
   var spoken = words.from_number(whole)
   checksum.append(edit spoken)
-  proof words.words_read_back(spoken)
-  words.spell(spoken)
+  spoken
 }
 
 fn digits_of(original: Puzzle) -> List<Digit> {
