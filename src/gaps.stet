@@ -1,0 +1,56 @@
+// Fills the gaps in a password and its spare words. The check word and each spare word give one
+// equation, so together they fill one gap more than there are spare words.
+import ./checksum
+import ./equations { Equation, Equations, PartialValues, System, width }
+import ./spares { SpareCount }
+import ./words { Word, word_count }
+
+// No puzzle's password is longer, with its check word. The equations wouldn't do for one more.
+pub const longest_password = 28
+
+// The equations' places have zeros, the 1 that each sum starts from, the password, and from here
+// the spare words. That way the same equations suit a password of any length.
+const first_spare = longest_password + 1
+
+const system = System.new(all_equations()) else panic("some five gaps can't be filled")
+
+fn all_equations() -> Equations {
+  var all: Equations = [powers_of(checksum.multiplier); equations.equation_count]
+  for at, multiplier in spares.multipliers {
+    all[at + 1] = powers_of(multiplier)
+    all[at + 1][first_spare + at] = word_count - 1
+  }
+
+  all
+}
+
+fn powers_of(multiplier: Word) -> Equation {
+  var weights: Equation = [0; width], power: Word = 1
+  for place in reverse 0..first_spare {
+    weights[place] = power
+    power = power * multiplier % word_count
+  }
+
+  weights
+}
+
+pub fn count_in(heard: [Word?]) -> Int { heard.count(word => word is none) }
+
+// If any password and its spare words agree with the words that were heard, these are they.
+pub fn fill(heard: [Word?], spare_count: SpareCount) -> List<Word> {
+  require 0 <= heard.size - spare_count <= longest_password, count_in(heard) <= spare_count + 1
+
+  start = first_spare - (heard.size - spare_count)
+  copy system.solve(lined_up(heard, start))[start..start + heard.size]
+}
+
+// Spare words that weren't said are left as gaps.
+fn lined_up(heard: [Word?], start: Int) -> PartialValues {
+  var given: PartialValues = [none; width]
+  for place in 0..start {
+    given[place] = if place == start - 1 { 1 } else { 0 }
+  }
+
+  for at, word in heard { given[start + at] = word }
+  given
+}
