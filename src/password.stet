@@ -112,6 +112,17 @@ pub fn unpack(password: [u8]) -> Puzzle fails Misheard {
     if is_password_of(password, original) { succeeds and result == original }
   }
 
+  from_words(words.parse(password) catch e { fail :not_a_word(e.position) })
+}
+
+pub fn from_words(heard: [Word]) -> Puzzle fails Misheard {
+  claim never panics
+  claim terminates
+  claim if succeeds { heard == words_for(value_of(result)) }
+  claim every original: Puzzle {
+    if heard == words_for(value_of(original)) { succeeds and result == original }
+  }
+
   prove every original: Puzzle {
     0 <= value_of(original) < number.limit()
       and words.value_of(words.words_of(value_of(original))) == value_of(original)
@@ -120,7 +131,6 @@ pub fn unpack(password: [u8]) -> Puzzle fails Misheard {
     words.number_reads_back(value_of(original))
   }
 
-  heard = words.parse(password) catch e { fail :not_a_word(e.position) }
   if heard.is_empty() { fail :empty }
   spoken = checksum.strip(heard) else fail :wrong_checksum
   whole = words.to_number(spoken) else fail :not_a_puzzle

@@ -140,7 +140,7 @@ pub fn parse(text: [u8]) -> List<Word> fails NotAWord {
   words
 }
 
-fn parse_word(spelling: [u8]) -> Word? {
+pub fn parse_word(spelling: [u8]) -> Word? {
   claim (result is not none) == (word_in(spelling) < word_count)
   claim if result is some(word) { word == word_in(spelling) }
 
