@@ -1,12 +1,14 @@
 // What `pack` and `unpack` print, for one line and for a batch of them.
 //
 // A batch goes through the modules in bulk/, which only say yes. Any line that they don't take is
-// converted by itself, so the plain version gives every refusal and its reason.
+// converted by itself, so the plain version gives every refusal and its reason, and does all the
+// mending.
 import ./bulk/lanes { lane_count }
 import ./bulk/passwords
 import ./bulk/sheets { Sheet, is_sheet_of }
 import ./bulk/spelling
-import ./lines { Answers }
+import ./lines { Answer, Answers }
+import ./mending
 import ./number { Number }
 import ./password
 import ./puzzle { Grid, Puzzle, has_grids, is_solution }
@@ -29,21 +31,29 @@ pub fn pack_one(line: [u8], spare_count: SpareCount = 0) -> Text {
   claim if succeeds and spare_count == 0 {
     any original: Puzzle {
       has_grids(line, original.clues, original.solution)
-        and unpack_one(result, false) == puzzle.line_of(original)
+        and unpack_one(result, false).text == puzzle.line_of(original)
     }
   }
 
   password.pack(puzzle.parse(line), spare_count)
 }
 
-pub fn unpack_one(line: [u8], is_drawn: Bool) -> Text {
-  claim if succeeds {
+pub fn unpack_one(line: [u8], is_drawn: Bool) -> Answer {
+  claim if succeeds and not mending.has_spares(line) {
     any original: Puzzle {
-      password.is_password_of(line, original) and result == text_of(original, is_drawn)
+      password.is_password_of(line, original) and result.text == text_of(original, is_drawn)
     }
   }
 
-  found = password.unpack(line)
+  if not mending.has_spares(line) {
+    return Answer { text: shown(password.unpack(line), is_drawn) }
+  }
+
+  mended = mending.unpack(line)
+  Answer { text: shown(mended.found, is_drawn), notices: mended.mends.map(mend => mend.text()) }
+}
+
+fn shown(found: Puzzle, is_drawn: Bool) -> Text {
   if is_drawn { found.drawing() } else { found.line() }
 }
 
@@ -61,7 +71,7 @@ fn add_packed(edit answers: Answers, index: Int, line: [u8], spare_count: SpareC
     or any original: Puzzle { has_grids(line, original.clues, original.solution) }
 
   proof spacing.trimming_keeps_words(line)
-  answers.add(index, line, text => pack_one(text, spare_count))
+  answers.add(index, line, text => Answer { text: pack_one(text, spare_count) })
 }
 
 fn pack_singly(batch: [[u8]], spare_count: SpareCount) -> Answers {
@@ -134,6 +144,7 @@ fn add_unpacked(edit answers: Answers, index: Int, line: [u8], is_drawn: Bool) {
   }
 
   claim answers.has_refused(old answers, index, line)
+    or mending.has_spares(line)
     or any original: Puzzle { password.is_password_of(line, original) }
 
   answers.add(index, line, text => unpack_one(text, is_drawn))

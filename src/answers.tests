@@ -41,6 +41,10 @@ test "a batch is unpacked as its lines are singly" (seed: u64, is_drawn: Bool) {
     said[6..],
     said.replace("a", "e"),
     said.replace("a", "o"),
+    password.pack(examples.hard(), 2).replace("mitur", "midur"),
+    password.pack(examples.easy(), 4),
+    "{said} plus babab",
+    "{said} plus",
   ])
 
   rng.shuffle(edit texts)
@@ -59,7 +63,7 @@ test "a full batch of random words is unpacked as its lines are singly" {
 
   answers = unpack(batch_of(texts), false)
   expect answers == unpack_singly(batch_of(texts), false)
-  expect 0 < answers.refusals.size < batch_size
+  expect 0 < answers.remarks.count(remark => remark.is_refusal) < batch_size
 }
 
 test "a batch with nothing to convert is answered as its lines are singly" {

@@ -5,34 +5,38 @@ import io
 import system { FsError, Stdin, Stdout }
 import tasks
 
-// What to print for a batch: an answer or a blank line for each of its lines, and why any were
-// refused.
-pub data Answers { text: List<u8> = [], refusals: List<Refusal> = [] }
+// What to print for a line that's accepted. The notices are for standard error.
+pub data Answer { text: Text, notices: List<Text> = [] }
 
-// `index` counts the batch's lines from 0, and `at` is where this one's blank line is in the text.
-pub data Refusal { index: Int, at: Size, reason: Text }
+// What to print for a batch: an answer or a blank line for each of its lines, and remarks on some.
+pub data Answers { text: List<u8> = [], remarks: List<Remark> = [] }
+
+// One of an answer's notices, or why a line was refused. `index` counts the batch's lines from 0,
+// and `at` is where this one's answer or blank line is in the text.
+pub data Remark { index: Int, at: Size, message: Text, is_refusal: Bool }
 
 pub fn Answers.reusing(take room: List<u8>) -> Answers {
   room.clear()
   Answers { text: room }
 }
 
-// Whether these are the earlier answers and then one more line, which wasn't refused.
+// Whether these are the earlier answers and then one more line, with no remark on it.
 pub spec fn Answers.has_added(self, earlier: Answers, line: [u8]) -> Bool {
-  @text == earlier.text + line + ['\n'] and @refusals == earlier.refusals
+  @text == earlier.text + line + ['\n'] and @remarks == earlier.remarks
 }
 
 // Whether these are the earlier answers and then a blank line, with a refusal unless the line that
 // it answers was blank too.
 pub spec fn Answers.has_refused(self, earlier: Answers, index: Int, line: [u8]) -> Bool {
   @text == earlier.text + ['\n']
-    and earlier.refusals.is_prefix_of(@refusals)
+    and earlier.remarks.is_prefix_of(@remarks)
     and if line.trim().is_empty() {
-      @refusals.size == earlier.refusals.size
+      @remarks.size == earlier.remarks.size
     } else {
-      @refusals.size == earlier.refusals.size + 1
-        and @refusals[earlier.refusals.size].index == index
-        and @refusals[earlier.refusals.size].at == earlier.text.size
+      @remarks.size == earlier.remarks.size + 1
+        and @remarks[earlier.remarks.size].is_refusal
+        and @remarks[earlier.remarks.size].index == index
+        and @remarks[earlier.remarks.size].at == earlier.text.size
     }
 }
 
@@ -42,13 +46,20 @@ pub fn Answers.add<E: Shown>(
   edit self,
   index: Int,
   line: [u8],
-  answer_for: fn([u8]) -> Text fails E,
+  answer_for: fn([u8]) -> Answer fails E,
 ) {
   if not line.trim().is_empty() {
-    @text.extend(answer_for(line) catch e {
-      @refusals.push(Refusal { index, at: @text.size, reason: "{e}" })
-      ""
-    })
+    at = @text.size
+    answer = answer_for(line) catch e {
+      @remarks.push(Remark { index, at, message: "{e}", is_refusal: true })
+      Answer { text: "" }
+    }
+
+    for message in answer.notices {
+      @remarks.push(Remark { index, at, message, is_refusal: false })
+    }
+
+    @text.extend(answer.text)
   }
 
   @text.push('\n')
@@ -65,12 +76,12 @@ fn SpareTexts.put(edit self, take text: List<u8>) { @texts.push(text) }
 locked port Spares = SpareTexts { get, put }
 
 // Returns whether every line was accepted. `answers_for` gets a batch and a list whose memory it
-// can reuse. `refuse` gets a refused line's number, from 1, and the
-// reason, once the answers before it have been printed.
+// can reuse. `tell` gets each remark and its line's number, from 1, once the answers before that
+// line have been printed.
 pub fn convert(
   batch_size: Int,
   answers_for: concurrent fn([[u8]], take List<u8>) -> Answers,
-  refuse: concurrent fn(Int, Str),
+  tell: concurrent fn(Int, Str),
 ) -> Bool {
   (all_accepted, _) = with Spares = SpareTexts {} {
     cores.fold_stream(
@@ -81,8 +92,8 @@ pub fn convert(
       batch => (batch.first_number, answers_for(batch.lines(), Spares.get())),
       (edit all_accepted, take answered) => {
         (first_number, answers) = take answered
-        print(answers, (index, reason) => refuse(first_number + index, reason))
-        all_accepted &= answers.refusals.is_empty()
+        print(answers, (index, message) => tell(first_number + index, message))
+        all_accepted &= not answers.remarks.any(remark => remark.is_refusal)
         Spares.put(take answers.text)
       },
     )
@@ -91,12 +102,12 @@ pub fn convert(
   all_accepted
 }
 
-fn print(answers: Answers, refuse: fn(Int, Str)) {
+fn print(answers: Answers, tell: fn(Int, Str)) {
   var printed = 0
-  for refusal in answers.refusals {
-    Stdout.write(answers.text[printed..refusal.at])
-    refuse(refusal.index, refusal.reason)
-    printed = refusal.at
+  for remark in answers.remarks {
+    Stdout.write(answers.text[printed..remark.at])
+    tell(remark.index, remark.message)
+    printed = remark.at
   }
 
   // Another core may already be waiting for input that only comes once this has been read.

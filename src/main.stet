@@ -8,21 +8,26 @@ import ./answers
 import ./bulk/drafts { Stock }
 import ./bulk/sampling
 import ./bulk/sheets
-import ./lines { Answers }
+import ./lines { Answer, Answers }
 import ./measure
 import ./samples { Series }
 import ./spares
 
 // Turns a Sudoku and its solution into words that you can read over the phone, and back again.
+//
+// `pack --spare N` adds "plus" and N spare words, and `unpack` uses them to mend misheard words.
+// Each spare word mends one gap, and each two mend one wrong word. Anything that isn't a word is a
+// gap, so type something such as x in the place of a word that you missed.
 type Command =
   // print the password for CLUES SOLUTION, or for each line of input
   | pack(grids: List<Text>, Packing)
-  | unpack(words: List<Text>, View)  // print the puzzle for these words, or for each line of input
-  | sample(Sampling)  // make up puzzles, and print each as CLUES SOLUTION
+  // print the puzzle for these words, or for each line of input, mended by any spare words
+  | unpack(words: List<Text>, View)
+  | sample(Sampling)   // make up puzzles, and print each as CLUES SOLUTION
   | measure(Sampling)  // pack and unpack samples, and report how long the passwords are
 
 data Packing {
-  spare: Spare?,  // add "plus" and N spare words, from 1 to 4, so that unpack can mend slips
+  spare: Spare?,  // add "plus" and N spare words, so that unpack can mend slips
 }
 
 type Spare = Int where 1 <= it <= spares.most
@@ -71,7 +76,7 @@ fn run() -> u8 {
   match command {
     :pack(grids, packing) => convert(
       grids,
-      line => answers.pack_one(line, packing.spare else 0),
+      line => Answer { text: answers.pack_one(line, packing.spare else 0) },
       (batch, take room) => answers.pack(batch, packing.spare else 0, room),
     )
     :unpack(words, view) => convert(
@@ -118,16 +123,18 @@ fn print_report(series: Series, count: Count) -> u8 {
 // code.
 fn convert<E: Shown>(
   operands: [Text],
-  answer_for: fn([u8]) -> Text fails E,
+  answer_for: fn([u8]) -> Answer fails E,
   answers_for: concurrent fn([[u8]], take List<u8>) -> Answers,
 ) -> u8 {
   if not operands.is_empty() {
-    Console.print(answer_for(operands.join(" ")) catch e { return report(1, "{e}") })
+    answer = answer_for(operands.join(" ")) catch e { return report(1, "{e}") }
+    for notice in answer.notices { _ = report(0, notice) }
+    Console.print(answer.text)
     return 0
   }
 
-  all_accepted = lines.convert(answers.batch_size, answers_for, (number, reason) => {
-    _ = report(1, "line {number}: {reason}")
+  all_accepted = lines.convert(answers.batch_size, answers_for, (number, message) => {
+    _ = report(1, "line {number}: {message}")
   }) catch e {
     return report(2, "{e}")
   }

@@ -147,3 +147,101 @@ test "any other number of spare words is a wrong command line" with scenarios {
     expect refused.exit_code == 2 and refused.stdout == ""
   })
 }
+
+const hard_spares = "mobup pomar dolum falal"
+
+fn messages(texts: [Str]) -> Text { texts.map(text => "sudospeak: {text}\n").join("") }
+
+test "a wrong word on the command line is mended" with scenarios {
+  with_tool(() => {
+    expect run_command("unpack {hard_words.replace("mitur", "midur")} plus mobup pomar")
+      == CommandResult { stdout: "{hard_line}\n", stderr: "sudospeak: word 5 is mended to mitur\n" }
+  })
+}
+
+test "two words that changed places are mended, in any case, and drawn" with scenarios {
+  heard = "{hard_words.replace("kakoj lafuk", "lafuk kakoj")} plus {hard_spares}".upper_ascii()
+  with_tool(() => {
+    expect run_command("unpack --grid {heard}") == CommandResult {
+      stdout: run_command("unpack --grid {hard_words}").stdout,
+      stderr: messages(["word 2 is mended to kakoj", "word 3 is mended to lafuk"]),
+    }
+  })
+}
+
+test "lines with and without spare words are mixed, and mended ones are accepted" with scenarios {
+  input = """
+    {hard_words} plus {hard_spares}
+    bolud kakoj lafuk tufub mitur mifoj jozut rumim sulor fabab kizel plus mobup
+    ? ? lafuk tufub mitur mifoj zuzuz rumim sulor fabab kizol plus mobup pomar dolum ?
+    {symmetric_words}
+    tilut tirop safuf tujok bikof kirad masop sorib zilut plus lofum ? damum
+    bolud kakoj lafuk tufub mitur mifoj jozut rumim sulur fabab kizol plus mopup pomar dolum falal
+    """
+  with_tool(() => {
+    expect run_command("unpack", input: input) == CommandResult {
+      stdout: "{hard_line}\n".repeat(3) + "{symmetric_line}\n".repeat(2) + "{hard_line}\n",
+      stderr: messages([
+        "line 2: word 11 is mended to kizol",
+        "line 3: word 1 is mended to bolud",
+        "line 3: word 2 is mended to kakoj",
+        "line 3: word 7 is mended to jozut",
+        "line 3: spare word 4 is mended to falal",
+        "line 5: word 1 is mended to tilud",
+        "line 5: spare word 2 is mended to tiroj",
+        "line 6: word 9 is mended to sulor",
+        "line 6: spare word 1 is mended to mobup",
+      ]),
+    }
+  })
+}
+
+test "a line with too many slips is refused, and a later one is still mended" with scenarios {
+  input = """
+    bolud kakoj lafuk tufub midur mifoj jozut rumim sulor fabab kizol plus mobup
+    bolud kakoj lafuk tufub midur mifoj jozut rumim sulur fabab kizol plus mobup pomar
+    bolud kakoj lafuk tufub midur mifoj jozut rumim ? fabab kizol plus mobup pomar
+    {hard_words} plus mopup bomar
+    polud kakoj lafuk tufub midur mifoj jozut rumim sulur fabab kizol plus {hard_spares}
+    tijal pajoj luzob bolup sujok bakur bozop zidaf musul zadab dodab babab plus sakim pujam
+    bolud kakoj lafuk tufub mitur jozut rumim sulor fabab kizol plus {hard_spares}
+    bolud kakoj lafuk tufub midur mifoj jozut rumim sulur fabab kizol plus {hard_spares}
+    """
+  refusals =
+    List.filled_by(7, at => "sudospeak: line {at + 1}: too many words are misheard to mend\n")
+  with_tool(() => {
+    expect run_command("unpack", input: input) == CommandResult {
+      exit_code: 1,
+      stdout: "{"\n".repeat(7)}{hard_line}\n",
+      stderr: refusals.join("")
+        + messages(["line 8: word 5 is mended to mitur", "line 8: word 9 is mended to sulor"]),
+    }
+  })
+}
+
+test "a misplaced plus is refused, and so is a gap with no spare words" with scenarios {
+  input = """
+    {hard_words} plus
+    {hard_words} plus {hard_spares} babab
+    {hard_words} plus plus mobup pomar
+    plus {hard_spares}
+    {hard_words.replace("mitur", "?")}
+    {hard_words}
+    """
+  reason = "expected a password, then \"plus\" once, then one to four spare words"
+  with_tool(() => {
+    expect run_command("unpack", input: input) == CommandResult {
+      exit_code: 1,
+      stdout: "{"\n".repeat(5)}{hard_line}\n",
+      stderr: List.filled_by(4, at => "sudospeak: line {at + 1}: {reason}\n").join("")
+        + "sudospeak: line 5: word 5 isn't one that a password can have\n",
+    }
+  })
+}
+
+test "the help explains spare words" with scenarios {
+  with_tool(() => {
+    expect run_command(each("--help", "pack --help", "unpack --help")).stdout
+      .contains("spare words")
+  })
+}
