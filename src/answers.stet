@@ -45,10 +45,16 @@ pub fn unpack_one(line: [u8], is_drawn: Bool) -> Answer {
     }
   }
 
-  if not mending.has_spares(line) {
-    return Answer { text: shown(password.unpack(line), is_drawn) }
+  // "plus" isn't a word, so only a line that's refused for that reason has to be searched for it.
+  found = password.unpack(line) catch e {
+    if e is :not_a_word(_) and mending.has_spares(line) { return mend_one(line, is_drawn) }
+    fail e
   }
 
+  Answer { text: shown(found, is_drawn) }
+}
+
+fn mend_one(line: [u8], is_drawn: Bool) -> Answer {
   mended = mending.unpack(line)
   Answer { text: shown(mended.found, is_drawn), notices: mended.mends.map(mend => mend.text()) }
 }

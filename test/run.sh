@@ -13,6 +13,17 @@ test "$code" = 1
 grep -q "line 1: word 1 isn't" err
 grep -q 'line 2: the checksum is wrong' err
 
+# So are a million words or gaps on either side of "plus".
+for word in dabab '?'; do
+  yes "$word" | head -n 1000000 | tr '\n' ' ' > many
+  { cat many; echo plus babab; printf 'babab plus '; cat many; } > garbage
+  code=0
+  "$PROGRAM" unpack < garbage > out 2> err || code=$?
+  test "$code" = 1
+  grep -q 'line 1: too many words are misheard to mend' err
+  grep -q 'line 2: expected a password' err
+done
+
 # Lines are answered while the input is still open, whether one comes at a time or many do.
 mkfifo questions answers
 timeout 30 "$PROGRAM" pack < questions > answers &
@@ -30,6 +41,11 @@ wait $!
 # A refusal comes between the answers before it and its own blank line.
 printf '%s\nx\n%s\n' "$puzzle" "$puzzle" | "$PROGRAM" pack 2>&1 | cut -c 1-17 > mixed
 printf 'bolud kakoj lafuk\nsudospeak: line 2\n\nbolud kakoj lafuk\n' | cmp - mixed
+
+# So does a notice, before its own answer.
+"$PROGRAM" pack --spare 1 $puzzle > said
+{ cat said; sed 's/mitur/?/' said; } | "$PROGRAM" unpack 2>&1 | cut -c 1-17 > mixed
+printf '8..........36....\nsudospeak: line 2\n8..........36....\n' | cmp - mixed
 
 # Input that can't be read isn't taken for an empty one.
 code=0
@@ -57,6 +73,21 @@ done
 "$PROGRAM" sample -n 10000 --seed 1 --symmetric >> puzzles
 test "$(cksum < puzzles)" = '3900613716 3280000'
 test "$("$PROGRAM" pack < puzzles | cksum)" = '3829289280 1205196'
+
+# Those passwords have the spare words that they always had.
+"$PROGRAM" pack --spare 4 < puzzles > passwords
+test "$(cksum < passwords)" = '179081451 1785196'
+
+# Several thousand are mended in seconds, and every mended word is told. The search for two wrong
+# words is longest when they're the last two.
+head -n 5000 passwords > said
+sed 's/ [a-z]* [a-z]*$/ babab babab/' said > heard
+timeout 30 "$PROGRAM" unpack < heard > unpacked 2> err
+head -n 5000 puzzles | cmp - unpacked
+awk '{
+  for (n = 3; n <= 4; n++) if ($(NF - 4 + n) != "babab")
+    print "sudospeak: line " NR ": spare word " n " is mended to " $(NF - 4 + n)
+}' said | cmp - err
 
 # Several thousand are made, packed and unpacked in seconds, and their passwords stay short.
 # An optimized build takes 20 ms. The limit allows for a test build on one slow core.
