@@ -16,5 +16,5 @@ test "equations that can't tell two places apart aren't a system" {
 }
 
 test "every weight but 0 has its inverse" {
-  for weight in 1..word_count { expect weight * inverses[weight] % word_count == 1 }
+  for weight in 1..word_count { expect weight * inverses.of[weight] % word_count == 1 }
 }
