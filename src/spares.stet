@@ -2,6 +2,7 @@
 //
 // Each is the value of the polynomial in ./checksum.stet at another point. None depends on how many
 // there are, so a listener can ask for more and keep those already heard.
+import ./checksum
 import ./words { Word, word_count }
 
 pub const most = 4
@@ -25,6 +26,14 @@ pub spec fn words_for(password: [Word], count: SpareCount) -> [Word] {
   claim every at in 0..count { result[at] == value_of(password, multipliers[at]) }
 
   range_list(0, count).map(at => value_of(password, multipliers[at]))
+}
+
+// Whether these are a password whose check word matches, and then its spare words.
+pub spec fn is_reading(said: [Word], count: SpareCount) -> Bool {
+  size = said.size - count
+  size >= 0
+    and checksum.value_of(said[..size]) == 0
+    and said[size..] == words_for(said[..size], count)
 }
 
 // What follows the password's own letters.
