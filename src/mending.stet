@@ -28,16 +28,98 @@ pub Mend is Shown {
 
 pub data Mended { found: Puzzle, mends: List<Mend> }
 
-pub fn has_spares(line: [u8]) -> Bool { line.words().any(letters => is_marker(letters)) }
+pub spec fn is_plus(letters: [u8]) -> Bool { letters.equals_no_case_ascii("plus") }
+
+// Whether the line has `size` words or gaps, then its only "plus", and then `spare_count` more.
+pub spec fn has_shape(line: [u8], size: Int, spare_count: Int) -> Bool {
+  parts = line.word_list()
+  size >= 1
+    and 1 <= spare_count <= 4
+    and parts.size == size + 1 + spare_count
+    and every at in 0..parts.size { is_plus(parts[at]) == (at == size) }
+}
+
+// What's heard in each place, if "plus" comes after `size` of them.
+pub spec fn places_in(line: [u8], size: Int) -> [Word?] {
+  require 0 <= size < line.word_list().size
+
+  line.word_list().without(size).map(letters => Word.of(words.word_in(letters)))
+}
+
+pub spec fn size_of(original: Puzzle) -> Int {
+  password.words_for(password.value_of(original)).size
+}
+
+// A puzzle's password, and then its spare words.
+pub spec fn reading_of(original: Puzzle, spare_count: SpareCount) -> [Word] {
+  spoken = password.words_for(password.value_of(original))
+  spoken + spares.words_for(spoken, spare_count)
+}
+
+// Whether the line has the shape of this puzzle's words, and its slips cost no more than this.
+pub spec fn is_within(line: [u8], original: Puzzle, spare_count: SpareCount, cost: Int) -> Bool {
+  has_shape(line, size_of(original), spare_count)
+    and slips.cost_of(places_in(line, size_of(original)), reading_of(original, spare_count)) <= cost
+}
+
+// Whether there's a mend for each place that wasn't heard as it was said, in order, and no other.
+pub spec fn are_mends(mends: [Mend], heard: [Word?], said: [Word], size: Int) -> Bool {
+  if heard.size != said.size { return false }
+
+  places = range_list(0, said.size).filter(at => heard[at] != said[at])
+  mends.size == places.size and every i in 0..mends.size { mends[i].is_at(places[i], said, size) }
+}
+
+pub spec fn Mend.is_at(self, place: Int, said: [Word], size: Int) -> Bool {
+  said.get(place) == @word
+    and @is_spare == (place >= size)
+    and place == @position - 1 + if @is_spare { size } else { 0 }
+}
+
+// Whether the puzzle is within the cost that the line's spare words allow, with every mend told.
+pub spec fn Mended.is_from(self, line: [u8]) -> Bool {
+  size = size_of(@found)
+  spare_count = SpareCount.of(line.word_list().size - size - 1) else return false
+  is_within(line, @found, spare_count, spare_count)
+    and are_mends(@mends, places_in(line, size), reading_of(@found, spare_count), size)
+}
+
+pub fn has_spares(line: [u8]) -> Bool {
+  claim result == any letters in line.word_list() { is_plus(letters) }
+
+  line.words().any(letters => is_marker(letters))
+}
 
 fn is_marker(letters: [u8]) -> Bool { letters.equals_no_case_ascii(spares.marker) }
 
 pub fn unpack(line: [u8]) -> Mended fails Unmendable {
+  claim never panics
+  claim terminates
+  claim if succeeds { result.is_from(line) }
+  claim (fails :wrong_shape)
+    == not any size: Int, count: SpareCount { has_shape(line, size, count) }
+  claim every original: Puzzle, count: SpareCount {
+    if is_within(line, original, count, count) { succeeds and result.found == original }
+  }
+
+  // One more wrong word than can be mended is always refused.
+  claim every original: Puzzle, count: SpareCount {
+    if is_within(line, original, count, count + 2) and not is_within(line, original, count, count) {
+      fails :too_many_slips
+    }
+  }
+
+  prove every original: Puzzle, count: SpareCount {
+    size_of(original) <= longest_password and spares.is_reading(reading_of(original, count), count)
+  } by {
+    password.is_short(original)
+  }
+
   // The words are counted first, so that a very long line takes no more memory.
   (size, spare_count) = shape_of(line) else fail :wrong_shape
   if size > longest_password { fail :too_many_slips }
 
-  heard = heard_in(line)
+  heard = heard_in(line, size)
   said = slips.mend(heard, spare_count) else fail :too_many_slips
   found = password.from_words(said[..size]) catch _ { fail :too_many_slips }
   Mended { found, mends: mends_between(heard, said, size) }
@@ -45,14 +127,30 @@ pub fn unpack(line: [u8]) -> Mended fails Unmendable {
 
 // Returns how many words come before "plus" and after it, or none if that isn't as it should be.
 fn shape_of(line: [u8]) -> (Int, SpareCount)? {
+  claim if result is some((before, after)) { has_shape(line, before, after) }
+  claim every before: Int, after: SpareCount {
+    if has_shape(line, before, after) { result == (before, after) }
+  }
+
   var count = 0, marker_at: Int? = none
   for letters in line.words() {
+    invariant 0 <= count <= line.word_list().size and _rest.remaining() == line.word_list()[count..]
+    invariant if marker_at is some(at) { 0 <= at < count }
+    invariant every at in 0..count { is_plus(line.word_list()[at]) == (marker_at == at) }
+
     if is_marker(letters) {
+      prove is_plus(line.word_list()[count])
+      prove if marker_at is some(at) { is_plus(line.word_list()[at]) }
       if marker_at is not none { return none }
       marker_at = count
     }
 
     count += 1
+  }
+
+  prove count == line.word_list().size
+  prove every before: Int, after: SpareCount {
+    if has_shape(line, before, after) { is_plus(line.word_list()[before]) and marker_at == before }
   }
 
   size = try marker_at
@@ -61,20 +159,28 @@ fn shape_of(line: [u8]) -> (Int, SpareCount)? {
 }
 
 // The words on both sides of "plus", with none for a gap.
-fn heard_in(line: [u8]) -> List<Word?> {
-  var heard = List<Word?>()
-  for letters in line.words() {
-    if not is_marker(letters) { heard.push(words.parse_word(letters)) }
-  }
+fn heard_in(line: [u8], size: Int) -> List<Word?> {
+  proved require 0 <= size < line.word_list().size
+  claim result == places_in(line, size)
 
+  var heard = line.words().map(letters => words.parse_word(letters))
+  prove heard.size == line.word_list().size
+  prove every at in 0..heard.size { heard[at] == Word.of(words.word_in(line.word_list()[at])) }
+  _ = heard.remove(size)
   heard
 }
 
 fn mends_between(heard: [Word?], said: [Word], size: Int) -> List<Mend> {
   require heard.size == said.size, 0 <= size <= said.size
+  claim are_mends(result, heard, said, size)
 
   var mends = List<Mend>()
   for at, word in said {
+    spec places = range_list(0, at).filter(place => heard[place] != said[place])
+
+    invariant mends.size == places.size
+    invariant every i in 0..mends.size { mends[i].is_at(places[i], said, size) }
+
     if heard[at] != word {
       is_spare = at >= size
       mends.push(Mend { is_spare, position: if is_spare { at - size + 1 } else { at + 1 }, word })

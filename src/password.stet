@@ -251,6 +251,13 @@ proof fn number_fits(original: Puzzle) {
   layout.layout_is_short(is_clue, value_of_choices(no_givens, is_clue, original.solution), 1 << 257)
 }
 
+pub proof fn is_short(original: Puzzle) {
+  claim words_for(value_of(original)).size <= 28
+
+  number_fits(original)
+  words.has_few_words(value_of(original))
+}
+
 // If a password is good, then it's refused with any one word changed, or two neighbors swapped.
 pub proof fn one_slip_is_caught(said: [u8], heard: [u8], at: Int) {
   claim if words.parse(said) returns a and words.parse(heard) returns b {
