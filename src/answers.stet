@@ -8,7 +8,7 @@ import ./bulk/passwords
 import ./bulk/sheets { Sheet, is_sheet_of }
 import ./bulk/spelling
 import ./lines { Answer, Answers }
-import ./mending
+import ./mending { Mended, is_within }
 import ./number { Number }
 import ./password
 import ./puzzle { Grid, Puzzle, has_grids, is_solution }
@@ -45,6 +45,23 @@ pub fn unpack_one(line: [u8], is_drawn: Bool) -> Answer {
     }
   }
 
+  claim if succeeds and mending.has_spares(line) {
+    any mended: Mended {
+      mended.is_from(line)
+        and result.text == text_of(mended.found, is_drawn)
+        and result.notices == mended.notices()
+    }
+  }
+
+  claim every original: Puzzle, count: SpareCount {
+    if is_within(line, original, count, count + 2) {
+      succeeds == is_within(line, original, count, count)
+        and if succeeds { result.text == text_of(original, is_drawn) }
+    }
+  }
+
+  proof mending.plus_is_not_a_word(line)
+
   // "plus" isn't a word, so only a line that's refused for that reason has to be searched for it.
   found = password.unpack(line) catch e {
     if e is :not_a_word(_) and mending.has_spares(line) { return mend_one(line, is_drawn) }
@@ -56,7 +73,7 @@ pub fn unpack_one(line: [u8], is_drawn: Bool) -> Answer {
 
 fn mend_one(line: [u8], is_drawn: Bool) -> Answer {
   mended = mending.unpack(line)
-  Answer { text: shown(mended.found, is_drawn), notices: mended.mends.map(mend => mend.text()) }
+  Answer { text: shown(mended.found, is_drawn), notices: mended.notices() }
 }
 
 fn shown(found: Puzzle, is_drawn: Bool) -> Text {
@@ -150,9 +167,21 @@ fn add_unpacked(edit answers: Answers, index: Int, line: [u8], is_drawn: Bool) {
   }
 
   claim answers.has_refused(old answers, index, line)
-    or mending.has_spares(line)
-    or any original: Puzzle { password.is_password_of(line, original) }
+    or (any original: Puzzle { password.is_password_of(line, original) })
+    or any mended: Mended {
+      mended.is_from(line)
+        and answers.has_told(old answers, index, text_of(mended.found, is_drawn), mended.notices())
+    }
 
+  claim every original: Puzzle, count: SpareCount {
+    if is_within(line, original, count, count) {
+      answers.text == old answers.text + text_of(original, is_drawn) + ['\n']
+    } else if is_within(line, original, count, count + 2) {
+      answers.has_refused(old answers, index, line)
+    }
+  }
+
+  proof spacing.trimming_keeps_words(line)
   answers.add(index, line, text => unpack_one(text, is_drawn))
 }
 

@@ -25,6 +25,26 @@ pub spec fn Answers.has_added(self, earlier: Answers, line: [u8]) -> Bool {
   @text == earlier.text + line + ['\n'] and @remarks == earlier.remarks
 }
 
+// The same, but with these notices on the line, in order, and no refusal.
+pub spec fn Answers.has_told(
+  self,
+  earlier: Answers,
+  index: Int,
+  line: [u8],
+  notices: [Text],
+) -> Bool {
+  @text == earlier.text + line + ['\n']
+    and earlier.remarks.is_prefix_of(@remarks)
+    and @remarks.size == earlier.remarks.size + notices.size
+    and every i in 0..notices.size {
+      @remarks[earlier.remarks.size + i].is_notice(index, earlier.text.size, notices[i])
+    }
+}
+
+pub spec fn Remark.is_notice(self, index: Int, at: Int, message: [u8]) -> Bool {
+  @index == index and @at == at and @message == message and not @is_refusal
+}
+
 // Whether these are the earlier answers and then a blank line, with a refusal unless the line that
 // it answers was blank too.
 pub spec fn Answers.has_refused(self, earlier: Answers, index: Int, line: [u8]) -> Bool {

@@ -6,6 +6,8 @@ import ./slips
 import ./spares { SpareCount }
 import ./words { Word }
 
+part proofs/mending
+
 pub type Unmendable = wrong_shape | too_many_slips
 
 pub Unmendable is Shown {
@@ -27,6 +29,13 @@ pub Mend is Shown {
 }
 
 pub data Mended { found: Puzzle, mends: List<Mend> }
+
+pub fn Mended.notices(self) -> List<Text> {
+  claim result.size == @mends.size
+    and every at in 0..result.size { result[at] == @mends[at].text() }
+
+  @mends.map(mend => mend.text())
+}
 
 pub spec fn is_plus(letters: [u8]) -> Bool { letters.equals_no_case_ascii("plus") }
 
