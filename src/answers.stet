@@ -28,14 +28,16 @@ pub fn pack_one(line: [u8], spare_count: SpareCount = 0) -> Text {
     if has_grids(line, clues, solution) { succeeds == is_solution(solution, clues) }
   }
 
-  claim if succeeds and spare_count == 0 {
+  claim if succeeds {
     any original: Puzzle {
       has_grids(line, original.clues, original.solution)
         and unpack_one(result, false).text == puzzle.line_of(original)
     }
   }
 
-  password.pack(puzzle.parse(line), spare_count)
+  parsed = puzzle.parse(line)
+  proof mending.packed_words_are_heard(parsed, spare_count)
+  password.pack(parsed, spare_count)
 }
 
 pub fn unpack_one(line: [u8], is_drawn: Bool) -> Answer {

@@ -3,6 +3,7 @@ import ./gaps { longest_password }
 import ./password
 import ./puzzle { Puzzle }
 import ./slips
+import ./spacing
 import ./spares { SpareCount }
 import ./words { Word }
 

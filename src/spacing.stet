@@ -24,6 +24,29 @@ pub proof fn two_words(text: [u8], end: Int, start: Int) {
   claim text.word_list() == [text[..end], text[start..]]
 }
 
+pub proof fn space_keeps_words_apart(front: [u8], back: [u8]) {
+  spec text = front + [' '] + back
+
+  decreases front.size
+
+  claim text.word_list() == front.word_list() + back.word_list()
+
+  if front.is_empty() {
+    space_is_skipped(text)
+  } else if front[0].is_space() {
+    space_keeps_words_apart(front[1..], back)
+    prove text[1..] == front[1..] + [' '] + back
+    space_is_skipped(text)
+    space_is_skipped(front)
+  } else {
+    size = front.word_end(1)
+    space_keeps_words_apart(front[size..], back)
+    prove text[size..] == front[size..] + [' '] + back
+    first_word(front, size)
+    first_word(text, size)
+  }
+}
+
 proof fn last_spaces_are_ignored(text: [u8], end: Int) {
   require 0 <= end <= text.size, every at in end..text.size { text[at].is_space() }
   decreases end

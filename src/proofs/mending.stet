@@ -1,4 +1,4 @@
-// How a line with spare words is told from a plain password.
+// How a line with spare words is told from a plain password, and why a packed one reads back.
 part of mending
 
 pub proof fn plus_is_not_a_word(line: [u8]) {
@@ -10,4 +10,49 @@ pub proof fn plus_is_not_a_word(line: [u8]) {
   if line.word_list().find_where(letters => is_plus(letters)) is some(at) {
     prove words.words_in(line)[at] >= words.word_count
   }
+}
+
+pub proof fn packed_words_are_heard(original: Puzzle, count: SpareCount) {
+  spec line = password.text_with_spares(password.value_of(original), count)
+
+  claim if count > 0 { is_within(line, original, count, 0) }
+
+  if count > 0 {
+    spoken = password.words_for(password.value_of(original))
+    extra = spares.words_for(spoken, count)
+    both_sides_read_back(line, spoken, extra)
+    slips.no_slips_cost_nothing(places_in(line, spoken.size), spoken + extra)
+  }
+}
+
+proof fn both_sides_read_back(line: [u8], spoken: [Word], extra: [Word]) {
+  require spoken.size >= 1, 1 <= extra.size <= 4
+  require line == words.spelling_of(spoken) + " plus ".bytes + words.spelling_of(extra)
+  claim has_shape(line, spoken.size, extra.size)
+    and every at, word in spoken + extra { places_in(line, spoken.size)[at] == word }
+
+  (front, back) = (words.spelling_of(spoken), words.spelling_of(extra))
+  words.words_read_back(spoken)
+  words.words_read_back(extra)
+  plus_comes_between(front, back)
+  prove every at, letters in front.word_list() {
+    words.word_in(letters) == spoken[at] and not is_plus(letters)
+  }
+
+  prove every at, letters in back.word_list() {
+    words.word_in(letters) == extra[at] and not is_plus(letters)
+  }
+
+  prove is_plus("plus")
+  prove line.word_list().without(spoken.size) == front.word_list() + back.word_list()
+}
+
+proof fn plus_comes_between(front: [u8], back: [u8]) {
+  claim (front + " plus ".bytes + back).word_list()
+    == front.word_list() + ["plus".bytes] + back.word_list()
+
+  spacing.space_keeps_words_apart("plus", back)
+  spacing.space_keeps_words_apart(front, "plus".bytes + [' '] + back)
+  spacing.first_word("plus", 4)
+  prove front + " plus ".bytes + back == front + [' '] + ("plus".bytes + [' '] + back)
 }

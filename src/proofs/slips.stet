@@ -104,3 +104,8 @@ proof fn each_difference_costs_two(
 
   if end > 0 { each_difference_costs_two(heard, a, b, common, end - 1) }
 }
+
+pub proof fn no_slips_cost_nothing(heard: [Word?], said: [Word]) {
+  require heard.size == said.size, every at, word in said { heard[at] == word }
+  claim cost_of(heard, said) == 0
+}
