@@ -56,8 +56,6 @@ fn try_all(equations: Equations, start: Int, count: Int) -> Bool {
   claim if result { decides_any(equations, start, count) }
 
   for place in start..width {
-    invariant every tried in start..place { decides_from(equations, tried, count) }
-
     if pivot_for(equations, place) is none { return false }
     if count > 1 and not try_all(without(equations, place), place + 1, count - 1) { return false }
   }
@@ -106,18 +104,12 @@ fn System.last_unknown(self, given: PartialValues, place: Int) -> Equation {
     if all_hold(@equations, answer) { holds(result, answer) }
   }
 
-  prove missing_in(given[..place]) < missing_in(given)
   var left = copy @equations
   for earlier in 0..place {
     invariant decides_any(left, max(earlier, 1), equation_count - missing_in(given[..earlier]))
     invariant every at in 0..earlier { given[at] is not none or is_canceled(left, at) }
-    invariant every answer: Values {
-      if all_hold(@equations, answer) { all_hold(left, answer) }
-    }
 
     if given[earlier] is none {
-      prove missing_in(given[..earlier + 1]) == missing_in(given[..earlier]) + 1
-      prove missing_in(given[..earlier + 1]) <= missing_in(given[..place])
       prove decides_from(left, earlier, equation_count - missing_in(given[..earlier]))
       left = without(left, earlier)
     }
@@ -157,13 +149,8 @@ fn without(equations: Equations, place: Int) -> Equations {
   pivot = pivot_for(equations, place) else return left
   for row in pivot..equation_count {
     invariant every done in 0..row { left[done][place] == 0 }
-    invariant every later in row..equation_count { left[later] == equations[later] }
     invariant every at in 0..width {
       if is_canceled(equations, at) { is_canceled(left, at) }
-    }
-
-    invariant every values: Values {
-      if all_hold(equations, values) { all_hold(left, values) }
     }
 
     if equations[row][place] != 0 {

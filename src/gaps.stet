@@ -83,7 +83,6 @@ fn lined_up(heard: [Word?], start: Int) -> PartialValues {
   }
 
   for at, word in heard { given[start + at] = word }
-  prove missing_in(given[..start]) == 0
   prove given[start..start + heard.size] == heard
   prove missing_in(given[start + heard.size..]) == width - start - heard.size
   given

@@ -149,18 +149,12 @@ fn shape_of(line: [u8]) -> (Int, SpareCount)? {
     invariant every at in 0..count { is_plus(line.word_list()[at]) == (marker_at == at) }
 
     if is_marker(letters) {
-      prove is_plus(line.word_list()[count])
       prove if marker_at is some(at) { is_plus(line.word_list()[at]) }
       if marker_at is not none { return none }
       marker_at = count
     }
 
     count += 1
-  }
-
-  prove count == line.word_list().size
-  prove every before: Int, after: SpareCount {
-    if has_shape(line, before, after) { is_plus(line.word_list()[before]) and marker_at == before }
   }
 
   size = try marker_at
@@ -174,7 +168,6 @@ fn heard_in(line: [u8], size: Int) -> List<Word?> {
   claim result == places_in(line, size)
 
   var heard = line.words().map(letters => words.parse_word(letters))
-  prove heard.size == line.word_list().size
   prove every at in 0..heard.size { heard[at] == Word.of(words.word_in(line.word_list()[at])) }
   _ = heard.remove(size)
   heard

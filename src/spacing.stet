@@ -31,19 +31,11 @@ pub proof fn space_keeps_words_apart(front: [u8], back: [u8]) {
 
   claim text.word_list() == front.word_list() + back.word_list()
 
-  if front.is_empty() {
-    space_is_skipped(text)
-  } else if front[0].is_space() {
+  if front.is_empty() {} else if front[0].is_space() {
     space_keeps_words_apart(front[1..], back)
-    prove text[1..] == front[1..] + [' '] + back
-    space_is_skipped(text)
-    space_is_skipped(front)
   } else {
     size = front.word_end(1)
     space_keeps_words_apart(front[size..], back)
-    prove text[size..] == front[size..] + [' '] + back
-    first_word(front, size)
-    first_word(text, size)
   }
 }
 

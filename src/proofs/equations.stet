@@ -48,13 +48,7 @@ proof fn mixing_mixes_sums(
 
   if end > 0 {
     mixing_mixes_sums(mixed, a, a_scale, b, b_scale, values, end - 1)
-    factor_can_be_reduced(a[end - 1] * a_scale + b[end - 1] * b_scale, values[end - 1])
   }
-}
-
-pub proof fn factor_can_be_reduced(a: Int, b: Int) {
-  require a >= 0, b >= 0
-  claim a % word_count * b % word_count == a * b % word_count
 }
 
 proof fn one_value_is_left_out(
@@ -80,8 +74,4 @@ proof fn division_undoes(rest: Int, weight: Word, inverse: Int, value: Word) {
   require rest >= 0, inverse >= 0
   require weight * inverse % word_count == 1, (rest + weight * value) % word_count == 0
   claim (word_count - rest % word_count) * inverse % word_count == value
-
-  factor_can_be_reduced(weight * inverse, value)
-  factor_can_be_reduced(weight * value, inverse)
-  factor_can_be_reduced(word_count - rest % word_count, inverse)
 }

@@ -68,29 +68,9 @@ proof fn powers_add_up(equation: Equation, multiplier: Word, password: [Word], c
     zeros_add_nothing(equation, placed(password), end - 1)
   } else {
     powers_add_up(equation, multiplier, password, count - 1)
-    earlier = spares.value_of(password[..count - 1], multiplier)
     prove placed(password)[end - 1] == password[count - 1]
     prove equation[end - 2] == equation[end - 1] * multiplier % word_count
-    prove spares.value_of(password[..count], multiplier)
-      == (earlier * multiplier + password[count - 1]) % word_count
-    one_more_word(
-      weighted(equation, placed(password), end - 1),
-      equation[end - 1],
-      multiplier,
-      earlier,
-      password[count - 1],
-    )
   }
-}
-
-proof fn one_more_word(total: Int, weight: Word, multiplier: Word, earlier: Int, word: Word) {
-  require total >= 0, earlier >= 0
-  require total % word_count == weight * multiplier % word_count * earlier % word_count
-  claim (total + weight * word) % word_count
-    == weight * ((earlier * multiplier + word) % word_count) % word_count
-
-  equations.factor_can_be_reduced(weight * multiplier, earlier)
-  equations.factor_can_be_reduced(earlier * multiplier + word, weight)
 }
 
 proof fn checksum_is_a_value(password: [Word]) {
@@ -104,13 +84,6 @@ proof fn password_meets_equation(equation: Equation, row: Int, password: [Word])
 
   checksum_is_a_value(password)
   powers_add_up(equation, multiplier_for(row), password, password.size)
-  value = spares.value_of(password, multiplier_for(row))
-  prove weighted(equation, placed(password), first_spare) % word_count == value
-  prove weighted(equation, placed(password), width)
-      == weighted(equation, placed(password), first_spare) + (word_count - 1) * value by {
-    unfold weighted(equation, placed(password), width) 4
-    cases row
-  }
 }
 
 proof fn password_meets_equations(all: Equations, password: [Word]) {

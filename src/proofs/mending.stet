@@ -6,10 +6,6 @@ pub proof fn plus_is_not_a_word(line: [u8]) {
   claim every size: Int, count: SpareCount {
     if has_shape(line, size, count) { has_spares(line) }
   }
-
-  if line.word_list().find_where(letters => is_plus(letters)) is some(at) {
-    prove words.words_in(line)[at] >= words.word_count
-  }
 }
 
 pub proof fn packed_words_are_heard(original: Puzzle, count: SpareCount) {
@@ -51,8 +47,7 @@ proof fn plus_comes_between(front: [u8], back: [u8]) {
   claim (front + " plus ".bytes + back).word_list()
     == front.word_list() + ["plus".bytes] + back.word_list()
 
-  spacing.space_keeps_words_apart("plus", back)
+  // The line splits at the space before "plus", and again at the one after it.
   spacing.space_keeps_words_apart(front, "plus".bytes + [' '] + back)
-  spacing.first_word("plus", 4)
-  prove front + " plus ".bytes + back == front + [' '] + ("plus".bytes + [' '] + back)
+  spacing.space_keeps_words_apart("plus", back)
 }

@@ -43,10 +43,8 @@ proof fn few_are_wrong(heard: [Word?], said: List<Word>, spare_count: SpareCount
   wrong = wrong_places(heard, said, heard.size)
   if wrong.size == 0 {
     prove explains(heard, said, spare_count, [])
-    prove not is_ruled_out(heard, spare_count, [])
   } else if wrong.size == 1 {
     prove explains(heard, said, spare_count, [wrong[0]])
-    prove not is_ruled_out(heard, spare_count, [wrong[0]])
   } else {
     prove wrong == [wrong[0], wrong[1]]
     prove explains(heard, said, spare_count, [wrong[0], wrong[1]])
@@ -79,6 +77,8 @@ proof fn readings_are_far_apart(
 
   common = range_list(0, a.size).map(at => if a[at] == b[at] { some(a[at]) } else { none })
   each_difference_costs_two(heard, a, b, common, heard.size)
+
+  // That's half of their two costs together.
   prove missing_in(common) <= spare_count + 1
   prove completes(a, common) and completes(b, common)
   prove gaps.fill(common, spare_count) == a and gaps.fill(common, spare_count) == b
