@@ -34,10 +34,9 @@ There are none.
   memory.
 - A line with `plus` is refused, with what was expected, unless `plus` comes once, with something
   before it and one to four words after it. Gaps count as words there.
-- If no puzzle is within the cost, the line is refused with "too many words are misheard to mend",
-  even if the words before `plus` would unpack alone.
-- A mended line counts as accepted. Each mended place gets a line on standard error, in order,
-  counted from 1 on each side of `plus`, with the word in lowercase.
+- A line with too many slips is refused even if the words before `plus` would unpack alone.
+- Each mended place gets a line on standard error, before its line's answer. It's counted from 1 on
+  its own side of `plus`, and the word is in lowercase.
 - On standard input, a line that's blank or refused gets a blank line of output, and the lines after
   it are still converted. The reason for a refusal goes to standard error, with the line's number.
 - With `--grid`, each drawing is followed by a blank line.

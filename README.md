@@ -44,6 +44,32 @@ command line or unreadable input, and 101 if the output couldn't be written, wha
 On four cores with AVX-512, 500,000 lines are packed in about 0.1 s and unpacked in as long, and
 `measure -n 200000` takes 0.3 s, each in about 4 or 5 MB. With only AVX2 they take 1.8 times as long.
 
+## Spare words
+`pack --spare N` adds `plus` and one to four spare words, and `unpack` uses them to put slips right.
+**If you miss a word, type something in its place,** such as `x`, or `?` where a shell won't expand
+it. A word that's dropped or added can't be mended.
+
+    $ ./sudospeak pack --spare 4 \
+        8..........36......7..9.2...5...7.......457.....1...3...1....68..85...1..9....4.. \
+        812753649943682175675491283154237896369845721287169534521974368438526917796318452
+    bolud kakoj lafuk tufub mitur mifoj jozut rumim sulor fabab kizol plus mobup pomar dolum falal
+
+    $ ./sudospeak unpack bolud x lafuk tufub midur mifoj jozut rumim sulor fabab kizol \
+        plus mobup x dolum falal
+    sudospeak: word 2 is mended to kakoj
+    sudospeak: word 5 is mended to mitur
+    sudospeak: spare word 2 is mended to pomar
+    8..........36......7..9.2...5...7.......457.....1...3...1....68..85...1..9....4.. 812753649943682175675491283154237896369845721287169534521974368438526917796318452
+
+Anything that isn't a word is a gap. A gap costs 1 and a wrong word costs 2, on either side of
+`plus`, and N spare words mend a cost of up to N. So four mend two wrong words, or one and two gaps,
+or four gaps. A mended line counts as accepted. If no puzzle is that near, the line is refused with
+"too many words are misheard to mend". The listener can then ask for more spare words, up to four,
+and keep those already heard.
+
+Lines with and without spare words can be mixed. On four cores, 5,000 lines with two wrong words
+each are mended in about 0.15 s, and 5,000 of the longest that can't be mended take about 1 s.
+
 ## How it works
 Both sides start from an empty grid, and fill what naked singles, hidden singles and locked
 candidates force (src/board.stet). At each stall, the right candidate becomes a digit whose base is
@@ -57,26 +83,41 @@ version in src/bulk/, which gives the same answers for 512 puzzles at once, with
 a vector. A line that the bulk version doesn't accept is handed to the plain one, which gives every
 refusal (src/answers.stet).
 
+The check word and each spare word (src/spares.stet) give a linear equation in a line's words, and
+solving those fills its gaps (src/gaps.stet, src/equations.stet). Wrong words are found by trying each
+place, and each pair of places, as gaps (src/slips.stet). src/mending.stet reads the line and lists
+the mends. Only the plain version unpacks a line that has spare words.
+
 ## What's proved
 These hold for every line that `pack` or `unpack` converts, singly or in bulk. The claims about whole
 lines are in src/answers.stet and src/password.stet, and the folders named proofs/ have the reasons.
 - Two grids are packed exactly when the solution is full, keeps every clue, and repeats no digit in
   a row, a column or a box. Any other line is refused, unless it's blank.
 - A password gives back exactly the clues and the solution that went in, however hard the puzzle.
-  That goes from the line's text to the password's letters and back. Blanks come back as dots.
-- `unpack` only ever gives a puzzle that follows the rules, and only for that puzzle's one password,
-  in any case and with any spacing. Any other line is refused, unless it's blank.
-- A password is refused if one of its words is replaced by any other run of letters, or two
-  different neighboring words change places.
+  That goes from the line's text to the password's letters and back, with or without spare words.
+  Blanks come back as dots.
+- `unpack` only ever gives a puzzle that follows the rules. Without `plus`, that's only for that
+  puzzle's one password, in any case and with any spacing. Any other such line is refused, unless
+  it's blank.
+- A password with no spare words is refused if one of its words is replaced by any other run of
+  letters but `plus`, or two different neighboring words change places.
+- `pack --spare N` gives the same password, then `plus`, then the N words that src/spares.stet defines.
+- If a line's slips cost no more than its number of spare words, `unpack` gives exactly the puzzle
+  that was packed, wherever they fall. If they cost one or two more, as with one wrong word too many,
+  it's refused. With still more, it could by coincidence be near another puzzle's words.
+- For a line with `plus`, `unpack` only gives a puzzle if `plus` comes once, before one to four words,
+  and that puzzle's own words are within the cost. There's a notice for each place that was mended,
+  in order, and for no other.
 - Deduction never removes the right candidate, and a password has no digit for a cell that the rules
   in src/deduction.stet can fill.
-- The bulk version gives the plain one's answers and refusals, for both `pack` and `unpack`.
+- The bulk version gives the plain one's answers, notices and refusals, for both `pack` and `unpack`.
 - No bytes can make either version panic or loop forever, short of running out of memory.
 
-The proofs start at a batch of lines, and stop at the text and the refusals to print for it. They take
-the two loops that answer a batch's lines in turn, `pack_singly` and `unpack_singly`, as the
-definition of what's right. They say nothing about samples or speed. The bulk decoder's floats are
-tried on every case as the program is built, and the proof relies on that.
+The proofs start at a batch of lines, and stop at the text, notices and refusals to print for it. They
+take the two loops that answer a batch's lines in turn, `pack_singly` and `unpack_singly`, as the
+definition of what's right. They say nothing about samples or speed. They rely on three things that
+are tried on every case as the program is built: the bulk decoder's floats, that the equations
+decide any five places, and the table of inverses that solves them.
 
 One thing is proved of the command itself, in src/main.stet: it only returns an exit code other than
 101 once the runtime has said that all that it printed was written.
@@ -86,11 +127,13 @@ One thing is proved of the command itself, in src/main.stet: it only returns an 
 
 ## What's only tested
 - The command line, splitting the input into lines, printing the answers in order, the wording of
-  refusals and the exit codes. With `--grid` the right puzzle is drawn, but the drawing is only
-  tested.
+  refusals and notices, and the exit codes. With `--grid` the right puzzle is drawn, but the drawing
+  is only tested.
 - Old passwords still work. The claims share the letters and the checksum's constants with the code,
   so a change of format could pass them. src/golden/passwords.txt pins passwords with every number
   of clues from 0 to 81, in both directions, singly and in bulk.
+- Spare words stay as they are. The claims share their multipliers with the code too, so test/run.sh
+  pins those of 20,000 passwords.
 - The rules in src/deduction.stet are the usual singles and locked candidates. The engine is compared
   with a slow and obvious version of those.
 - The bulk version converts ordinary lines itself, and doesn't leave them to the slower plain one.
@@ -99,4 +142,5 @@ One thing is proved of the command itself, in src/main.stet: it only returns an 
   extra "babab" at the end always gets past it, and gives a different puzzle about once in 55 times.
 - A sample follows the rules and has exactly one solution, by a separate solver's count. The bulk
   version makes the same samples for a seed as the plain one.
-- 5,000 samples are made, packed and unpacked in seconds, and average under 11.5 words.
+- 5,000 samples are made, packed and unpacked in seconds, and average under 11.5 words. As many
+  lines are mended in seconds, and a line of a million words is refused.
