@@ -19,13 +19,21 @@ There are none.
     typed, and I'm told of every word that was mended.
 11. Spare words change neither the answers nor the speed of `pack` without `--spare`, or of `unpack`
     without `plus`.
+12. If I replace every space in a line that `pack` printed with a hyphen, or with a comma, I get
+    exactly the same puzzle back.
+13. Accepting hyphens and commas changes neither the answer to a line that has none, nor its speed.
 
 ## Other rules
 - A password has no version in it. The deductions, the order of choices, the layout's digits, the
   letters and the checksum are all part of the format, and changing any of them loses old passwords.
 - Spare words must never change either. Each starts from 1, and for each word of the password, check
   word included, multiplies by M and adds the word's number, modulo 27,647. M is 2, 3, 5 and then 7.
-- A puzzle has only one password. Case, and the whitespace between words, don't matter.
+- A puzzle has only one password. Case, and the separators around its words, don't matter.
+- In `unpack`, a separator is any run of whitespace, hyphens and commas. It isn't a slip, so it gets
+  no notice, and messages count only the words.
+- A hyphen or a comma is never a gap, even alone in a missed word's place. That word counts as
+  dropped. One inside a word splits it in two, as a space does.
+- A line that has hyphens or commas and no words isn't blank. It's refused with "there are no words".
 - A puzzle may have several solutions. Any clues that agree with a correct solution are packed, and
   the password says which solution was meant.
 - A plain password has one check word, and that's enough. An extra "babab" at its end stays a known
