@@ -3,6 +3,9 @@ import ./spacing
 
 const separators = ascii_set_where(byte => byte.is_space() or byte is '-' | ',')
 
+// Most runs of separators are a byte or two, and this table gets past them faster than `skip` does.
+const is_separator = List.filled_by(256, byte => separators.has(u8(byte)))
+
 // The text as if spaces had been typed for its hyphens and commas.
 pub spec fn spaced(text: [u8]) -> [u8] {
   text.map(byte => if byte == '-' or byte == ',' { ' ' } else { byte })
@@ -28,11 +31,13 @@ pub Parts is Iterator {
       none => (old self).remaining().is_empty()
     }
 
-    @rest = @rest[@rest.skip(0, separators)..]
-    if @rest.is_empty() { return none }
+    var start = 0
+    while start < @rest.size and is_separator[@rest[start]] { start += 1 }
+    if start == @rest.size { return none }
 
-    letters = @rest[..@rest.find_in_or_end(separators)]
-    @rest = @rest[letters.size..]
+    end = start + @rest[start..].find_in_or_end(separators)
+    letters = @rest[start..end]
+    @rest = @rest[end..]
     letters
   }
 }
