@@ -45,10 +45,41 @@ test "a batch is unpacked as its lines are singly" (seed: u64, is_drawn: Bool) {
     password.pack(examples.easy(), 4),
     "{said} plus babab",
     "{said} plus",
+    "-{said.replace(" ", ", ")},",
+    "{said.replace(" ", "-")}-plus-babab",
+    "-,-",
   ])
 
   rng.shuffle(edit texts)
   expect unpack(batch_of(texts), is_drawn) == unpack_singly(batch_of(texts), is_drawn)
+}
+
+test "a packed line comes back with a hyphen or a comma for every space, singly and in bulk" {
+  (between, spare_count) = (each("-", ","), each(0, 1, 4))
+  originals = mixed_puzzles(6)
+  texts = originals.map(original => password.pack(original, spare_count).replace(" ", between))
+  expected = printed(originals.map(original => original.line()))
+  expect unpack_singly(batch_of(texts), false) == expected
+  expect unpack(batch_of(texts), false) == expected
+}
+
+test "any separators get the answers, notices and refusals that spaces do" (seed: u64) {
+  set_time_limit(120s)
+  var rng = random.new(seed), with_spaces = List<Text>(), with_others = List<Text>()
+  (runs, slips) = (["-", ",", ", ", " - ", "--", " ,\t-", " "], ["?", "babab", "plus", ""])
+  for original in [examples.easy(), examples.hard()].repeat(smallest_batch) {
+    var spaced = "", other = if rng.below(2) == 0 { "" } else { "{runs[rng.below(runs.size)]}" }
+    for said in password.pack(original, rng.below(5)).words() {
+      heard = if rng.below(12) == 0 { slips[rng.below(slips.size)] } else { said }
+      spaced.add("{heard} ")
+      other.add("{heard}{runs[rng.below(runs.size)]}")
+    }
+
+    with_spaces.push(spaced)
+    with_others.push(other)
+  }
+
+  expect unpack(batch_of(with_others), false) == unpack_singly(batch_of(with_spaces), false)
 }
 
 // These get past the checksum, as a coincidence would, and so reach the rest of the decoder.

@@ -245,3 +245,96 @@ test "the help explains spare words" with scenarios {
       .contains("spare words")
   })
 }
+
+test "hyphens and commas separate the words of operands" with scenarios {
+  with_tool(() => {
+    expect run_command("unpack {hard_words.replace(" ", each("-", ",", " - ", " , "))}")
+      == CommandResult { stdout: "{hard_line}\n" }
+
+    expect run_command("unpack --grid {hard_words.upper_ascii().replace(" ", ", ")}")
+      == CommandResult { stdout: run_command("unpack --grid {hard_words}").stdout }
+
+    expect run_command(
+      "unpack bolud-kakoj-lafuk-tufub-midur-mifoj-jozut-rumim-sulor-fabab-kizol-plus-mobup-pomar"
+    ) == CommandResult { stdout: "{hard_line}\n", stderr: messages(["word 5 is mended to mitur"]) }
+  })
+}
+
+test "separators can be mixed and repeated, and those at a line's ends are ignored" with scenarios {
+  input = """
+    bolud kakoj lafuk - tufub mitur mifoj - jozut rumim sulor - fabab kizol
+    tilud,tirop,safuf,tujok,bikof,kirad,masop,sorib,zilut,
+    {hard_words}
+    - tilud-tirop-safuf, tujok--bikof ,, kirad -masop,-sorib zilut
+    """
+  with_tool(() => {
+    expect run_command("unpack", input: input)
+      == CommandResult { stdout: "{hard_line}\n{symmetric_line}\n".repeat(2) }
+  })
+}
+
+test "hyphens and commas separate plus and the spare words too" with scenarios {
+  input = """
+    bolud-kakoj-lafuk tufub-mitur-mifoj jozut-rumim-sulor fabab-kizol plus mobup-pomar
+    tilud, tirop, safuf, tujok, bikof, kirad, masop, sorib, zilut, plus, lofum, tirof, damum
+    bolud,kakoj,lafuk,tufub,mitur,mifoj,jozut,rumim,sulor,fabab,kizol,plus,mobup,pomar,dolum,falal
+    """
+  with_tool(() => {
+    expect run_command("unpack", input: input) == CommandResult {
+      stdout: "{hard_line}\n{symmetric_line}\n{hard_line}\n",
+      stderr: messages(["line 2: spare word 2 is mended to tiroj"]),
+    }
+  })
+}
+
+test "slips, other punctuation and separators alone are still refused" with scenarios {
+  input = """
+    bolud-kakoj-lafuk-tufub-midur-mifoj-jozut-rumim-sulor-fabab-kizol
+    bolud, kakoj, lafuk, tufub, mitur, mifoj, jozut, rumim, sulor, fabab, kizel
+    bolud.kakoj.lafuk.tufub.mitur.mifoj.jozut.rumim.sulor.fabab.kizol
+    -,-
+    bolud-kakoj-lafuk-tufub-midur-mifoj-jozut-rumim-sulor-fabab-kizol-plus-mobup
+    tilud-tirop-safuf-tujok-bikof-kirad-masop-sorib-zilut
+    """
+  with_tool(() => {
+    expect run_command("unpack", input: input) == CommandResult {
+      exit_code: 1,
+      stdout: "{"\n".repeat(5)}{symmetric_line}\n",
+      stderr: messages([
+        "line 1: the checksum is wrong, so a word is misheard, missing or out of order",
+        "line 2: word 11 isn't one that a password can have",
+        "line 3: word 1 isn't one that a password can have",
+        "line 4: there are no words",
+        "line 5: too many words are misheard to mend",
+      ]),
+    }
+
+    expect run_command("unpack {each("-", ",", ", - ,-")}")
+      == CommandResult { exit_code: 1, stderr: messages(["there are no words"]) }
+  })
+}
+
+test "a hyphen or a comma in a missed word's place isn't a gap" with scenarios {
+  with_tool(() => {
+    expect run_command("unpack {hard_words.replace("mitur", each("-", ","))} plus {hard_spares}")
+      == CommandResult { exit_code: 1, stderr: messages(["too many words are misheard to mend"]) }
+  })
+}
+
+test "an operand that starts with a hyphen is still an option, unless it follows --"
+    with scenarios {
+  with_tool(() => {
+    operands = each("-{hard_words}", "{hard_words} -,-", "{hard_words} ---")
+    refused = run_command("unpack {operands}")
+    expect refused.exit_code == 2 and refused.stdout == ""
+    expect run_command("unpack -- {operands}") == CommandResult { stdout: "{hard_line}\n" }
+  })
+}
+
+test "pack still needs whitespace between its grids" with scenarios {
+  with_tool(() => {
+    packed = run_command("pack", input: "{hard_line.replace(" ", each(",", "-"))}\n{hard_line}\n")
+    expect packed.exit_code == 1 and packed.stdout == "\n{hard_words}\n"
+    expect packed.stderr.starts_with("sudospeak: line 1: ")
+  })
+}

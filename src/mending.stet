@@ -2,6 +2,7 @@
 import ./gaps { longest_password }
 import ./password
 import ./puzzle { Puzzle }
+import ./separators { parts_of }
 import ./slips
 import ./spacing
 import ./spares { SpareCount }
@@ -42,7 +43,7 @@ pub spec fn is_plus(letters: [u8]) -> Bool { letters.equals_no_case_ascii("plus"
 
 // Whether the line has `size` words or gaps, then its only "plus", and then `spare_count` more.
 pub spec fn has_shape(line: [u8], size: Int, spare_count: Int) -> Bool {
-  parts = line.word_list()
+  parts = parts_of(line)
   size >= 1
     and 1 <= spare_count <= 4
     and parts.size == size + 1 + spare_count
@@ -51,9 +52,9 @@ pub spec fn has_shape(line: [u8], size: Int, spare_count: Int) -> Bool {
 
 // What's heard in each place, if "plus" comes after `size` of them.
 pub spec fn places_in(line: [u8], size: Int) -> [Word?] {
-  require 0 <= size < line.word_list().size
+  require 0 <= size < parts_of(line).size
 
-  line.word_list().without(size).map(letters => Word.of(words.word_in(letters)))
+  parts_of(line).without(size).map(letters => Word.of(words.word_in(letters)))
 }
 
 pub spec fn size_of(original: Puzzle) -> Int {
@@ -89,15 +90,15 @@ pub spec fn Mend.is_at(self, place: Int, said: [Word], size: Int) -> Bool {
 // Whether the puzzle is within the cost that the line's spare words allow, with every mend told.
 pub spec fn Mended.is_from(self, line: [u8]) -> Bool {
   size = size_of(@found)
-  spare_count = SpareCount.of(line.word_list().size - size - 1) else return false
+  spare_count = SpareCount.of(parts_of(line).size - size - 1) else return false
   is_within(line, @found, spare_count, spare_count)
     and are_mends(@mends, places_in(line, size), reading_of(@found, spare_count), size)
 }
 
 pub fn has_spares(line: [u8]) -> Bool {
-  claim result == any letters in line.word_list() { is_plus(letters) }
+  claim result == any letters in parts_of(line) { is_plus(letters) }
 
-  line.words().any(letters => is_marker(letters))
+  separators.split(line).any(letters => is_marker(letters))
 }
 
 fn is_marker(letters: [u8]) -> Bool { letters.equals_no_case_ascii(spares.marker) }
@@ -143,13 +144,13 @@ fn shape_of(line: [u8]) -> (Int, SpareCount)? {
   }
 
   var count = 0, marker_at: Int? = none
-  for letters in line.words() {
-    invariant 0 <= count <= line.word_list().size and _rest.remaining() == line.word_list()[count..]
+  for letters in separators.split(line) {
+    invariant 0 <= count <= parts_of(line).size and _rest.remaining() == parts_of(line)[count..]
     invariant if marker_at is some(at) { 0 <= at < count }
-    invariant every at in 0..count { is_plus(line.word_list()[at]) == (marker_at == at) }
+    invariant every at in 0..count { is_plus(parts_of(line)[at]) == (marker_at == at) }
 
     if is_marker(letters) {
-      prove if marker_at is some(at) { is_plus(line.word_list()[at]) }
+      prove if marker_at is some(at) { is_plus(parts_of(line)[at]) }
       if marker_at is not none { return none }
       marker_at = count
     }
@@ -164,11 +165,11 @@ fn shape_of(line: [u8]) -> (Int, SpareCount)? {
 
 // The words on both sides of "plus", with none for a gap.
 fn heard_in(line: [u8], size: Int) -> List<Word?> {
-  proved require 0 <= size < line.word_list().size
+  proved require 0 <= size < parts_of(line).size
   claim result == places_in(line, size)
 
-  var heard = line.words().map(letters => words.parse_word(letters))
-  prove every at in 0..heard.size { heard[at] == Word.of(words.word_in(line.word_list()[at])) }
+  var heard = separators.split(line).map(letters => words.parse_word(letters))
+  prove every at in 0..heard.size { heard[at] == Word.of(words.word_in(parts_of(line)[at])) }
   _ = heard.remove(size)
   heard
 }

@@ -9,8 +9,8 @@ const hard_spares = "mobup pomar dolum falal"
 fn told(mended: Mended) -> List<Text> { mended.mends.map(mend => "{mend}") }
 
 test "a line has spare words if one of its words is plus, in any case" {
-  expect has_spares(each("plus", "a PLUS b", "\tPlUs\r"))
-  expect not has_spares(each("", hard_words, "surplus", "plus,", "pl us"))
+  expect has_spares(each("plus", "a PLUS b", "\tPlUs\r", "plus,", "a-plus-b"))
+  expect not has_spares(each("", hard_words, "surplus", "plus.", "pl us", "pl-us"))
 }
 
 test "each mended place is told, in order, and counted on its own side of plus" {

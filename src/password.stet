@@ -42,7 +42,7 @@ pub spec fn text_with_spares(value: Int, spare_count: SpareCount) -> [u8] {
   text_for(value) + spares.ending_for(words_for(value), spare_count)
 }
 
-// Whether the text is this puzzle's password, in any case and with any spacing.
+// Whether the text is this puzzle's password, in any case and with any separators.
 pub spec fn is_password_of(text: [u8], original: Puzzle) -> Bool {
   words.words_in(text) == words_for(value_of(original))
 }

@@ -103,11 +103,11 @@ test "random words are refused, or else are the one password of a correct puzzle
   expect 0 < accepted < 300
 }
 
-test "stray bytes are refused, unless they only change the spacing" (at: u8, stray: List<u8>) {
+test "stray bytes are refused, unless they only change the separators" (at: u8, stray: List<u8>) {
   said = pack(easy())
   cut = Int(at) % (said.size + 1)
   heard = concat([said[..cut], stray, said[cut..]])
-  if heard.words().list() == said.bytes.words().list() {
+  if heard.replace("-", " ").replace(",", " ").words().list() == said.bytes.words().list() {
     expect unpack(heard) == easy()
   } else {
     expect unpack(heard) fails _

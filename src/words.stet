@@ -3,7 +3,7 @@
 // A word is consonant, vowel, consonant, vowel, consonant. The letters leave out g, n and v, which
 // sound like d, m and b on a phone, and c, e, h, q, w, x and y, whose sounds are hard to spell.
 import ./number { Digit, Number }
-import ./spacing
+import ./separators { parts_of }
 
 part proofs/words
 
@@ -58,7 +58,7 @@ pub spec fn letter_of(word: Int, at: Int) -> u8 {
 }
 
 // What's heard in a text. Whatever isn't a word is `word_count` or more.
-pub spec fn words_in(text: [u8]) -> [Int] { text.word_list().map(letters => word_in(letters)) }
+pub spec fn words_in(text: [u8]) -> [Int] { parts_of(text).map(letters => word_in(letters)) }
 
 pub spec fn word_in(letters: [u8]) -> Int {
   claim result >= 0
@@ -127,13 +127,13 @@ fn spell_word(word: Word, edit text: Text) {
   }
 }
 
-// Reads words in either case, with any whitespace around them.
+// Reads words in either case, with any separators around them.
 pub fn parse(text: [u8]) -> List<Word> fails NotAWord {
   claim succeeds == every word in words_in(text) { word < word_count }
   claim if succeeds { result == words_in(text) }
 
   var words = List<Word>()
-  for spelling in text.words() {
+  for spelling in separators.split(text) {
     words.push(parse_word(spelling) else fail NotAWord { position: words.size + 1 })
   }
 

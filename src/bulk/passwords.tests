@@ -9,7 +9,8 @@ test "every correct puzzle is packed in bulk, and a blank sheet isn't" {
 
 test "every good password is unpacked in bulk, and a misheard one isn't" {
   originals = mixed_puzzles(5)
-  heard = originals.map(original => password.pack(original)) + ["babab babab"]
+  between = each(" ", "-", ", ")
+  heard = originals.map(original => password.pack(original).replace(" ", between)) + ["babab babab"]
   var found = List.filled(heard.size, sheets.blank)
   unpacked = unpack(heard.map(text => text.bytes), edit found)
   for lane, original in originals {

@@ -2,6 +2,7 @@
 import ../checksum { multiplier }
 import ../number { Digit, Number }
 import ../password { words_for }
+import ../separators { parts_of }
 import ../spacing
 import ../words { Word, pattern, word_count, word_in, words_in }
 
@@ -192,8 +193,8 @@ fn read_any_spacing(text: [u8], edit heard: Spoken) -> Int? {
 
   var count = 0
   heard.fill(0)
-  for letters in text.words() {
-    invariant _rest.remaining() == text.word_list()[count..]
+  for letters in separators.split(text) {
+    invariant _rest.remaining() == parts_of(text)[count..]
 
     if count == most_words or letters.size != pattern.size { return none }
     heard[count] = word_of(letters)

@@ -32,14 +32,14 @@ fn plain_read(password: [u8]) -> Number? {
 test "any words with a check word are read as the plain version reads them" (said: List<Word>) {
   var spoken = copy said
   checksum.append(edit spoken)
-  password = words.spell(spoken).replace(" ", each(" ", "\t", "  "))
+  password = words.spell(spoken).replace(" ", each(" ", "\t", "  ", "-", ", "))
   expect read(password) == plain_read(password)
 }
 
 test "too many words, or a last one of 0, are refused" {
   var spoken: List<Word> = List.filled(each(0..30), word_count - 1) + [each(0, 1)]
   checksum.append(edit spoken)
-  password = words.spell(spoken).replace(" ", each(" ", "  "))
+  password = words.spell(spoken).replace(" ", each(" ", "  ", "-"))
   expect read(password) == plain_read(password)
 }
 
