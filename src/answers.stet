@@ -12,8 +12,10 @@ import ./mending { Mended, is_within }
 import ./number { Number }
 import ./password
 import ./puzzle { Grid, Puzzle, has_grids, is_solution }
+import ./separators
 import ./spacing
 import ./spares { SpareCount }
+import ./words
 
 pub const batch_size = lane_count
 
@@ -29,15 +31,36 @@ pub fn pack_one(line: [u8], spare_count: SpareCount = 0) -> Text {
   }
 
   claim if succeeds {
-    any original: Puzzle {
-      has_grids(line, original.clues, original.solution)
-        and unpack_one(result, false).text == puzzle.line_of(original)
+    any original: Puzzle { has_grids(line, original.clues, original.solution) }
+  }
+
+  claim every original: Puzzle {
+    if has_grids(line, original.clues, original.solution) {
+      succeeds and unpack_one(result, false).text == puzzle.line_of(original)
     }
   }
 
   parsed = puzzle.parse(line)
-  proof mending.packed_words_are_heard(parsed, spare_count)
-  password.pack(parsed, spare_count)
+  packed = password.pack(parsed, spare_count)
+  proof packed_line_unpacks(parsed, spare_count, packed)
+  packed
+}
+
+proof fn packed_line_unpacks(original: Puzzle, spare_count: SpareCount, line: [u8]) {
+  spec value = password.value_of(original)
+
+  require line == password.text_with_spares(value, spare_count)
+
+  claim unpack_one(line, false).text == puzzle.line_of(original)
+
+  if spare_count == 0 {
+    words.words_read_back(password.words_for(value))
+    prove password.is_password_of(line, original)
+    mending.plus_is_not_a_word(line)
+  } else {
+    mending.packed_words_are_heard(original, spare_count)
+    prove is_within(line, original, spare_count, spare_count)
+  }
 }
 
 pub fn unpack_one(line: [u8], is_drawn: Bool) -> Answer {
@@ -183,7 +206,7 @@ fn add_unpacked(edit answers: Answers, index: Int, line: [u8], is_drawn: Bool) {
     }
   }
 
-  proof spacing.trimming_keeps_words(line)
+  proof separators.trimming_keeps_parts(line)
   answers.add(index, line, text => unpack_one(text, is_drawn))
 }
 

@@ -4,7 +4,6 @@ import ./password
 import ./puzzle { Puzzle }
 import ./separators { parts_of }
 import ./slips
-import ./spacing
 import ./spares { SpareCount }
 import ./words { Word }
 

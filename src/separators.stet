@@ -1,6 +1,8 @@
 // Splits a line into words for `unpack`, at any run of whitespace, hyphens and commas.
 import ./spacing
 
+part proofs/separators
+
 const separators = ascii_set_where(byte => byte.is_space() or byte is '-' | ',')
 
 // Most runs of separators are a byte or two, and this table gets past them faster than `skip` does.
@@ -33,9 +35,11 @@ pub Parts is Iterator {
 
     var start = 0
     while start < @rest.size and is_separator[@rest[start]] { start += 1 }
+    proof spacing.spaces_are_skipped(spaced(@rest), start)
     if start == @rest.size { return none }
 
     end = start + @rest[start..].find_in_or_end(separators)
+    proof first_part(@rest, start, end)
     letters = @rest[start..end]
     @rest = @rest[end..]
     letters

@@ -39,7 +39,7 @@ pub proof fn space_keeps_words_apart(front: [u8], back: [u8]) {
   }
 }
 
-proof fn last_spaces_are_ignored(text: [u8], end: Int) {
+pub proof fn last_spaces_are_ignored(text: [u8], end: Int) {
   require 0 <= end <= text.size, every at in end..text.size { text[at].is_space() }
   decreases end
   claim text.word_list() == text[..end].word_list()

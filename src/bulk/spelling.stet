@@ -3,7 +3,6 @@ import ../checksum { multiplier }
 import ../number { Digit, Number }
 import ../password { words_for }
 import ../separators { parts_of }
-import ../spacing
 import ../words { Word, pattern, word_count, word_in, words_in }
 
 part proofs/spelling
@@ -98,7 +97,7 @@ pub fn read(line: [u8]) -> Number? {
 
   var heard = [u32(0); most_words]
   text = line.trim()
-  proof spacing.trimming_keeps_words(line)
+  proof separators.trimming_keeps_parts(line)
   count = try (read_evenly_spaced(text, edit heard) else read_any_spacing(text, edit heard))
   if weighted_sum(heard, count) % word_count != 0 or (count > 1 and heard[count - 2] == 0) {
     return none

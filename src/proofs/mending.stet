@@ -31,23 +31,22 @@ proof fn both_sides_read_back(line: [u8], spoken: [Word], extra: [Word]) {
   words.words_read_back(spoken)
   words.words_read_back(extra)
   plus_comes_between(front, back)
-  prove every at, letters in front.word_list() {
+  prove every at, letters in parts_of(front) {
     words.word_in(letters) == spoken[at] and not is_plus(letters)
   }
 
-  prove every at, letters in back.word_list() {
+  prove every at, letters in parts_of(back) {
     words.word_in(letters) == extra[at] and not is_plus(letters)
   }
 
   prove is_plus("plus")
-  prove line.word_list().without(spoken.size) == front.word_list() + back.word_list()
+  prove parts_of(line).without(spoken.size) == parts_of(front) + parts_of(back)
 }
 
 proof fn plus_comes_between(front: [u8], back: [u8]) {
-  claim (front + " plus ".bytes + back).word_list()
-    == front.word_list() + ["plus".bytes] + back.word_list()
+  claim parts_of(front + " plus ".bytes + back) == parts_of(front) + ["plus".bytes] + parts_of(back)
 
   // The line splits at the space before "plus", and again at the one after it.
-  spacing.space_keeps_words_apart(front, "plus".bytes + [' '] + back)
-  spacing.space_keeps_words_apart("plus", back)
+  separators.space_keeps_parts_apart(front, "plus".bytes + [' '] + back)
+  separators.space_keeps_parts_apart("plus", back)
 }

@@ -60,6 +60,8 @@ proof fn even_words_are_heard(text: [u8], heard: Spoken, count: Int) {
 
   prove every at in 0..text.size { text[at].is_space() == (at % 6 == 5) }
 
+  prove separators.spaced(text) == text
+
   words.even_words(text, count)
 }
 
