@@ -40,26 +40,46 @@ pub fn pack_one(line: [u8], spare_count: SpareCount = 0) -> Text {
     }
   }
 
+  // It comes back as well if hyphens or commas are typed for its spaces.
+  claim every original: Puzzle, typed: List<u8> {
+    if succeeds
+        and has_grids(line, original.clues, original.solution)
+        and separators.is_retyped(typed, result) {
+      unpack_one(typed, false) returns answer and answer.text == puzzle.line_of(original)
+    }
+  } by {
+    if succeeds
+        and has_grids(line, original.clues, original.solution)
+        and separators.is_retyped(typed, result) {
+      packed_line_unpacks(original, spare_count, typed)
+    }
+  }
+
   parsed = puzzle.parse(line)
   packed = password.pack(parsed, spare_count)
   proof packed_line_unpacks(parsed, spare_count, packed)
   packed
 }
 
-proof fn packed_line_unpacks(original: Puzzle, spare_count: SpareCount, line: [u8]) {
+// A packed line gives its puzzle back, with or without hyphens and commas for its spaces.
+proof fn packed_line_unpacks(original: Puzzle, spare_count: SpareCount, typed: [u8]) {
   spec value = password.value_of(original)
+  spec printed = password.text_with_spares(value, spare_count)
 
-  require line == password.text_with_spares(value, spare_count)
+  require separators.is_retyped(typed, printed)
 
-  claim unpack_one(line, false).text == puzzle.line_of(original)
+  claim unpack_one(typed, false) returns answer and answer.text == puzzle.line_of(original)
 
+  separators.retyping_keeps_parts(typed, printed)
   if spare_count == 0 {
     words.words_read_back(password.words_for(value))
-    prove password.is_password_of(line, original)
-    mending.plus_is_not_a_word(line)
+    prove password.is_password_of(typed, original)
+    prove every at, letters in separators.parts_of(typed) {
+      words.word_in(letters) == password.words_for(value)[at] and not mending.is_plus(letters)
+    }
   } else {
     mending.packed_words_are_heard(original, spare_count)
-    prove is_within(line, original, spare_count, spare_count)
+    prove is_within(typed, original, spare_count, spare_count)
   }
 }
 

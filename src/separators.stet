@@ -16,6 +16,28 @@ pub spec fn spaced(text: [u8]) -> [u8] {
 // What's between the separators, whether or not it spells a word.
 pub spec fn parts_of(text: [u8]) -> List<List<u8>> { spaced(text).word_list() }
 
+// Whether that's the printed text, with a hyphen or a comma in the place of any of its spaces.
+pub spec fn is_retyped(typed: [u8], printed: [u8]) -> Bool {
+  typed.size == printed.size and every at in 0..typed.size {
+    typed[at] == printed[at] or (printed[at] == ' ' and typed[at] is '-' | ',')
+  }
+}
+
+pub proof fn retyping_keeps_parts(typed: [u8], printed: [u8]) {
+  require is_retyped(typed, printed)
+  claim parts_of(typed) == parts_of(printed)
+
+  prove spaced(typed) == spaced(printed)
+}
+
+// A text with no hyphen or comma is split at its whitespace, and nowhere else.
+pub proof fn nothing_else_separates(text: [u8]) {
+  require not text.has('-'), not text.has(',')
+  claim parts_of(text) == text.word_list()
+
+  prove spaced(text) == text
+}
+
 pub type Parts { rest: [u8] }
 
 pub spec fn Parts.remaining(self) -> List<List<u8>> { parts_of(@rest) }
