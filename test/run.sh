@@ -24,6 +24,20 @@ for word in dabab '?'; do
   grep -q 'line 2: expected a password' err
 done
 
+# So are a million words with hyphens or commas between them, and a million of those alone. A
+# password is still found after that many.
+for separator in - ,; do
+  yes '' | head -n 1000000 | tr '\n' "$separator" > many
+  { yes dabab | head -n 1000000 | tr '\n' "$separator"; echo; cat many; echo; cat many; } > garbage
+  "$PROGRAM" pack $puzzle >> garbage
+  code=0
+  timeout 30 "$PROGRAM" unpack < garbage > out 2> err || code=$?
+  test "$code" = 1
+  grep -q 'line 1: the checksum is wrong' err
+  grep -q 'line 2: there are no words' err
+  printf '\n\n%s\n' "$puzzle" | cmp - out
+done
+
 # Lines are answered while the input is still open, whether one comes at a time or many do.
 mkfifo questions answers
 timeout 30 "$PROGRAM" pack < questions > answers &
@@ -88,6 +102,17 @@ awk '{
   for (n = 3; n <= 4; n++) if ($(NF - 4 + n) != "babab")
     print "sudospeak: line " NR ": spare word " n " is mended to " $(NF - 4 + n)
 }' said | cmp - err
+
+# Several thousand come back in seconds with hyphens or commas for their spaces, with or without
+# spare words, and nothing is said about those.
+{ head -n 5000 puzzles; head -n 5000 puzzles; } > expected
+head -n 5000 puzzles | "$PROGRAM" pack >> said
+for separator in - , ', ' ' - '; do
+  sed "s/ /$separator/g" said > heard
+  timeout 30 "$PROGRAM" unpack < heard > unpacked 2> err
+  cmp expected unpacked
+  test ! -s err
+done
 
 # Several thousand are made, packed and unpacked in seconds, and their passwords stay short.
 # An optimized build takes 20 ms. The limit allows for a test build on one slow core.
