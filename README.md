@@ -44,10 +44,23 @@ command line or unreadable input, and 101 if the output couldn't be written, wha
 On four cores with AVX-512, 500,000 lines are packed in about 0.1 s and unpacked in as long, and
 `measure -n 200000` takes 0.3 s, each in about 4 or 5 MB. With only AVX2 they take 1.8 times as long.
 
+## Separating words
+`unpack` takes words with spaces, hyphens or commas between them, in any mix. These are the same:
+
+    bolud-kakoj-lafuk-tufub-mitur-mifoj-jozut-rumim-sulor-fabab-kizol
+    bolud, kakoj, lafuk, tufub, mitur, mifoj, jozut, rumim, sulor, fabab, kizol
+    bolud kakoj lafuk - tufub mitur mifoj - jozut rumim sulor - fabab kizol
+
+Several in a row count as one, and any before the first word or after the last are ignored. That
+goes for `plus` and the spare words too. No other punctuation separates words. On the command line,
+an operand such as `-bolud` is taken for an option, unless `--` comes before it. `pack` prints
+spaces, and needs whitespace between its two grids.
+
 ## Spare words
 `pack --spare N` adds `plus` and one to four spare words, and `unpack` uses them to put slips right.
 **If you miss a word, type something in its place,** such as `x`, or `?` where a shell won't expand
-it. A word that's dropped or added can't be mended.
+it. A hyphen or a comma won't do, since it only separates words. A word that's dropped or added
+can't be mended.
 
     $ ./sudospeak pack --spare 4 \
         8..........36......7..9.2...5...7.......457.....1...3...1....68..85...1..9....4.. \
@@ -61,11 +74,11 @@ it. A word that's dropped or added can't be mended.
     sudospeak: spare word 2 is mended to pomar
     8..........36......7..9.2...5...7.......457.....1...3...1....68..85...1..9....4.. 812753649943682175675491283154237896369845721287169534521974368438526917796318452
 
-Anything that isn't a word is a gap. A gap costs 1 and a wrong word costs 2, on either side of
-`plus`, and N spare words mend a cost of up to N. So four mend two wrong words, or one and two gaps,
-or four gaps. A mended line counts as accepted. If no puzzle is that near, the line is refused with
-"too many words are misheard to mend". The listener can then ask for more spare words, up to four,
-and keep those already heard.
+Anything between separators that isn't a word is a gap. A gap costs 1 and a wrong word costs 2, on
+either side of `plus`, and N spare words mend a cost of up to N. So four mend two wrong words, or one
+and two gaps, or four gaps. A mended line counts as accepted. If no puzzle is that near, the line is
+refused with "too many words are misheard to mend". The listener can then ask for more spare words,
+up to four, and keep those already heard.
 
 Lines with and without spare words can be mixed. On four cores, 5,000 lines with two wrong words
 each are mended in about 0.15 s, and 5,000 of the longest that can't be mended take about 1 s.
@@ -75,7 +88,8 @@ Both sides start from an empty grid, and fill what naked singles, hidden singles
 candidates force (src/board.stet). At each stall, the right candidate becomes a digit whose base is
 the number of candidates. Those digits and the clues' positions (src/layout.stet) fold into one
 integer, which is spelled in base 27,647 (src/words.stet) and followed by a check word
-(src/checksum.stet). src/password.stet puts these together.
+(src/checksum.stet). src/password.stet puts these together, and src/separators.stet splits a line
+into words.
 
 That's the plain version, which does one puzzle at a time. It takes a puzzle or a password on the
 command line, and lines that come only a few at a time. Everything else goes through the bulk
@@ -95,10 +109,13 @@ lines are in src/answers.stet and src/password.stet, and the folders named proof
   a row, a column or a box. Any other line is refused, unless it's blank.
 - A password gives back exactly the clues and the solution that went in, however hard the puzzle.
   That goes from the line's text to the password's letters and back, with or without spare words.
-  Blanks come back as dots.
+  Blanks come back as dots. It still holds if any or all of the spaces that `pack` printed are
+  replaced with hyphens or commas.
+- `unpack` finds the words that it would if each hyphen and comma were a space. A line with neither
+  is split at its whitespace, and nowhere else.
 - `unpack` only ever gives a puzzle that follows the rules. Without `plus`, that's only for that
-  puzzle's one password, in any case and with any spacing. Any other such line is refused, unless
-  it's blank.
+  puzzle's one password, in any case and with any separators. Any other such line is refused,
+  unless it's blank.
 - A password with no spare words is refused if one of its words is replaced by any other run of
   letters but `plus`, or two different neighboring words change places.
 - `pack --spare N` gives the same password, then `plus`, then the N words that src/spares.stet defines.
@@ -129,6 +146,7 @@ One thing is proved of the command itself, in src/main.stet: it only returns an 
 - The command line, splitting the input into lines, printing the answers in order, the wording of
   refusals and notices, and the exit codes. With `--grid` the right puzzle is drawn, but the drawing
   is only tested.
+- A refusal gives the same reason and the same word's number, whichever separators were typed.
 - Old passwords still work. The claims share the letters and the checksum's constants with the code,
   so a change of format could pass them. src/golden/passwords.txt pins passwords with every number
   of clues from 0 to 81, in both directions, singly and in bulk.
@@ -143,4 +161,5 @@ One thing is proved of the command itself, in src/main.stet: it only returns an 
 - A sample follows the rules and has exactly one solution, by a separate solver's count. The bulk
   version makes the same samples for a seed as the plain one.
 - 5,000 samples are made, packed and unpacked in seconds, and average under 11.5 words. As many
-  lines are mended in seconds, and a line of a million words is refused.
+  lines are mended in seconds, or unpacked with hyphens or commas, and a line of a million words is
+  refused.

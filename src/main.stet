@@ -15,13 +15,17 @@ import ./spares
 
 // Turns a Sudoku and its solution into words that you can read over the phone, and back again.
 //
+// `unpack` takes words that are separated by spaces, hyphens or commas, in any mix.
+//
 // `pack --spare N` adds "plus" and N spare words, and `unpack` uses them to mend misheard words.
 // Each spare word mends one gap, and each two mend one wrong word. Anything that isn't a word is a
-// gap, so type something such as x in the place of a word that you missed.
+// gap, so type something such as x in the place of a word that you missed. A hyphen or a comma
+// won't do.
 type Command =
   // print the password for CLUES SOLUTION, or for each line of input
   | pack(grids: List<Text>, Packing)
-  // print the puzzle for these words, or for each line of input, mended by any spare words
+  // print the puzzle for these words, or for each line of input, mended by any spare words.
+  // Spaces, hyphens or commas separate the words
   | unpack(words: List<Text>, View)
   | sample(Sampling)   // make up puzzles, and print each as CLUES SOLUTION
   | measure(Sampling)  // pack and unpack samples, and report how long the passwords are

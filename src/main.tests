@@ -338,3 +338,9 @@ test "pack still needs whitespace between its grids" with scenarios {
     expect packed.stderr.starts_with("sudospeak: line 1: ")
   })
 }
+
+test "the help says how words may be separated" with scenarios {
+  with_tool(() => {
+    expect run_command(each("--help", "unpack --help")).stdout.contains("hyphens or commas")
+  })
+}
