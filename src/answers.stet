@@ -73,10 +73,6 @@ proof fn packed_line_unpacks(original: Puzzle, spare_count: SpareCount, typed: [
   separators.retyping_keeps_parts(typed, printed)
   if spare_count == 0 {
     words.words_read_back(password.words_for(value))
-    prove password.is_password_of(typed, original)
-    prove every at, letters in separators.parts_of(typed) {
-      words.word_in(letters) == password.words_for(value)[at] and not mending.is_plus(letters)
-    }
   } else {
     mending.packed_words_are_heard(original, spare_count)
     prove is_within(typed, original, spare_count, spare_count)

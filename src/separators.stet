@@ -26,16 +26,12 @@ pub spec fn is_retyped(typed: [u8], printed: [u8]) -> Bool {
 pub proof fn retyping_keeps_parts(typed: [u8], printed: [u8]) {
   require is_retyped(typed, printed)
   claim parts_of(typed) == parts_of(printed)
-
-  prove spaced(typed) == spaced(printed)
 }
 
 // A text with no hyphen or comma is split at its whitespace, and nowhere else.
 pub proof fn nothing_else_separates(text: [u8]) {
   require not text.has('-'), not text.has(',')
   claim parts_of(text) == text.word_list()
-
-  prove spaced(text) == text
 }
 
 pub type Parts { rest: [u8] }

@@ -8,9 +8,6 @@ proof fn first_part(text: [u8], start: Int, end: Int) {
   claim parts_of(text) == [text[start..end]] + parts_of(text[end..])
 
   spacing.spaces_are_skipped(spaced(text), start)
-  spacing.first_word(spaced(text)[start..], end - start)
-  prove spaced(text)[start..end] == text[start..end]
-  prove spaced(text)[end..] == spaced(text[end..])
 }
 
 pub proof fn trimming_keeps_parts(text: [u8]) {
@@ -20,12 +17,12 @@ pub proof fn trimming_keeps_parts(text: [u8]) {
   end = spaces_back(text, start, text.size)
   spacing.last_spaces_are_ignored(spaced(text), end)
   spacing.spaces_are_skipped(spaced(text)[..end], start)
-  prove spaced(text.trim()) == spaced(text)[start..end]
 }
 
 pub proof fn space_keeps_parts_apart(front: [u8], back: [u8]) {
   claim parts_of(front + [' '] + back) == parts_of(front) + parts_of(back)
 
+  // Each side is spaced by itself, so the lemma about whitespace applies.
   prove spaced(front + [' '] + back) == spaced(front) + [' '] + spaced(back)
 
   spacing.space_keeps_words_apart(spaced(front), spaced(back))

@@ -70,7 +70,6 @@ pub proof fn words_read_back(words: [Word]) {
   claim words_in(spelling_of(words)) == words
 
   text = spelling_of(words)
-  prove separators.spaced(text) == text
   even_words(text, words.size)
   prove every i in 0..words.size { word_in(text.word_list()[i]) == words[i] } by {
     word_reads_back(words[i], text[6 * i..6 * i + 5])
