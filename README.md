@@ -103,49 +103,53 @@ place, and each pair of places, as gaps (src/slips.stet). src/mending.stet reads
 the mends. Only the plain version unpacks a line that has spare words.
 
 ## What's proved
-These hold for every line that `pack` or `unpack` converts, singly or in bulk. The claims about whole
-lines are in src/answers.stet and src/password.stet, and the folders named proofs/ have the reasons.
+These hold for every line that `pack` or `unpack` converts, singly or in bulk.
 - Two grids are packed exactly when the solution is full, keeps every clue, and repeats no digit in
   a row, a column or a box. Any other line is refused, unless it's blank.
-- A password gives back exactly the clues and the solution that went in, however hard the puzzle.
-  That goes from the line's text to the password's letters and back, with or without spare words.
-  Blanks come back as dots. It still holds if any or all of the spaces that `pack` printed are
-  replaced with hyphens or commas.
-- `unpack` finds the words that it would if each hyphen and comma were a space. A line with neither
-  is split at its whitespace, and nowhere else.
-- `unpack` only ever gives a puzzle that follows the rules. Without `plus`, that's only for that
-  puzzle's one password, in any case and with any separators. Any other such line is refused,
-  unless it's blank.
-- A password with no spare words is refused if one of its words is replaced by any other run of
-  letters but `plus`, or two different neighboring words change places.
+- Unpacking a line that `pack` printed gives exactly the clues and the solution that went in, however
+  hard the puzzle, with or without spare words. Blanks come back as dots. That still holds if you
+  replace any of its spaces with hyphens or commas.
+- `unpack` splits a line at hyphens, commas and ASCII whitespace, and nowhere else.
+- `unpack` only ever gives a puzzle that follows the rules.
+- A line without `plus` is only accepted if its words are exactly some puzzle's password, in capitals
+  or not, and it gives that puzzle. Any other is refused, unless it's blank.
+- A password with no spare words is refused if one word is replaced by any other run of letters but
+  `plus`, or if two different neighboring words change places.
 - `pack --spare N` gives the same password, then `plus`, then the N words that src/spares.stet defines.
-- If a line's slips cost no more than its number of spare words, `unpack` gives exactly the puzzle
-  that was packed, wherever they fall. If they cost one or two more, as with one wrong word too many,
-  it's refused. With still more, it could by coincidence be near another puzzle's words.
-- For a line with `plus`, `unpack` only gives a puzzle if `plus` comes once, before one to four words,
-  and that puzzle's own words are within the cost. There's a notice for each place that was mended,
-  in order, and for no other.
-- Deduction never removes the right candidate, and a password has no digit for a cell that the rules
+- If `plus` is typed right, and no word is dropped or added, slips that cost no more than the number
+  of spare words are mended, wherever they fall. You get exactly the puzzle that was packed. If they
+  cost one or two more, as with one wrong word too many, the line is refused.
+- A line with `plus` is only accepted if `plus` comes once, with one to four spare words or gaps after
+  it. Changing the line into the words of the puzzle that you get costs no more than that number.
+  There's a notice for each place that was mended, in order, and for no other.
+- Deduction never removes the right candidate, and a password spends nothing on a cell that the rules
   in src/deduction.stet can fill.
 - The bulk version gives the plain one's answers, notices and refusals, for both `pack` and `unpack`.
 - No bytes can make either version panic or loop forever, short of running out of memory.
 
-The proofs start at a batch of lines, and stop at the text, notices and refusals to print for it. They
-take the two loops that answer a batch's lines in turn, `pack_singly` and `unpack_singly`, as the
-definition of what's right. They say nothing about samples or speed. They rely on three things that
-are tried on every case as the program is built: the bulk decoder's floats, that the equations
-decide any five places, and the table of inverses that solves them.
+**Other mistakes aren't always caught.** With more slips than those rules cover, or with a word dropped
+or added, a line can by coincidence give another puzzle. A hyphen or a comma in a missed word's place
+counts as a dropped word. "What's only tested" says how often that happens.
 
-One thing is proved of the command itself, in src/main.stet: it only returns an exit code other than
-101 once the runtime has said that all that it printed was written.
+One thing is proved of the command itself, in src/main.stet: if its standard output couldn't all be
+written, it returns the exit code 101. That doesn't cover standard error, so a notice or the reason
+for a refusal can be lost without changing the exit code.
+
+The other proofs start once the input has been split into lines, and stop before anything is printed.
+They say nothing about samples or speed. Their claims are in src/answers.stet and src/password.stet,
+and the folders named proofs/ have the reasons. They take `pack_singly` and `unpack_singly`, the two
+loops that answer each line in turn, as the definition of what's right. They also rely on three facts
+that the build checks by trying every case: the bulk decoder's floats give exact answers, the
+equations can fill any five gaps, and the table of inverses that solves them is right.
 
 ## What's checked at run time
 - `measure` unpacks every sample's password from its text, and panics if the two puzzles differ.
 
 ## What's only tested
 - The command line, splitting the input into lines, printing the answers in order, the wording of
-  refusals and notices, and the exit codes. With `--grid` the right puzzle is drawn, but the drawing
-  is only tested.
+  refusals, and the other exit codes.
+- How a `--grid` drawing and a notice are written out. It's proved that they're made from the right
+  puzzle and the right mend, but not that they show its digits, or its place and word, correctly.
 - A refusal gives the same reason and the same word's number, whichever separators were typed.
 - Old passwords still work. The claims share the letters and the checksum's constants with the code,
   so a change of format could pass them. src/golden/passwords.txt pins passwords with every number
