@@ -39,3 +39,44 @@ exit code 0.
    puzzle and exit code 0. Only lost standard output gives 101.
 6. **Pasted text may be refused though it looks right.** A no-break space or an en dash doesn't separate
    words. With spare words, an en dash between groups gets "too many words are misheard to mend".
+
+## 2027-01-07, a second look, where the first didn't go
+**No bug was found.**
+
+### What was tried
+- The plain, release, development and `--no-avx512` builds gave the same answers for 87,000 puzzles,
+  with and without spare words, slips and `--grid`. They included 30,000 rearrangements of three very
+  hard puzzles, every password of one or two words, and the longest that a search found (15 words).
+  Valgrind had no complaint about the release. No build for another kind of machine was run.
+- 24 million samples, half of them symmetric, each had one solution by a separate solver, and 2 million
+  were checked for spare clues. No solution came twice in a million samples from 206 seeds. `measure`
+  agreed with `sample | pack` at counts on each side of a batch's size.
+- 1,200 streams on 1, 2 and 4 busy cores, with pauses near the 2 ms wait, non-blocking pipes, a slow
+  reader, and the program stopped and continued. Every answer, notice and line number was right and in
+  order. Nothing was lost when a reader of either output stalled for 40 s or more.
+- A connection reset in mid-line, closed streams, a file size limit, signals, UTF-16, CR line endings,
+  and operands that look like options or aren't text.
+- About 60 mistakes that a listener might make, each on up to 200,000 samples: one sound always taken
+  for another, letters or groups changing places, a password cut short or run into another, and `plus`
+  dropped or moved. Only those in 1 below gave another puzzle much more often than README.md's average.
+
+### For the owner to decide
+These aren't counted as bugs either. The first three give a wrong puzzle, with exit code 0.
+
+1. **Always taking one vowel for another gives another puzzle about once in 8,000 times,** against
+   README.md's average of 27,000 (25 of 199,107 samples, for "o" heard as "u"). Some runs of four such
+   slips always cancel in the check word. `tufik sabof sufur sarir babot zupur dasim modor lusur labab
+   zamif`, with every `o` typed as `u`, gives another puzzle in silence. Of the consonants tried, "b"
+   heard as "p" did nearly as badly (20 of 195,724).
+2. **A hyphen inside a word can't be mended any more, and can be mended wrongly** (7 of 200,000, with
+   two spare words). NOTES.md says that it splits the word. `faloz sifit porir kimat la-kol rulal luros
+   pofim patud kabab disuj plus bijuk baros` gave the right puzzle before the hyphen ticket. Now it gives
+   another, with notices for words 5 and 6. With four spare words, all 200,000 such lines were refused.
+3. **A password that's cut short or wrapped can give another puzzle,** about once in 30,000 times, since
+   there's no least length. `fipor mafok didom jidor rulup`, the first five of twelve words, gives a
+   puzzle with 17 clues. So few words are a sign in themselves: no sample had fewer than eight.
+4. **After `--` between groups of words, `--grid` is read as a word.** With one to three spare words it's
+   then a gap, so `unpack bolud kakoj lafuk -- tufub mitur mifoj jozut rumim sulor fabab kizol plus mobup
+   --grid` says "spare word 2 is mended to pomar", and prints the right puzzle without drawing it.
+5. **The first review's gap 3 doesn't need a large file.** On one core, `pack < f >> f` with a single
+   line in `f` kept adding blank lines until it was stopped after 2 s, in three runs of three.
