@@ -314,10 +314,94 @@ test "slips, other punctuation and separators alone are still refused" with scen
   })
 }
 
-test "a hyphen or a comma in a missed word's place isn't a gap" with scenarios {
+test "a dash or a broken word is mended as a gap, and doesn't give another puzzle" with scenarios {
+  input = """
+    judob kikis latuf lasaf zolud x x zapuf rutik x plus - bodik dusok dapal
+    faloz sifit porir kimat la-kol rulal luros pofim patud kabab disuj plus bijuk baros
+    """
   with_tool(() => {
-    expect run_command("unpack {hard_words.replace("mitur", each("-", ","))} plus {hard_spares}")
-      == CommandResult { exit_code: 1, stderr: messages(["too many words are misheard to mend"]) }
+    mended = run_command("unpack", input: input)
+    expect mended.stdout.lines() == [
+      "65.3..47......7..6.....5...1.......99........3..84.2...8..5..92..2...1.3....1.5.. "
+        + "659321478214987356837465921148572639925136847376849215481653792562794183793218564",
+      ".3.7....18...49..7......5.....6.......3.2..5...9....2.15.....3....1.2.....497...2 "
+        + "436758291815249367297316584521693478783421956649587123152864739978132645364975812",
+    ]
+
+    expect mended.exit_code == 0
+      and mended.stderr.ends_with(messages(["line 2: word 5 is mended to lakol"]))
+  })
+}
+
+test "a piece with no word in it is one gap, wherever it stands" with scenarios {
+  input = """
+    --- kakoj lafuk tufub mitur mifoj jozut rumim sulor fabab kizol plus mobup
+    bolud kakoj lafuk tufub mitur mifoj jozut rumim sulor fabab , plus mobup
+    {hard_words} plus -
+    bolud - - tufub midur mifoj jozut rumim sulor fabab kizol plus {hard_spares}
+    bolud, -, lafuk, tufub, mi-, mifoj, jozut, rumim, sulor, fabab, kizol, plus, mobup, pomar
+    bolud-kakoj-lafuk ?-? mitur-mifoj-jozut rumim-sulor-fabab-kizol plus-mobup
+    """
+  with_tool(() => {
+    expect run_command("unpack", input: input) == CommandResult {
+      stdout: "{hard_line}\n".repeat(6),
+      stderr: messages([
+        "line 1: word 1 is mended to bolud",
+        "line 2: word 11 is mended to kizol",
+        "line 3: spare word 1 is mended to mobup",
+        "line 4: word 2 is mended to kakoj",
+        "line 4: word 3 is mended to lafuk",
+        "line 4: word 5 is mended to mitur",
+        "line 5: word 2 is mended to kakoj",
+        "line 5: word 5 is mended to mitur",
+        "line 6: word 4 is mended to tufub",
+      ]),
+    }
+
+    expect run_command("unpack {hard_words.replace("kakoj", "-")} plus mobup")
+      == CommandResult { stdout: "{hard_line}\n", stderr: messages(["word 2 is mended to kakoj"]) }
+  })
+}
+
+test "a dash costs what any gap does, and without plus it's a dropped word" with scenarios {
+  input = """
+    tabar rasid jijas pakif sazit lajif - pupuf mopub jisub x plus bimul
+    bolud - lafuk tufub midur mifoj jozut rumim sulor fabab kizol plus mobup pomar
+    bolud kakoj lafuk - tufub midur mifoj - jozut rumim sulor - fabab kizol plus mobup pomar
+    bolud x-x tufub mitur mifoj jozut rumim sulor fabab kizol plus mobup pomar
+    bolud--lafuk tufub mitur mifoj jozut rumim sulor fabab kizol plus mobup pomar
+    bolud - lafuk tufub mitur mifoj jozut rumim sulor fabab kizol
+    {hard_words}
+    """
+  refusals =
+    List.filled_by(5, at => "sudospeak: line {at + 1}: too many words are misheard to mend\n")
+  with_tool(() => {
+    expect run_command("unpack", input: input) == CommandResult {
+      exit_code: 1,
+      stdout: "{"\n".repeat(6)}{hard_line}\n",
+      stderr: refusals.join("") + messages([
+        "line 6: the checksum is wrong, so a word is misheard, missing or out of order",
+      ]),
+    }
+  })
+}
+
+test "dashes still only separate on a line with no slip, or beside a word" with scenarios {
+  input = """
+    bolud kakoj lafuk - tufub mitur mifoj - jozut rumim sulor - fabab kizol - plus mobup pomar
+    - {hard_words} plus {hard_spares} -
+    bolud-x-lafuk-tufub-mitur-mifoj-jozut-rumim-sulor-fabab-kizol-plus-mobup
+    bolud,x,x,tufub,mitur,mifoj,jozut,rumim,sulor,fabab,kizol,plus,mobup,pomar
+    """
+  with_tool(() => {
+    expect run_command("unpack", input: input) == CommandResult {
+      stdout: "{hard_line}\n".repeat(4),
+      stderr: messages([
+        "line 3: word 2 is mended to kakoj",
+        "line 4: word 2 is mended to kakoj",
+        "line 4: word 3 is mended to lafuk",
+      ]),
+    }
   })
 }
 
