@@ -8,9 +8,10 @@ import ./bulk/passwords
 import ./bulk/sheets { Sheet, is_sheet_of }
 import ./bulk/spelling
 import ./lines { Answer, Answers }
-import ./mending { Mended, is_within }
+import ./mending { Mended, is_within, parts_heard }
 import ./number { Number }
 import ./password
+import ./pieces
 import ./puzzle { Grid, Puzzle, has_grids, is_solution }
 import ./separators
 import ./spacing
@@ -75,7 +76,7 @@ proof fn packed_line_unpacks(original: Puzzle, spare_count: SpareCount, typed: [
     words.words_read_back(password.words_for(value))
   } else {
     mending.packed_words_are_heard(original, spare_count)
-    prove is_within(typed, original, spare_count, spare_count)
+    prove is_within(parts_heard(typed), original, spare_count, spare_count)
   }
 }
 
@@ -88,15 +89,15 @@ pub fn unpack_one(line: [u8], is_drawn: Bool) -> Answer {
 
   claim if succeeds and mending.has_spares(line) {
     any mended: Mended {
-      mended.is_from(line)
+      mended.is_from(parts_heard(line))
         and result.text == text_of(mended.found, is_drawn)
         and result.notices == mended.notices()
     }
   }
 
   claim every original: Puzzle, count: SpareCount {
-    if is_within(line, original, count, count + 2) {
-      succeeds == is_within(line, original, count, count)
+    if is_within(parts_heard(line), original, count, count + 2) {
+      succeeds == is_within(parts_heard(line), original, count, count)
         and if succeeds { result.text == text_of(original, is_drawn) }
     }
   }
@@ -110,6 +111,21 @@ pub fn unpack_one(line: [u8], is_drawn: Bool) -> Answer {
   }
 
   Answer { text: shown(found, is_drawn) }
+}
+
+// On a line with "plus" and a slip, a dash or a broken word is answered just as x would be.
+pub proof fn broken_piece_is_answered_as_x(line: [u8], with_x: [u8], at: Int, is_drawn: Bool) {
+  spec (typed, meant) = (line.word_list(), with_x.word_list())
+
+  require mending.has_spares(line), not mending.has_no_slip(line)
+  require 0 <= at < typed.size, pieces.is_broken(typed[at])
+  require meant == typed[..at] + ["x".bytes] + typed[at + 1..]
+
+  claim parts_heard(line) == parts_heard(with_x)
+  claim (unpack_one(line, is_drawn) fails _) == (unpack_one(with_x, is_drawn) fails _)
+  claim if unpack_one(line, is_drawn) returns a and unpack_one(with_x, is_drawn) returns b {
+    a == b
+  }
 }
 
 fn mend_one(line: [u8], is_drawn: Bool) -> Answer {
@@ -210,14 +226,14 @@ fn add_unpacked(edit answers: Answers, index: Int, line: [u8], is_drawn: Bool) {
   claim answers.has_refused(old answers, index, line)
     or (any original: Puzzle { password.is_password_of(line, original) })
     or any mended: Mended {
-      mended.is_from(line)
+      mended.is_from(parts_heard(line))
         and answers.has_told(old answers, index, text_of(mended.found, is_drawn), mended.notices())
     }
 
   claim every original: Puzzle, count: SpareCount {
-    if is_within(line, original, count, count) {
+    if is_within(parts_heard(line), original, count, count) {
       answers.text == old answers.text + text_of(original, is_drawn) + ['\n']
-    } else if is_within(line, original, count, count + 2) {
+    } else if is_within(parts_heard(line), original, count, count + 2) {
       answers.has_refused(old answers, index, line)
     }
   }

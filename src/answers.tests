@@ -63,7 +63,7 @@ test "a packed line comes back with a hyphen or a comma for every space, singly 
   expect unpack(batch_of(texts), false) == expected
 }
 
-test "any separators get the answers, notices and refusals that spaces do" (seed: u64) {
+test "separators get the answers that spaces do, but beside a slip a dash alone is x" (seed: u64) {
   set_time_limit(120s)
   var rng = random.new(seed), with_spaces = List<Text>(), with_others = List<Text>()
   (runs, slips) = (["-", ",", ", ", " - ", "--", " ,\t-", " "], ["?", "babab", "plus", ""])
@@ -75,11 +75,56 @@ test "any separators get the answers, notices and refusals that spaces do" (seed
       other.add("{heard}{runs[rng.below(runs.size)]}")
     }
 
+    is_exact = any count in 1..=4 {
+      spaced.words().list().join(" ") == password.pack(original, count)
+    }
+
+    if spaced.contains("plus") and not is_exact {
+      // Only the words and "plus" have letters.
+      retyped: List<Text> = other.words().map(piece => {
+        if piece.bytes.any(byte => byte.is_letter()) {
+          piece.replace("-", " ").replace(",", " ")
+        } else {
+          "x"
+        }
+      })
+
+      spaced = retyped.join(" ")
+    }
+
     with_spaces.push(spaced)
     with_others.push(other)
   }
 
   expect unpack(batch_of(with_others), false) == unpack_singly(batch_of(with_spaces), false)
+}
+
+test "whatever is typed for a missed word, it's answered as x would be" (seed: u64) {
+  set_time_limit(120s)
+  var rng = random.new(seed), with_x = List<Text>(), with_others = List<Text>()
+  scraps = ["-", "-", "-", ",", "x", "?", "la", "kol", "pl", "zuzuz", "\u{2013}"]
+  for original in [examples.easy(), examples.hard()].repeat(smallest_batch) {
+    var meant = "", typed = ""
+    said = password.pack(original, 1 + rng.below(4)).words().list().map(word => "{word}")
+
+    // A dash for the last spare word alone would leave a line with no slip, so it's never missed.
+    for at, word in said {
+      if word != "plus" and at < said.size - 1 and rng.below(7) == 0 {
+        piece = List.filled_by(1 + rng.below(3), _ => scraps[rng.below(scraps.size)])
+        meant.add("x ")
+        typed.add("{piece.join(if rng.below(2) == 0 { "-" } else { "," })} ")
+      } else {
+        heard = if word != "plus" and rng.below(30) == 0 { "babab" } else { word }
+        meant.add("{heard} ")
+        typed.add("{heard}{[" ", ", ", "\t"][rng.below(3)]}")
+      }
+    }
+
+    with_x.push(meant)
+    with_others.push(typed)
+  }
+
+  expect unpack(batch_of(with_others), false) == unpack_singly(batch_of(with_x), false)
 }
 
 // These get past the checksum, as a coincidence would, and so reach the rest of the decoder.

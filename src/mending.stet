@@ -1,10 +1,11 @@
 // Unpacks a line that has spare words, and says which of its words were mended.
 import ./gaps { longest_password }
 import ./password
+import ./pieces
 import ./puzzle { Puzzle }
 import ./separators { parts_of }
 import ./slips
-import ./spares { SpareCount }
+import ./spares { SpareCount, is_plus }
 import ./words { Word }
 
 part proofs/mending
@@ -38,11 +39,8 @@ pub fn Mended.notices(self) -> List<Text> {
   @mends.map(mend => mend.text())
 }
 
-pub spec fn is_plus(letters: [u8]) -> Bool { letters.equals_no_case_ascii("plus") }
-
-// Whether the line has `size` words or gaps, then its only "plus", and then `spare_count` more.
-pub spec fn has_shape(line: [u8], size: Int, spare_count: Int) -> Bool {
-  parts = parts_of(line)
+// Whether there are `size` words or gaps, then the only "plus", and then `spare_count` more.
+pub spec fn has_shape(parts: [List<u8>], size: Int, spare_count: Int) -> Bool {
   size >= 1
     and 1 <= spare_count <= 4
     and parts.size == size + 1 + spare_count
@@ -50,10 +48,10 @@ pub spec fn has_shape(line: [u8], size: Int, spare_count: Int) -> Bool {
 }
 
 // What's heard in each place, if "plus" comes after `size` of them.
-pub spec fn places_in(line: [u8], size: Int) -> [Word?] {
-  require 0 <= size < parts_of(line).size
+pub spec fn places_in(parts: [List<u8>], size: Int) -> [Word?] {
+  require 0 <= size < parts.size
 
-  parts_of(line).without(size).map(letters => Word.of(words.word_in(letters)))
+  parts.without(size).map(letters => Word.of(words.word_in(letters)))
 }
 
 pub spec fn size_of(original: Puzzle) -> Int {
@@ -66,10 +64,20 @@ pub spec fn reading_of(original: Puzzle, spare_count: SpareCount) -> [Word] {
   spoken + spares.words_for(spoken, spare_count)
 }
 
-// Whether the line has the shape of this puzzle's words, and its slips cost no more than this.
-pub spec fn is_within(line: [u8], original: Puzzle, spare_count: SpareCount, cost: Int) -> Bool {
-  has_shape(line, size_of(original), spare_count)
-    and slips.cost_of(places_in(line, size_of(original)), reading_of(original, spare_count)) <= cost
+// Whether the parts have the shape of this puzzle's words, and their slips cost no more than this.
+pub spec fn is_within(parts: [List<u8>], original: Puzzle, count: SpareCount, cost: Int) -> Bool {
+  has_shape(parts, size_of(original), count)
+    and slips.cost_of(places_in(parts, size_of(original)), reading_of(original, count)) <= cost
+}
+
+// Whether the line is exactly a password and its spare words, if hyphens and commas only separate.
+pub spec fn has_no_slip(line: [u8]) -> Bool {
+  any original: Puzzle, count: SpareCount { is_within(parts_of(line), original, count, 0) }
+}
+
+// What a line with "plus" is taken to say.
+pub spec fn parts_heard(line: [u8]) -> List<List<u8>> {
+  if has_no_slip(line) { parts_of(line) } else { pieces.parts_with_gaps(line) }
 }
 
 // Whether there's a mend for each place that wasn't heard as it was said, in order, and no other.
@@ -86,12 +94,12 @@ pub spec fn Mend.is_at(self, place: Int, said: [Word], size: Int) -> Bool {
     and place == @position - 1 + if @is_spare { size } else { 0 }
 }
 
-// Whether the puzzle is within the cost that the line's spare words allow, with every mend told.
-pub spec fn Mended.is_from(self, line: [u8]) -> Bool {
+// Whether the puzzle is within the cost that the spare words allow, with every mend told.
+pub spec fn Mended.is_from(self, parts: [List<u8>]) -> Bool {
   size = size_of(@found)
-  spare_count = SpareCount.of(parts_of(line).size - size - 1) else return false
-  is_within(line, @found, spare_count, spare_count)
-    and are_mends(@mends, places_in(line, size), reading_of(@found, spare_count), size)
+  spare_count = SpareCount.of(parts.size - size - 1) else return false
+  is_within(parts, @found, spare_count, spare_count)
+    and are_mends(@mends, places_in(parts, size), reading_of(@found, spare_count), size)
 }
 
 pub fn has_spares(line: [u8]) -> Bool {
@@ -103,18 +111,20 @@ pub fn has_spares(line: [u8]) -> Bool {
 fn is_marker(letters: [u8]) -> Bool { letters.equals_no_case_ascii(spares.marker) }
 
 pub fn unpack(line: [u8]) -> Mended fails Unmendable {
+  spec parts = parts_heard(line)
+
   claim never panics
   claim terminates
-  claim if succeeds { result.is_from(line) }
+  claim if succeeds { result.is_from(parts) }
   claim (fails :wrong_shape)
-    == not any size: Int, count: SpareCount { has_shape(line, size, count) }
+    == not any size: Int, count: SpareCount { has_shape(parts, size, count) }
   claim every original: Puzzle, count: SpareCount {
-    if is_within(line, original, count, count) { succeeds and result.found == original }
+    if is_within(parts, original, count, count) { succeeds and result.found == original }
   }
 
   // One more wrong word than can be mended is always refused.
   claim every original: Puzzle, count: SpareCount {
-    if is_within(line, original, count, count + 2) and not is_within(line, original, count, count) {
+    if is_within(parts, original, count, count + 2) and not is_within(parts, original, count, count) {
       fails :too_many_slips
     }
   }
@@ -137,9 +147,9 @@ pub fn unpack(line: [u8]) -> Mended fails Unmendable {
 
 // Returns how many words come before "plus" and after it, or none if that isn't as it should be.
 fn shape_of(line: [u8]) -> (Int, SpareCount)? {
-  claim if result is some((before, after)) { has_shape(line, before, after) }
+  claim if result is some((before, after)) { has_shape(parts_of(line), before, after) }
   claim every before: Int, after: SpareCount {
-    if has_shape(line, before, after) { result == (before, after) }
+    if has_shape(parts_of(line), before, after) { result == (before, after) }
   }
 
   var count = 0, marker_at: Int? = none
@@ -165,7 +175,7 @@ fn shape_of(line: [u8]) -> (Int, SpareCount)? {
 // The words on both sides of "plus", with none for a gap.
 fn heard_in(line: [u8], size: Int) -> List<Word?> {
   proved require 0 <= size < parts_of(line).size
-  claim result == places_in(line, size)
+  claim result == places_in(parts_of(line), size)
 
   var heard = separators.split(line).map(letters => words.parse_word(letters))
   prove every at in 0..heard.size { heard[at] == Word.of(words.word_in(parts_of(line)[at])) }

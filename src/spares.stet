@@ -13,6 +13,8 @@ pub const multipliers: [Word; most] = [2, 3, 5, 7]
 // It has too few letters to be taken for a word.
 pub const marker = "plus"
 
+pub spec fn is_plus(letters: [u8]) -> Bool { letters.equals_no_case_ascii("plus") }
+
 pub spec fn value_of(password: [Word], multiplier: Word) -> Int {
   claim 0 <= result < word_count
 

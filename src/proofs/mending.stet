@@ -4,28 +4,28 @@ part of mending
 pub proof fn plus_is_not_a_word(line: [u8]) {
   claim if has_spares(line) { words.parse(line) fails _ }
   claim every size: Int, count: SpareCount {
-    if has_shape(line, size, count) { has_spares(line) }
+    if has_shape(parts_heard(line), size, count) { has_spares(line) }
   }
 }
 
 pub proof fn packed_words_are_heard(original: Puzzle, count: SpareCount) {
   spec line = password.text_with_spares(password.value_of(original), count)
 
-  claim if count > 0 { is_within(line, original, count, 0) }
+  claim if count > 0 { is_within(parts_of(line), original, count, 0) }
 
   if count > 0 {
     spoken = password.words_for(password.value_of(original))
     extra = spares.words_for(spoken, count)
     both_sides_read_back(line, spoken, extra)
-    slips.no_slips_cost_nothing(places_in(line, spoken.size), spoken + extra)
+    slips.no_slips_cost_nothing(places_in(parts_of(line), spoken.size), spoken + extra)
   }
 }
 
 proof fn both_sides_read_back(line: [u8], spoken: [Word], extra: [Word]) {
   require spoken.size >= 1, 1 <= extra.size <= 4
   require line == words.spelling_of(spoken) + " plus ".bytes + words.spelling_of(extra)
-  claim has_shape(line, spoken.size, extra.size)
-    and every at, word in spoken + extra { places_in(line, spoken.size)[at] == word }
+  claim has_shape(parts_of(line), spoken.size, extra.size)
+    and every at, word in spoken + extra { places_in(parts_of(line), spoken.size)[at] == word }
 
   (front, back) = (words.spelling_of(spoken), words.spelling_of(extra))
   words.words_read_back(spoken)
