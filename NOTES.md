@@ -22,6 +22,8 @@ There are none.
 12. If I replace every space in a line that `pack` printed with a hyphen, or with a comma, I get
     exactly the same puzzle back.
 13. Accepting hyphens and commas changes neither the answer to a line that has none, nor its speed.
+14. On a line with `plus` and a slip, a dash or a broken word between spaces is answered exactly as
+    `x` in its place would be.
 
 ## Other rules
 - A password has no version in it. The deductions, the order of choices, the layout's digits, the
@@ -29,10 +31,12 @@ There are none.
 - Spare words must never change either. Each starts from 1, and for each word of the password, check
   word included, multiplies by M and adds the word's number, modulo 27,647. M is 2, 3, 5 and then 7.
 - A puzzle has only one password. Case, and the separators around its words, don't matter.
-- In `unpack`, a separator is any run of whitespace, hyphens and commas. It isn't a slip, so it gets
-  no notice, and messages count only the words.
-- A hyphen or a comma is never a gap, even alone in a missed word's place. That word counts as
-  dropped. One inside a word splits it in two, as a space does.
+- In `unpack`, a separator is any run of whitespace, hyphens and commas that rule 14 doesn't make a
+  gap. It isn't a slip, so it gets no notice, and messages count only the words and gaps.
+- Without `plus`, a hyphen or a comma is never a gap, even alone in a missed word's place. That word
+  counts as dropped. One inside a word splits it in two, as a space does.
+- Rules 9 and 10 count a line's slips once rule 14 has been applied. A line that's exactly a password
+  and its spare words, with its dashes as separators, has no slip, whatever they were meant for.
 - A line that has hyphens or commas and no words isn't blank. It's refused with "there are no words".
 - A puzzle may have several solutions. Any clues that agree with a correct solution are packed, and
   the password says which solution was meant.

@@ -52,15 +52,16 @@ On four cores with AVX-512, 500,000 lines are packed in about 0.1 s and unpacked
     bolud kakoj lafuk - tufub mitur mifoj - jozut rumim sulor - fabab kizol
 
 Several in a row count as one, and any before the first word or after the last are ignored. That
-goes for `plus` and the spare words too. No other punctuation separates words. On the command line,
-an operand such as `-bolud` is taken for an option, unless `--` comes before it. `pack` prints
-spaces, and needs whitespace between its two grids.
+goes for `plus` and the spare words too, but beside a slip a dash alone is a gap (see "Dashes as
+gaps"). No other punctuation separates words. `pack` prints spaces, and needs whitespace between its
+two grids.
+
+On the command line, an operand such as `-bolud` is taken for an option, unless `--` comes before it.
 
 ## Spare words
 `pack --spare N` adds `plus` and one to four spare words, and `unpack` uses them to put slips right.
-**If you miss a word, type something in its place,** such as `x`, or `?` where a shell won't expand
-it. A hyphen or a comma won't do, since it only separates words. A word that's dropped or added
-can't be mended.
+**If you miss a word, type something in its place,** such as `x`, `-`, or `?` where a shell won't
+expand it. A word that's dropped or added can't be mended, and nor can `plus` itself.
 
     $ ./sudospeak pack --spare 4 \
         8..........36......7..9.2...5...7.......457.....1...3...1....68..85...1..9....4.. \
@@ -83,6 +84,20 @@ up to four, and keep those already heard.
 Lines with and without spare words can be mixed. On four cores, 5,000 lines with two wrong words
 each are mended in about 0.15 s, and 5,000 of the longest that can't be mended take about 1 s.
 
+### Dashes as gaps
+**On a line with `plus` and any slip, a piece between whitespace that holds neither a word nor `plus`
+is one gap,** wherever it stands. So `-`, `---`, `,`, `la-kol` and `x-x` are one gap each. Other
+pieces, such as `bolud-x-lafuk` or `kakoj,`, are split at their hyphens and commas.
+
+A line has no slip if, with its hyphens and commas as separators, it's exactly a password and its
+spare words. Then they only separate, as they do on any line without `plus`.
+
+A line can't always show what a dash means, so the rule has limits:
+- Beside a slip, a dash between groups of words is an added word. Take those out, and try again.
+- `bolud--lafuk` still drops a word. A dash needs whitespace around it to be a gap.
+- A line with a dash for a gap could, by coincidence, read as another with no slip. You then get that
+  one's puzzle, and no notice. `x` has no such risk.
+
 ## How it works
 Both sides start from an empty grid, and fill what naked singles, hidden singles and locked
 candidates force (src/board.stet). At each stall, the right candidate becomes a digit whose base is
@@ -99,8 +114,9 @@ refusal (src/answers.stet).
 
 The check word and each spare word (src/spares.stet) give a linear equation in a line's words, and
 solving those fills its gaps (src/gaps.stet, src/equations.stet). Wrong words are found by trying each
-place, and each pair of places, as gaps (src/slips.stet). src/mending.stet reads the line and lists
-the mends. Only the plain version unpacks a line that has spare words.
+place, and each pair of places, as gaps (src/slips.stet). src/pieces.stet splits the line, and
+src/mending.stet reads it and lists the mends. Only the plain version unpacks a line that has spare
+words.
 
 ## What's proved
 These hold for every line that `pack` or `unpack` converts, singly or in bulk.

@@ -19,13 +19,16 @@ import ./spares
 //
 // `pack --spare N` adds "plus" and N spare words, and `unpack` uses them to mend misheard words.
 // Each spare word mends one gap, and each two mend one wrong word. Anything that isn't a word is a
-// gap, so type something such as x in the place of a word that you missed. A hyphen or a comma
-// won't do.
+// gap, so type something such as x or - in the place of a word that you missed.
+//
+// On a line with "plus" and any slip, a piece between spaces that holds neither a word nor "plus"
+// is one gap, wherever it stands. So -, ---, la-kol and x-x are one gap each.
 type Command =
   // print the password for CLUES SOLUTION, or for each line of input
   | pack(grids: List<Text>, Packing)
   // print the puzzle for these words, or for each line of input, mended by any spare words.
-  // Spaces, hyphens or commas separate the words
+  // Spaces, hyphens or commas separate the words. But on a line with "plus" and any slip,
+  // a piece between spaces that holds neither a word nor "plus" is one gap
   | unpack(words: List<Text>, View)
   | sample(Sampling)   // make up puzzles, and print each as CLUES SOLUTION
   | measure(Sampling)  // pack and unpack samples, and report how long the passwords are

@@ -428,3 +428,9 @@ test "the help says how words may be separated" with scenarios {
     expect run_command(each("--help", "unpack --help")).stdout.contains("hyphens or commas")
   })
 }
+
+test "the help says when a dash is a gap" with scenarios {
+  with_tool(() => {
+    expect run_command(each("--help", "unpack --help")).stdout.contains("is one gap")
+  })
+}

@@ -5,7 +5,7 @@ import ./pieces
 import ./puzzle { Puzzle }
 import ./separators { parts_of }
 import ./slips
-import ./spares { SpareCount, is_plus }
+import ./spares { SpareCount, is_marker, is_plus }
 import ./words { Word }
 
 part proofs/mending
@@ -108,8 +108,6 @@ pub fn has_spares(line: [u8]) -> Bool {
   separators.split(line).any(letters => is_marker(letters))
 }
 
-fn is_marker(letters: [u8]) -> Bool { letters.equals_no_case_ascii(spares.marker) }
-
 pub fn unpack(line: [u8]) -> Mended fails Unmendable {
   spec parts = parts_heard(line)
 
@@ -124,7 +122,46 @@ pub fn unpack(line: [u8]) -> Mended fails Unmendable {
 
   // One more wrong word than can be mended is always refused.
   claim every original: Puzzle, count: SpareCount {
-    if is_within(parts, original, count, count + 2) and not is_within(parts, original, count, count) {
+    if is_within(parts, original, count, count + 2)
+        and not is_within(parts, original, count, count) {
+      fails :too_many_slips
+    }
+  }
+
+  if not separators.has_hyphen_or_comma(line) { return mend(pieces.split(line)) }
+  if unpack_exactly(line) is some(found) { return Mended { found, mends: [] } }
+  mend(pieces.split_with_gaps(line))
+}
+
+// Returns none if the line has any slip.
+fn unpack_exactly(line: [u8]) -> Puzzle? {
+  claim (result is not none) == has_no_slip(line)
+
+  parts = pieces.split(line)
+  (size, spare_count) = try shape_of(parts)
+  if size > longest_password { return none }
+
+  var said = List<Word>()
+  for word in heard_in(parts, size) { said.push(try word) }
+  if not slips.adds_up(said, spare_count) { return none }
+  password.from_words(said[..size]) catch _ { return none }
+}
+
+fn mend(line: pieces.Parts) -> Mended fails Unmendable {
+  spec parts = line.remaining()
+
+  claim never panics
+  claim terminates
+  claim if succeeds { result.is_from(parts) }
+  claim (fails :wrong_shape)
+    == not any size: Int, count: SpareCount { has_shape(parts, size, count) }
+  claim every original: Puzzle, count: SpareCount {
+    if is_within(parts, original, count, count) { succeeds and result.found == original }
+  }
+
+  claim every original: Puzzle, count: SpareCount {
+    if is_within(parts, original, count, count + 2)
+        and not is_within(parts, original, count, count) {
       fails :too_many_slips
     }
   }
@@ -146,20 +183,20 @@ pub fn unpack(line: [u8]) -> Mended fails Unmendable {
 }
 
 // Returns how many words come before "plus" and after it, or none if that isn't as it should be.
-fn shape_of(line: [u8]) -> (Int, SpareCount)? {
-  claim if result is some((before, after)) { has_shape(parts_of(line), before, after) }
+fn shape_of(line: pieces.Parts) -> (Int, SpareCount)? {
+  claim if result is some((before, after)) { has_shape(line.remaining(), before, after) }
   claim every before: Int, after: SpareCount {
-    if has_shape(parts_of(line), before, after) { result == (before, after) }
+    if has_shape(line.remaining(), before, after) { result == (before, after) }
   }
 
   var count = 0, marker_at: Int? = none
-  for letters in separators.split(line) {
-    invariant 0 <= count <= parts_of(line).size and _rest.remaining() == parts_of(line)[count..]
+  for letters in line {
+    invariant 0 <= count <= line.remaining().size and _rest.remaining() == line.remaining()[count..]
     invariant if marker_at is some(at) { 0 <= at < count }
-    invariant every at in 0..count { is_plus(parts_of(line)[at]) == (marker_at == at) }
+    invariant every at in 0..count { is_plus(line.remaining()[at]) == (marker_at == at) }
 
     if is_marker(letters) {
-      prove if marker_at is some(at) { is_plus(parts_of(line)[at]) }
+      prove if marker_at is some(at) { is_plus(line.remaining()[at]) }
       if marker_at is not none { return none }
       marker_at = count
     }
@@ -173,12 +210,12 @@ fn shape_of(line: [u8]) -> (Int, SpareCount)? {
 }
 
 // The words on both sides of "plus", with none for a gap.
-fn heard_in(line: [u8], size: Int) -> List<Word?> {
-  proved require 0 <= size < parts_of(line).size
-  claim result == places_in(parts_of(line), size)
+fn heard_in(line: pieces.Parts, size: Int) -> List<Word?> {
+  proved require 0 <= size < line.remaining().size
+  claim result == places_in(line.remaining(), size)
 
-  var heard = separators.split(line).map(letters => words.parse_word(letters))
-  prove every at in 0..heard.size { heard[at] == Word.of(words.word_in(parts_of(line)[at])) }
+  var heard = line.map(letters => words.parse_word(letters))
+  prove every at in 0..heard.size { heard[at] == Word.of(words.word_in(line.remaining()[at])) }
   _ = heard.remove(size)
   heard
 }

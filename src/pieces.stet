@@ -1,5 +1,5 @@
-// Splits a line that has spare words and a slip. There, a dash or a broken word between whitespace
-// is one gap.
+// Splits a line that has spare words. If it has a slip too, a dash or a broken word between
+// whitespace is one gap.
 import ./separators { parts_of }
 import ./spares { is_plus }
 import ./words { word_count, word_in }
@@ -18,4 +18,47 @@ spec fn parts_in(piece: [u8]) -> List<List<u8>> {
 // The line's parts, as if x had been typed for each broken piece.
 pub spec fn parts_with_gaps(line: [u8]) -> List<List<u8>> {
   line.word_list().flat_map(piece => parts_in(piece))
+}
+
+// What's left of the piece that's being split, and the pieces after it.
+pub type Parts { current: separators.Parts, later: ByteWordParts }
+
+pub spec fn Parts.remaining(self) -> List<List<u8>> {
+  @current.remaining() + @later.remaining().flat_map(piece => parts_in(piece))
+}
+
+// Hyphens and commas only separate.
+pub fn split(line: [u8]) -> Parts {
+  claim result.remaining() == parts_of(line)
+
+  Parts { current: separators.split(line), later: line[..0].words() }
+}
+
+pub fn split_with_gaps(line: [u8]) -> Parts {
+  claim result.remaining() == parts_with_gaps(line)
+
+  Parts { current: separators.split(line[..0]), later: line.words() }
+}
+
+pub Parts is Iterator {
+  inline fn next(edit self) -> [u8]? {
+    claim match result {
+      some(letters) => (old self).remaining() == [letters] + @remaining()
+      none => (old self).remaining().is_empty()
+    }
+
+    loop {
+      if @current.next() is some(letters) { return letters }
+      piece = try @later.next()
+      @current = separators.split(if is_one_gap(piece) { "x" } else { piece })
+    }
+  }
+}
+
+fn is_one_gap(piece: [u8]) -> Bool {
+  claim result == is_broken(piece)
+
+  separators.has_hyphen_or_comma(piece) and separators.split(piece).all(letters => {
+    words.parse_word(letters) is none and not spares.is_marker(letters)
+  })
 }

@@ -34,6 +34,8 @@ pub proof fn nothing_else_separates(text: [u8]) {
   claim parts_of(text) == text.word_list()
 }
 
+pub fn has_hyphen_or_comma(text: [u8]) -> Bool { text.has('-') or text.has(',') }
+
 pub type Parts { rest: [u8] }
 
 pub spec fn Parts.remaining(self) -> List<List<u8>> { parts_of(@rest) }

@@ -90,7 +90,7 @@ fn mend_at(heard: [Word?], spare_count: SpareCount, suspects: [Int]) -> List<Wor
   if adds_up(said, spare_count) { said } else { none }
 }
 
-fn adds_up(said: [Word], spare_count: SpareCount) -> Bool {
+pub fn adds_up(said: [Word], spare_count: SpareCount) -> Bool {
   require said.size >= spare_count
   claim result == is_reading(said, spare_count)
 

@@ -15,6 +15,8 @@ pub const marker = "plus"
 
 pub spec fn is_plus(letters: [u8]) -> Bool { letters.equals_no_case_ascii("plus") }
 
+pub fn is_marker(letters: [u8]) -> Bool { letters.equals_no_case_ascii(marker) }
+
 pub spec fn value_of(password: [Word], multiplier: Word) -> Int {
   claim 0 <= result < word_count
 

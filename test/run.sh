@@ -38,6 +38,17 @@ for separator in - ,; do
   printf '\n\n%s\n' "$puzzle" | cmp - out
 done
 
+# Beside "plus", a million dashes are that many gaps, unless the line has no slip.
+yes - | head -n 1000000 | tr '\n' ' ' > many
+"$PROGRAM" pack --spare 1 $puzzle > said
+{ cat many said; cat many; sed 's/mitur/x/' said; tr -d '\n' < said; echo " x $(cat many)"; } > garbage
+code=0
+timeout 30 "$PROGRAM" unpack < garbage > out 2> err || code=$?
+test "$code" = 1
+grep -q 'line 2: too many words are misheard to mend' err
+grep -q 'line 3: expected a password' err
+printf '%s\n\n\n' "$puzzle" | cmp - out
+
 # Lines are answered while the input is still open, whether one comes at a time or many do.
 mkfifo questions answers
 timeout 30 "$PROGRAM" pack < questions > answers &
@@ -102,6 +113,13 @@ awk '{
   for (n = 3; n <= 4; n++) if ($(NF - 4 + n) != "babab")
     print "sudospeak: line " NR ": spare word " n " is mended to " $(NF - 4 + n)
 }' said | cmp - err
+
+# As many are mended with dashes and broken words for their gaps, just as with x.
+sed 's/ [a-z]* [a-z]* / x x /; s/plus [a-z]*/plus x/' said | "$PROGRAM" unpack > /dev/null 2> expected
+sed 's/ [a-z]* \(..\)/ - \1-/; s/plus [a-z]*/plus ,/' said > heard
+timeout 30 "$PROGRAM" unpack < heard > unpacked 2> err
+head -n 5000 puzzles | cmp - unpacked
+cmp expected err
 
 # Several thousand come back in seconds with hyphens or commas for their spaces, with or without
 # spare words, and nothing is said about those.
