@@ -132,6 +132,9 @@ These hold for every line that `pack` or `unpack` converts, singly or in bulk.
 - A password with no spare words is refused if one word is replaced by any other run of letters but
   `plus`, or if two different neighboring words change places.
 - `pack --spare N` gives the same password, then `plus`, then the N words that src/spares.stet defines.
+- On a line with `plus` and a slip, a piece with no word and no `plus` in it counts as one gap, in the
+  next two rules. With `x` in its place, you get the same puzzle and notices, or both lines are
+  refused. A line with no slip is read with its hyphens and commas as separators.
 - If `plus` is typed right, and no word is dropped or added, slips that cost no more than the number
   of spare words are mended, wherever they fall. You get exactly the puzzle that was packed. If they
   cost one or two more, as with one wrong word too many, the line is refused.
@@ -144,8 +147,8 @@ These hold for every line that `pack` or `unpack` converts, singly or in bulk.
 - No bytes can make either version panic or loop forever, short of running out of memory.
 
 **Other mistakes aren't always caught.** With more slips than those rules cover, or with a word dropped
-or added, a line can by coincidence give another puzzle. A hyphen or a comma in a missed word's place
-counts as a dropped word. "What's only tested" says how often that happens.
+or added, a line can by coincidence give another puzzle. Without `plus`, a hyphen or a comma in a
+missed word's place counts as a dropped word. "What's only tested" says how often that happens.
 
 One thing is proved of the command itself, in src/main.stet: if its standard output couldn't all be
 written, it returns the exit code 101. That doesn't cover standard error, so a notice or the reason

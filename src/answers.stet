@@ -115,17 +115,16 @@ pub fn unpack_one(line: [u8], is_drawn: Bool) -> Answer {
 
 // On a line with "plus" and a slip, a dash or a broken word is answered just as x would be.
 pub proof fn broken_piece_is_answered_as_x(line: [u8], with_x: [u8], at: Int, is_drawn: Bool) {
-  spec (typed, meant) = (line.word_list(), with_x.word_list())
-
   require mending.has_spares(line), not mending.has_no_slip(line)
-  require 0 <= at < typed.size, pieces.is_broken(typed[at])
-  require meant == typed[..at] + ["x".bytes] + typed[at + 1..]
+  require pieces.has_x_for_broken_piece(line, with_x, at)
 
-  claim parts_heard(line) == parts_heard(with_x)
   claim (unpack_one(line, is_drawn) fails _) == (unpack_one(with_x, is_drawn) fails _)
   claim if unpack_one(line, is_drawn) returns a and unpack_one(with_x, is_drawn) returns b {
     a == b
   }
+
+  mending.broken_piece_is_heard_as_x(line, with_x, at)
+  mending.same_parts_are_mended_alike(line, with_x)
 }
 
 fn mend_one(line: [u8], is_drawn: Bool) -> Answer {

@@ -5,7 +5,7 @@ import ./pieces
 import ./puzzle { Puzzle }
 import ./separators { parts_of }
 import ./slips
-import ./spares { SpareCount, is_marker, is_plus }
+import ./spares { SpareCount, has_plus, is_marker, is_plus }
 import ./words { Word }
 
 part proofs/mending
@@ -103,7 +103,7 @@ pub spec fn Mended.is_from(self, parts: [List<u8>]) -> Bool {
 }
 
 pub fn has_spares(line: [u8]) -> Bool {
-  claim result == any letters in parts_of(line) { is_plus(letters) }
+  claim result == has_plus(parts_of(line))
 
   separators.split(line).any(letters => is_marker(letters))
 }
@@ -128,28 +128,61 @@ pub fn unpack(line: [u8]) -> Mended fails Unmendable {
     }
   }
 
+  proof pieces.gaps_change_little(line)
   if not separators.has_hyphen_or_comma(line) { return mend(pieces.split(line)) }
-  if unpack_exactly(line) is some(found) { return Mended { found, mends: [] } }
+  if unpack_exactly(line) is some(found) {
+    proof exact_line_is_settled(parts_of(line), found)
+    return Mended { found, mends: [] }
+  }
+
   mend(pieces.split_with_gaps(line))
 }
 
 // Returns none if the line has any slip.
 fn unpack_exactly(line: [u8]) -> Puzzle? {
-  claim (result is not none) == has_no_slip(line)
+  claim if result is some(found) {
+    any count: SpareCount { is_within(parts_of(line), found, count, 0) }
+  }
+
+  claim if result is none { not has_no_slip(line) }
+
+  proof readings_add_up()
 
   parts = pieces.split(line)
   (size, spare_count) = try shape_of(parts)
   if size > longest_password { return none }
 
+  heard = heard_in(parts, size)
+  prove every original: Puzzle, count: SpareCount {
+    if is_within(parts_of(line), original, count, 0) {
+      size == size_of(original)
+        and count == spare_count
+        and every at, word in reading_of(original, count) { heard[at] == word }
+    }
+  } by {
+    if is_within(parts_of(line), original, count, 0) {
+      slips.every_slip_costs(heard, reading_of(original, count))
+    }
+  }
+
   var said = List<Word>()
-  for word in heard_in(parts, size) { said.push(try word) }
+  for word in heard { said.push(try word) }
+  prove every original: Puzzle, count: SpareCount {
+    if is_within(parts_of(line), original, count, 0) { said == reading_of(original, count) }
+  }
+
   if not slips.adds_up(said, spare_count) { return none }
-  password.from_words(said[..size]) catch _ { return none }
+  found = password.from_words(said[..size]) catch _ { return none }
+  proof slips.no_slips_cost_nothing(heard, said)
+  prove said == reading_of(found, spare_count)
+  prove is_within(parts_of(line), found, spare_count, 0)
+  found
 }
 
 fn mend(line: pieces.Parts) -> Mended fails Unmendable {
   spec parts = line.remaining()
 
+  proved require parts.size <= Size.max_items()
   claim never panics
   claim terminates
   claim if succeeds { result.is_from(parts) }
@@ -166,11 +199,7 @@ fn mend(line: pieces.Parts) -> Mended fails Unmendable {
     }
   }
 
-  prove every original: Puzzle, count: SpareCount {
-    size_of(original) <= longest_password and spares.is_reading(reading_of(original, count), count)
-  } by {
-    password.is_short(original)
-  }
+  proof readings_add_up()
 
   // The words are counted first, so that a very long line takes no more memory.
   (size, spare_count) = shape_of(line) else fail :wrong_shape
@@ -184,6 +213,7 @@ fn mend(line: pieces.Parts) -> Mended fails Unmendable {
 
 // Returns how many words come before "plus" and after it, or none if that isn't as it should be.
 fn shape_of(line: pieces.Parts) -> (Int, SpareCount)? {
+  proved require line.remaining().size <= Size.max_items()
   claim if result is some((before, after)) { has_shape(line.remaining(), before, after) }
   claim every before: Int, after: SpareCount {
     if has_shape(line.remaining(), before, after) { result == (before, after) }

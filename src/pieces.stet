@@ -1,8 +1,11 @@
 // Splits a line that has spare words. If it has a slip too, a dash or a broken word between
 // whitespace is one gap.
 import ./separators { parts_of }
-import ./spares { is_plus }
+import ./spacing
+import ./spares { has_plus, is_plus }
 import ./words { word_count, word_in }
+
+part proofs/pieces
 
 // Whether the piece has a hyphen or a comma, and holds neither a word nor "plus". Without one, it
 // would be a single gap already.
@@ -18,6 +21,17 @@ spec fn parts_in(piece: [u8]) -> List<List<u8>> {
 // The line's parts, as if x had been typed for each broken piece.
 pub spec fn parts_with_gaps(line: [u8]) -> List<List<u8>> {
   line.word_list().flat_map(piece => parts_in(piece))
+}
+
+// Whether the two lines have the same pieces, but that the second has x for this broken one.
+pub spec fn has_x_for_broken_piece(line: [u8], with_x: [u8], at: Int) -> Bool {
+  (typed, meant) = (line.word_list(), with_x.word_list())
+  0 <= at < typed.size
+    and is_broken(typed[at])
+    and meant.size == typed.size
+    and every i in 0..typed.size {
+      meant[i] == if i == at { "x".bytes } else { typed[i] }
+    }
 }
 
 // What's left of the piece that's being split, and the pieces after it.
@@ -48,8 +62,12 @@ pub Parts is Iterator {
     }
 
     loop {
+      invariant @remaining() == (old self).remaining()
+      decreases @later.remaining().size
+
       if @current.next() is some(letters) { return letters }
       piece = try @later.next()
+      prove parts_of("x") == ["x".bytes]
       @current = separators.split(if is_one_gap(piece) { "x" } else { piece })
     }
   }

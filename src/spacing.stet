@@ -24,18 +24,19 @@ pub proof fn two_words(text: [u8], end: Int, start: Int) {
   claim text.word_list() == [text[..end], text[start..]]
 }
 
-pub proof fn space_keeps_words_apart(front: [u8], back: [u8]) {
-  spec text = front + [' '] + back
+pub proof fn space_keeps_words_apart(front: [u8], space: u8, back: [u8]) {
+  spec text = front + [space] + back
 
+  require space.is_space()
   decreases front.size
 
   claim text.word_list() == front.word_list() + back.word_list()
 
   if front.is_empty() {} else if front[0].is_space() {
-    space_keeps_words_apart(front[1..], back)
+    space_keeps_words_apart(front[1..], space, back)
   } else {
     size = front.word_end(1)
-    space_keeps_words_apart(front[size..], back)
+    space_keeps_words_apart(front[size..], space, back)
   }
 }
 

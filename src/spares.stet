@@ -15,6 +15,10 @@ pub const marker = "plus"
 
 pub spec fn is_plus(letters: [u8]) -> Bool { letters.equals_no_case_ascii("plus") }
 
+pub spec fn has_plus(parts: [List<u8>]) -> Bool {
+  any letters in parts { is_plus(letters) }
+}
+
 pub fn is_marker(letters: [u8]) -> Bool { letters.equals_no_case_ascii(marker) }
 
 pub spec fn value_of(password: [Word], multiplier: Word) -> Int {

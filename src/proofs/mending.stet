@@ -3,9 +3,11 @@ part of mending
 
 pub proof fn plus_is_not_a_word(line: [u8]) {
   claim if has_spares(line) { words.parse(line) fails _ }
-  claim every size: Int, count: SpareCount {
-    if has_shape(parts_heard(line), size, count) { has_spares(line) }
+  claim every original: Puzzle, count: SpareCount {
+    if is_within(parts_heard(line), original, count, count + 2) { has_spares(line) }
   }
+
+  pieces.gaps_change_little(line)
 }
 
 pub proof fn packed_words_are_heard(original: Puzzle, count: SpareCount) {
@@ -49,4 +51,81 @@ proof fn plus_comes_between(front: [u8], back: [u8]) {
   // The line splits at the space before "plus", and again at the one after it.
   separators.space_keeps_parts_apart(front, "plus".bytes + [' '] + back)
   separators.space_keeps_parts_apart("plus", back)
+}
+
+pub proof fn broken_piece_is_heard_as_x(line: [u8], with_x: [u8], at: Int) {
+  require has_spares(line), not has_no_slip(line), pieces.has_x_for_broken_piece(line, with_x, at)
+  claim has_spares(with_x) and parts_heard(line) == parts_heard(with_x)
+
+  pieces.x_is_the_same_gap(line, with_x, at)
+  pieces.gaps_change_little(line)
+  pieces.gaps_change_little(with_x)
+  prove every original: Puzzle, count: SpareCount {
+    not is_within(parts_of(with_x), original, count, 0)
+  } by {
+    x_is_a_slip(parts_of(with_x), original, count)
+  }
+}
+
+proof fn x_is_a_slip(parts: [List<u8>], original: Puzzle, count: SpareCount) {
+  require parts.has("x".bytes)
+  claim not is_within(parts, original, count, 0)
+
+  size = size_of(original)
+  if has_shape(parts, size, count) and parts.find("x".bytes) is some(at) {
+    prove places_in(parts, size)[if at < size { at } else { at - 1 }] is none
+  }
+}
+
+// The answer, the notices and the reason for a refusal depend only on what was heard.
+pub proof fn same_parts_are_mended_alike(a: [u8], b: [u8]) {
+  require parts_heard(a) == parts_heard(b)
+  claim (unpack(a) fails :wrong_shape) == (unpack(b) fails :wrong_shape)
+  claim (unpack(a) fails _) == (unpack(b) fails _)
+  claim if unpack(a) returns first and unpack(b) returns second { first == second }
+}
+
+// A line with no slip needs no mends, and no other puzzle is near it.
+proof fn exact_line_is_settled(parts: [List<u8>], found: Puzzle) {
+  require any count: SpareCount { is_within(parts, found, count, 0) }
+
+  claim Mended { found, mends: [] }.is_from(parts)
+  claim every original: Puzzle, count: SpareCount {
+    if is_within(parts, original, count, count + 2) {
+      original == found and is_within(parts, original, count, count)
+    }
+  } by {
+    if is_within(parts, original, count, count + 2) {
+      only_one_is_near(parts, found, original, count)
+    }
+  }
+
+  size = size_of(found)
+  spare_count = parts.size - size - 1
+  prove is_within(parts, found, spare_count, 0)
+  slips.every_slip_costs(places_in(parts, size), reading_of(found, spare_count))
+}
+
+proof fn only_one_is_near(parts: [List<u8>], a: Puzzle, b: Puzzle, count: SpareCount) {
+  require is_within(parts, a, count, 0), is_within(parts, b, count, count + 2)
+  claim a == b
+
+  readings_add_up()
+  slips.readings_are_far_apart(
+    places_in(parts, size_of(a)),
+    reading_of(a, count),
+    reading_of(b, count),
+    count,
+  )
+  spoken = password.words_for(password.value_of(a))
+  prove spoken == password.words_for(password.value_of(b))
+  prove password.from_words(spoken) == a and password.from_words(spoken) == b
+}
+
+proof fn readings_add_up() {
+  claim every original: Puzzle, count: SpareCount {
+    size_of(original) <= longest_password and spares.is_reading(reading_of(original, count), count)
+  } by {
+    password.is_short(original)
+  }
 }

@@ -64,7 +64,7 @@ proof fn wrong_words_were_gaps(heard: [Word?], trusted: [Word?], said: [Word], e
 
 // If both were this near, then the places where they differ would be few enough to fill as gaps,
 // and each would be the one way to fill them.
-proof fn readings_are_far_apart(
+pub proof fn readings_are_far_apart(
   heard: [Word?],
   a: List<Word>,
   b: List<Word>,
@@ -108,4 +108,11 @@ proof fn each_difference_costs_two(
 pub proof fn no_slips_cost_nothing(heard: [Word?], said: [Word]) {
   require heard.size == said.size, every at, word in said { heard[at] == word }
   claim cost_of(heard, said) == 0
+}
+
+pub proof fn every_slip_costs(heard: [Word?], said: [Word]) {
+  require heard.size == said.size, cost_of(heard, said) <= 0
+  claim every at, word in said { heard[at] == word } by {
+    prove heard[at] is not none and not is_wrong(heard, said, at)
+  }
 }
