@@ -408,10 +408,44 @@ test "dashes still only separate on a line with no slip, or beside a word" with 
 test "an operand that starts with a hyphen is still an option, unless it follows --"
     with scenarios {
   with_tool(() => {
-    operands = each("-{hard_words}", "{hard_words} -,-", "{hard_words} ---")
+    operands = each("-{hard_words}", "{hard_words} -,-", "--- {hard_words}")
     refused = run_command("unpack {operands}")
     expect refused.exit_code == 2 and refused.stdout == ""
     expect run_command("unpack -- {operands}") == CommandResult { stdout: "{hard_line}\n" }
+  })
+}
+
+test "after an operand, hyphens alone are part of the password" with scenarios {
+  with_tool(() => {
+    expect run_command("unpack {hard_words.replace("kakoj", each("--", "---"))} plus mobup")
+      == CommandResult { stdout: "{hard_line}\n", stderr: messages(["word 2 is mended to kakoj"]) }
+
+    expect run_command("unpack {hard_words.replace("mitur", "---")} plus mobup")
+      == CommandResult { stdout: "{hard_line}\n", stderr: messages(["word 5 is mended to mitur"]) }
+
+    expect run_command("unpack {hard_words} ---") == CommandResult { stdout: "{hard_line}\n" }
+  })
+}
+
+test "an option after -- between groups of words is still an option" with scenarios {
+  with_tool(() => {
+    expect run_command("unpack {hard_words.replace("lafuk", "lafuk --")} plus mobup --grid")
+      == CommandResult { stdout: run_command("unpack --grid {hard_words}").stdout }
+  })
+}
+
+test "-- still ends the options before unpack's first operand, and anywhere in pack"
+    with scenarios {
+  with_tool(() => {
+    expect run_command("unpack -- {hard_words} --grid") == CommandResult {
+      exit_code: 1,
+      stderr: messages(["word 12 isn't one that a password can have"]),
+    }
+
+    expect run_command("pack {hard_clues} -- {hard_solution}")
+      == CommandResult { stdout: "{hard_words}\n" }
+
+    expect run_command("pack {hard_clues} --- {hard_solution}").exit_code == 2
   })
 }
 
