@@ -1,4 +1,5 @@
 // These tests run the real main on a simulated machine.
+import random
 import server/scenarios { CommandResult, run_command }
 import ./examples { easy_clues, easy_solution, hard_clues, hard_solution }
 
@@ -431,6 +432,26 @@ test "an option after -- between groups of words is still an option" with scenar
   with_tool(() => {
     expect run_command("unpack {hard_words.replace("lafuk", "lafuk --")} plus mobup --grid")
       == CommandResult { stdout: run_command("unpack --grid {hard_words}").stdout }
+  })
+}
+
+test "operands are answered as the same words are on standard input" (seed: u64) with scenarios {
+  var rng = random.new(seed), typed = List<Text>()
+  others = ["-", "--", "--", "---", "-----", ",", "x", "la-kol"]
+  for at, word in "{hard_words} plus {hard_spares}".words().list().first_items(11 + rng.below(6)) {
+    if at > 0 and rng.below(20) == 0 { typed.push(others[rng.below(others.size)]) }
+    typed.push(if at > 0 and rng.below(8) == 0 { others[rng.below(others.size)] } else { word })
+  }
+
+  (line, option) = (typed.join(" "), if rng.below(2) == 0 { "--grid" } else { "" })
+  typed.insert(rng.below(typed.size + 1), option)
+  with_tool(() => {
+    piped = run_command("unpack {option}", input: line)
+    expect run_command("unpack {typed.join(" ")}") == CommandResult {
+      exit_code: piped.exit_code,
+      stdout: if piped.exit_code == 0 { piped.stdout } else { "" },
+      stderr: piped.stderr.replace("line 1: ", ""),
+    }
   })
 }
 
