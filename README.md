@@ -56,7 +56,10 @@ goes for `plus` and the spare words too, but beside a slip a dash alone is a gap
 gaps"). No other punctuation separates words. `pack` prints spaces, and needs whitespace between its
 two grids.
 
-On the command line, an operand such as `-bolud` is taken for an option, unless `--` comes before it.
+On `unpack`'s command line, once one operand has been given, an argument of nothing but hyphens is
+part of the password, and options after it are still options. Before the first operand, `--` ends the
+options. So put `--` first if the password starts with `--` or `---`, or if an operand such as `-bolud`
+would be taken for an option.
 
 ## Spare words
 `pack --spare N` adds `plus` and one to four spare words, and `unpack` uses them to put slips right.

@@ -3,7 +3,7 @@
 import cli
 import cores
 import io
-import system { Stdout }
+import system { Env, Stdout }
 import ./answers
 import ./bulk/drafts { Stock }
 import ./bulk/sampling
@@ -79,7 +79,7 @@ fn main() -> u8 {
 }
 
 fn run() -> u8 {
-  command = cli.read<Command>("sudospeak") catch e { return cli.report(e) }
+  command = parse_command(Env.args().map(argument => "{argument}")) catch e { return cli.report(e) }
   match command {
     :pack(grids, packing) => convert(
       grids,
@@ -94,6 +94,28 @@ fn run() -> u8 {
     :sample(options) => print_samples(options.series(), options.count else 1)
     :measure(options) => print_report(options.series(), options.count else 5000)
   }
+}
+
+// After unpack's first operand, an argument of nothing but hyphens is part of the password. cli
+// would take it for an option, or for the end of them, unless it starts with a space.
+fn parse_command(take arguments: List<Text>) -> Command fails cli.Error {
+  if arguments.find_where(is_long_dash) is some(first) and has_password(arguments[..first]) {
+    for edit argument in arguments[first..] {
+      if is_long_dash(argument) { argument.insert(0, " ") }
+    }
+  }
+
+  cli.parse<Command>("sudospeak", arguments)
+}
+
+// A single hyphen is always an operand.
+fn is_long_dash(argument: Str) -> Bool {
+  argument.size > 1 and argument.count("-") == argument.size
+}
+
+fn has_password(arguments: [Text]) -> Bool {
+  command = cli.parse<Command>("sudospeak", arguments) catch _ { return false }
+  command is :unpack(words, _) and not words.is_empty()
 }
 
 // A core makes up to this many samples at a time. Its lanes run dry at the end of each run, so
