@@ -84,6 +84,12 @@ printf '%s\nx\n' "$puzzle" | "$PROGRAM" pack > /dev/full 2> err || code=$?
 test "$code" = 101
 grep -q 'standard output' err
 
+# A mend that couldn't be told gives 101, and its puzzle is still printed.
+code=0
+"$PROGRAM" unpack $(sed 's/kakoj/x/' said) > out 2> /dev/full || code=$?
+test "$code" = 101
+test "$(cat out)" = "$puzzle"
+
 # Several batches of samples are all different, and all come back exactly.
 for shape in '' --symmetric; do
   "$PROGRAM" sample -n 10000 --seed 1 $shape > puzzles
