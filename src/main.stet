@@ -3,13 +3,14 @@
 import cli
 import cores
 import io
-import system { Env, Stdout }
+import system { Env, Log, Stdout }
 import ./answers
 import ./bulk/drafts { Stock }
 import ./bulk/sampling
 import ./bulk/sheets
 import ./lines { Answer, Answers }
 import ./measure
+import ./messages { Messages }
 import ./samples { Series }
 import ./spares
 
@@ -62,12 +63,22 @@ fn Sampling.series(self) -> Series {
 
 // The runtime uses this code too, when it stops a program that keeps losing its output.
 const lost_output: u8 = 101
+const unreadable_input: u8 = 2
 
 fn main() -> u8 {
   // Any other exit code means that all that was printed was written.
   claim after run() returned _ { result == lost_output or Stdout.flush returned :done }
   claim never uses Stdout except [run, Stdout.flush]
   claim never uses Console except [run]
+
+  // And so was every notice and refusal. Only a run that has failed says anything else.
+  claim after run() returned _ {
+    result == lost_output or Messages.are_all_written returned true
+  }
+
+  claim never uses Messages.tell except [run]
+  claim never uses Log except [Messages.tell, report, cli.report]
+  claim before report(code, _) { code == unreadable_input or code == lost_output }
 
   exit_code = run()
 
@@ -165,7 +176,7 @@ fn convert<E: Shown>(
   all_accepted = lines.convert(answers.batch_size, answers_for, (number, message) => {
     _ = report(1, "line {number}: {message}")
   }) catch e {
-    return report(2, "{e}")
+    return report(unreadable_input, "{e}")
   }
 
   if all_accepted { 0 } else { 1 }

@@ -1,0 +1,57 @@
+#!/bin/sh
+# Runs the built program, $PROGRAM, in an empty folder, with its streams redirected in odd ways.
+set -eu
+
+"$PROGRAM" sample -n 20000 --seed 1 > puzzles
+"$PROGRAM" pack --spare 1 < puzzles > passwords
+
+# Descriptor 4 is a pipe whose reader has gone.
+mkfifo pipe
+exec 3<> pipe 4> pipe 3<&-
+
+# Expects this exit code and the usual output, whichever way standard error can't be written.
+without_stderr() {
+  expected=$1
+  shift
+  "$PROGRAM" "$@" < input > usual 2> /dev/null || true
+  for redirection in '2> /dev/full' '2>&-' '2>&4'; do
+    code=0
+    eval '"$PROGRAM" "$@" < input > out' "$redirection" || code=$?
+    test "$code" = "$expected" || { echo "$* $redirection gave $code"; exit 1; }
+    cmp usual out
+  done
+}
+
+# One lost notice or refusal gives 101, whichever batch its line is in.
+for number in 1 600 1100 1600 20000; do
+  sed "${number}s/^[a-z]*/x/" passwords > input
+  without_stderr 101 unpack
+  sed "${number}s/.*/x/" passwords > input
+  without_stderr 101 unpack
+  sed "${number}s/.*/x/" puzzles > input
+  without_stderr 101 pack
+done
+
+without_stderr 101 unpack $(sed 's/^[a-z]*/x/; q' passwords)
+without_stderr 101 unpack x
+without_stderr 101 pack x
+
+# A run with nothing to say there is unaffected, and so is a wrong command line.
+cp puzzles input
+without_stderr 0 pack
+cp passwords input
+without_stderr 0 unpack
+without_stderr 0 unpack $(head -n 1 passwords)
+without_stderr 2 unpack --fast
+
+# Unreadable input still gives 2, and closing standard output's reader still gives 141.
+code=0
+"$PROGRAM" pack < . 2> /dev/full || code=$?
+test "$code" = 2
+
+sed 's/^[a-z]*/x/' passwords > input
+for operands in '' "$(head -n 1 input)"; do
+  code=0
+  env --default-signal=PIPE "$PROGRAM" unpack $operands < input >&4 2> /dev/full || code=$?
+  test "$code" = 141
+done
