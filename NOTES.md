@@ -24,6 +24,7 @@ There are none.
 13. Accepting hyphens and commas changes neither the answer to a line that has none, nor its speed.
 14. On a line with `plus` and a slip, a dash or a broken word between spaces is answered exactly as
     `x` in its place would be.
+15. If a notice or a refusal's reason couldn't be written, the exit code tells me so.
 
 ## Other rules
 - A password has no version in it. The deductions, the order of choices, the layout's digits, the
@@ -51,6 +52,8 @@ There are none.
   its own side of `plus`, and the word is in lowercase.
 - On standard input, a line that's blank or refused gets a blank line of output, and the lines after
   it are still converted. The reason for a refusal goes to standard error, with the line's number.
+- Unreadable input gives 2 even if its own message can't be written, but 101 if an earlier notice or
+  refusal was lost.
 - With `--grid`, each drawing is followed by a blank line.
 - If whatever reads the output closes it, as `head` does, the command ends quietly with 141.
 - A line of input is answered without waiting for the input to end, so a script can send one and

@@ -40,6 +40,8 @@ and `unpack` convert each line of standard input. `sample` makes up puzzles:
 Symmetric clues, as most setters place them, save about two words. Say the vowels as in "spa",
 "ski", "go" and "flu". The exit code is 1 if a puzzle or a password was refused, 2 for a wrong
 command line or unreadable input, and 101 if the output couldn't be written, whatever else went wrong.
+It's also 101 if a notice or the reason for a refusal couldn't be written to standard error, though
+every answer is still printed.
 
 On four cores with AVX-512, 500,000 lines are packed in about 0.1 s and unpacked in as long, and
 `measure -n 200000` takes 0.3 s, each in about 4 or 5 MB. With only AVX2 they take 1.8 times as long.
@@ -153,9 +155,9 @@ These hold for every line that `pack` or `unpack` converts, singly or in bulk.
 or added, a line can by coincidence give another puzzle. Without `plus`, a hyphen or a comma in a
 missed word's place counts as a dropped word. "What's only tested" says how often that happens.
 
-One thing is proved of the command itself, in src/main.stet: if its standard output couldn't all be
-written, it returns the exit code 101. That doesn't cover standard error, so a notice or the reason
-for a refusal can be lost without changing the exit code.
+One thing is proved of the command itself, in src/main.stet and src/messages.stet: if its standard
+output couldn't all be written, or writing a notice or a refusal failed, it returns the exit code 101.
+That each notice and refusal is passed on to be written is only tested.
 
 The other proofs start once the input has been split into lines, and stop before anything is printed.
 They say nothing about samples or speed. Their claims are in src/answers.stet and src/password.stet,

@@ -1,5 +1,6 @@
 // The command line. It exits with 1 if a puzzle or a password was refused, with 2 if the command
-// line is wrong or the input can't be read, and with 101 if the output can't be written.
+// line is wrong or the input can't be read, and with 101 if the output, a notice or a refusal
+// can't be written.
 import cli
 import cores
 import io
@@ -84,7 +85,7 @@ fn main() -> u8 {
 
   // The runtime would only notice this if the exit code were 0.
   match Stdout.flush() {
-    :done => exit_code
+    :done => if Messages.are_all_written() { exit_code } else { lost_output }
     :failed(reason) => report(lost_output, "{io.Error { path: "standard output", reason }}")
   }
 }
@@ -167,14 +168,18 @@ fn convert<E: Shown>(
   answers_for: concurrent fn([[u8]], take List<u8>) -> Answers,
 ) -> u8 {
   if not operands.is_empty() {
-    answer = answer_for(operands.join(" ")) catch e { return report(1, "{e}") }
-    for notice in answer.notices { _ = report(0, notice) }
+    answer = answer_for(operands.join(" ")) catch e {
+      Messages.tell("{e}")
+      return 1
+    }
+
+    for notice in answer.notices { Messages.tell(notice) }
     Console.print(answer.text)
     return 0
   }
 
   all_accepted = lines.convert(answers.batch_size, answers_for, (number, message) => {
-    _ = report(1, "line {number}: {message}")
+    Messages.tell("line {number}: {message}")
   }) catch e {
     return report(unreadable_input, "{e}")
   }

@@ -3,7 +3,8 @@
 set -eu
 
 "$PROGRAM" sample -n 20000 --seed 1 > puzzles
-"$PROGRAM" pack --spare 1 < puzzles > passwords
+"$PROGRAM" pack < puzzles > passwords
+misheard=$(head -n 1 puzzles | "$PROGRAM" pack --spare 1 | sed 's/^[a-z]*/x/')
 
 # Descriptor 4 is a pipe whose reader has gone.
 mkfifo pipe
@@ -24,7 +25,7 @@ without_stderr() {
 
 # One lost notice or refusal gives 101, whichever batch its line is in.
 for number in 1 600 1100 1600 20000; do
-  sed "${number}s/^[a-z]*/x/" passwords > input
+  sed "${number}s/.*/$misheard/" passwords > input
   without_stderr 101 unpack
   sed "${number}s/.*/x/" passwords > input
   without_stderr 101 unpack
@@ -32,7 +33,7 @@ for number in 1 600 1100 1600 20000; do
   without_stderr 101 pack
 done
 
-without_stderr 101 unpack $(sed 's/^[a-z]*/x/; q' passwords)
+without_stderr 101 unpack $misheard
 without_stderr 101 unpack x
 without_stderr 101 pack x
 
@@ -49,8 +50,8 @@ code=0
 "$PROGRAM" pack < . 2> /dev/full || code=$?
 test "$code" = 2
 
-sed 's/^[a-z]*/x/' passwords > input
-for operands in '' "$(head -n 1 input)"; do
+echo "$misheard" > input
+for operands in '' "$misheard"; do
   code=0
   env --default-signal=PIPE "$PROGRAM" unpack $operands < input >&4 2> /dev/full || code=$?
   test "$code" = 141
