@@ -56,3 +56,10 @@ for operands in '' "$misheard"; do
   env --default-signal=PIPE "$PROGRAM" unpack $operands < input >&4 2> /dev/full || code=$?
   test "$code" = 141
 done
+
+# Appending to the input adds one line for each that it had, and ends. The limit on a file's size is
+# in blocks of at least 512 bytes, and stops a run that doesn't.
+ulimit -f 40000
+cp puzzles both
+timeout 30 "$PROGRAM" pack < both >> both
+cat puzzles passwords | cmp - both
