@@ -60,6 +60,15 @@ done
 # Appending to the input adds one line for each that it had, and ends. The limit on a file's size is
 # in blocks of at least 512 bytes, and stops a run that doesn't.
 ulimit -f 40000
-cp puzzles both
-timeout 30 "$PROGRAM" pack < both >> both
-cat puzzles passwords | cmp - both
+for count in 1 20000; do
+  head -n $count puzzles > before
+  head -n $count passwords > after
+  for cores in 1 4; do
+    cp before both
+    STET_CORES=$cores timeout 30 "$PROGRAM" pack < both >> both
+    cat before after | cmp - both
+    cp after both
+    STET_CORES=$cores timeout 30 "$PROGRAM" unpack < both >> both
+    cat after before | cmp - both
+  done
+done
