@@ -54,6 +54,7 @@ There are none.
   it are still converted. The reason for a refusal goes to standard error, with the line's number.
 - Unreadable input gives 2 even if its own message can't be written, but 101 if an earlier notice or
   refusal was lost.
+- If an input file's last line has no line feed, none is added before answers that are appended to it.
 - With `--grid`, each drawing is followed by a blank line.
 - If whatever reads the output closes it, as `head` does, the command ends quietly with 141.
 - A line of input is answered without waiting for the input to end, so a script can send one and

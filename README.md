@@ -37,6 +37,12 @@ and `unpack` convert each line of standard input. `sample` makes up puzzles:
 
     ./sudospeak sample -n 1000 --symmetric | ./sudospeak pack | ./sudospeak unpack
 
+If standard input is redirected from a file, only what the file held at the start is converted, so
+`pack < f >> f` adds the passwords under their puzzles. **That doesn't hold if some of the file has
+been read already,** as in `{ read title; ./sudospeak pack; } < f >> f`, or if it's open for writing
+too, as with `<> f`. Then it's read like a pipe, until it ends, and so appending to it can fill the
+disk. So can `cat f | ./sudospeak pack >> f`.
+
 Symmetric clues, as most setters place them, save about two words. Say the vowels as in "spa",
 "ski", "go" and "flu". The exit code is 1 if a puzzle or a password was refused, 2 for a wrong
 command line or unreadable input, and 101 if the output couldn't be written, whatever else went wrong.
@@ -172,6 +178,7 @@ equations can fill any five gaps, and the table of inverses that solves them is 
 ## What's only tested
 - The command line, splitting the input into lines, printing the answers in order, the wording of
   refusals, and the other exit codes.
+- Nothing that's added to the input file after the start is converted.
 - How a `--grid` drawing and a notice are written out. It's proved that they're made from the right
   puzzle and the right mend, but not that they show its digits, or its place and word, correctly.
 - A refusal gives the same reason and the same word's number, whichever separators were typed.

@@ -105,7 +105,7 @@ pub fn convert(
 ) -> Bool {
   (all_accepted, _) = with Spares = SpareTexts {} {
     cores.fold_stream(
-      Input { batch_size },
+      Input { batch_size, bytes_left: input_size() },
       Input.next,
       :in_order,
       true,
@@ -153,9 +153,15 @@ fn Batch.lines(self) -> List<[u8]> {
   lines
 }
 
-// `rest` has what has been read beyond the last batch.
+// A file is only read as far as its size now, since the answers may be appended to it.
+fn input_size() -> Int? {
+  if Stdin.stat_file() is :ok(file) { file.size } else { none }
+}
+
+// `bytes_left` is none for a stream. `rest` has what has been read beyond the last batch.
 type Input {
   batch_size: Int,
+  bytes_left: Int?,
   lines_read: Int = 0,
   rest: List<u8> = [],
   last_read_size: Int = 0,
@@ -212,11 +218,13 @@ fn Input.next(edit self) -> Batch? fails io.Error {
 
 // Returns false if the input has ended or failed, or nothing came in time.
 fn Input.read_more(edit self, edit text: List<u8>) -> Bool {
+  wanted = if @bytes_left is some(left) { min(left, read_bytes) } else { read_bytes }
+  if wanted == 0 { @has_ended = true }
   if @has_ended or @failure is not none { return false }
 
   had = text.size
   @last_read_size = 0
-  text.grow_by(read_bytes, 0)
+  text.grow_by(wanted, 0)
   match Stdin.read_into(edit text[had..]) {
     :ok(size) => @last_read_size = size
     :closed => @has_ended = true
@@ -225,6 +233,7 @@ fn Input.read_more(edit self, edit text: List<u8>) -> Bool {
     :timed_out | :canceled => {}
   }
 
+  @bytes_left = @bytes_left.map(left => left - @last_read_size)
   text.truncate(had + @last_read_size)
   @last_read_size > 0
 }
