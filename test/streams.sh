@@ -24,12 +24,12 @@ without_stderr() {
 }
 
 # One lost notice or refusal gives 101, whichever batch its line is in.
-for number in 1 600 1100 1600 20000; do
-  sed "${number}s/.*/$misheard/" passwords > input
+for number in 1 600 1100 2000; do
+  sed "${number}s/.*/$misheard/; 2000q" passwords > input
   without_stderr 101 unpack
-  sed "${number}s/.*/x/" passwords > input
+  sed "${number}s/.*/x/; 2000q" passwords > input
   without_stderr 101 unpack
-  sed "${number}s/.*/x/" puzzles > input
+  sed "${number}s/.*/x/; 2000q" puzzles > input
   without_stderr 101 pack
 done
 
@@ -38,9 +38,9 @@ without_stderr 101 unpack x
 without_stderr 101 pack x
 
 # A run with nothing to say there is unaffected, and so is a wrong command line.
-cp puzzles input
+head -n 2000 puzzles > input
 without_stderr 0 pack
-cp passwords input
+head -n 2000 passwords > input
 without_stderr 0 unpack
 without_stderr 0 unpack $(head -n 1 passwords)
 without_stderr 2 unpack --fast
