@@ -174,8 +174,6 @@ fn unpack_exactly(line: [u8]) -> Puzzle? {
   if not slips.adds_up(said, spare_count) { return none }
   found = password.from_words(said[..size]) catch _ { return none }
   proof slips.no_slips_cost_nothing(heard, said)
-  prove said == reading_of(found, spare_count)
-  prove is_within(parts_of(line), found, spare_count, 0)
   found
 }
 

@@ -67,7 +67,6 @@ pub Parts is Iterator {
 
       if @current.next() is some(letters) { return letters }
       piece = try @later.next()
-      prove parts_of("x") == ["x".bytes]
       @current = separators.split(if is_one_gap(piece) { "x" } else { piece })
     }
   }

@@ -118,7 +118,6 @@ proof fn only_one_is_near(parts: [List<u8>], a: Puzzle, b: Puzzle, count: SpareC
     count,
   )
   spoken = password.words_for(password.value_of(a))
-  prove spoken == password.words_for(password.value_of(b))
   prove password.from_words(spoken) == a and password.from_words(spoken) == b
 }
 

@@ -17,7 +17,6 @@ pub proof fn gaps_change_little(line: [u8]) {
   } else {
     size = line.word_end(1)
     first_piece(line, size)
-    prove parts_with_gaps(line) == parts_in(line[..size]) + parts_with_gaps(line[size..])
     prove has_plus(parts_in(line[..size])) == has_plus(parts_of(line[..size]))
     gaps_change_little(line[size..])
   }
@@ -29,8 +28,6 @@ pub proof fn x_is_the_same_gap(line: [u8], with_x: [u8], at: Int) {
   require has_x_for_broken_piece(line, with_x, at)
   claim parts_with_gaps(line) == parts_with_gaps(with_x)
   claim parts_of(with_x).has("x".bytes)
-
-  prove parts_of("x") == ["x".bytes]
 
   flat_map_same(
     line.word_list(),
@@ -46,11 +43,8 @@ proof fn x_is_a_part(line: [u8], at: Int) {
   decreases line.size
   claim parts_of(line).has("x".bytes)
 
-  prove parts_of("x") == ["x".bytes]
-
   if line[0].is_space() {
     spacing.space_is_skipped(line)
-    separators.whitespace_cuts_parts(line, 0)
     x_is_a_part(line[1..], at)
   } else {
     size = line.word_end(1)
@@ -65,7 +59,7 @@ proof fn first_piece(line: [u8], size: Int) {
   claim line.word_list() == [line[..size]] + line[size..].word_list()
   claim parts_of(line) == parts_of(line[..size]) + parts_of(line[size..])
 
-  spacing.first_word(line, size)
+  // The whitespace after the piece ends its last part, and starts no part of the rest.
   if size < line.size {
     separators.whitespace_cuts_parts(line, size)
     separators.whitespace_cuts_parts(line[size..], 0)

@@ -32,6 +32,7 @@ pub proof fn whitespace_cuts_parts(text: [u8], at: Int) {
   require 0 <= at < text.size, text[at].is_space()
   claim parts_of(text) == parts_of(text[..at]) + parts_of(text[at + 1..])
 
+  // Each side is spaced by itself, so the lemma about whitespace applies.
   prove spaced(text) == spaced(text[..at]) + [text[at]] + spaced(text[at + 1..])
 
   spacing.space_keeps_words_apart(spaced(text[..at]), text[at], spaced(text[at + 1..]))

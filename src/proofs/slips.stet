@@ -112,7 +112,5 @@ pub proof fn no_slips_cost_nothing(heard: [Word?], said: [Word]) {
 
 pub proof fn every_slip_costs(heard: [Word?], said: [Word]) {
   require heard.size == said.size, cost_of(heard, said) <= 0
-  claim every at, word in said { heard[at] == word } by {
-    prove heard[at] is not none and not is_wrong(heard, said, at)
-  }
+  claim every at, word in said { heard[at] == word }
 }
