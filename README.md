@@ -196,5 +196,5 @@ equations can fill any five gaps, and the table of inverses that solves them is 
 - A sample follows the rules and has exactly one solution, by a separate solver's count. The bulk
   version makes the same samples for a seed as the plain one.
 - 5,000 samples are made, packed and unpacked in seconds, and average under 11.5 words. As many
-  lines are mended in seconds, or unpacked with hyphens or commas, and a line of a million words is
-  refused.
+  lines are mended in seconds, or unpacked with hyphens or commas, and a line of a million words or
+  gaps is refused.

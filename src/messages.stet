@@ -3,6 +3,7 @@ import unix { Stderr }
 
 pub type Teller { has_lost_any: Bool = false }
 
+// Nothing is escaped, so the message mustn't quote the input.
 pub fn Teller.tell(edit self, message: Str) {
   claim @are_all_written() == ((old self).are_all_written() and Stderr.write returned :done)
   claim Stderr.write.calls.size == 1

@@ -41,7 +41,7 @@ pub spec fn Parts.remaining(self) -> List<List<u8>> {
   @current.remaining() + @later.remaining().flat_map(piece => parts_in(piece))
 }
 
-// Hyphens and commas only separate.
+// The whole line is split as one piece, so its hyphens and commas only separate.
 pub fn split(line: [u8]) -> Parts {
   claim result.remaining() == parts_of(line)
 

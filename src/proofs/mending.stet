@@ -1,4 +1,5 @@
-// How a line with spare words is told from a plain password, and why a packed one reads back.
+// How a line with spare words is told from a plain password, why a packed one reads back, and
+// why a broken piece is mended as x is.
 part of mending
 
 pub proof fn plus_is_not_a_word(line: [u8]) {
