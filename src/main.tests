@@ -14,6 +14,34 @@ const symmetric_line =
 
 const symmetric_words = "tilud tirop safuf tujok bikof kirad masop sorib zilut"
 
+const easy_drawing = """
+  5 3 . | . 7 . | . . .     5 3 4 | 6 7 8 | 9 1 2
+  6 . . | 1 9 5 | . . .     6 7 2 | 1 9 5 | 3 4 8
+  . 9 8 | . . . | . 6 .     1 9 8 | 3 4 2 | 5 6 7
+  ------+-------+------     ------+-------+------
+  8 . . | . 6 . | . . 3     8 5 9 | 7 6 1 | 4 2 3
+  4 . . | 8 . 3 | . . 1     4 2 6 | 8 5 3 | 7 9 1
+  7 . . | . 2 . | . . 6     7 1 3 | 9 2 4 | 8 5 6
+  ------+-------+------     ------+-------+------
+  . 6 . | . . . | 2 8 .     9 6 1 | 5 3 7 | 2 8 4
+  . . . | 4 1 9 | . . 5     2 8 7 | 4 1 9 | 6 3 5
+  . . . | . 8 . | . 7 9     3 4 5 | 2 8 6 | 1 7 9
+  """
+
+const hard_drawing = """
+  8 . . | . . . | . . .     8 1 2 | 7 5 3 | 6 4 9
+  . . 3 | 6 . . | . . .     9 4 3 | 6 8 2 | 1 7 5
+  . 7 . | . 9 . | 2 . .     6 7 5 | 4 9 1 | 2 8 3
+  ------+-------+------     ------+-------+------
+  . 5 . | . . 7 | . . .     1 5 4 | 2 3 7 | 8 9 6
+  . . . | . 4 5 | 7 . .     3 6 9 | 8 4 5 | 7 2 1
+  . . . | 1 . . | . 3 .     2 8 7 | 1 6 9 | 5 3 4
+  ------+-------+------     ------+-------+------
+  . . 1 | . . . | . 6 8     5 2 1 | 9 7 4 | 3 6 8
+  . . 8 | 5 . . | . 1 .     4 3 8 | 5 2 6 | 9 1 7
+  . 9 . | . . . | 4 . .     7 9 6 | 3 1 8 | 4 5 2
+  """
+
 fn with_tool(scene: fn()) { scenarios.run(main, autostart: false, scene) }
 
 test "one puzzle or password is taken from the command line" with scenarios {
@@ -24,21 +52,9 @@ test "one puzzle or password is taken from the command line" with scenarios {
 }
 
 test "unpack can draw the grids" with scenarios {
-  drawing = """
-    5 3 . | . 7 . | . . .     5 3 4 | 6 7 8 | 9 1 2
-    6 . . | 1 9 5 | . . .     6 7 2 | 1 9 5 | 3 4 8
-    . 9 8 | . . . | . 6 .     1 9 8 | 3 4 2 | 5 6 7
-    ------+-------+------     ------+-------+------
-    8 . . | . 6 . | . . 3     8 5 9 | 7 6 1 | 4 2 3
-    4 . . | 8 . 3 | . . 1     4 2 6 | 8 5 3 | 7 9 1
-    7 . . | . 2 . | . . 6     7 1 3 | 9 2 4 | 8 5 6
-    ------+-------+------     ------+-------+------
-    . 6 . | . . . | 2 8 .     9 6 1 | 5 3 7 | 2 8 4
-    . . . | 4 1 9 | . . 5     2 8 7 | 4 1 9 | 6 3 5
-    . . . | . 8 . | . 7 9     3 4 5 | 2 8 6 | 1 7 9
-    """
   with_tool(() => {
-    expect run_command("unpack --grid {easy_words}") == CommandResult { stdout: "{drawing}\n\n" }
+    expect run_command("unpack --grid {easy_words}")
+      == CommandResult { stdout: "{easy_drawing}\n\n" }
   })
 }
 
@@ -97,9 +113,10 @@ test "without options, sample makes one new puzzle" with scenarios {
 
 test "a wrong command line exits with 2" with scenarios {
   with_tool(() => {
-    expect run_command(
-      each("", "solve", "pack --fast", "sample -n 0", "sample --seed -1")
-    ).exit_code == 2
+    refused = run_command(
+      each("", "solve", "pack --fast", "sample -n 0", "sample --seed -1", "measure -n 0")
+    )
+    expect refused.exit_code == 2 and refused.stdout == ""
   })
 }
 
@@ -487,5 +504,94 @@ test "the help says how words may be separated" with scenarios {
 test "the help says when a dash is a gap" with scenarios {
   with_tool(() => {
     expect run_command(each("--help", "unpack --help")).stdout.contains("is one gap")
+  })
+}
+
+test "a blank may be typed as 0" with scenarios {
+  with_tool(() => {
+    expect run_command("pack {easy_line.replace(".", "0")}")
+      == CommandResult { stdout: "{easy_words}\n" }
+  })
+}
+
+test "each way of mistyping a puzzle has its own refusal" with scenarios {
+  // Each row is the one above it, moved along by one.
+  shifted = List.filled_by(81, cell => "{(cell / 9 + cell) % 9 + 1}").join("")
+  input = """
+    \u{feff}{easy_clues}\t{easy_solution}\r
+    {" "}\r
+    {easy_clues}
+    {easy_clues}. {easy_solution}
+    x{easy_clues[1..]} {easy_solution}
+    {easy_clues} {easy_clues}
+    {".".repeat(81)} {shifted}
+    {hard_line}
+    """
+  with_tool(() => {
+    expect run_command("pack", input: input) == CommandResult {
+      exit_code: 1,
+      stdout: "{easy_words}\n{"\n".repeat(6)}{hard_words}\n",
+      stderr: messages([
+        "line 3: expected the clues and the solution, with a space between them",
+        "line 4: a grid has 81 cells, but this one has 82",
+        "line 5: a cell has to be a digit, or a dot for a blank",
+        "line 6: the solution has a blank at row 1 column 3",
+        "line 7: the solution has the same digit at row 1 column 2 and row 2 column 1",
+      ]),
+    }
+  })
+}
+
+// Each line is CLUES SOLUTION PASSWORD plus SPARES. There are just enough for the bulk version.
+const pinned_spares: [u8] = embed "golden/spare_words.txt"
+
+test "puzzles with few clues or many get their pinned words, and come back" with scenarios {
+  var puzzles = "", with_spares = "", passwords = ""
+  for row in pinned_spares.utf8_lossy().lines() {
+    spoken = row[sheets.line_size + 1..]
+    puzzles.add("{row[..sheets.line_size]}\n")
+    with_spares.add("{spoken}\n")
+    passwords.add("{spoken.cut_text(" plus").0}\n")
+  }
+
+  with_tool(() => {
+    expect run_command("pack --spare 3", input: puzzles) == CommandResult { stdout: with_spares }
+    expect run_command("unpack", input: passwords) == CommandResult { stdout: puzzles }
+  })
+}
+
+test "among drawings, a line that's blank or refused gets one blank line" with scenarios {
+  input = """
+    \u{feff}{easy_words}\r
+
+    {hard_words.replace("kizol", "babab babab babab dabab kusip")}
+    {hard_words.replace("rumim", "-")} plus mobup
+    """
+  with_tool(() => {
+    expect run_command("unpack --grid", input: input) == CommandResult {
+      exit_code: 1,
+      stdout: "{easy_drawing}\n\n\n\n{hard_drawing}\n\n",
+      stderr: messages([
+        "line 3: these words don't spell a puzzle, so some are misheard",
+        "line 4: word 8 is mended to rumim",
+      ]),
+    }
+  })
+}
+
+// There are just enough for the bulk version.
+const pinned_samples: [u8] = embed "golden/samples.txt"
+
+test "a seed makes its pinned puzzles, singly and in bulk" with scenarios {
+  with_tool(() => {
+    expect run_command("sample -n 2 --seed 11 --symmetric") == CommandResult {
+      stdout: ".1....8.....9.8..6.96.45..3.2..1.6.4....7....1.7.6..8.4..38.25.9..2.4.....5....6. "
+        + "314627895752938146896145723523819674689472531147563982471386259968254317235791468\n"
+        + "25......7.....431.1.7.2.......15.674.........376.48.......8.7.6.692.....7......29 "
+        + "253891467698574312147326598982153674415762983376948251521489736869237145734615829\n",
+    }
+
+    expect run_command("sample --count 32 --seed 3")
+      == CommandResult { stdout: pinned_samples.utf8_lossy() }
   })
 }
