@@ -11,7 +11,6 @@ import ./lines { Answer, Answers }
 import ./mending { Mended, is_within, parts_heard }
 import ./number { Number }
 import ./password
-import ./pieces
 import ./puzzle { Grid, Puzzle, has_grids, is_solution }
 import ./separators
 import ./spacing
@@ -116,7 +115,7 @@ pub fn unpack_one(line: [u8], is_drawn: Bool) -> Answer {
 // On a line with "plus" and a slip, a dash or a broken word is answered just as x would be.
 pub proof fn broken_piece_is_answered_as_x(line: [u8], with_x: [u8], at: Int, is_drawn: Bool) {
   require mending.has_spares(line), not mending.has_no_slip(line)
-  require pieces.has_x_for_broken_piece(line, with_x, at)
+  require mending.has_x_for_broken_piece(line, with_x, at)
 
   claim (unpack_one(line, is_drawn) fails _) == (unpack_one(with_x, is_drawn) fails _)
   claim if unpack_one(line, is_drawn) returns a and unpack_one(with_x, is_drawn) returns b {

@@ -1,14 +1,16 @@
-// Unpacks a line that has spare words, and says which of its words were mended.
+// Unpacks a line that has spare words, and says which of its words were mended. The rule for
+// dashes is in the second half.
 import ./gaps { longest_password }
+import ./hearing { Heard, Listener, has_shape, is_heard_in, places_in }
 import ./password
-import ./pieces
 import ./puzzle { Puzzle }
 import ./separators { parts_of }
 import ./slips
+import ./spacing
 import ./spares { SpareCount, has_plus, is_marker, is_plus }
-import ./words { Word }
+import ./words { Word, word_count, word_in }
 
-part proofs/mending
+part proofs/dashes, proofs/mending
 
 pub type Unmendable = wrong_shape | too_many_slips
 
@@ -39,21 +41,6 @@ pub fn Mended.notices(self) -> List<Text> {
   @mends.map(mend => mend.text())
 }
 
-// Whether there are `size` words or gaps, then the only "plus", and then `spare_count` more.
-pub spec fn has_shape(parts: [List<u8>], size: Int, spare_count: Int) -> Bool {
-  size >= 1
-    and 1 <= spare_count <= 4
-    and parts.size == size + 1 + spare_count
-    and every at in 0..parts.size { is_plus(parts[at]) == (at == size) }
-}
-
-// What's heard in each place, if "plus" comes after `size` of them.
-pub spec fn places_in(parts: [List<u8>], size: Int) -> [Word?] {
-  require 0 <= size < parts.size
-
-  parts.without(size).map(letters => Word.of(words.word_in(letters)))
-}
-
 pub spec fn size_of(original: Puzzle) -> Int {
   password.words_for(password.value_of(original)).size
 }
@@ -68,16 +55,6 @@ pub spec fn reading_of(original: Puzzle, spare_count: SpareCount) -> [Word] {
 pub spec fn is_within(parts: [List<u8>], original: Puzzle, count: SpareCount, cost: Int) -> Bool {
   has_shape(parts, size_of(original), count)
     and slips.cost_of(places_in(parts, size_of(original)), reading_of(original, count)) <= cost
-}
-
-// Whether the line is exactly a password and its spare words, if hyphens and commas only separate.
-pub spec fn has_no_slip(line: [u8]) -> Bool {
-  any original: Puzzle, count: SpareCount { is_within(parts_of(line), original, count, 0) }
-}
-
-// What a line with "plus" is taken to say.
-pub spec fn parts_heard(line: [u8]) -> List<List<u8>> {
-  if has_no_slip(line) { parts_of(line) } else { pieces.parts_with_gaps(line) }
 }
 
 // Whether there's a mend for each place that wasn't heard as it was said, in order, and no other.
@@ -108,144 +85,18 @@ pub fn has_spares(line: [u8]) -> Bool {
   separators.split(line).any(letters => is_marker(letters))
 }
 
-pub fn unpack(line: [u8]) -> Mended fails Unmendable {
-  spec parts = parts_heard(line)
+// Returns none if there are too many slips for any puzzle.
+fn mend(heard: Heard, allows_slips: Bool) -> Mended? {
+  if heard.size > longest_password { return none }
 
-  claim never panics
-  claim terminates
-  claim if succeeds { result.is_from(parts) }
-  claim (fails :wrong_shape)
-    == not any size: Int, count: SpareCount { has_shape(parts, size, count) }
-  claim every original: Puzzle, count: SpareCount {
-    if is_within(parts, original, count, count) { succeeds and result.found == original }
+  said = try if allows_slips {
+    slips.mend(heard.places, heard.spare_count)
+  } else {
+    slips.confirm(heard.places, heard.spare_count)
   }
 
-  // One more wrong word than can be mended is always refused.
-  claim every original: Puzzle, count: SpareCount {
-    if is_within(parts, original, count, count + 2)
-        and not is_within(parts, original, count, count) {
-      fails :too_many_slips
-    }
-  }
-
-  proof pieces.gaps_change_little(line)
-  if not separators.has_hyphen_or_comma(line) { return mend(pieces.split(line)) }
-  if unpack_exactly(line) is some(found) {
-    proof exact_line_is_settled(parts_of(line), found)
-    return Mended { found, mends: [] }
-  }
-
-  mend(pieces.split_with_gaps(line))
-}
-
-// Returns none if the line has any slip.
-fn unpack_exactly(line: [u8]) -> Puzzle? {
-  claim if result is some(found) {
-    any count: SpareCount { is_within(parts_of(line), found, count, 0) }
-  }
-
-  claim if result is none { not has_no_slip(line) }
-
-  proof readings_add_up()
-
-  parts = pieces.split(line)
-  (size, spare_count) = try shape_of(parts)
-  if size > longest_password { return none }
-
-  heard = heard_in(parts, size)
-  prove every original: Puzzle, count: SpareCount {
-    if is_within(parts_of(line), original, count, 0) {
-      size == size_of(original)
-        and count == spare_count
-        and every at, word in reading_of(original, count) { heard[at] == word }
-    }
-  } by {
-    if is_within(parts_of(line), original, count, 0) {
-      slips.every_slip_costs(heard, reading_of(original, count))
-    }
-  }
-
-  var said = List<Word>()
-  for word in heard { said.push(try word) }
-  prove every original: Puzzle, count: SpareCount {
-    if is_within(parts_of(line), original, count, 0) { said == reading_of(original, count) }
-  }
-
-  if not slips.adds_up(said, spare_count) { return none }
-  found = password.from_words(said[..size]) catch _ { return none }
-  proof slips.no_slips_cost_nothing(heard, said)
-  found
-}
-
-fn mend(line: pieces.Parts) -> Mended fails Unmendable {
-  spec parts = line.remaining()
-
-  proved require parts.size <= Size.max_items()
-  claim never panics
-  claim terminates
-  claim if succeeds { result.is_from(parts) }
-  claim (fails :wrong_shape)
-    == not any size: Int, count: SpareCount { has_shape(parts, size, count) }
-  claim every original: Puzzle, count: SpareCount {
-    if is_within(parts, original, count, count) { succeeds and result.found == original }
-  }
-
-  claim every original: Puzzle, count: SpareCount {
-    if is_within(parts, original, count, count + 2)
-        and not is_within(parts, original, count, count) {
-      fails :too_many_slips
-    }
-  }
-
-  proof readings_add_up()
-
-  // The words are counted first, so that a very long line takes no more memory.
-  (size, spare_count) = shape_of(line) else fail :wrong_shape
-  if size > longest_password { fail :too_many_slips }
-
-  heard = heard_in(line, size)
-  said = slips.mend(heard, spare_count) else fail :too_many_slips
-  found = password.from_words(said[..size]) catch _ { fail :too_many_slips }
-  Mended { found, mends: mends_between(heard, said, size) }
-}
-
-// Returns how many words come before "plus" and after it, or none if that isn't as it should be.
-fn shape_of(line: pieces.Parts) -> (Int, SpareCount)? {
-  proved require line.remaining().size <= Size.max_items()
-  claim if result is some((before, after)) { has_shape(line.remaining(), before, after) }
-  claim every before: Int, after: SpareCount {
-    if has_shape(line.remaining(), before, after) { result == (before, after) }
-  }
-
-  var count = 0, marker_at: Int? = none
-  for letters in line {
-    invariant 0 <= count <= line.remaining().size and _rest.remaining() == line.remaining()[count..]
-    invariant if marker_at is some(at) { 0 <= at < count }
-    invariant every at in 0..count { is_plus(line.remaining()[at]) == (marker_at == at) }
-
-    if is_marker(letters) {
-      prove if marker_at is some(at) { is_plus(line.remaining()[at]) }
-      if marker_at is not none { return none }
-      marker_at = count
-    }
-
-    count += 1
-  }
-
-  size = try marker_at
-  spare_count = count - size - 1
-  if size >= 1 and 1 <= spare_count <= spares.most { (size, spare_count) } else { none }
-}
-
-// The words on both sides of "plus", with none for a gap.
-fn heard_in(line: pieces.Parts, size: Int) -> List<Word?> {
-  proved require 0 <= size < line.remaining().size
-  claim result == places_in(line.remaining(), size)
-
-  var heard = line.map(letters => words.parse_word(letters))
-  prove every at in 0..heard.size { heard[at] == Word.of(words.word_in(line.remaining()[at])) }
-  _ = heard.remove(size)
-  heard
+  found = password.from_words(said[..heard.size]) catch _ { return none }
+  Mended { found, mends: mends_between(heard.places, said, heard.size) }
 }
 
 fn mends_between(heard: [Word?], said: [Word], size: Int) -> List<Mend> {
@@ -266,4 +117,102 @@ fn mends_between(heard: [Word?], said: [Word], size: Int) -> List<Mend> {
   }
 
   mends
+}
+
+// The rule for dashes
+//
+// If a line has no slip when its hyphens and commas are taken as separators, that's what they are.
+// Otherwise, each piece between whitespace that holds neither a word nor "plus", such as `-` or
+// `la-kol`, is one gap. In the other pieces, they only separate.
+
+// Whether the line is exactly a password and its spare words, if hyphens and commas only separate.
+pub spec fn has_no_slip(line: [u8]) -> Bool {
+  any original: Puzzle, count: SpareCount { is_within(parts_of(line), original, count, 0) }
+}
+
+// Whether the piece has a hyphen or a comma, and holds neither a word nor "plus". Without one, it
+// would be a single gap already.
+pub spec fn is_broken(piece: [u8]) -> Bool {
+  (piece.has('-') or piece.has(','))
+    and every letters in parts_of(piece) { word_in(letters) >= word_count and not is_plus(letters) }
+}
+
+spec fn parts_in(piece: [u8]) -> List<List<u8>> {
+  if is_broken(piece) { ["x".bytes] } else { parts_of(piece) }
+}
+
+// The line's parts, as if x had been typed for each broken piece.
+spec fn parts_with_gaps(line: [u8]) -> List<List<u8>> {
+  line.word_list().flat_map(piece => parts_in(piece))
+}
+
+// What a line with "plus" is taken to say.
+pub spec fn parts_heard(line: [u8]) -> List<List<u8>> {
+  if has_no_slip(line) { parts_of(line) } else { parts_with_gaps(line) }
+}
+
+pub fn unpack(line: [u8]) -> Mended fails Unmendable {
+  spec parts = parts_heard(line)
+
+  claim never panics
+  claim terminates
+  claim if succeeds { result.is_from(parts) }
+  claim (fails :wrong_shape)
+    == not any size: Int, count: SpareCount { has_shape(parts, size, count) }
+  claim every original: Puzzle, count: SpareCount {
+    if is_within(parts, original, count, count) { succeeds and result.found == original }
+  }
+
+  // One more wrong word than can be mended is always refused.
+  claim every original: Puzzle, count: SpareCount {
+    if is_within(parts, original, count, count + 2)
+        and not is_within(parts, original, count, count) {
+      fails :too_many_slips
+    }
+  }
+
+  proof gaps_change_little(line)
+  var heard = hear_separated(line)
+
+  // A line with no hyphen or comma would be heard the same with gaps, so it's only split once.
+  if separators.has_hyphen_or_comma(line) {
+    if heard is some(separated) and mend(separated, allows_slips: false) is some(exact) {
+      proof exact_line_is_settled(parts_of(line), exact.found)
+      return exact
+    }
+
+    heard = hear_with_gaps(line)
+  }
+
+  mend(heard else fail :wrong_shape, allows_slips: true) else fail :too_many_slips
+}
+
+fn hear_separated(line: [u8]) -> Heard? {
+  claim is_heard_in(result, parts_of(line))
+
+  var listener = Listener.new()
+  if listener.hear(line) { listener.finish() } else { none }
+}
+
+fn hear_with_gaps(line: [u8]) -> Heard? {
+  claim is_heard_in(result, parts_with_gaps(line))
+
+  proof gaps_change_little(line)
+  var listener = Listener.new()
+  for piece in line.words() {
+    invariant listener.parts + _rest.remaining().flat_map(later => parts_in(later))
+      == parts_with_gaps(line)
+
+    if not listener.hear(if is_one_gap(piece) { "x" } else { piece }) { return none }
+  }
+
+  listener.finish()
+}
+
+fn is_one_gap(piece: [u8]) -> Bool {
+  claim result == is_broken(piece)
+
+  if not separators.has_hyphen_or_comma(piece) { return false }
+  separators.split(piece)
+    .all(letters => words.parse_word(letters) is none and not is_marker(letters))
 }

@@ -62,6 +62,22 @@ pub fn mend(heard: [Word?], spare_count: SpareCount) -> List<Word>? {
   none
 }
 
+// Returns the words as they were heard, or none if there's any slip.
+pub fn confirm(heard: [Word?], spare_count: SpareCount) -> List<Word>? {
+  require heard.size >= spare_count
+  claim if result is some(said) { is_within(heard, said, spare_count, 0) }
+  claim every said: List<Word> {
+    if is_within(heard, said, spare_count, 0) { result == said }
+  } by {
+    if is_within(heard, said, spare_count, 0) { every_slip_costs(heard, said) }
+  }
+
+  var said = List<Word>()
+  for word in heard { said.push(try word) }
+  proof no_slips_cost_nothing(heard, said)
+  if adds_up(said, spare_count) { said } else { none }
+}
+
 // Supposes that the wrong words are in these places.
 fn mend_at(heard: [Word?], spare_count: SpareCount, suspects: [Int]) -> List<Word>? {
   require 0 <= heard.size - spare_count <= longest_password
@@ -90,7 +106,7 @@ fn mend_at(heard: [Word?], spare_count: SpareCount, suspects: [Int]) -> List<Wor
   if adds_up(said, spare_count) { said } else { none }
 }
 
-pub fn adds_up(said: [Word], spare_count: SpareCount) -> Bool {
+fn adds_up(said: [Word], spare_count: SpareCount) -> Bool {
   require said.size >= spare_count
   claim result == is_reading(said, spare_count)
 

@@ -1,5 +1,5 @@
-// How a line with spare words is told from a plain password, why a packed one reads back, and
-// why a broken piece is mended as x is.
+// How a line with spare words is told from a plain password, why a packed one reads back, and why
+// only one puzzle is near it.
 part of mending
 
 pub proof fn plus_is_not_a_word(line: [u8]) {
@@ -8,7 +8,7 @@ pub proof fn plus_is_not_a_word(line: [u8]) {
     if is_within(parts_heard(line), original, count, count + 2) { has_spares(line) }
   }
 
-  pieces.gaps_change_little(line)
+  gaps_change_little(line)
 }
 
 pub proof fn packed_words_are_heard(original: Puzzle, count: SpareCount) {
@@ -52,30 +52,6 @@ proof fn plus_comes_between(front: [u8], back: [u8]) {
   // The line splits at the space before "plus", and again at the one after it.
   separators.space_keeps_parts_apart(front, "plus".bytes + [' '] + back)
   separators.space_keeps_parts_apart("plus", back)
-}
-
-pub proof fn broken_piece_is_heard_as_x(line: [u8], with_x: [u8], at: Int) {
-  require has_spares(line), not has_no_slip(line), pieces.has_x_for_broken_piece(line, with_x, at)
-  claim has_spares(with_x) and parts_heard(line) == parts_heard(with_x)
-
-  pieces.x_is_the_same_gap(line, with_x, at)
-  pieces.gaps_change_little(line)
-  pieces.gaps_change_little(with_x)
-  prove every original: Puzzle, count: SpareCount {
-    not is_within(parts_of(with_x), original, count, 0)
-  } by {
-    x_is_a_slip(parts_of(with_x), original, count)
-  }
-}
-
-proof fn x_is_a_slip(parts: [List<u8>], original: Puzzle, count: SpareCount) {
-  require parts.has("x".bytes)
-  claim not is_within(parts, original, count, 0)
-
-  size = size_of(original)
-  if has_shape(parts, size, count) and parts.find("x".bytes) is some(at) {
-    prove places_in(parts, size)[if at < size { at } else { at - 1 }] is none
-  }
 }
 
 // The answer, the notices and the reason for a refusal depend only on what was heard.
