@@ -1,7 +1,7 @@
 import random
-import ./examples { easy_clues, easy_solution, hard_clues, hard_solution, mixed_puzzles }
-import ./checksum
-import ./words { Word, word_count }
+import ./examples {
+  easy_clues, easy_solution, hard_clues, hard_solution, mixed_puzzles, random_words,
+}
 
 fn batch_of(texts: [Text]) -> List<[u8]> { texts.map(text => text.bytes) }
 
@@ -127,14 +127,11 @@ test "whatever is typed for a missed word, it's answered as x would be" (seed: u
   expect unpack(batch_of(with_others), false) == unpack_singly(batch_of(with_x), false)
 }
 
-// These get past the checksum, as a coincidence would, and so reach the rest of the decoder.
 test "a full batch of random words is unpacked as its lines are singly" {
   var rng = random.new(each(0..3))
   texts = List.filled_by(batch_size, index => {
-    var spoken: List<Word> =
-      List.filled_by(if index % 2 == 0 { 10 } else { rng.below(30) }, _ => rng.below(word_count))
-    checksum.append(edit spoken)
-    words.spell(spoken)
+    size = if index % 2 == 0 { 11 } else { 1 + rng.below(30) }
+    words.spell(random_words(size, 0, edit rng))
   })
 
   answers = unpack(batch_of(texts), false)
@@ -148,7 +145,7 @@ test "a batch with nothing to convert is answered as its lines are singly" {
   expect unpack(batch_of(texts), false) == unpack_singly(batch_of(texts), false)
 }
 
-test "a batch that's just too small or too large for the lanes is still answered" {
+test "a batch that's just too small or too large for the lanes is answered too" {
   count = each(smallest_batch - 1, smallest_batch, batch_size + 1)
   line = "{easy_clues} {easy_solution}"
   (puzzles, spoken) = (List.filled(count, line), List.filled(count, pack_one(line)))
@@ -161,7 +158,7 @@ test "a batch that's just too small or too large for the lanes is still answered
 // one has to change, the passwords that people have written down no longer work.
 const old_passwords: [u8] = embed "golden/passwords.txt"
 
-test "old passwords are packed and unpacked as they always were, singly and in bulk" {
+test "old passwords are packed and unpacked as pinned, singly and in bulk" {
   rows = (old_passwords.utf8() else panic("not text")).lines()
   puzzles: List<Text> = rows.map(row => row[..sheets.line_size])
   spoken: List<Text> = rows.map(row => row[sheets.line_size + 1..])

@@ -1,7 +1,4 @@
-fn checked(take words: List<Word>) -> List<Word> {
-  append(edit words)
-  words
-}
+import ./examples { checked }
 
 test "a check word, worked by hand" {
   // (1 * 1000 + 5) * 1000 + 17,939 is 37 times 27,647.

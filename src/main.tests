@@ -1,12 +1,12 @@
 // These tests run the real main on a simulated machine.
 import random
 import server/scenarios { CommandResult, run_command }
-import ./examples { easy_clues, easy_solution, hard_clues, hard_solution }
+import ./examples {
+  easy_clues, easy_solution, easy_words, hard_clues, hard_solution, hard_spares, hard_words,
+}
 
 const easy_line = "{easy_clues} {easy_solution}"
 const hard_line = "{hard_clues} {hard_solution}"
-const easy_words = "zabub lotof pubut lulak murab zopar zitim jatim bomuz"
-const hard_words = "bolud kakoj lafuk tufub mitur mifoj jozut rumim sulor fabab kizol"
 
 const symmetric_line =
   "......2......317....87....46...7.4..245...697..3.6...55....71....245......6...... "
@@ -165,8 +165,6 @@ test "any other number of spare words is a wrong command line" with scenarios {
     expect refused.exit_code == 2 and refused.stdout == ""
   })
 }
-
-const hard_spares = "mobup pomar dolum falal"
 
 fn messages(texts: [Str]) -> Text { texts.map(text => "sudospeak: {text}\n").join("") }
 

@@ -1,10 +1,6 @@
 import random
-import ./checksum
-import ./examples { hard, mixed_puzzles }
+import ./examples { hard, hard_spares, hard_words, mixed_puzzles, checked }
 import ./words { word_count }
-
-const hard_words = "bolud kakoj lafuk tufub mitur mifoj jozut rumim sulor fabab kizol"
-const hard_spares = "mobup pomar dolum falal"
 
 fn told(mended: Mended) -> List<Text> { mended.mends.map(mend => "{mend}") }
 
@@ -51,8 +47,7 @@ test "a dropped or an extra word isn't mended" {
 }
 
 test "words that add up but spell no puzzle are refused, however many there are" {
-  var said: List<Word> = List.filled(each(20, longest_password - 1, longest_password, 1000), 1)
-  checksum.append(edit said)
+  said = checked(List.filled(each(20, longest_password - 1, longest_password, 1000), 1))
   expect unpack(words.spell(said) + spares.ending(said, 4)) fails :too_many_slips
 }
 

@@ -1,9 +1,8 @@
 import random
-import ./examples { cells_where, easy, hard }
+import ./examples { cells_where, easy, easy_words, hard, hard_words, random_words, checked }
 import ./layout { Layout }
 import ./plain
 import ./samples { Series }
-import ./words { Word, word_count }
 
 fn with_clues(solved: Puzzle, is_clue: Layout) -> Puzzle {
   var clues = copy solved.solution
@@ -14,15 +13,10 @@ fn with_clues(solved: Puzzle, is_clue: Layout) -> Puzzle {
   Puzzle.new(clues, solved.solution)
 }
 
-fn with_check_word(take spoken: List<Word>) -> Text {
-  checksum.append(edit spoken)
-  words.spell(spoken)
-}
-
 // If these change, the passwords that people have written down no longer work.
 test "the format stays as it is" {
-  expect pack(easy()) == "zabub lotof pubut lulak murab zopar zitim jatim bomuz"
-  expect pack(hard()) == "bolud kakoj lafuk tufub mitur mifoj jozut rumim sulor fabab kizol"
+  expect pack(easy()) == easy_words
+  expect pack(hard()) == hard_words
 }
 
 test "samples come back exactly" {
@@ -85,16 +79,14 @@ test "each way of being wrong has its own failure" {
 
   said = words.parse(pack(hard()))
   spoken = said[..said.size - 1]
-  expect unpack(with_check_word(spoken + [0])) fails :not_a_puzzle
-  expect unpack(with_check_word(spoken + [0, 0, 0, 1])) fails :not_a_puzzle
-  expect unpack(with_check_word(List.filled(1000, 1))) fails :not_a_puzzle
+  heard = checked(each(spoken + [0], spoken + [0, 0, 0, 1], List.filled(1000, 1)))
+  expect unpack(words.spell(heard)) fails :not_a_puzzle
 }
 
-// These get past the checksum, as a coincidence would, and so reach the rest of the decoder.
 test "random words are refused, or else are the one password of a correct puzzle" {
   var rng = random.new(each(0..5)), accepted = 0
   for _ in 0..300 {
-    heard = with_check_word(List.filled_by(rng.below(14), _ => rng.below(word_count)))
+    heard = words.spell(random_words(1 + rng.below(14), 0, edit rng))
     found = unpack(heard) catch :not_a_puzzle { continue }
     expect pack(found) == heard
     accepted += 1

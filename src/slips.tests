@@ -1,11 +1,6 @@
 import random
+import ./examples { random_words }
 import ./words { word_count }
-
-fn any_words(size: Int, spare_count: SpareCount, edit rng: random.Rng) -> List<Word> {
-  var password: List<Word> = List.filled_by(size - 1, _ => rng.below(word_count))
-  checksum.append(edit password)
-  password + spares.of(password, spare_count)
-}
 
 // The first of the places get wrong words, and the rest get gaps.
 fn misheard(said: [Word], places: [Int], wrong_count: Int, edit rng: random.Rng) -> List<Word?> {
@@ -20,7 +15,7 @@ fn misheard(said: [Word], places: [Int], wrong_count: Int, edit rng: random.Rng)
 
 test "two wrong words are mended wherever they fall" {
   var rng = random.new(1)
-  said = any_words(each(1, 11, longest_password), 4, edit rng)
+  said = random_words(each(1, 11, longest_password), 4, edit rng)
   for last in 0..said.size {
     for first in 0..last {
       expect mend(misheard(said, [first, last], 2, edit rng), 4) == said
@@ -31,7 +26,7 @@ test "two wrong words are mended wherever they fall" {
 test "slips within the cost are mended, and one more wrong word is refused" (seed: u64) {
   var rng = random.new(seed)
   for spare_count in 1..=spares.most {
-    said = any_words(1 + rng.below(longest_password), spare_count, edit rng)
+    said = random_words(1 + rng.below(longest_password), spare_count, edit rng)
     var places = List.filled_by(said.size, place => place)
     for cost in 0..=spare_count + 2 {
       for wrong_count in 0..=cost / 2 {

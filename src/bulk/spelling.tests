@@ -1,8 +1,6 @@
-fn plain_password(whole: Number) -> Text {
-  var spoken = words.from_number(whole)
-  checksum.append(edit spoken)
-  words.spell(spoken)
-}
+import ../examples { checked }
+
+fn plain_password(whole: Number) -> Text { words.spell(checked(words.from_number(whole))) }
 
 fn expect_plain_spelling(whole: Number) {
   var text = List<u8>()
@@ -30,16 +28,13 @@ fn plain_read(password: [u8]) -> Number? {
 }
 
 test "any words with a check word are read as the plain version reads them" (said: List<Word>) {
-  var spoken = copy said
-  checksum.append(edit spoken)
-  password = words.spell(spoken).replace(" ", each(" ", "\t", "  ", "-", ", "))
+  password = words.spell(checked(said)).replace(" ", each(" ", "\t", "  ", "-", ", "))
   expect read(password) == plain_read(password)
 }
 
 test "too many words, or a last one of 0, are refused" {
-  var spoken: List<Word> = List.filled(each(0..30), word_count - 1) + [each(0, 1)]
-  checksum.append(edit spoken)
-  password = words.spell(spoken).replace(" ", each(" ", "  ", "-"))
+  spoken: List<Word> = List.filled(each(0..30), word_count - 1) + [each(0, 1)]
+  password = words.spell(checked(spoken)).replace(" ", each(" ", "  ", "-"))
   expect read(password) == plain_read(password)
 }
 
