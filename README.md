@@ -185,7 +185,7 @@ equations can fill any five gaps, and the table of inverses that solves them is 
 - Old passwords still work. The claims share the letters and the checksum's constants with the code,
   so a change of format could pass them. src/golden/passwords.txt pins passwords with every number
   of clues from 0 to 81, in both directions, singly and in bulk.
-- Spare words stay as they are. The claims share their multipliers with the code too, so test/run.sh
+- Spare words stay as they are. The claims share their multipliers with the code too, so test/formats.sh
   pins those of 20,000 passwords.
 - The rules in src/deduction.stet are the usual singles and locked candidates. The engine is compared
   with a slow and obvious version of those.
