@@ -7,9 +7,9 @@ import ./bulk/lanes { lane_count }
 import ./bulk/passwords
 import ./bulk/sheets { Sheet, is_sheet_of }
 import ./bulk/spelling
-import ./lines { Answer, Answers }
 import ./mending { Mended, is_within, parts_heard }
 import ./number { Number }
+import ./output { Answer, Answers }
 import ./password
 import ./puzzle { Grid, Puzzle, has_grids, is_solution }
 import ./separators

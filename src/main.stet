@@ -9,9 +9,10 @@ import ./answers
 import ./bulk/drafts { Stock }
 import ./bulk/sampling
 import ./bulk/sheets
-import ./lines { Answer, Answers }
+import ./lines
 import ./measure
 import ./messages { Messages }
+import ./output { Answer, Answers }
 import ./samples { Series }
 import ./spares
 

@@ -1,4 +1,6 @@
 import system { FakeStdin, FakeStdout, FileTime, Stat }
+import ./lines { convert }
+import ./output { Answers }
 
 // Answers each line with itself.
 fn echo(batch: [[u8]], take room: List<u8>) -> Answers {
