@@ -1,6 +1,4 @@
-// The command line. It exits with 1 if a puzzle or a password was refused, with 2 if the command
-// line is wrong or the input can't be read, and with 101 if the output, a notice or a refusal
-// can't be written.
+// The command line, and the exit codes.
 import cli
 import cores
 import io
@@ -11,7 +9,7 @@ import ./bulk/sampling
 import ./bulk/sheets
 import ./lines
 import ./measure
-import ./messages { Messages }
+import ./messages { Messages, give_up }
 import ./output { Answer, Answers }
 import ./samples { Series }
 import ./spares
@@ -63,9 +61,15 @@ fn Sampling.series(self) -> Series {
   Series { seed: @seed else u64(Random.below(1 << 48)), is_symmetric: @symmetric }
 }
 
-// The runtime uses this code too, when it stops a program that keeps losing its output.
-const lost_output: u8 = 101
+// A puzzle or a password was refused.
+const refused_input: u8 = 1
+
+// cli gives this code too, for a wrong command line.
 const unreadable_input: u8 = 2
+
+// An answer, a notice or a refusal couldn't be written. The runtime uses this code too, when it
+// stops a program that keeps losing its output.
+const lost_output: u8 = 101
 
 fn main() -> u8 {
   // Any other exit code means that all that was printed was written.
@@ -79,15 +83,15 @@ fn main() -> u8 {
   }
 
   claim never uses Messages.tell except [run]
-  claim never uses Log except [Messages.tell, report, cli.report]
-  claim before report(code, _) { code == unreadable_input or code == lost_output }
+  claim never uses Log except [Messages.tell, give_up, cli.report]
+  claim before give_up(code, _) { code == unreadable_input or code == lost_output }
 
   exit_code = run()
 
   // The runtime would only notice this if the exit code were 0.
   match Stdout.flush() {
     :done => if Messages.are_all_written() { exit_code } else { lost_output }
-    :failed(reason) => report(lost_output, "{io.Error { path: "standard output", reason }}")
+    :failed(reason) => give_up(lost_output, "{io.Error { path: "standard output", reason }}")
   }
 }
 
@@ -112,7 +116,7 @@ fn run() -> u8 {
 // After unpack's first operand, an argument of nothing but hyphens is part of the password. cli
 // would take it for an option, or for the end of them, unless it starts with a space.
 fn parse_command(take arguments: List<Text>) -> Command fails cli.Error {
-  if arguments.find_where(is_long_dash) is some(first) and has_password(arguments[..first]) {
+  if arguments.find_where(is_long_dash) is some(first) and unpack_has_operand(arguments[..first]) {
     for edit argument in arguments[first..] {
       if is_long_dash(argument) { argument.insert(0, " ") }
     }
@@ -126,7 +130,7 @@ fn is_long_dash(argument: Str) -> Bool {
   argument.size > 1 and argument.count("-") == argument.size
 }
 
-fn has_password(arguments: [Text]) -> Bool {
+fn unpack_has_operand(arguments: [Text]) -> Bool {
   command = cli.parse<Command>("sudospeak", arguments) catch _ { return false }
   command is :unpack(words, _) and not words.is_empty()
 }
@@ -171,7 +175,7 @@ fn convert<E: Shown>(
   if not operands.is_empty() {
     answer = answer_for(operands.join(" ")) catch e {
       Messages.tell("{e}")
-      return 1
+      return refused_input
     }
 
     for notice in answer.notices { Messages.tell(notice) }
@@ -182,12 +186,8 @@ fn convert<E: Shown>(
   all_accepted = lines.convert(answers.batch_size, answers_for, (number, message) => {
     Messages.tell("line {number}: {message}")
   }) catch e {
-    return report(unreadable_input, "{e}")
+    return give_up(unreadable_input, "{e}")
   }
 
-  if all_accepted { 0 } else { 1 }
-}
-
-fn report(exit_code: u8, message: Str) -> u8 {
-  io.report(exit_code, "sudospeak: {system.unquoted_line(message)}")
+  if all_accepted { 0 } else { refused_input }
 }
