@@ -3,7 +3,7 @@
 // Each is the value of the polynomial in ./checksum.stet at another point. None depends on how many
 // there are, so a listener can ask for more and keep those already heard.
 import ./checksum
-import ./words { Word, word_count }
+import ./words { Word }
 
 pub const most = 4
 pub type SpareCount = Int where 0 <= it <= most
@@ -21,19 +21,12 @@ pub spec fn has_plus(parts: [List<u8>]) -> Bool {
 
 pub fn is_marker(letters: [u8]) -> Bool { letters.equals_no_case_ascii(marker) }
 
-pub spec fn value_of(password: [Word], multiplier: Word) -> Int {
-  claim 0 <= result < word_count
-
-  last = password.last() else return 1
-  (value_of(password[..password.size - 1], multiplier) * multiplier + last) % word_count
-}
-
 // The spare words for a password, which includes its check word.
 pub spec fn words_for(password: [Word], count: SpareCount) -> [Word] {
   claim result.size == count
-  claim every at in 0..count { result[at] == value_of(password, multipliers[at]) }
+  claim every at in 0..count { result[at] == checksum.value_at(password, multipliers[at]) }
 
-  range_list(0, count).map(at => value_of(password, multipliers[at]))
+  range_list(0, count).map(at => checksum.value_at(password, multipliers[at]))
 }
 
 // Whether these are a password whose check word matches, and then its spare words.
@@ -56,15 +49,7 @@ pub spec fn ending_for(password: [Word], count: SpareCount) -> [u8] {
 pub fn of(password: [Word], count: SpareCount) -> List<Word> {
   claim result == words_for(password, count)
 
-  multipliers[..count].map(multiplier => evaluate(password, multiplier))
-}
-
-fn evaluate(password: [Word], multiplier: Word) -> Word {
-  claim result == value_of(password, multiplier)
-
-  var value: Word = 1
-  for word in password { value = (value * multiplier + word) % word_count }
-  value
+  multipliers[..count].map(multiplier => checksum.evaluate(password, multiplier))
 }
 
 pub fn ending(password: [Word], count: SpareCount) -> Text {

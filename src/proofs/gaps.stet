@@ -25,7 +25,7 @@ spec fn are_the_equations(all: Equations) -> Bool {
   every row in 0..equations.equation_count { is_equation(all[row], row) }
 }
 
-spec fn value_at(password: [Word], place: Int) -> Word {
+spec fn word_at(password: [Word], place: Int) -> Word {
   require password.size <= longest_password, 0 <= place < width
 
   start = first_spare - password.size
@@ -34,7 +34,7 @@ spec fn value_at(password: [Word], place: Int) -> Word {
   }
 
   if place < first_spare { return password[place - start] }
-  spares.value_of(password, spares.multipliers[place - first_spare])
+  checksum.value_at(password, spares.multipliers[place - first_spare])
 }
 
 // The password and all of its spare words, in the equations' places.
@@ -42,10 +42,10 @@ spec fn placed(password: [Word]) -> Values {
   opaque
 
   require password.size <= longest_password
-  claim every place in 0..width { result[place] == value_at(password, place) }
+  claim every place in 0..width { result[place] == word_at(password, place) }
 
   var values: Values = [0; width]
-  for place in 0..width { values[place] = value_at(password, place) }
+  for place in 0..width { values[place] = word_at(password, place) }
   values
 }
 
@@ -62,7 +62,7 @@ proof fn powers_add_up(equation: Equation, multiplier: Word, password: [Word], c
   decreases count
 
   claim weighted(equation, placed(password), end) % word_count
-    == equation[end - 1] * spares.value_of(password[..count], multiplier) % word_count
+    == equation[end - 1] * checksum.value_at(password[..count], multiplier) % word_count
 
   if count == 0 {
     zeros_add_nothing(equation, placed(password), end - 1)
@@ -73,16 +73,11 @@ proof fn powers_add_up(equation: Equation, multiplier: Word, password: [Word], c
   }
 }
 
-proof fn checksum_is_a_value(password: [Word]) {
-  claim checksum.value_of(password) == spares.value_of(password, checksum.multiplier)
-}
-
 proof fn password_meets_equation(equation: Equation, row: Int, password: [Word]) {
   require 0 <= row <= spares.most, is_equation(equation, row)
   require password.size <= longest_password, checksum.value_of(password) == 0
   claim equations.holds(equation, placed(password))
 
-  checksum_is_a_value(password)
   powers_add_up(equation, multiplier_for(row), password, password.size)
 }
 
