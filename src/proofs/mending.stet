@@ -50,8 +50,8 @@ proof fn plus_comes_between(front: [u8], back: [u8]) {
   claim parts_of(front + " plus ".bytes + back) == parts_of(front) + ["plus".bytes] + parts_of(back)
 
   // The line splits at the space before "plus", and again at the one after it.
-  separators.space_keeps_parts_apart(front, "plus".bytes + [' '] + back)
-  separators.space_keeps_parts_apart("plus", back)
+  separators.whitespace_cuts_parts(front + " plus ".bytes + back, front.size)
+  separators.whitespace_cuts_parts("plus ".bytes + back, "plus".size)
 }
 
 // The answer, the notices and the reason for a refusal depend only on what was heard.

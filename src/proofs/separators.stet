@@ -19,15 +19,6 @@ pub proof fn trimming_keeps_parts(text: [u8]) {
   spacing.spaces_are_skipped(spaced(text)[..end], start)
 }
 
-pub proof fn space_keeps_parts_apart(front: [u8], back: [u8]) {
-  claim parts_of(front + [' '] + back) == parts_of(front) + parts_of(back)
-
-  // Each side is spaced by itself, so the lemma about whitespace applies.
-  prove spaced(front + [' '] + back) == spaced(front) + [' '] + spaced(back)
-
-  spacing.space_keeps_words_apart(spaced(front), ' ', spaced(back))
-}
-
 pub proof fn whitespace_cuts_parts(text: [u8], at: Int) {
   require 0 <= at < text.size, text[at].is_space()
   claim parts_of(text) == parts_of(text[..at]) + parts_of(text[at + 1..])
