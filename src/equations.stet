@@ -1,10 +1,14 @@
 // Finds the missing values in five linear equations, modulo the prime number of words.
-import ./words { Word, word_count }
+import ./spares
+import ./words { Word, longest_password, word_count }
 
 part proofs/equations
 
-pub const equation_count = 5
-pub const width = 33
+// The check word gives one equation, and so does each spare word.
+pub const equation_count = 1 + spares.most
+
+// There's a place for the 1 that each sum starts from, and for each word. ./gaps.stet fills them.
+pub const width = 1 + longest_password + spares.most
 
 // Each place has a weight, and the values times their weights add up to 0.
 pub type Equation = [Word; width]

@@ -5,17 +5,15 @@ import ./equations {
   Equation, Equations, PartialValues, System, Values, completes, missing_in, weighted, width,
 }
 import ./spares { SpareCount, is_reading }
-import ./words { Word, word_count }
+import ./words { Word, longest_password, word_count }
 
 part proofs/gaps
-
-// No puzzle's password is longer, with its check word. The equations wouldn't do for one more.
-pub const longest_password = 28
 
 // The equations' places have zeros, the 1 that each sum starts from, the password, and from here
 // the spare words. That way the same equations suit a password of any length.
 const first_spare = longest_password + 1
 
+// This wouldn't build if a password could be one word longer.
 const system = System.new(all_equations()) else panic("some five gaps can't be filled")
 
 fn all_equations() -> Equations {

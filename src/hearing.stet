@@ -1,8 +1,7 @@
 // Gathers the words and the gaps on each side of "plus", from the parts of a line.
-import ./gaps { longest_password }
 import ./separators { parts_of }
 import ./spares { SpareCount, is_marker, is_plus }
-import ./words { Word }
+import ./words { Word, longest_password }
 
 // Whether there are `size` words or gaps, then the only "plus", and then `spare_count` more.
 pub spec fn has_shape(parts: [List<u8>], size: Int, spare_count: Int) -> Bool {

@@ -1,6 +1,5 @@
 // Unpacks a line that has spare words, and says which of its words were mended. The rule for
 // dashes is in the second half.
-import ./gaps { longest_password }
 import ./hearing { Heard, Listener, has_shape, is_heard_in, places_in }
 import ./password
 import ./puzzle { Puzzle }
@@ -8,7 +7,7 @@ import ./separators { parts_of }
 import ./slips
 import ./spacing
 import ./spares { SpareCount, has_plus, is_marker, is_plus }
-import ./words { Word, word_count, word_in }
+import ./words { Word, longest_password, word_count, word_in }
 
 part proofs/dashes, proofs/mending
 

@@ -252,7 +252,7 @@ proof fn number_fits(original: Puzzle) {
 }
 
 pub proof fn is_short(original: Puzzle) {
-  claim words_for(value_of(original)).size <= 28
+  claim words_for(value_of(original)).size <= words.longest_password
 
   number_fits(original)
   words.has_few_words(value_of(original))

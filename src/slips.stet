@@ -4,9 +4,9 @@
 // pair of places is tried as gaps.
 import ./checksum
 import ./equations { completes, missing_in }
-import ./gaps { longest_password }
+import ./gaps
 import ./spares { SpareCount, is_reading }
-import ./words { Word }
+import ./words { Word, longest_password }
 
 part proofs/slips
 

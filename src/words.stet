@@ -17,6 +17,9 @@ pub const word_count = 27_647
 
 pub type Word = Int where 0 <= it < word_count
 
+// The most words that a password can have: 27 for the largest Number, and then the check word.
+pub const longest_password = 28
+
 // Positions count from 1.
 pub data NotAWord { position: Int }
 
@@ -77,7 +80,7 @@ pub spec fn worth(alphabet: [u8], letter: u8, weight: Int) -> Int {
 
 pub fn from_number(whole: Number) -> List<Word> {
   claim result == words_of(whole.value())
-  claim result.size <= 27
+  claim result.size < longest_password
 
   var words = List<Word>(), left = copy whole
   proof has_few_words(whole.value())

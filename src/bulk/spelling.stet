@@ -3,7 +3,7 @@ import ../checksum { multiplier }
 import ../number { Digit, Number }
 import ../password { words_for }
 import ../separators { parts_of }
-import ../words { Word, pattern, word_count, word_in, words_in }
+import ../words { Word, longest_password, pattern, word_count, word_in, words_in }
 
 part proofs/spelling
 
@@ -11,11 +11,8 @@ part proofs/spelling
 const group_size = 4
 const group_base = word_count * word_count * word_count * word_count
 
-// Any Number has fewer words than this, even with its check word.
-const most_words = 28
-
-// A password's words, and then zeros.
-type Spoken = [u32; most_words]
+// A password's words, and then zeros. It has room for a whole number of groups.
+type Spoken = [u32; longest_password]
 
 // A word's five letters, and the space after them.
 pub const word_size = 6
@@ -26,7 +23,7 @@ pub fn write(whole: Number, edit text: List<u8>) {
   claim terminates
   claim text == old text + password.text_for(whole.value())
 
-  var spoken = [u32(0); most_words]
+  var spoken = [u32(0); longest_password]
   count = split(whole, edit spoken)
   spec said = as_words(spoken, count)
   check_word = (-weighted_sum(spoken, count + 1)).floor_mod(word_count)
@@ -38,7 +35,7 @@ pub fn write(whole: Number, edit text: List<u8>) {
 // Finds the number's words, and returns how many there are.
 inline fn split(whole: Number, edit spoken: Spoken) -> Int {
   proved require has_words(spoken, 0)
-  claim result < most_words
+  claim result < longest_password
     and has_words(spoken, result)
     and as_words(spoken, result) == words.words_of(whole.value())
 
@@ -46,11 +43,11 @@ inline fn split(whole: Number, edit spoken: Spoken) -> Int {
   proof words.has_few_words(whole.value())
   var count = 0, left = copy whole
   while not left.is_zero() {
-    invariant every at in 0..most_words {
+    invariant every at in 0..longest_password {
       spoken[at] == if at < count { word_at(said, at) } else { 0 }
     }
 
-    decreases most_words - count
+    decreases longest_password - count
 
     spec had = left.value()
     group = u64(left.pop(group_base))
@@ -70,7 +67,7 @@ inline fn write_words(spoken: Spoken, count: Int, edit text: List<u8>) {
   proved require count > 0, has_words(spoken, count)
   claim text == old text + words.spelling_of(as_words(spoken, count))
 
-  var letters = [u8(0); word_size * most_words + 2]
+  var letters = [u8(0); word_size * longest_password + 2]
   for at in 0..count {
     invariant every i in 0..word_size * at { letters[i] == letter(spoken[i / 6], i % 6) }
 
@@ -95,7 +92,7 @@ pub fn read(line: [u8]) -> Number? {
   claim never panics
   claim if result is some(whole) { words_in(line) == words_for(whole.value()) }
 
-  var heard = [u32(0); most_words]
+  var heard = [u32(0); longest_password]
   text = line.trim()
   proof separators.trimming_keeps_parts(line)
   count = try (read_evenly_spaced(text, edit heard) else read_any_spacing(text, edit heard))
@@ -145,7 +142,8 @@ inline fn number_of(heard: Spoken, count: Int) -> Number? {
 }
 
 inline fn group_at(heard: Spoken, start: Int) -> Int {
-  proved require 0 <= start <= most_words - group_size, every word in heard { word < word_count }
+  proved require 0 <= start <= longest_password - group_size,
+    every word in heard { word < word_count }
   claim 0 <= result < group_base
   claim value_from(heard, start) == result + group_base * value_from(heard, start + group_size)
 
@@ -162,7 +160,7 @@ inline fn read_evenly_spaced(text: [u8], edit heard: Spoken) -> Int? {
   }
 
   count = (text.size + 1) / word_size
-  if text.size != word_size * count - 1 or count > most_words { return none }
+  if text.size != word_size * count - 1 or count > longest_password { return none }
 
   var is_wrong = false
   for at in 0..count {
@@ -195,7 +193,7 @@ fn read_any_spacing(text: [u8], edit heard: Spoken) -> Int? {
   for letters in separators.split(text) {
     invariant _rest.remaining() == parts_of(text)[count..]
 
-    if count == most_words or letters.size != pattern.size { return none }
+    if count == longest_password or letters.size != pattern.size { return none }
     heard[count] = word_of(letters)
     if heard[count] >= word_count { return none }
     count += 1
@@ -234,9 +232,9 @@ fn values_of_letters() -> [[u16; 256]; 5] {
 // The weight in the checksum of a word that has this many after it.
 const weights = powers_of_multiplier()
 
-fn powers_of_multiplier() -> [Word; most_words + 1] {
-  var powers: [Word; most_words + 1] = [1; most_words + 1]
-  for n in 1..=most_words { powers[n] = powers[n - 1] * multiplier % word_count }
+fn powers_of_multiplier() -> [Word; longest_password + 1] {
+  var powers: [Word; longest_password + 1] = [1; longest_password + 1]
+  for n in 1..=longest_password { powers[n] = powers[n - 1] * multiplier % word_count }
   powers
 }
 

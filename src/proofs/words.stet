@@ -26,9 +26,9 @@ proof fn words_are_digits(words: [Word], digits: [Digit]) {
 
 pub proof fn has_few_words(whole: Int) {
   require whole < number.limit()
-  claim words_of(whole).size <= 27
+  claim words_of(whole).size < longest_password
 
-  fewer_words_than(whole, 27)
+  fewer_words_than(whole, longest_password - 1)
 }
 
 proof fn fewer_words_than(whole: Int, count: Int) {

@@ -2,14 +2,15 @@
 part of spelling
 
 spec fn has_words(heard: Spoken, count: Int) -> Bool {
-  0 <= count <= most_words
-    and every at in 0..most_words { heard[at] < word_count and (at < count or heard[at] == 0) }
+  0 <= count <= longest_password and every at in 0..longest_password {
+    heard[at] < word_count and (at < count or heard[at] == 0)
+  }
 }
 
 spec fn as_words(heard: Spoken, count: Int) -> [Word] {
   opaque
 
-  require 0 <= count <= most_words
+  require 0 <= count <= longest_password
   claim result.size == count
     and every at in 0..count { result[at] == min(Int(heard[at]), word_count - 1) }
 
@@ -52,10 +53,10 @@ spec fn is_word_at(text: [u8], at: Int, word: u32) -> Bool {
 }
 
 proof fn even_words_are_heard(text: [u8], heard: Spoken, count: Int) {
-  require 0 <= count <= most_words, text.size == 6 * count - 1
+  require 0 <= count <= longest_password, text.size == 6 * count - 1
   require every at in 0..count { is_word_at(text, at, heard[at]) }
   require every at in 1..count { text[6 * at - 1] == ' ' }
-  require every at in count..most_words { heard[at] == 0 }
+  require every at in count..longest_password { heard[at] == 0 }
   claim has_words(heard, count) and words_in(text) == as_words(heard, count)
 
   prove every at in 0..text.size { text[at].is_space() == (at % 6 == 5) }
@@ -71,13 +72,13 @@ proof fn even_words_are_heard(text: [u8], heard: Spoken, count: Int) {
 spec fn is_weighed(sum: Int, value: Int, after: Int) -> Bool {
   opaque
 
-  0 <= after <= most_words and sum % word_count == value * weights[after] % word_count
+  0 <= after <= longest_password and sum % word_count == value * weights[after] % word_count
 }
 
 proof fn one_more_weight(sum: Int, said: [Word], at: Int) {
   spec after = said.size - 1 - at
 
-  require 0 <= at < said.size <= most_words,
+  require 0 <= at < said.size <= longest_password,
     sum >= 0,
     is_weighed(sum, checksum.value_of(said[..at]), after + 1)
 
@@ -99,18 +100,18 @@ proof fn checked_words_spell(said: [Word]) {
 
 spec fn value_from(heard: Spoken, at: Int) -> Int {
   require 0 <= at
-  decreases max(most_words - at, 0)
+  decreases max(longest_password - at, 0)
 
-  if at >= most_words { 0 } else { heard[at] + word_count * value_from(heard, at + 1) }
+  if at >= longest_password { 0 } else { heard[at] + word_count * value_from(heard, at + 1) }
 }
 
 proof fn zeros_add_nothing(heard: Spoken, count: Int, at: Int) {
-  require has_words(heard, count), 0 <= at <= most_words
-  decreases most_words - at
+  require has_words(heard, count), 0 <= at <= longest_password
+  decreases longest_password - at
   claim value_from(heard, at)
     == if at >= count { 0 } else { words.value_of(as_words(heard, count)[at..]) }
 
-  if at < most_words { zeros_add_nothing(heard, count, at + 1) }
+  if at < longest_password { zeros_add_nothing(heard, count, at + 1) }
 }
 
 // Writing
