@@ -7,6 +7,7 @@
 // A caller repeats these in order: `ban` or `stop` in each lane that has ended, `restart`, `give`
 // in any lane that was restarted, and `step`.
 import masks
+import cpu/simd512
 import ../puzzle { Cell }
 import ./boards { Boards, Nine, Span, each_of_nine, has_single, narrowed, span_of, tally }
 import ./lanes {
@@ -195,6 +196,8 @@ inline fn Bans.span_in(self, box: Int) -> Span {
 
 // Takes every search one sweep further.
 pub simd fn Searches.step(edit self) -> Ended {
+  simd512.enable()  // Otherwise only `sweep` would use AVX-512.
+
   var takes_second = no_lanes
   for guess in 0..most_guesses {
     takes_second = either(takes_second, both(@takes_second[guess], @guesses[guess]))
@@ -241,70 +244,134 @@ type Swept { stuck: Lanes, unfilled: Lanes, guessed: Lanes }
 
 // Applies the rules to each box in turn, and makes at most one guess in each lane. A replay makes
 // the same guesses, since a lane's sweeps depend on nothing but its own bits.
-inline fn Searches.sweep(edit self, takes_second: Lanes) -> Swept {
+//
+// Inlined, this would have `step` keep the guesses on the stack, which is a little slower.
+simd fn Searches.sweep(edit self, takes_second: Lanes) -> Swept {
   var stuck = no_lanes, filled = all_lanes, guessed = no_lanes, open = [no_lanes; 9]
   each_of_nine(box => {
-    var banned = [no_lanes; 9]
-    for place in 0..9 { banned[place] = @banned.span_in(box).covers(place) }
-    each_of_nine(digit => {
-      span = narrowed(@boards, box, digit, @given[box][digit])
-      open[digit] = span.is_open()
-      for place in 0..9 {
-        @covered[digit][place] =
-          without(span.covers(place), both(banned[place], @banned.digits[digit]))
-      }
-    })
+    @narrow(box, edit open)
+    var cells = survey(open, @covered)
+    filled = both(filled, cells.filled)
+    stuck = either(stuck, cells.clashing)
 
-    // Each digit that isn't open should have taken a cell of its own. Comparing just the parity of
-    // their numbers finds most clashes early, and the rest leave a cell uncovered in the end.
-    var taken = [no_lanes; 9], several = [no_lanes; 9], has_two = [no_lanes; 9]
-    var all_covered = all_lanes, no_singles = all_lanes, parity = no_lanes
-    for place in 0..9 {
-      var covering = [no_lanes; 9]
-      for digit in 0..9 { covering[digit] = @covered[digit][place] }
-      count = tally(open, covering)
-      taken[place] = count.taken
-      several[place] = count.has_several()
-      has_two[place] = without(count.has_two(), count.taken)
-      all_covered = both(all_covered, either(count.odd, several[place]))
-      no_singles = both(no_singles, either(count.taken, several[place]))
-      filled = both(filled, count.taken)
-      parity = lanes.odd_of(parity, count.taken, open[place])
-    }
-
-    stuck = either(stuck, others(both(all_covered, parity)))
-
-    var allowed = without(no_singles, either(stuck, guessed))
-    for back in 1..=quiet_boxes { allowed = without(allowed, @busy[(box + 9 - back) % 9]) }
-
-    // The cell to guess at is passed off as a naked single, so both of its digits seem forced.
-    var looking = allowed
-    for place in 0..9 {
-      several[place] = without(several[place], both(has_two[place], looking))
-      looking = without(looking, has_two[place])
-    }
-
-    guessing = without(allowed, looking)
+    guessing = cells.pick_guess(without(@quiet_before(box), either(stuck, guessed)))
     guessed = either(guessed, guessing)
-    @busy[box] = either(others(no_singles), guessing)
-
-    var passed_over = both(guessing, takes_second)
-    each_of_nine(digit => {
-      var places = [no_lanes; 9]
-      for place in 0..9 {
-        places[place] = without(@covered[digit][place], both(taken[place], open[digit]))
-      }
-
-      // In a lane that's guessing, one of the two digits is passed over.
-      has_one = both(has_single(places, several), open[digit])
-      forced = without(has_one, passed_over)
-      passed_over = differing(passed_over, both(has_one, guessing))
-
-      span = span_of(places, several, forced)
-      stuck = either(stuck, both(forced, span.is_open()))
-      @boards[box][digit].set(span)
-    })
+    @busy[box] = either(others(cells.no_singles), guessing)
+    @tighten(box, open, cells, guessing, takes_second, edit stuck)
   })
 
   Swept { stuck, unfilled: others(filled), guessed }
+}
+
+// Finds each digit's places in the box, less the banned clue, and puts them in `covered`. For each
+// digit, `open` gets the lanes where it has several rows or columns left.
+inline fn Searches.narrow(edit self, box: Int, edit open: Nine) {
+  var banned = [no_lanes; 9]
+  for place in 0..9 { banned[place] = @banned.span_in(box).covers(place) }
+  each_of_nine(digit => {
+    span = narrowed(@boards, box, digit, @given[box][digit])
+    open[digit] = span.is_open()
+    for place in 0..9 {
+      @covered[digit][place] =
+        without(span.covers(place), both(banned[place], @banned.digits[digit]))
+    }
+  })
+}
+
+// What a box's digits leave for its cells. Each Nine is by place.
+type Survey {
+  taken: Nine,
+  several: Nine,      // Whether several digits cover the cell.
+  has_two: Nine,      // Whether just two do, and neither has taken it.
+  filled: Lanes,      // Every cell is taken.
+  no_singles: Lanes,  // No cell is a naked single.
+  clashing: Lanes,    // The box can't be filled.
+}
+
+inline fn survey(open: Nine, covered: [Nine; 9]) -> Survey {
+  var taken = [no_lanes; 9], several = [no_lanes; 9], has_two = [no_lanes; 9]
+  var all_covered = all_lanes, filled = all_lanes, no_singles = all_lanes
+  for place in 0..9 {
+    var covering = [no_lanes; 9]
+    for digit in 0..9 { covering[digit] = covered[digit][place] }
+    count = tally(open, covering)
+    taken[place] = count.taken
+    several[place] = count.has_several()
+    has_two[place] = without(count.has_two(), count.taken)
+    all_covered = both(all_covered, either(count.odd, several[place]))
+    no_singles = both(no_singles, either(count.taken, several[place]))
+    filled = both(filled, count.taken)
+  }
+
+  // Each digit that isn't open should have taken a cell of its own, so the open digits and the
+  // taken cells add up to nine. Checking just that the sum is odd finds most clashes early, and the
+  // rest leave a cell uncovered in the end.
+  is_odd = differing(odd_in(open), odd_in(taken))
+  Survey {
+    taken,
+    several,
+    has_two,
+    filled,
+    no_singles,
+    clashing: others(both(all_covered, is_odd)),
+  }
+}
+
+// Returns the lanes that are in an odd number of the nine.
+inline fn odd_in(sets: Nine) -> Lanes {
+  var odd = sets[0]
+  for pair in 0..4 {
+    odd = lanes.odd_of(odd, sets[2 * pair + 1], sets[2 * pair + 2])
+  }
+
+  odd
+}
+
+// Returns the lanes where none of the last `quiet_boxes` before this one had a naked single.
+inline fn Searches.quiet_before(self, box: Int) -> Lanes {
+  var quiet = all_lanes
+  for back in 1..=quiet_boxes { quiet = without(quiet, @busy[(box + 9 - back) % 9]) }
+  quiet
+}
+
+// Picks the first cell with two candidates, in each of these lanes that has no naked single, and
+// returns the lanes that have one. It's passed off as a naked single, so both digits seem forced.
+inline fn Survey.pick_guess(edit self, may_guess: Lanes) -> Lanes {
+  allowed = both(may_guess, @no_singles)
+  var looking = allowed
+  for place in 0..9 {
+    @several[place] = without(@several[place], both(@has_two[place], looking))
+    looking = without(looking, @has_two[place])
+  }
+
+  without(allowed, looking)
+}
+
+// Takes each open digit out of the cells that are taken, and into any naked single or guess. Adds
+// the lanes where a digit is forced into two cells to `stuck`.
+inline fn Searches.tighten(
+  edit self,
+  box: Int,
+  open: Nine,
+  cells: Survey,
+  guessing: Lanes,
+  takes_second: Lanes,
+  edit stuck: Lanes,
+) {
+  var passed_over = both(guessing, takes_second)
+  each_of_nine(digit => {
+    var places = [no_lanes; 9]
+    for place in 0..9 {
+      places[place] = without(@covered[digit][place], both(cells.taken[place], open[digit]))
+    }
+
+    // In a lane that's guessing, one of the two digits is passed over.
+    has_one = both(has_single(places, cells.several), open[digit])
+    forced = without(has_one, passed_over)
+    passed_over = differing(passed_over, both(has_one, guessing))
+
+    span = span_of(places, cells.several, forced)
+    stuck = either(stuck, both(forced, span.is_open()))
+    @boards[box][digit].set(span)
+  })
 }
