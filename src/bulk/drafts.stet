@@ -32,24 +32,27 @@ pub fn Draft.needs(self, at: Int) -> Bool {
   samples.has_other_solution(given, @clues[at].cell(), @clues[at].digit())
 }
 
+// A set of digits has bit n for the digit n, so bit 0 isn't used.
+const all_digits: u32 = 0b11_1111_1110
+
 // Returns how many of the first clues can go without a search, because each is a naked single, or a
 // hidden one in its box, among those after it. That's usually about 30.
-pub simd fn Draft.spare_count(self) -> u8 {
-  // The digits that each unit still has, the lines that each digit is still in, and each box's
-  // blanks.
-  var in_row = [u32(0x3fe); 16], in_column = [u32(0x3fe); 16], in_box = [u32(0x3fe); 9]
+pub simd fn Draft.obvious_clue_count(self) -> u8 {
+  // As the clues go, these are the digits that each unit has left, the lines that each digit has
+  // gone from, and each box's blanks.
+  var in_row = [all_digits; 16], in_column = [all_digits; 16], in_box = [all_digits; 9]
   var rows_without = [u32(0); 16], columns_without = [u32(0); 16], blanks = [u32(0); 9]
   for index, clue in @clues {
     (row, column, digit) = (clue.row(), clue.column(), clue.digit())
     box = row / 3 * 3 + column / 3
     rows_without[digit] |= u32(1) << row
     columns_without[digit] |= u32(1) << column
-    if in_row[row] | in_column[column] | in_box[box] != 0x3fe {
+    is_naked_single = in_row[row] | in_column[column] | in_box[box] == all_digits
+    if not is_naked_single {
+      // It's a hidden single unless the digit could go in another of the box's blanks.
       rows = (rows_without[digit] >> (row / 3 * 3)) & 7
       columns = (columns_without[digit] >> (column / 3 * 3)) & 7
-      if blanks[box] & (columns * ((rows & 1) | ((rows & 2) << 2) | ((rows & 4) << 4))) != 0 {
-        return u8(index)
-      }
+      if blanks[box] & places_at(rows, columns) != 0 { return u8(index) }
     }
 
     in_row[row] ^= u32(1) << digit
@@ -59,6 +62,14 @@ pub simd fn Draft.spare_count(self) -> u8 {
   }
 
   panic("a grid with no clues has many solutions")
+}
+
+// Returns a bit for each of a box's nine places that's in one of these rows and one of these
+// columns.
+inline fn places_at(rows: u32, columns: u32) -> u32 {
+  // This has the first place of each row, so multiplying by it copies the columns into those rows.
+  row_starts = (rows & 1) | ((rows & 2) << 2) | ((rows & 4) << 4)
+  columns * row_starts
 }
 
 // A sample's index, and its generator.
@@ -149,7 +160,7 @@ simd fn Supply.fill_grids(edit self, dealt: Stock) {
   full.store(edit @grids[..tickets.size])
 
   // The two engines may notice a dead end at different choices, and so use up different amounts of
-  // randomness. So the plain one goes down each again, to leave the generator as it always has.
+  // randomness. So the plain one goes down each again, to leave the generator where it would.
   dead_ends = lanes.without(filling, sheets.following_rules(full.solutions))
   for lane in reverse 0..tickets.size {
     if not has(dead_ends, lane) { continue }

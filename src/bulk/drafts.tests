@@ -18,10 +18,10 @@ test "the clues that go without a search aren't needed, and are a good many" (se
   set_time_limit(120s)
   made = drafts_of(series, 0, 10)
   for draft in made {
-    for at in 0..draft.spare_count() { expect not draft.needs(at) }
+    for at in 0..draft.obvious_clue_count() { expect not draft.needs(at) }
   }
 
-  expect made.sum(draft => Int(draft.spare_count())) > 10 * 15
+  expect made.sum(draft => Int(draft.obvious_clue_count())) > 10 * 15
 }
 
 test "the plain search keeps the clues that the plain version does" {

@@ -116,7 +116,7 @@ simd fn Trials.restart(edit self, verdicts: Verdicts, next_draft: fn(edit Draft)
   var begun = no_lanes
   each_lane(verdicts.finished, lane => {
     if next_draft(edit @drafts[lane]) {
-      @on_trial[lane] = @drafts[lane].spare_count()
+      @on_trial[lane] = @drafts[lane].obvious_clue_count()
       @searches.ban(lane, @drafts[lane].clues[@on_trial[lane]])
       toggle(edit begun, lane)
     } else {
