@@ -156,7 +156,3 @@ pub proof fn one_way_to_split(base: Int, digit: Int, above: Int, other: Int, oth
   require 0 <= digit < base, 0 <= other < base, digit + base * above == other + base * other_above
   claim digit == other and above == other_above
 }
-
-pub proof fn value_decides(a: Number, b: Number) {
-  claim if a.value() == b.value() { a == b }
-}

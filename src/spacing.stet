@@ -12,12 +12,6 @@ pub proof fn space_is_skipped(text: [u8]) {
   claim text.word_list() == text[1..].word_list()
 }
 
-pub proof fn first_word(text: [u8], size: Int) {
-  require 0 < size <= text.size, every at in 0..size { not text[at].is_space() }
-  require size == text.size or text[size].is_space()
-  claim text.word_list() == [text[..size]] + text[size..].word_list()
-}
-
 pub proof fn two_words(text: [u8], end: Int, start: Int) {
   require 0 < end < start < text.size
   require every at in 0..text.size { text[at].is_space() == (end <= at < start) }

@@ -246,7 +246,7 @@ pub inline fn each_below(count: Int, visit: fn(Int)) {
   }
 }
 
-pub inline fn each_bit(word: u64, visit: fn(Int)) {
+inline fn each_bit(word: u64, visit: fn(Int)) {
   var left = word
   while left != 0 {
     visit(left.trailing_zeros())

@@ -70,27 +70,11 @@ pub fn of(original: Puzzle) -> Sheet {
   sheet
 }
 
-pub fn clues_of(sheet: Sheet) -> Grid {
-  var clues: Grid = [0; cell_count]
-  each_clue(sheet, cell => { clues[cell] = digit_at(sheet, cell) })
-  clues
-}
-
 pub simd fn clue_count(sheet: Sheet) -> Int {
-  (low, high) = clue_masks(sheet)
-  low.count_ones() + high.count_ones()
-}
-
-pub inline fn each_clue(sheet: Sheet, visit: fn(Cell)) {
-  (low, high) = clue_masks(sheet)
-  lanes.each_bit(low, bit => visit(bit))
-  lanes.each_bit(high, bit => visit(64 + bit))
-}
-
-// Returns a bit for each of the first 64 cells, and for each of the rest.
-inline fn clue_masks(sheet: Sheet) -> (u64, u64) {
+  // The last 32 cells overlap the first 64, so the ones in both are shifted out.
+  first = masks.bitmask_x64(k => sheet[k] >= clue_flag)
   last = masks.bitmask_x32(k => sheet[cell_count - 32 + k] >= clue_flag)
-  (masks.bitmask_x64(k => sheet[k] >= clue_flag), u64(last) >> (96 - cell_count))
+  first.count_ones() + (u64(last) >> (96 - cell_count)).count_ones()
 }
 
 pub fn puzzle_of(sheet: Sheet) -> Puzzle fails Refusal {

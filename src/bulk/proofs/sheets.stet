@@ -1,8 +1,6 @@
 // Why a sheet has the puzzle that its line has, and why its grid follows the rules.
 part of sheets
 
-pub proof fn blank_is_no_puzzle(line: [u8]) { claim is_read_from(blank, line) }
-
 spec fn is_cell_read(byte: u8, clue: u8, symbol: u8) -> Bool {
   opaque
 

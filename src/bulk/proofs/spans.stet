@@ -154,26 +154,9 @@ proof fn narrowing_keeps(
   }
 }
 
-pub proof fn steps_only_remove(
-  board: BoardLines,
-  box: BoxLines,
-  band: Third,
-  stack: Third,
-  digit: Int,
-) {
-  require 0 <= digit < 9
-  claim narrowed(board, band, stack, digit).is_inside(board[band][stack][digit])
-
-  claim tightened(box, digit).is_inside(box[digit])
-}
-
 pub proof fn tightening_only_removes(box: BoxLines, digit: Int) {
   require 0 <= digit < 9
   claim tightened(box, digit).is_inside(box[digit])
-}
-
-pub proof fn inside_each_other(a: Lines, b: Lines) {
-  claim if a.is_inside(b) and b.is_inside(a) { a == b }
 }
 
 pub proof fn sweeping_deduces(
@@ -203,10 +186,6 @@ pub proof fn sweeping_deduces(
       tightening_keeps(middle, kept, digit, band, row, stack, column)
     }
   }
-}
-
-pub proof fn nothing_is_deduced(board: BoardLines) {
-  claim is_deduced(board, board) and is_inside(board, board) and is_stalled(board, 0)
 }
 
 pub proof fn deductions_add_up(first: BoardLines, second: BoardLines, third: BoardLines) {
@@ -618,14 +597,6 @@ pub proof fn best_is_next(
 }
 
 // From one stall to the next
-
-pub proof fn whole_board_is_for_nothing(board: BoardLines) {
-  require every band in 0..3, stack in 0..3, digit in 0..9, line in 0..3 {
-    board[band][stack][digit].rows[line] and board[band][stack][digit].columns[line]
-  }
-
-  claim is_for(board, deduction.no_givens)
-}
 
 pub proof fn inside_has_less(board: BoardLines, larger: BoardLines, notes: Notes) {
   require is_inside(board, larger), has_notes(board, notes)
