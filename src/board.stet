@@ -1,4 +1,6 @@
-// The deduction engine, which the encoder, the decoder and the maker of samples all share.
+// The deduction engine for one puzzle at a time, which the plain encoder, decoder and maker of
+// samples share. The bulk version has its own, in ./bulk/boards.stet, which stalls at the same
+// places.
 //
 // It applies these rules until none removes a candidate:
 // - A cell with one candidate takes it (a naked single).

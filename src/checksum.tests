@@ -18,7 +18,7 @@ test "any two different words that change places are caught" (words: List<Word>)
   }
 }
 
-// The word 0, "babab", isn't caught there. See the open questions in NOTES.md.
+// The word 0, "babab", isn't caught there, since catching it would lose some old passwords.
 test "an extra word after the check word is caught, unless it's 0" {
   said = checked([5])
   for extra in 1..word_count { expect strip(said + [extra]) is none }
